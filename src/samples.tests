@@ -1,0 +1,58 @@
+// Ways for tests to make drawings.
+import ./drawings { Drawing, Order }
+import ./elements { Element }
+import ./grid { Point }
+
+// Draws a molecule that's written in a small part of SMILES, such as "CC(=O)O" or "C1CC1". A dot
+// starts another molecule. The atoms go in a row, from (0, y) to the right.
+pub fn smiles(text: Str, y: Int = 0) -> Drawing {
+  var drawing = Drawing(), previous: Point? = none, order = Order.single
+  var branches = List<Point>(), open_rings = Map<u8, Point>()
+  for at, byte in text.bytes {
+    match byte {
+      '=' => order = :double
+      '#' => order = :triple
+      '.' => previous = none
+      '(' => branches.push(previous else panic("a branch needs an atom"))
+      ')' => previous = branches.pop()
+      'a'..='z' => {}
+      '1'..='9' => {
+        here = previous else panic("a ring needs an atom")
+        if open_rings.swap_remove(byte) is some(start) {
+          drawing.join(start, here, replace(edit order, :single))
+        } else {
+          open_rings[byte] = here
+        }
+      }
+      else => {
+        symbol = text[at..at + if text.get(at + 1) is some('a'..='z') { 2 } else { 1 }]
+        element = Element.all.first_where(known => known.symbol == symbol) else panic("no {symbol}")
+        point = Point(drawing.atoms.size, y)
+        drawing.place(point, element)
+        if previous is some(from) { drawing.join(from, point, replace(edit order, :single)) }
+        previous = point
+      }
+    }
+  }
+
+  drawing
+}
+
+// Generated edits use only six points, so that they often meet.
+pub type Spot = Int where 0 <= it < 6
+pub type Edit = place(Spot, Element) | join(Spot, Spot, Order) | erase(Spot)
+
+fn point_of(spot: Spot) -> Point { Point(spot % 3, spot / 3) }
+
+pub fn drawn_by(edits: [Edit]) -> Drawing {
+  var drawing = Drawing()
+  for step in edits {
+    match step {
+      :place(spot, element) => drawing.place(point_of(spot), element)
+      :join(from, to, order) => if from != to { drawing.join(point_of(from), point_of(to), order) }
+      :erase(spot) => drawing.erase(point_of(spot))
+    }
+  }
+
+  drawing
+}
