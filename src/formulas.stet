@@ -1,0 +1,61 @@
+// Molecular formulas, such as C₂H₆O.
+import ./drawings { Atom, Drawing }
+import ./elements { Element }
+
+pub data Formula { counts: Map<Element, Size> = Map() }
+
+pub fn Formula.count(self, element: Element) -> Size { @counts.get(element) else 0 }
+
+fn Formula.add(edit self, element: Element, count: Size) {
+  if count > 0 { @counts[element] = @count(element) + count }
+}
+
+spec fn drawn_or_implied(atoms: [Atom], element: Element) -> Int {
+  drawn = atoms.count(atom => atom.element == element)
+  if element == :hydrogen { drawn + atoms.sum(atom => atom.implied_hydrogens()) } else { drawn }
+}
+
+pub fn formula_of(molecule: Drawing) -> Formula {
+  // Every atom that's drawn is counted, and so is every hydrogen that's implied.
+  claim every element: Element {
+    result.count(element) == drawn_or_implied(molecule.atoms.values(), element)
+  }
+
+  atoms = molecule.atoms.values()
+  var formula = Formula {}
+  for at, atom in atoms {
+    invariant every element: Element {
+      formula.count(element) == drawn_or_implied(atoms[..at], element)
+    }
+
+    formula.add(atom.element, 1)
+    formula.add(:hydrogen, atom.implied_hydrogens())
+  }
+
+  formula
+}
+
+// Writes the formula in Hill order: carbon, hydrogen and then the rest alphabetically, or all of
+// them alphabetically if there's no carbon.
+pub fn Formula.text(self) -> Text {
+  has_carbon = @count(:carbon) > 0
+  in_order = Element.all.sorted_by(element => {
+    leads = has_carbon and element is :carbon | :hydrogen
+    (not leads, element.symbol)
+  })
+
+  in_order.map(element => term(element, @count(element))).join("")
+}
+
+const subscripts = ['₀', '₁', '₂', '₃', '₄', '₅', '₆', '₇', '₈', '₉']
+
+// Writes a number of atoms, as in "H₃" or "H". It's empty if there are none.
+pub fn term(element: Element, count: Size) -> Text {
+  if count == 0 { return "" }
+  var text: Text = element.symbol
+  if count > 1 {
+    for digit in "{count}".bytes { text.push_char(subscripts[digit - '0']) }
+  }
+
+  text
+}

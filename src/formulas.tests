@@ -1,0 +1,41 @@
+import ./samples { Edit, drawn_by, smiles }
+
+fn written(molecule: Str) -> Text { formula_of(smiles(molecule)).text() }
+
+test "well-known molecules have their textbook formulas" {
+  expect written("C") == "CH₄"
+  expect written("CCCCC") == "C₅H₁₂"
+  expect written("CC(=O)O") == "C₂H₄O₂"
+  expect written("C#N") == "CHN"
+  expect written("C1=CC=CC=C1") == "C₆H₆"
+  expect written("CS(=O)C") == "C₂H₆OS"
+  expect written("CN1C=NC2=C1C(=O)N(C(=O)N2C)C") == "C₈H₁₀N₄O₂"
+}
+
+test "elements are in Hill order" {
+  expect written("BrC(Cl)F") == "CHBrClF"
+  expect written("O=C=O") == "CO₂"
+  expect written("O") == "H₂O"
+  expect written("Cl") == "ClH"
+  expect written("OP(=O)(O)O") == "H₃O₄P"
+}
+
+test "a hydrogen counts once, whether it's drawn or implied" {
+  expect written(each("CO", "HCO", "HC(H)(H)OH")) == "CH₄O"
+  expect written(each("H", "HH")) == "H₂"
+}
+
+test "an overloaded atom is counted, and gets no hydrogens" {
+  expect written("CC(C)(C)(C)C") == "C₆H₁₅"
+}
+
+test "the hydrogens agree with the count of rings and multiple bonds" (edits: List<Edit>) {
+  for molecule in drawn_by(edits).molecules() {
+    // The textbook rule is for atoms that have their usual valences.
+    if molecule.atoms.any((_, atom) => atom.bond_count() > atom.element.usual_bonds) { continue }
+    formula = formula_of(molecule)
+    unsaturation = molecule.bonds().sum(bond => bond.order.lines) - (molecule.atoms.size - 1)
+    expect 2 * unsaturation
+      == 2 + Element.all.sum(element => formula.count(element) * (element.usual_bonds - 2))
+  }
+}
