@@ -85,11 +85,22 @@ pub fn Drawing.join(edit self, from: Point, to: Point, order: Order) {
 // Removes an atom and its bonds.
 pub fn Drawing.erase(edit self, point: Point) {
   claim not @atoms.has(point)
+  claim every other: Point {
+    other == point or @element_at(other) == (old self).element_at(other)
+  }
+
+  claim every from: Point, to: Point {
+    from == point or to == point or @order_between(from, to) == (old self).order_between(from, to)
+  }
 
   neighbors = (@atoms.get(point) else return).bonds.keys()
   for at, neighbor in neighbors {
     invariant every other: Point {
       @order_between(point, other) is none or neighbors[at..].has(other)
+    }
+
+    invariant every from: Point, to: Point {
+      from == point or to == point or @order_between(from, to) == (old self).order_between(from, to)
     }
 
     @set_bond(point, neighbor, none)

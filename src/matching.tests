@@ -1,0 +1,132 @@
+import random
+import ./formulas { formula_of }
+import ./samples { Edit, drawn_by, smiles }
+
+fn are_same(first: Drawing, second: Drawing) -> Bool {
+  Shape(first).pairing_with(Shape(second)) is not none
+}
+
+// Draws the same molecule again, with its atoms at other points and in another order.
+fn scrambled(molecule: Drawing, seed: u64) -> Drawing {
+  var rng = random.new(seed), points = molecule.atoms.keys(), bonds = molecule.bonds()
+  rng.shuffle(edit points)
+  rng.shuffle(edit bonds)
+
+  var redrawn = Drawing(), moved = Map<Point, Point>()
+  for x, point in points {
+    moved[point] = Point(x, rng.below(9))
+    redrawn.place(moved[point], molecule.atoms[point].element)
+  }
+
+  for bond in bonds { redrawn.join(moved[bond.from], moved[bond.to], bond.order) }
+  redrawn
+}
+
+// The slow model, which tries every way to give the next atom of `first` a partner.
+fn can_pair(first: Drawing, second: Drawing, partners: List<Point> = []) -> Bool {
+  if partners.size == first.atoms.size { return partners.size == second.atoms.size }
+  next = first.atoms.value_at(partners.size)
+  second.atoms.any((candidate, atom) => {
+    for at, partner in partners {
+      if partner == candidate or next.bonds.get(first.atoms.key_at(at)) != atom.bonds.get(partner) {
+        return false
+      }
+    }
+
+    atom.element == next.element and can_pair(first, second, partners + [candidate])
+  })
+}
+
+fn count_different(molecules: [Drawing]) -> Size {
+  var kinds = List<Shape>()
+  for molecule in molecules {
+    if molecule.atoms.any((_, atom) => atom.is_overloaded()) { continue }
+    shape = Shape(molecule)
+    if kinds.all(kind => kind.pairing_with(shape) is none) { kinds.push(shape) }
+  }
+
+  kinds.size
+}
+
+// Returns every way to draw this many carbons, bonding each to one earlier one.
+fn trees(carbons: Int) -> List<Drawing> {
+  if carbons == 1 { return [smiles("C")] }
+  trees(carbons - 1).flat_map(tree => tree.atoms.map((point, _) => {
+    var grown = tree
+    grown.join(point, Point(carbons - 1, 0), :single)
+    grown
+  }))
+}
+
+test "the alkanes have as many isomers as the textbooks say" {
+  expect [4, 5, 6, 7, 8].map(carbons => count_different(trees(carbons))) == [2, 3, 5, 9, 18]
+}
+
+test "with rings, single bonds can connect five carbons in 21 ways" {
+  var drawn: List<Drawing> = [smiles("C.C.C.C.C")]
+  for from in 0..5 {
+    for to in 0..from {
+      var with_bond = copy drawn
+      for edit drawing in with_bond { drawing.join(Point(from, 0), Point(to, 0), :single) }
+      drawn += with_bond
+    }
+  }
+
+  expect count_different(drawn.filter(drawing => drawing.molecules().size == 1)) == 21
+}
+
+test "isomers aren't the same" {
+  expect not are_same(smiles("CCO"), smiles("COC"))
+  expect not are_same(smiles("C=CCC"), smiles("CC=CC"))
+  expect not are_same(smiles("CC1=C(C)C=CC=C1"), smiles("CC1C(C)=CC=CC=1"))
+}
+
+test "decalin isn't bicyclopentyl, though their fingerprints agree" {
+  (decalin, bicyclopentyl) = (smiles("C1CCC2CCCCC2C1"), smiles("C1CCCC1C1CCCC1"))
+  expect Shape(decalin).fingerprint() == Shape(bicyclopentyl).fingerprint()
+  expect not are_same(decalin, bicyclopentyl)
+}
+
+test "cuneane, whose atoms all look alike, matches itself and not cubane" (seed: u64) {
+  (cuneane, cubane) = (smiles("C12C3C1C4C5C2C3C45"), smiles("C12C3C4C1C5C2C3C45"))
+  expect are_same(cuneane, scrambled(cuneane, seed))
+  expect not are_same(cuneane, scrambled(cubane, seed))
+}
+
+test "it doesn't matter whether a hydrogen is drawn or implied" {
+  expect are_same(smiles("CO"), smiles(each("HCO", "HOC", "HC(H)(H)OH")))
+  expect are_same(smiles("H"), smiles("HH"))
+  expect are_same(smiles("HS(H)H"), smiles("HS(H)(H)H"))
+}
+
+test "a drawn hydrogen that wouldn't be implied makes a different molecule" {
+  expect not are_same(smiles("C"), smiles("HC(H)(H)(H)H"))
+  expect not are_same(smiles("S"), smiles("HS(H)H"))
+  expect not are_same(smiles("C"), smiles("C=H"))
+}
+
+test "leaving hydrogens out of the skeleton never changes the formula" (edits: List<Edit>) {
+  drawing = drawn_by(edits)
+  expect formula_of(without_redundant_hydrogens(drawing)) == formula_of(drawing)
+}
+
+test "a molecule matches itself however it's drawn" (edits: List<Edit>, seed: u64) {
+  for molecule in drawn_by(edits).molecules() {
+    expect are_same(molecule, scrambled(molecule, seed))
+  }
+}
+
+test "the search agrees with trying every pairing" (edits: List<Edit>, last: Edit, other: Edit) {
+  for first in drawn_by(edits + [last]).molecules() {
+    for second in drawn_by(edits + [other]).molecules() {
+      expect are_same(first, second) == can_pair(Shape(first).skeleton, Shape(second).skeleton)
+    }
+  }
+}
+
+test "many small symmetries don't multiply the work" {
+  tail = "C(F)(F)".repeat(40)
+  decalin = smiles("{tail}C12CCCCC1(CCCC2){tail}")
+  expect are_same(decalin, scrambled(decalin, 1))
+  expect not are_same(decalin, smiles("{tail}C1(CCCC1)C1(CCCC1){tail}"))
+}
