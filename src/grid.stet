@@ -9,3 +9,32 @@ pub fn Point.new(x: Int, y: Int) -> Point { Point { x, y } }
 pub fn Point.plus(self, step: Point) -> Point { Point(@x + step.x, @y + step.y) }
 
 pub fn Point.minus(self, other: Point) -> Point { Point(@x - other.x, @y - other.y) }
+
+// A rectangle of points, which includes its edges.
+pub data Bounds { left: Int, top: Int, right: Int, bottom: Int }
+
+pub fn Bounds.around(points: [Point]) -> Bounds {
+  require not points.is_empty()
+
+  var bounds = Bounds {
+    left: points[0].x,
+    top: points[0].y,
+    right: points[0].x,
+    bottom: points[0].y,
+  }
+
+  for point in points {
+    (bounds.left, bounds.right) = (min(bounds.left, point.x), max(bounds.right, point.x))
+    (bounds.top, bounds.bottom) = (min(bounds.top, point.y), max(bounds.bottom, point.y))
+  }
+
+  bounds
+}
+
+pub fn Bounds.has(self, point: Point) -> Bool {
+  @left <= point.x <= @right and @top <= point.y <= @bottom
+}
+
+pub fn Bounds.overlaps(self, other: Bounds) -> Bool {
+  @left <= other.right and other.left <= @right and @top <= other.bottom and other.top <= @bottom
+}

@@ -1,0 +1,9 @@
+import ./samples { smiles }
+
+fn labels_of(molecule: Str) -> Text {
+  smiles(molecule).atoms.map((_, atom) => label(atom)).join(" ")
+}
+
+expect labels_of("CC(=O)NCCl") == "CH₃ C O NH CH₂ Cl"
+expect labels_of("C.N.O.Cl.H") == "CH₄ NH₃ H₂O HCl H₂"
+expect labels_of("C#C=C.CFC.H=O") == "CH C! CH₂ CH₃ F! CH₃ H! O"

@@ -1,0 +1,49 @@
+import ./samples { smiles }
+
+// Returns the rows of the picture, with plain slashes for its diagonal strokes.
+fn shown(drawing: Drawing, corner: Point = Point(0, 0)) -> List<Text> {
+  var picture = Picture(24, 8, corner)
+  picture.draw_bonds(drawing, Style {})
+  picture.draw_atoms(drawing)
+  text = picture.frame.text().replace(rising_stroke, "/").replace(falling_stroke, `\`)
+  text.trim_end().lines()[top_margin..].map(line => "{line.trim_end()}")
+}
+
+fn path(points: [(Int, Int)], orders: [Order]) -> Drawing {
+  var drawing = Drawing()
+  for at, order in orders {
+    drawing.join(
+      Point(points[at].0, points[at].1),
+      Point(points[at + 1].0, points[at + 1].1),
+      order,
+    )
+  }
+
+  drawing
+}
+
+test "bonds across" { expect shown(smiles("C#CC=O")) == [" CH≡≡≡C────CH═══O"] }
+
+test "bonds down" {
+  expect shown(path([(0, 3), (0, 2), (0, 1), (0, 0)], [:double, :single, :triple]))
+    == [" CH", " ║│", " C", " │", " CH", " ║", " CH₂"]
+}
+
+test "diagonal bonds have a stroke for each line" {
+  lines = shown(path([(0, 0), (1, 1), (2, 0), (3, 1)], [:double, :single, :triple]))
+  expect lines[0] == ` CH₂       C`
+  expect lines[1] == `    \\   /   \\\`
+  expect lines[2] == `      CH        CH`
+}
+
+test "diagonal bonds can cross" {
+  lines = shown(path([(0, 0), (1, 1), (1, 0), (0, 1)], [:single, :single, :double]))
+  expect lines[0] == " CH₃  CH"
+  expect lines[1] == "    ╳/│"
+  expect lines[2] == " CH₂  CH₂"
+}
+
+test "an atom at the edge is shown whole or not at all" {
+  expect shown(smiles("CCCCFC")) == [" CH₃──CH₂──CH₂──CH₂──"]
+  expect shown(smiles("CCCCFC"), Point(1, 0)) == ["─CH₂──CH₂──CH₂──F!───"]
+}
