@@ -10,6 +10,11 @@ pub fn Point.plus(self, step: Point) -> Point { Point(@x + step.x, @y + step.y) 
 
 pub fn Point.minus(self, other: Point) -> Point { Point(@x - other.x, @y - other.y) }
 
+// Diagonal neighbors count too.
+pub fn Point.is_beside(self, other: Point) -> Bool {
+  max((@x - other.x).abs(), (@y - other.y).abs()) == 1
+}
+
 // A rectangle of points, which includes its edges.
 pub data Bounds { left: Int, top: Int, right: Int, bottom: Int }
 

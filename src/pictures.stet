@@ -1,5 +1,7 @@
-// Draws atoms and bonds with characters.
+// Draws atoms and bonds with characters. A bond is made of box-drawing lines where those can show
+// it, and otherwise of Braille dots.
 import extra/tui { Frame, Style }
+import ./curves { Curve }
 import ./drawings { Atom, Bond, Drawing, Order }
 import ./elements { Element }
 import ./grid { Bounds, Point }
@@ -34,6 +36,9 @@ table vertical_line(order: Order) -> Str {
   :triple => "║│"
 }
 
+// A column and a row.
+pub type Cell = (Int, Int)
+
 // A frame that shows the points in `window`.
 pub data Picture { frame: Frame, window: Bounds }
 
@@ -47,7 +52,7 @@ pub fn Picture.new(columns: Size, rows: Size, corner: Point) -> Picture {
   Picture { frame: Frame.new((columns, rows)), window: Bounds.around([corner, far_corner]) }
 }
 
-pub fn Picture.cell_of(self, point: Point) -> (Int, Int) {
+pub fn Picture.cell_of(self, point: Point) -> Cell {
   (
     left_margin + (point.x - @window.left) * columns_per_step,
     top_margin + (point.y - @window.top) * rows_per_step,
@@ -72,18 +77,31 @@ pub fn Picture.draw_atoms(edit self, drawing: Drawing) {
 }
 
 pub fn Picture.draw_bonds(edit self, drawing: Drawing, style: Style) {
-  var slanted_cells = Set<(Int, Int)>()
+  // The dots go first, since they're easier to follow through a gap than a line is.
+  var dots = Map<Cell, u8>(), lined = List<Bond>()
   for bond in drawing.bonds() {
-    span = Bounds.around([bond.from, bond.to])
-    if not span.overlaps(@window) { continue }
+    if not Bounds.around([bond.from, bond.to]).overlaps(@window) { continue }
+    if bond.from.is_beside(bond.to)
+        or (is_straight(bond) and curves.obstacle(bond, drawing) is none) {
+      lined.push(bond)
+    } else {
+      for strand in curves.strands(bond, drawing, strand_gap) { @plot(strand, edit dots) }
+    }
+  }
 
-    if span.top == span.bottom or span.left == span.right {
+  for (column, row), pattern in dots { @frame.put(column, row, braille(pattern), style) }
+
+  var slanted_cells = Set<Cell>()
+  for bond in lined {
+    if is_straight(bond) {
       @draw_straight(bond, style)
     } else {
       @draw_diagonal(bond, style, edit slanted_cells)
     }
   }
 }
+
+fn is_straight(bond: Bond) -> Bool { bond.from.x == bond.to.x or bond.from.y == bond.to.y }
 
 fn Picture.draw_straight(edit self, bond: Bond, style: Style) {
   ((left, top), (right, bottom)) = (@cell_of(bond.from), @cell_of(bond.to))
@@ -102,7 +120,7 @@ const falling_stroke = "\u{2572}"
 // These are the columns of a diagonal bond's first, second and third strokes.
 const stroke_offsets = [3, 4, 2]
 
-fn Picture.draw_diagonal(edit self, bond: Bond, style: Style, edit slanted_cells: Set<(Int, Int)>) {
+fn Picture.draw_diagonal(edit self, bond: Bond, style: Style, edit slanted_cells: Set<Cell>) {
   (left, from_row) = @cell_of(bond.from)
   (row, stroke) = if bond.to.y < bond.from.y {
     (from_row - 1, rising_stroke)
@@ -115,4 +133,36 @@ fn Picture.draw_diagonal(edit self, bond: Bond, style: Style, edit slanted_cells
     @frame.put(column, row, if slanted_cells.has((column, row)) { "╳" } else { stroke }, style)
     slanted_cells.add((column, row))
   }
+}
+
+// A Braille character has two dots across and four down, and these are their bits.
+const dot_bits: [[u8; 4]; 2] = [[0x01, 0x02, 0x04, 0x40], [0x08, 0x10, 0x20, 0x80]]
+
+// These are in steps of the grid.
+const strand_gap = 0.23
+const dot_size = 0.1
+
+fn braille(pattern: u8) -> Text {
+  char = Char.of(0x2800 + u32(pattern)) else panic("every pattern has a character")
+  "{char}"
+}
+
+// Halves the curve until its pieces are dots, so that what's out of sight costs next to nothing.
+fn Picture.plot(self, curve: Curve, edit dots: Map<Cell, u8>) {
+  (low, high) = curve.corners()
+  if high.x < F64(@window.left - 1) or low.x > F64(@window.right + 1) { return }
+  if high.y < F64(@window.top - 1) or low.y > F64(@window.bottom + 1) { return }
+
+  if max(high.x - low.x, high.y - low.y) > dot_size {
+    for half in curve.halves() { @plot(half, edit dots) }
+    return
+  }
+
+  column = F64(left_margin) + 0.5 + (curve.control.x - F64(@window.left)) * F64(columns_per_step)
+  row = F64(top_margin) + 0.5 + (curve.control.y - F64(@window.top)) * F64(rows_per_step)
+  across = (column * 2.0).floor().to_int() else panic("the dot is near the window")
+  down = (row * 4.0).floor().to_int() else panic("the dot is near the window")
+  dots.get_or_insert((across.floor_div(2), down.floor_div(4)), 0) |= dot_bits[across.floor_mod(
+    2
+  )][down.floor_mod(4)]
 }

@@ -47,3 +47,24 @@ test "an atom at the edge is shown whole or not at all" {
   expect shown(smiles("CCCCFC")) == [" CH₃──CH₂──CH₂──CH₂──"]
   expect shown(smiles("CCCCFC"), Point(1, 0)) == ["─CH₂──CH₂──CH₂──F!───"]
 }
+
+test "a long bond is a plain line if nothing is in its way" {
+  expect shown(path([(0, 0), (3, 0)], [:double])) == [" CH₂════════════CH₂"]
+}
+
+test "a bond curves around an atom that it doesn't join" {
+  lines = shown(smiles("C1CC1"))
+  expect lines[0] == " CH₂──CH₂──CH₂"
+  expect lines[1] == "  ⠈⠙⠒⠤⠤⠤⠒⠋⠁"
+}
+
+test "a bond at any other slope is made of dots" {
+  lines = shown(path([(0, 0), (2, 1)], [:single]))
+  expect lines[0] == " CH₃"
+  expect lines[1] == "    ⠉⠓⠢⢤⣀"
+  expect lines[2] == "         ⠉⠓CH₃"
+}
+
+test "only the visible part of a very long bond is drawn" {
+  expect shown(path([(0, 0), (1_000_000_000, 900_000_000)], [:triple])).size == 7
+}
