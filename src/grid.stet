@@ -43,3 +43,12 @@ pub fn Bounds.has(self, point: Point) -> Bool {
 pub fn Bounds.overlaps(self, other: Bounds) -> Bool {
   @left <= other.right and other.left <= @right and @top <= other.bottom and other.top <= @bottom
 }
+
+// Atoms stay in here, so that arithmetic on a point from a file can't overflow. The edge is much
+// too far away to reach with the arrow keys.
+pub const sheet = Bounds {
+  left: -1_000_000_000,
+  top: -1_000_000_000,
+  right: 1_000_000_000,
+  bottom: 1_000_000_000,
+}

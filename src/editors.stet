@@ -1,0 +1,149 @@
+// The cursor, the tools and what they do to a drawing. This module knows nothing about keys or the
+// screen.
+import ./drawings { Drawing, Order }
+import ./elements { Element }
+import ./grid { Point }
+import ./histories { History }
+import ./surveys { Survey }
+
+pub type Tool =
+  | pointer
+  | pen                  // Each move draws a bond.
+  | bond(Point, Order?)  // A bond stretches from this point to the cursor. With none, it's removed.
+
+pub table Refusal | message: Str {
+  no_atom         | "There's no atom here."
+  off_the_sheet   | "That's past the edge of the sheet."
+  nothing_to_undo | "There's nothing to undo."
+  nothing_to_redo | "There's nothing to redo."
+}
+
+// `shown` is the drawing as it will be once the tool is finished, and `survey` describes that, so
+// the user sees what an edit does to the hydrogens and the formula before making it.
+pub type Editor {
+  pub readonly cursor: Point,
+  pub readonly tool: Tool = :pointer,
+  pub readonly shown: Frozen<Drawing>,
+  pub readonly survey: Frozen<Survey>,
+  history: History,
+}
+
+pub fn Editor.new(take drawing: Drawing) -> Editor {
+  cursor = if drawing.atoms.is_empty() { Point(0, 0) } else { drawing.atoms.key_at(0) }
+  survey = Frozen.of(Survey(drawing))
+  history = History(drawing)
+  Editor { cursor, shown: history.current, survey, history }
+}
+
+// Returns the drawing without any edit that's still unfinished.
+pub fn Editor.drawing(self) -> read Drawing { @history.current.value }
+
+pub fn Editor.has_unfinished_edit(self) -> Bool { @tool is not :pointer | :pen }
+
+pub fn Editor.move_by(edit self, step: Point) {
+  if @tool is :pen { return @draw_by(step) }
+  @cursor = @cursor.plus(step)
+  @refresh()
+}
+
+// Moves and leaves a single bond behind. A bond that's already there is kept as it is, so that the
+// user can go back along a chain to start a branch.
+pub fn Editor.draw_by(edit self, step: Point) {
+  (from, to) = (@cursor, @cursor.plus(step))
+  @change((edit drawing) => {
+    if drawing.order_between(from, to) is none { drawing.join(from, to, :single) }
+  })
+
+  @cursor = to
+}
+
+pub fn Editor.go_to_next_molecule(edit self) {
+  count = @survey.molecules.size
+  if count == 0 { return }
+  next = if @survey.index_at(@cursor) is some(index) { (index + 1) % count } else { 0 }
+  @cursor = @survey.molecules[next].drawing.atoms.key_at(0)
+}
+
+pub fn Editor.toggle_pen(edit self) {
+  @pick(if @tool is :pen { :pointer } else { :pen })
+}
+
+// If a bond is being stretched, it's finished first, so that a chain takes one key for each bond.
+pub fn Editor.start_bond(edit self, order: Order?) {
+  if @tool is :bond(_, _) { @finish() }
+  @pick(:bond(@cursor, order))
+}
+
+// If a bond is being stretched, it ends at this atom.
+pub fn Editor.place(edit self, element: Element) {
+  point = @cursor
+  @change((edit drawing) => drawing.place(point, element))
+}
+
+pub fn Editor.erase_atom(edit self) {
+  point = @atom_at_cursor()
+  @change((edit drawing) => drawing.erase(point))
+}
+
+pub fn Editor.erase_molecule(edit self) {
+  points = @shown.molecule_at(@atom_at_cursor()).atoms.keys()
+  @change((edit drawing) => for point in points { drawing.erase(point) })
+}
+
+pub fn Editor.finish(edit self) {
+  @change((edit _drawing) => {})
+  @pick(:pointer)
+}
+
+pub fn Editor.cancel(edit self) { @pick(:pointer) }
+
+pub fn Editor.undo(edit self) {
+  if not @history.undo() { fail Refusal.nothing_to_undo }
+  @pick(:pointer)
+}
+
+pub fn Editor.redo(edit self) {
+  if not @history.redo() { fail Refusal.nothing_to_redo }
+  @pick(:pointer)
+}
+
+fn Editor.atom_at_cursor(self) -> Point {
+  if not @shown.atoms.has(@cursor) { fail Refusal.no_atom }
+  @cursor
+}
+
+fn Editor.pick(edit self, take tool: Tool) {
+  @tool = tool
+  @refresh()
+}
+
+// Every edit goes through here. It includes any that's unfinished, and both are undone together.
+fn Editor.change(edit self, apply: fn(edit Drawing)) {
+  var next = @shown.value
+  apply(edit next)
+  if not next.atoms.all((point, _) => grid.sheet.has(point)) { fail Refusal.off_the_sheet }
+
+  @history.record(next)
+  if @has_unfinished_edit() { @tool = :pointer }
+  @refresh()
+}
+
+fn Editor.refresh(edit self) {
+  next = @preview()
+  if next == @shown.value { return }
+  @survey = Frozen.of(Survey(next))
+  @shown = Frozen.of(next)
+}
+
+fn Editor.preview(self) -> Drawing {
+  var drawing: Drawing = @drawing()
+  match @tool {
+    :pointer | :pen => {}
+    :bond(from, some(order)) => if from != @cursor { drawing.join(from, @cursor, order) }
+    :bond(from, none) => {
+      if drawing.order_between(from, @cursor) is not none { drawing.set_bond(from, @cursor, none) }
+    }
+  }
+
+  drawing
+}
