@@ -61,7 +61,12 @@ pub fn Editor.go_to_next_molecule(edit self) {
   count = @survey.molecules.size
   if count == 0 { return }
   next = if @survey.index_at(@cursor) is some(index) { (index + 1) % count } else { 0 }
-  @cursor = @survey.molecules[next].drawing.atoms.key_at(0)
+  @go_to_molecule(next)
+}
+
+pub fn Editor.go_to_molecule(edit self, index: Size) {
+  @cursor = @survey.molecules[index].drawing.atoms.key_at(0)
+  @refresh()
 }
 
 pub fn Editor.toggle_pen(edit self) {

@@ -5,7 +5,6 @@ import ./curves { Curve }
 import ./drawings { Atom, Bond, Drawing, Order }
 import ./elements { Element }
 import ./grid { Bounds, Point }
-import ./labels { label }
 
 // A step of the grid has room for a label and a bond, as in "CH₃──".
 const columns_per_step = 5
@@ -68,12 +67,6 @@ pub fn Picture.write(edit self, point: Point, text: Str, style: Style) {
 
 pub fn style_of(atom: Atom) -> Style {
   if atom.is_overloaded() { warning } else { Style { color: color_of(atom.element), bold: true } }
-}
-
-pub fn Picture.draw_atoms(edit self, drawing: Drawing) {
-  for point, atom in drawing.atoms {
-    if @window.has(point) { @write(point, label(atom), style_of(atom)) }
-  }
 }
 
 pub fn Picture.draw_bonds(edit self, drawing: Drawing, style: Style) {

@@ -56,3 +56,18 @@ pub fn drawn_by(edits: [Edit]) -> Drawing {
 
   drawing
 }
+
+// Turns arrows, ⏎ and ⎋ into what a terminal sends for the arrow keys, Enter and Esc.
+pub fn keystrokes(script: Str) -> Text {
+  script.char_list()
+    .map(char => match char {
+      '↑' => "\x1b[A"
+      '↓' => "\x1b[B"
+      '→' => "\x1b[C"
+      '←' => "\x1b[D"
+      '⏎' => "\r"
+      '⎋' => "\x1b"
+      else => "{char}"
+    })
+    .join("")
+}

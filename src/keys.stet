@@ -1,0 +1,89 @@
+// What each key does, and the hints that say so.
+import extra/term_ui as ui
+import extra/tui { Event, Key }
+import ./app { App }
+import ./editors { Tool }
+import ./elements { Element }
+import ./grid { Point }
+
+table element_for(key: Key) -> Element? {
+  :char('c') => :carbon
+  :char('h') => :hydrogen
+  :char('n') => :nitrogen
+  :char('o') => :oxygen
+  :char('s') => :sulfur
+  :char('p') => :phosphorus
+  :char('f') => :fluorine
+  :char('l') => :chlorine
+  :char('b') => :bromine
+  :char('i') => :iodine
+  else       => none
+}
+
+table step_for(key: Key) -> Point? {
+  :left  => Point(-1, 0)
+  :right => Point(1, 0)
+  :up    => Point(0, -1)
+  :down  => Point(0, 1)
+  else   => none
+}
+
+// Each hint is a key, a space and what the key does.
+pub table hints(tool: Tool) -> Str {
+  :pointer          => "arrows move|c,n,o… atom|Space pen|1,2,3 bond|x erase|u undo|m match|q quit"
+  :pen              => "arrows draw a chain|c,n,o… change this atom|Space lift the pen"
+  :bond(_, some(_)) => "arrows stretch the bond|Enter finish|c,n,o… end at that atom|1,2,3 finish and start another|Esc cancel"
+  :bond(_, none)    => "arrows go to the bond's other end|Enter remove it|Esc cancel"
+}
+
+// Returns false for an event that isn't ours, such as Ctrl-C.
+pub fn handle(edit state: App, event: Event) -> Bool {
+  :key(key, mods) = event else return false
+  if mods is not :plain | :shift { return false }
+
+  state.notice.clear()
+  press(edit state, key, mods.has_shift) catch refusal {
+    state.notice = refusal.message
+    true
+  }
+}
+
+fn press(edit state: App, key: Key, has_shift: Bool) -> Bool {
+  edit editor = state.editor
+  if step_for(key) is some(step) {
+    if has_shift and not editor.has_unfinished_edit() {
+      editor.draw_by(step)
+    } else {
+      editor.move_by(step)
+    }
+
+    return true
+  }
+
+  match key {
+    :char(' ') => if editor.has_unfinished_edit() { editor.finish() } else { editor.toggle_pen() }
+    :char('1') => editor.start_bond(:single)
+    :char('2') => editor.start_bond(:double)
+    :char('3') => editor.start_bond(:triple)
+    :char('0') => editor.start_bond(none)
+    :char('x') | :delete | :backspace => editor.erase_atom()
+    :char('X') => editor.erase_molecule()
+    :char('u') => if editor.has_unfinished_edit() { editor.cancel() } else { editor.undo() }
+    :char('U') => editor.redo()
+    :enter => editor.finish()
+    :escape => editor.cancel()
+    :tab => editor.go_to_next_molecule()
+    :char('m') => toggle_numbers(edit state)
+    :char('q') => ui.quit()
+    else => editor.place(element_for(key) else return false)
+  }
+
+  true
+}
+
+fn toggle_numbers(edit state: App) {
+  state.shows_numbers = not state.shows_numbers
+  if state.shows_numbers {
+    state.notice = "In duplicates, atoms that match have the same number. Press m to hide them."
+  }
+}

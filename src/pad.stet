@@ -1,0 +1,68 @@
+// Paints the part of the screen that the user draws on.
+import extra/tui { Frame, Style }
+import ./app { App }
+import ./drawings { Atom }
+import ./grid { Point }
+import ./labels { label }
+import ./pictures { Picture }
+import ./surveys { Survey }
+
+const faint = Style { dim: true }
+
+pub fn paint(state: App, columns: Size, rows: Size) -> Frame {
+  editor = state.editor
+  var picture = Picture(columns, rows, state.corner)
+  draw_grid(edit picture)
+  picture.draw_bonds(editor.shown.value, Style {})
+  draw_names(edit picture, editor.survey.value)
+  picture.write(editor.cursor, "+", Style { reverse: true })
+
+  // The atoms go last, so that nothing can hide a mark.
+  for point, atom in editor.shown.atoms {
+    if picture.window.has(point) {
+      picture.write(point, text_of(state, point, atom), style_of(state, point, atom))
+    }
+  }
+
+  picture.frame
+}
+
+fn draw_grid(edit picture: Picture) {
+  window = picture.window
+  for y in window.top..=window.bottom {
+    for x in window.left..=window.right { picture.write(Point(x, y), "·", faint) }
+  }
+}
+
+// A molecule's name goes above the first atom in its top row.
+fn draw_names(edit picture: Picture, survey: Survey) {
+  for index, molecule in survey.molecules {
+    points = molecule.drawing.atoms.keys()
+    top = points.min_by(point => (point.y, point.x)) else panic("a molecule has an atom")
+    if not picture.window.has(top) { continue }
+    (column, row) = picture.cell_of(top)
+    picture.frame.put(column, row - 1, surveys.name(index), Style { color: :cyan })
+  }
+}
+
+fn text_of(state: App, point: Point, atom: Atom) -> Text {
+  if state.shows_numbers and state.editor.survey.roles.get(point) is some(role) {
+    return if atom.is_overloaded() {
+      "{label(atom)}{role.number}"
+    } else {
+      "{atom.element.symbol}{role.number}"
+    }
+  }
+
+  label(atom)
+}
+
+// The atoms that match the one at the cursor are underlined.
+fn style_of(state: App, point: Point, atom: Atom) -> Style {
+  editor = state.editor
+  roles = editor.survey.roles
+  underline = roles.has(point) and roles.get(point) == roles.get(editor.cursor)
+  style = Style { ..pictures.style_of(atom), underline, reverse: point == editor.cursor }
+  is_unfinished = not editor.drawing().atoms.has(point)
+  if is_unfinished and not atom.is_overloaded() { Style { ..style, color: :cyan } } else { style }
+}
