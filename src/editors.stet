@@ -2,14 +2,16 @@
 // screen.
 import ./drawings { Drawing, Order }
 import ./elements { Element }
-import ./grid { Point }
+import ./grid { Orientation, Point }
 import ./histories { History }
+import ./rings { Ring }
 import ./surveys { Survey }
 
 pub type Tool =
   | pointer
   | pen                  // Each move draws a bond.
   | bond(Point, Order?)  // A bond stretches from this point to the cursor. With none, it's removed.
+  | ring(Ring)           // A ring follows the cursor.
 
 pub table Refusal | message: Str {
   no_atom         | "There's no atom here."
@@ -26,6 +28,7 @@ pub type Editor {
   pub readonly shown: Frozen<Drawing>,
   pub readonly survey: Frozen<Survey>,
   history: History,
+  orientation: Orientation = Orientation {},  // The way that the ring faces.
 }
 
 pub fn Editor.new(take drawing: Drawing) -> Editor {
@@ -79,6 +82,16 @@ pub fn Editor.start_bond(edit self, order: Order?) {
   @pick(:bond(@cursor, order))
 }
 
+pub fn Editor.choose_ring(edit self, ring: Ring) {
+  if @tool is :bond(_, _) { @finish() }
+  @pick(:ring(ring))
+}
+
+pub fn Editor.reorient(edit self, turn: Orientation) {
+  @orientation = @orientation.followed_by(turn)
+  @refresh()
+}
+
 // If a bond is being stretched, it ends at this atom.
 pub fn Editor.place(edit self, element: Element) {
   point = @cursor
@@ -119,6 +132,7 @@ fn Editor.atom_at_cursor(self) -> Point {
 
 fn Editor.pick(edit self, take tool: Tool) {
   @tool = tool
+  @orientation = Orientation {}
   @refresh()
 }
 
@@ -148,6 +162,7 @@ fn Editor.preview(self) -> Drawing {
     :bond(from, none) => {
       if drawing.order_between(from, @cursor) is not none { drawing.set_bond(from, @cursor, none) }
     }
+    :ring(ring) => ring.stamp(edit drawing, @cursor, @orientation)
   }
 
   drawing

@@ -52,3 +52,17 @@ pub const sheet = Bounds {
   right: 1_000_000_000,
   bottom: 1_000_000_000,
 }
+
+// A way to turn or mirror a shape, given by what becomes of a step right and a step down.
+pub data Orientation { right: Point = Point { x: 1, y: 0 }, down: Point = Point { x: 0, y: 1 } }
+
+pub fn Orientation.apply(self, offset: Point) -> Point {
+  Point(offset.x * @right.x + offset.y * @down.x, offset.x * @right.y + offset.y * @down.y)
+}
+
+pub fn Orientation.followed_by(self, next: Orientation) -> Orientation {
+  Orientation { right: next.apply(@right), down: next.apply(@down) }
+}
+
+pub const quarter_turn = Orientation { right: Point(0, 1), down: Point(-1, 0) }
+pub const mirror = Orientation { right: Point(-1, 0) }

@@ -5,6 +5,7 @@ import ./app { App }
 import ./editors { Tool }
 import ./elements { Element }
 import ./grid { Point }
+import ./rings { Ring }
 
 table element_for(key: Key) -> Element? {
   :char('c') => :carbon
@@ -30,10 +31,11 @@ table step_for(key: Key) -> Point? {
 
 // Each hint is a key, a space and what the key does.
 pub table hints(tool: Tool) -> Str {
-  :pointer          => "arrows move|c,n,o… atom|Space pen|1,2,3 bond|x erase|u undo|m match|q quit"
+  :pointer          => "arrows move|c,n,o… atom|Space pen|1,2,3 bond|r ring|x erase|u undo|m match|q quit"
   :pen              => "arrows draw a chain|c,n,o… change this atom|Space lift the pen"
   :bond(_, some(_)) => "arrows stretch the bond|Enter finish|c,n,o… end at that atom|1,2,3 finish and start another|Esc cancel"
   :bond(_, none)    => "arrows go to the bond's other end|Enter remove it|Esc cancel"
+  :ring(_)          => "3-8,b choose a ring|arrows move|t turn|T mirror|Enter stamp|Esc cancel"
 }
 
 // Returns false for an event that isn't ours, such as Ctrl-C.
@@ -60,12 +62,21 @@ fn press(edit state: App, key: Key, has_shift: Bool) -> Bool {
     return true
   }
 
+  if editor.tool is :ring(_)
+      and Ring.all.first_where(ring => key == :char(ring.key)) is some(chosen) {
+    editor.choose_ring(chosen)
+    return true
+  }
+
   match key {
     :char(' ') => if editor.has_unfinished_edit() { editor.finish() } else { editor.toggle_pen() }
     :char('1') => editor.start_bond(:single)
     :char('2') => editor.start_bond(:double)
     :char('3') => editor.start_bond(:triple)
     :char('0') => editor.start_bond(none)
+    :char('r') => editor.choose_ring(:cyclohexane)
+    :char('t') => editor.reorient(grid.quarter_turn)
+    :char('T') => editor.reorient(grid.mirror)
     :char('x') | :delete | :backspace => editor.erase_atom()
     :char('X') => editor.erase_molecule()
     :char('u') => if editor.has_unfinished_edit() { editor.cancel() } else { editor.undo() }

@@ -6,6 +6,7 @@ import ./editors { Editor }
 import ./keys
 import ./pad
 import ./pictures { warning }
+import ./rings { Ring }
 import ./surveys { Molecule }
 
 const sidebar_width = 30
@@ -22,6 +23,7 @@ pub fn show(edit state: App) {
 
     ui.column(width: :fixed(sidebar_width), () => {
       molecule_list(edit state)
+      if state.editor.tool is :ring(chosen) { ring_palette(chosen) }
       overload_count(state.editor)
     })
   })
@@ -65,6 +67,15 @@ fn molecule_row(index: Size, molecule: Molecule) {
   if molecule.is_overloaded() {
     ui.label("   ! too many bonds", style: Style { color: :red })
   }
+}
+
+fn ring_palette(chosen: Ring) {
+  ui.panel(
+    "Rings",
+    () => for ring in Ring.all {
+      ui.label("{ring.key} {ring.name}", style: Style { reverse: ring == chosen })
+    },
+  )
 }
 
 // This covers atoms that are scrolled out of sight.

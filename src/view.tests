@@ -33,6 +33,15 @@ test "digits draw bonds, and letters place atoms" {
 
 test "Shift and an arrow draw one bond" { expect screen_after("\x1b[1;2C→").contains("#1 C₂H₆") }
 
+test "r opens the palette, and a ring can be chosen, turned and stamped" {
+  expect screen_after("r").contains("5 cyclopentane") and screen_after("r").contains("#1 C₆H₁₂")
+  expect screen_after("r3⎋").contains("0 drawn")
+  expect screen_after("r3⏎").contains("CH₂───────CH₂") and not screen_after("r3t⏎").contains("─CH₂")
+
+  phenol = screen_after("o1→rb⏎")
+  expect phenol.contains("#1 C₆H₆O") and not phenol.contains("Rings")
+}
+
 test "every element has a key" {
   var state = App(Drawing())
   _ = typed(edit state, "c→h→n→o→s→p→f→l→b→i")
