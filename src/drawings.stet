@@ -109,6 +109,19 @@ pub fn Drawing.erase(edit self, point: Point) {
   @atoms.retain((other, _) => other != point)
 }
 
+// Returns the same atoms and bonds at other points, or none if two atoms would land on one point.
+pub fn Drawing.rearranged(self, destination: fn(Point) -> Point) -> Drawing? {
+  var moved = Drawing()
+  for point, atom in @atoms { moved.place(destination(point), atom.element) }
+  if moved.atoms.size < @atoms.size { return none }
+
+  for bond in @bonds() {
+    moved.set_bond(destination(bond.from), destination(bond.to), bond.order)
+  }
+
+  moved
+}
+
 // Returns the atom at `start` and all that are bonded to it, directly or through others.
 pub fn Drawing.molecule_at(self, start: Point) -> Drawing {
   require @atoms.has(start)

@@ -9,12 +9,14 @@ import ./surveys { Survey }
 
 pub type Tool =
   | pointer
-  | pen                  // Each move draws a bond.
+  | pen  // Each move draws a bond.
   | bond(Point, Order?)  // A bond stretches from this point to the cursor. With none, it's removed.
-  | ring(Ring)           // A ring follows the cursor.
+  | ring(Ring)  // A ring follows the cursor.
+  | carry(Point, Set<Point>)  // These atoms follow the cursor, which grabbed them at this point.
 
 pub table Refusal | message: Str {
   no_atom         | "There's no atom here."
+  no_room         | "There's no room to turn it here."
   off_the_sheet   | "That's past the edge of the sheet."
   nothing_to_undo | "There's nothing to undo."
   nothing_to_redo | "There's nothing to redo."
@@ -28,7 +30,7 @@ pub type Editor {
   pub readonly shown: Frozen<Drawing>,
   pub readonly survey: Frozen<Survey>,
   history: History,
-  orientation: Orientation = Orientation {},  // The way that the ring faces.
+  orientation: Orientation = Orientation {},  // How the ring or the carried atoms are turned.
 }
 
 pub fn Editor.new(take drawing: Drawing) -> Editor {
@@ -46,6 +48,9 @@ pub fn Editor.has_unfinished_edit(self) -> Bool { @tool is not :pointer | :pen }
 pub fn Editor.move_by(edit self, step: Point) {
   if @tool is :pen { return @draw_by(step) }
   @cursor = @cursor.plus(step)
+
+  // Atoms that are being carried hop over any that are in their way.
+  while @tool is :carry(_, _) and @preview() is none { @cursor = @cursor.plus(step) }
   @refresh()
 }
 
@@ -68,6 +73,7 @@ pub fn Editor.go_to_next_molecule(edit self) {
 }
 
 pub fn Editor.go_to_molecule(edit self, index: Size) {
+  if @tool is :carry(_, _) { return }
   @cursor = @survey.molecules[index].drawing.atoms.key_at(0)
   @refresh()
 }
@@ -78,17 +84,35 @@ pub fn Editor.toggle_pen(edit self) {
 
 // If a bond is being stretched, it's finished first, so that a chain takes one key for each bond.
 pub fn Editor.start_bond(edit self, order: Order?) {
-  if @tool is :bond(_, _) { @finish() }
+  @finish()
   @pick(:bond(@cursor, order))
 }
 
 pub fn Editor.choose_ring(edit self, ring: Ring) {
-  if @tool is :bond(_, _) { @finish() }
+  if @tool is not :ring(_) { @finish() }
   @pick(:ring(ring))
 }
 
+pub fn Editor.grab_atom(edit self) {
+  point = @atom_at_cursor()
+  @finish()
+  @pick(:carry(point, Set.of([point])))
+}
+
+pub fn Editor.grab_molecule(edit self) {
+  point = @atom_at_cursor()
+  @finish()
+  @pick(:carry(point, Set.of(@shown.molecule_at(point).atoms.keys())))
+}
+
 pub fn Editor.reorient(edit self, turn: Orientation) {
-  @orientation = @orientation.followed_by(turn)
+  before = @orientation
+  @orientation = before.followed_by(turn)
+  if @preview() is none {
+    @orientation = before
+    fail Refusal.no_room
+  }
+
   @refresh()
 }
 
@@ -148,13 +172,14 @@ fn Editor.change(edit self, apply: fn(edit Drawing)) {
 }
 
 fn Editor.refresh(edit self) {
-  next = @preview()
+  next = @preview() else panic("carried atoms never rest on others")
   if next == @shown.value { return }
   @survey = Frozen.of(Survey(next))
   @shown = Frozen.of(next)
 }
 
-fn Editor.preview(self) -> Drawing {
+// Returns none if carried atoms would land on others.
+fn Editor.preview(self) -> Drawing? {
   var drawing: Drawing = @drawing()
   match @tool {
     :pointer | :pen => {}
@@ -163,6 +188,9 @@ fn Editor.preview(self) -> Drawing {
       if drawing.order_between(from, @cursor) is not none { drawing.set_bond(from, @cursor, none) }
     }
     :ring(ring) => ring.stamp(edit drawing, @cursor, @orientation)
+    :carry(grabbed, points) => return drawing.rearranged(point => {
+      if points.has(point) { @cursor.plus(@orientation.apply(point.minus(grabbed))) } else { point }
+    })
   }
 
   drawing

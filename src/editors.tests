@@ -66,3 +66,40 @@ test "nothing is drawn past the edge of the sheet" {
   expect editor.draw_by(Point(0, 1)) fails :off_the_sheet
   expect editor.drawing().atoms.size == 1
 }
+
+test "a carried molecule hops over another, and doesn't turn into one" {
+  var editor = Editor(smiles("CC.O"))
+  editor.grab_molecule()
+  editor.move_by(right)
+  expect editor.cursor == Point(3, 0)
+  expect editor.reorient(grid.mirror) fails :no_room
+
+  editor.finish()
+  expect editor.drawing().atoms.keys() == [Point(3, 0), Point(4, 0), Point(2, 0)]
+}
+
+type Direction = Int where 0 <= it < 4
+type Motion = step(Direction) | grab_atom | grab_molecule | turn | mirror | put_down | next
+
+test "no amount of bending, turning or moving changes a molecule" (motions: List<Motion>) {
+  var editor = Editor(smiles("CC(C)C=O.CCCC=O.O=CC(C)C"))
+  for motion in motions {
+    {
+      match motion {
+        :step(direction) => editor.move_by([left, right, Point(0, 1), Point(0, -1)][direction])
+        :grab_atom => editor.grab_atom()
+        :grab_molecule => editor.grab_molecule()
+        :turn => editor.reorient(grid.quarter_turn)
+        :mirror => editor.reorient(grid.mirror)
+        :put_down => editor.finish()
+        :next => editor.go_to_next_molecule()
+      }
+    } catch refusal {
+      expect refusal is :no_atom | :no_room
+    }
+
+    expect editor.survey.molecules.map(molecule => molecule.likeness.text())
+      == ["", "isomer of #1", "same as #1"]
+    expect editor.survey.molecules[0].formula.text() == "C₄H₈O"
+  }
+}

@@ -2,7 +2,7 @@
 import extra/term_ui as ui
 import extra/tui { Event, Key }
 import ./app { App }
-import ./editors { Tool }
+import ./editors { Editor, Tool }
 import ./elements { Element }
 import ./grid { Point }
 import ./rings { Ring }
@@ -31,11 +31,12 @@ table step_for(key: Key) -> Point? {
 
 // Each hint is a key, a space and what the key does.
 pub table hints(tool: Tool) -> Str {
-  :pointer          => "arrows move|c,n,o… atom|Space pen|1,2,3 bond|r ring|x erase|u undo|m match|q quit"
+  :pointer          => "arrows move|c,n,o… atom|Space pen|1,2,3 bond|r ring|g,G move atom, molecule|x erase|u undo|m match|q quit"
   :pen              => "arrows draw a chain|c,n,o… change this atom|Space lift the pen"
   :bond(_, some(_)) => "arrows stretch the bond|Enter finish|c,n,o… end at that atom|1,2,3 finish and start another|Esc cancel"
   :bond(_, none)    => "arrows go to the bond's other end|Enter remove it|Esc cancel"
   :ring(_)          => "3-8,b choose a ring|arrows move|t turn|T mirror|Enter stamp|Esc cancel"
+  :carry(_, _)      => "arrows move|t turn|T mirror|Enter put down|Esc cancel"
 }
 
 // Returns false for an event that isn't ours, such as Ctrl-C.
@@ -62,31 +63,42 @@ fn press(edit state: App, key: Key, has_shift: Bool) -> Bool {
     return true
   }
 
-  if editor.tool is :ring(_)
-      and Ring.all.first_where(ring => key == :char(ring.key)) is some(chosen) {
-    editor.choose_ring(chosen)
-    return true
-  }
+  if editor.has_unfinished_edit() and steer_tool(edit editor, key) { return true }
 
   match key {
-    :char(' ') => if editor.has_unfinished_edit() { editor.finish() } else { editor.toggle_pen() }
+    :char(' ') => editor.toggle_pen()
     :char('1') => editor.start_bond(:single)
     :char('2') => editor.start_bond(:double)
     :char('3') => editor.start_bond(:triple)
     :char('0') => editor.start_bond(none)
     :char('r') => editor.choose_ring(:cyclohexane)
-    :char('t') => editor.reorient(grid.quarter_turn)
-    :char('T') => editor.reorient(grid.mirror)
+    :char('g') => editor.grab_atom()
+    :char('G') => editor.grab_molecule()
     :char('x') | :delete | :backspace => editor.erase_atom()
     :char('X') => editor.erase_molecule()
-    :char('u') => if editor.has_unfinished_edit() { editor.cancel() } else { editor.undo() }
+    :char('u') => editor.undo()
     :char('U') => editor.redo()
-    :enter => editor.finish()
-    :escape => editor.cancel()
+    :enter | :escape => editor.cancel()
     :tab => editor.go_to_next_molecule()
     :char('m') => toggle_numbers(edit state)
     :char('q') => ui.quit()
     else => editor.place(element_for(key) else return false)
+  }
+
+  true
+}
+
+// Handles the keys that have another meaning during an unfinished edit.
+fn steer_tool(edit editor: Editor, key: Key) -> Bool {
+  match key {
+    :enter | :char(' ') | :char('g') | :char('G') => editor.finish()
+    :escape | :backspace | :delete | :char('x') | :char('X') | :char('u') => editor.cancel()
+    :char('t') => editor.reorient(grid.quarter_turn)
+    :char('T') => editor.reorient(grid.mirror)
+    :char(char) if editor.tool is :ring(_) => {
+      editor.choose_ring(Ring.all.first_where(ring => ring.key == char) else return false)
+    }
+    else => return false
   }
 
   true

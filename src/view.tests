@@ -80,3 +80,51 @@ test "a refusal is shown until the next key" {
   expect screen_after("x").contains("There's no atom here.")
   expect not screen_after("x→").contains("There's no atom here.")
 }
+
+test "g bends a molecule and G moves it" {
+  expect screen_after("g←⏎", start: "CO").contains("CH₃───────OH")
+  expect screen_after("GT⏎", start: "CO").contains("OH───CH₃")
+}
+
+const all_keys: List<Char> = "←→↑↓←→↑↓⏎⏎⎋\t chofs01235brtTgGxXuUm".char_list()
+
+fn script_of(choices: [u8]) -> Text {
+  choices.map(choice => "{all_keys[choice % all_keys.size]}").join("")
+}
+
+type Choices = List<u8> where it.size <= 60
+
+test "whatever is typed, each overloaded atom in sight is marked, and no other" (choices: Choices) {
+  var state = App(smiles("CC(=O)C=N"))
+  lines = typed(edit state, script_of(choices)).text().lines().map(line => line.char_list())
+  picture = pictures.Picture(80 - sidebar_width - 2, 19, state.corner)
+  bonds = state.editor.shown.bonds()
+  for point, atom in state.editor.shown.atoms {
+    if not picture.window.has(point) { continue }
+    count = bonds.sum(bond => if [bond.from, bond.to].has(point) { bond.order.lines } else { 0 })
+    (column, row) = picture.cell_of(point)
+    after_symbol = lines[1 + row][1 + column + atom.element.symbol.size]
+    expect (after_symbol == '!') == (count > atom.element.max_bonds)
+  }
+}
+
+test "whatever is typed can be undone and redone" (choices: Choices) {
+  var state = App(smiles("CCO"))
+  _ = typed(edit state, script_of(choices))
+  drawn: Drawing = state.editor.drawing()
+
+  var steps = 0
+  loop {
+    state.editor.undo() catch _ { break }
+    steps += 1
+  }
+
+  expect state.editor.drawing() == smiles("CCO")
+  for _ in 0..steps { state.editor.redo() }
+  expect state.editor.drawing() == drawn
+}
+
+test "a screen of any size can be drawn" {
+  var state = App(smiles("C1CFC1"))
+  expect typed(edit state, "→r", (each(1, 2, 31, 38, 300), each(1, 4, 7, 90))) succeeds
+}
