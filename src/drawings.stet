@@ -1,4 +1,5 @@
 // A drawing is the atoms on the grid and the bonds between them. It may hold many molecules.
+import json { Json }
 import ./elements { Element }
 import ./grid { Point }
 
@@ -7,6 +8,8 @@ pub table Order | lines: Size {
   double        | 2
   triple        | 3
 }
+
+pub Order is Json
 
 // `bonds` is keyed by the point at each bond's other end.
 pub data Atom { element: Element, bonds: Map<Point, Order> = Map() }
@@ -35,6 +38,10 @@ pub fn Drawing.new() -> Drawing { Drawing {} }
 pub fn Drawing.element_at(self, point: Point) -> Element? { @atoms.get(point)?.element }
 
 pub fn Drawing.order_between(self, from: Point, to: Point) -> Order? { order_in(@atoms, from, to) }
+
+pub fn Drawing.index_of(self, point: Point) -> Size {
+  @atoms.position(point) else panic("there's an atom at that point")
+}
 
 // Lists each bond once.
 pub fn Drawing.bonds(self) -> List<Bond> {

@@ -1,5 +1,6 @@
 // The element table, and the two rules that follow from it: how many hydrogens an atom gets, and
 // when it has too many bonds.
+import json { Json }
 
 // An element's valences go up in twos from its usual number of bonds to its greatest, so sulfur's
 // are 2, 4 and 6. Charged atoms aren't covered.
@@ -15,6 +16,8 @@ pub table Element | symbol: Str | usual_bonds: Size | max_bonds: Size {
   bromine         | "Br"        | 1                 | 1
   iodine          | "I"         | 1                 | 1
 }
+
+pub Element is Json
 
 pub spec fn Element.has_valence(self, bonds: Int) -> Bool {
   @usual_bonds <= bonds <= @max_bonds and (bonds - @usual_bonds) % 2 == 0

@@ -21,7 +21,7 @@ data Neighbor { index: Size, order: Order }
 pub fn Shape.new(molecule: Drawing) -> Shape {
   skeleton = without_redundant_hydrogens(molecule)
   neighbors = skeleton.atoms.map((_, atom) => atom.bonds.map((point, order) => {
-    Neighbor { index: skeleton.atoms.position(point) else panic("a bond ends at an atom"), order }
+    Neighbor { index: skeleton.index_of(point), order }
   }))
 
   colors = refined(neighbors, skeleton.atoms.map((_, atom) => Color(Int(atom.element))))
