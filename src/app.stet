@@ -7,6 +7,7 @@ pub data App {
   editor: Editor,
   corner: Point,                // The point at the top left of the pad.
   selected: Size = 0,           // The molecule that's selected in the list.
+  save_problem: Text? = none,   // This is shown until a save works.
   notice: Text = "",            // This is shown until the next key.
   shows_numbers: Bool = false,  // Whether the atoms of duplicates are numbered to match.
 }

@@ -1,27 +1,58 @@
-// molsketch
+// molsketch [FILE]
 //
-// Shows a screen on the terminal until the user quits.
+// A sketch pad for molecules. The drawing is saved in FILE as it changes.
 import cli
 import io
 import screen_io { ScreenIo }
 import terminal
 import extra/term_ui as ui
 import ./app { App }
-import ./drawings { Drawing }
+import ./documents
+import ./sketch_files { SketchFile }
 import ./view
 
 // Draws molecules, fills in their hydrogens and finds duplicates.
-data Options is cli.Cli {}
+data Options {
+  file: cli.File?,  // where the sketch is kept (default: sketch.json)
+}
+
+Options is cli.Cli { file as "FILE" }
 
 // How long the program has to finish after a signal such as SIGTERM.
 const time_to_stop = 5s
+const save_interval = 500ms
 
-// Takes over the terminal, runs the view until it ends, and then puts the terminal back.
-fn run_on_screen(edit app: App) -> ui.Ending {
+type Failure { message: LogLine }
+type State { app: App, file: SketchFile }
+
+fn autosave(edit state: State) {
+  drawing = state.app.editor.drawing()
+  if not state.file.holds(drawing) and ui.every("save", save_interval) {
+    state.app.save_problem = none
+    state.file.save(drawing) catch e { state.app.save_problem = "{e}" }
+  }
+}
+
+fn save_at_exit(edit state: State) {
+  drawing = state.app.editor.drawing()
+  if state.file.holds(drawing) { return }
+
+  state.file.save(drawing) catch e {
+    rescued = sketch_files.rescue(drawing) catch _ {
+      Console.print(documents.encode_sketch(drawing))
+      fail Failure { message: "can't save the sketch, so it's printed above: {e}" }
+    }
+
+    fail Failure { message: "can't save the sketch, so it's in {rescued.display()} instead: {e}" }
+  }
+}
+
+fn run_on_screen(edit state: State) -> ui.Ending {
   screen_options = ui.Options { uses_mouse: false, uses_alt: false }
   (ending, received) = terminal.full_screen(time_to_stop, screen => with ScreenIo = screen.io() {
-    ui.run(edit app, screen_options, (edit draft, edit provider) => with ui.View = edit provider {
-      view.show(edit draft)
+    ui.run(edit state, screen_options, (edit draft, edit provider) => with ui.View = edit provider {
+      view.show(edit draft.app)
+      autosave(edit draft)
     })
   })
 
@@ -30,16 +61,26 @@ fn run_on_screen(edit app: App) -> ui.Ending {
   ending
 }
 
-fn main() -> u8 {
-  _ = cli.read<Options>("molsketch") catch e { return cli.report(e) }
-  var app = App(Drawing())
-  ending = run_on_screen(edit app) catch e {
-    return io.report(1, "molsketch: can't use the terminal: {e}")
+fn sketch(options: Options) -> u8 {
+  path: Path = if options.file is some(named) { named.path() } else { "sketch.json" }
+  (file, drawing) = sketch_files.open(path) catch e {
+    fail Failure { message: "can't open the sketch: {e}" }
   }
 
-  // Save the user's work however it ended, but act on what they chose only after a quit.
+  var state = State { app: App(drawing), file }
+  ending = run_on_screen(edit state) catch e {
+    save_at_exit(edit state)
+    fail Failure { message: "can't use the terminal: {e}" }
+  }
+
+  save_at_exit(edit state)
   match ending {
     :quit => 0
     :interrupted => 130  // as a shell reports Ctrl-C
   }
+}
+
+fn main() -> u8 {
+  options = cli.read<Options>("molsketch") catch e { return cli.report(e) }
+  sketch(options) catch failure { io.report(1, "molsketch: {failure.message}") }
 }

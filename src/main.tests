@@ -1,38 +1,114 @@
-// These tests run the real main on a fake terminal. Time is simulated, so waiting takes no time.
-import sockets { FakeSignals }
-import system { FakeEnv, FakeLog, FakeStdin, FakeStdout }
-import unix { FakeTerminal }
+// These tests run the real main on a simulated machine, where waiting takes no time.
+import extra/tui
+import server/scenarios {
+  HostProcess, becomes_true, main_host, read_file, run_command, start_command, write_file,
+}
+import ./drawings { Drawing }
+import ./samples { keystrokes, smiles }
 
-with Env = FakeEnv.new(),
-  Log = FakeLog.new(),
-  Signals = FakeSignals.new(),
-  Stdin = FakeStdin { input: [], stays_open: true },
-  Stdout, Console = FakeStdout.new(),
-  Terminal = FakeTerminal.new()
-
-test "q quits, and the terminal is put back" {
-  // If the q were lost, the program would rightly keep running.
-  run_as_written()
-  Stdin.after(1s, "c")
-  Stdin.after(2s, "q")
-  expect main() == 0 and Terminal.mode is :normal
-  expect Stdout.out.contains("CH₄")
+fn screen(program: HostProcess) -> Text {
+  var pane = tui.Pane.new(80, 24, 0)
+  _ = pane.push(program.terminal_output().bytes)
+  pane.frame(0).text()
 }
 
-test "Ctrl-C isn't a success" {
-  run_as_written()
-  Stdin.after(1s, "\x03")
-  expect main() == 130
+// Types the keys, and waits for the screen to show the text.
+fn press(program: HostProcess, script: Str, expected: Str) {
+  program.type_text(keystrokes(script))
+  _ = becomes_true(2s, () => screen(program).contains(expected))
+  expect screen(program).contains(expected)
 }
 
-test "the terminal is put back after SIGTERM" {
-  run_as_written()  // If the signal were lost, the program would rightly keep running.
-  Signals.after(1s, :term)
-  _ = main()
-  expect Terminal.mode is :normal and Signals.exit_signal == :term
+fn start(arguments: Str) -> HostProcess {
+  program = start_command(arguments, has_terminal: true)
+  press(program, "", "drawn")
+  program
 }
 
-test "it says so if there's no terminal" {
-  Terminal.attached = false
-  expect main() == 1 and Log.lines.any(line => line.contains("can't use the terminal"))
+fn quit(program: HostProcess, exit_code: Int = 0) {
+  program.type_text("q")
+  expect program.wait_for_exit(2s) == exit_code
+}
+
+fn sketch_in(path: Str) -> Drawing? { documents.decode_sketch(try read_file(path)) }
+
+test "a sketch is saved on quitting, and comes back" with scenarios {
+  scenarios.run(main, autostart: false, () => {
+    first = start("")
+    press(first, "1→o", "CH₃──OH")
+    quit(first)
+    expect sketch_in("sketch.json") == smiles("CO")
+
+    second = start("")
+    press(second, "", "CH₃──OH")
+    quit(second)
+  })
+}
+
+test "Ctrl-C or a signal saves the last edit, and puts the terminal back" with scenarios {
+  scenarios.run(main, autostart: false, () => {
+    program = start("work.json")
+    press(program, "n", "NH₃")
+    if each(true, false) {
+      program.signal(:term)
+      expect program.wait_for_exit(2s) == 143
+    } else {
+      program.type_text("\x03")
+      expect program.wait_for_exit(2s) == 130
+    }
+
+    expect program.terminal_output().contains("\x1b[?1049l")
+    expect sketch_in("work.json") == smiles("N")
+  })
+}
+
+test "two windows on one file don't overwrite each other's work" with scenarios {
+  scenarios.run(main, autostart: false, () => {
+    write_file("rescued-1.json", "taken")
+    (first, second) = (start("work.json"), start("work.json"))
+    press(first, "n", "NH₃")
+    expect becomes_true(1s, () => read_file("work.json") is not none)
+    press(second, "o", "Not saved: another program has changed the file")
+    quit(first)
+    quit(second, exit_code: 1)
+    expect sketch_in("work.json") == smiles("N") and sketch_in("rescued-2.json") == smiles("O")
+  })
+}
+
+test "a full disk is reported, and the save is tried again" with scenarios {
+  scenarios.run(main, autostart: false, () => {
+    program = start("work.json")
+    main_host().edit_disk(disk => disk.free_bytes = 0)
+    press(program, "c", "Not saved")
+    main_host().edit_disk(disk => disk.free_bytes = 1_000_000)
+    expect becomes_true(2s, () => not screen(program).contains("Not saved"))
+    expect sketch_in("work.json") == smiles("C")
+    quit(program)
+  })
+}
+
+test "a sketch that can't be saved anywhere is printed" with scenarios {
+  scenarios.run(main, autostart: false, () => {
+    program = start("work.json")
+    main_host().edit_disk(disk => disk.free_bytes = 0)
+    press(program, "c", "Not saved")
+    quit(program, exit_code: 1)
+    expect program.terminal_output().contains(documents.encode_sketch(smiles("C")).trim())
+  })
+}
+
+test "a file that isn't a sketch is left alone" with scenarios {
+  scenarios.run(main, autostart: false, () => {
+    write_file("essay.txt", "My essay")
+    result = run_command("essay.txt")
+    expect result.exit_code == 1 and result.stderr.contains("can't open the sketch")
+    expect read_file("essay.txt") == "My essay"
+  })
+}
+
+test "it says so if there's no terminal" with scenarios {
+  scenarios.run(main, autostart: false, () => {
+    result = run_command("")
+    expect result.exit_code == 1 and result.stderr.contains("can't use the terminal")
+  })
 }

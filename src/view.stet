@@ -28,6 +28,7 @@ pub fn show(edit state: App) {
     })
   })
 
+  if state.save_problem is some(problem) { ui.text("Not saved: {problem}", style: warning) }
   status_line(state)
   hint_lines(state.editor)
 }

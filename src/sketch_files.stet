@@ -1,0 +1,59 @@
+// The file that the user's sketch is kept in.
+import io
+import ./documents
+import ./drawings { Drawing }
+
+// `known` has all that the file may hold without anyone else having changed it: what was last read
+// or saved, and what was sent by each save since then, because one that fails may still have
+// worked.
+pub type SketchFile { pub readonly path: Path, saved: Frozen<Drawing>?, known: List<List<u8>> }
+
+pub type ChangedElsewhere {}
+
+pub ChangedElsewhere is Shown {
+  fn text(self) -> LogLine { "another program has changed the file" }
+}
+
+// A missing file is an empty sketch, and isn't created until something is drawn.
+pub fn open(path: Path) -> (SketchFile, Drawing) {
+  contents = io.read(path) catch io.Error { reason: :missing, .. } {
+    return (SketchFile { path, saved: Frozen.of(Drawing()), known: [] }, Drawing())
+  }
+
+  drawing = documents.decode_sketch(contents)
+  (SketchFile { path, saved: Frozen.of(drawing), known: [contents] }, drawing)
+}
+
+pub fn SketchFile.holds(self, drawing: Drawing) -> Bool {
+  @saved is some(saved) and saved.value == drawing
+}
+
+pub fn SketchFile.save(edit self, drawing: Drawing) {
+  contents = documents.encode_sketch(drawing).into_bytes()
+  @saved = none
+  io.update(@path, found => {
+    if found is some(bytes) and not @known.any(version => version == bytes) {
+      fail ChangedElsewhere {}
+    }
+
+    @known.push_unique(contents)
+    contents
+  })
+
+  @known = [contents]
+  @saved = Frozen.of(drawing)
+}
+
+// Saves a drawing under a new name in the working folder, for when its own file can't be used.
+pub fn rescue(drawing: Drawing) -> Path {
+  var number = 1
+  loop {
+    path: Path = "./rescued-{number}.json"
+    io.save_new(path, documents.encode_sketch(drawing)) catch io.Error { reason: :exists, .. } {
+      number += 1
+      continue
+    }
+
+    return path
+  }
+}

@@ -1,0 +1,26 @@
+import system { FakeDisk }
+import ./samples { smiles }
+
+with Fs, Disk, FileInfo, FileControl = FakeDisk.new()
+
+test "a power cut during a save leaves the old sketch or the new one" {
+  var file = open("work.json").0
+  file.save(smiles("C"))
+  Disk.power_loss_after = each(0..10)
+  file.save(smiles("CO")) catch _ {}
+  Disk.restart(each(0..10))
+
+  found = open("work.json").1
+  expect found == smiles("CO") or (found == smiles("C") and not file.holds(smiles("CO")))
+}
+
+test "a save that fails at any step isn't later mistaken for another program's" {
+  var file = open("work.json").0
+  file.save(smiles("C"))
+  Fs.failing_changes = [each(0..10)]
+  file.save(smiles("CO")) catch _ { expect not file.holds(smiles("C")) }
+
+  Fs.failing_changes = []
+  file.save(smiles("CN"))
+  expect open("work.json").1 == smiles("CN")
+}
