@@ -1,10 +1,13 @@
 // The state of the interface.
 import ./drawings { Drawing }
 import ./editors { Editor }
+import ./exercises { Exercise }
 import ./grid { Point }
 
 pub data App {
   editor: Editor,
+  exercise: Frozen<Exercise>? = none,
+  answers: List<Size?> = [],    // For each target, the molecule that answers it.
   corner: Point,                // The point at the top left of the pad.
   selected: Size = 0,           // The molecule that's selected in the list.
   save_problem: Text? = none,   // This is shown until a save works.
@@ -15,6 +18,18 @@ pub data App {
 pub fn App.new(take drawing: Drawing) -> App {
   editor = Editor(drawing)
   App { corner: editor.cursor.minus(Point(1, 1)), editor }
+}
+
+pub fn App.start_exercise(edit self, take exercise: Exercise) {
+  @exercise = Frozen.of(exercise)
+  @mark_answers()
+}
+
+// An edit that isn't finished, such as a ring that's still being chosen, doesn't count as drawn.
+pub fn App.mark_answers(edit self) {
+  if @exercise is some(exercise) and not @editor.shows_preview() {
+    @answers = exercise.answers_in(@editor.survey.value)
+  }
 }
 
 // Scrolls as little as possible to show the cursor and, if there's room, the points around it.

@@ -2,10 +2,12 @@
 import json { Json }
 import ./drawings { Drawing, Order }
 import ./elements { Element }
+import ./exercises { Exercise }
 import ./grid { Point }
 
-type Document = sketch(Structure)
+type Document = sketch(Structure) | exercise(SavedExercise)
 
+data SavedExercise { title: Text, targets: Structure }
 data Structure { atoms: List<SavedAtom>, bonds: List<SavedBond> }
 data SavedAtom { element: Element, x: Int, y: Int }
 
@@ -17,11 +19,13 @@ Document is Json {
   is_saved = true
 }
 
-pub table Flaw  | message: LogLine {
-  off_the_sheet | "an atom is past the edge of the sheet"
-  atoms_overlap | "two atoms are at the same point"
-  loose_bond    | "a bond doesn't join two atoms"
-  repeated_bond | "two bonds join the same atoms"
+pub table Flaw    | message: LogLine {
+  not_a_sketch    | "it's an exercise, so name it after --exercise"
+  not_an_exercise | "it's a sketch. To make an exercise, open it and press E"
+  off_the_sheet   | "an atom is past the edge of the sheet"
+  atoms_overlap   | "two atoms are at the same point"
+  loose_bond      | "a bond doesn't join two atoms"
+  repeated_bond   | "two bonds join the same atoms"
 }
 
 pub Flaw is Shown {
@@ -33,6 +37,21 @@ pub fn encode_sketch(drawing: Drawing) -> Text { encode(:sketch(structure_of(dra
 pub fn decode_sketch(bytes: [u8]) -> Drawing {
   match json.decode_saved<Document>(bytes) {
     :sketch(structure) => drawing_of(structure)
+    :exercise(_) => fail Flaw.not_a_sketch
+  }
+}
+
+pub fn encode_exercise(exercise: Exercise) -> Text {
+  encode(:exercise(SavedExercise {
+    title: exercise.title,
+    targets: structure_of(exercise.drawing),
+  }))
+}
+
+pub fn decode_exercise(bytes: [u8]) -> Exercise {
+  match json.decode_saved<Document>(bytes) {
+    :exercise(saved) => Exercise(saved.title, drawing_of(saved.targets))
+    :sketch(_) => fail Flaw.not_an_exercise
   }
 }
 

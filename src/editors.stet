@@ -45,6 +45,8 @@ pub fn Editor.drawing(self) -> read Drawing { @history.current.value }
 
 pub fn Editor.has_unfinished_edit(self) -> Bool { @tool is not :pointer | :pen }
 
+pub fn Editor.shows_preview(self) -> Bool { @shown.value != @drawing() }
+
 pub fn Editor.move_by(edit self, step: Point) {
   if @tool is :pen { return @draw_by(step) }
   @cursor = @cursor.plus(step)

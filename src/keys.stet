@@ -45,10 +45,13 @@ pub fn handle(edit state: App, event: Event) -> Bool {
   if mods is not :plain | :shift { return false }
 
   state.notice.clear()
-  press(edit state, key, mods.has_shift) catch refusal {
+  is_ours = press(edit state, key, mods.has_shift) catch refusal {
     state.notice = refusal.message
     true
   }
+
+  state.mark_answers()
+  is_ours
 }
 
 fn press(edit state: App, key: Key, has_shift: Bool) -> Bool {

@@ -1,4 +1,4 @@
-// molsketch [FILE]
+// molsketch [FILE] [--exercise EXERCISE]
 //
 // A sketch pad for molecules. The drawing is saved in FILE as it changes.
 import cli
@@ -8,15 +8,17 @@ import terminal
 import extra/term_ui as ui
 import ./app { App }
 import ./documents
+import ./exercises { Exercise }
 import ./sketch_files { SketchFile }
 import ./view
 
 // Draws molecules, fills in their hydrogens and finds duplicates.
 data Options {
-  file: cli.File?,  // where the sketch is kept (default: sketch.json)
+  file: cli.File?,      // where the sketch is kept (default: sketch.json)
+  exercise: cli.File?,  // look for the target molecules in this exercise
 }
 
-Options is cli.Cli { file as "FILE" }
+Options is cli.Cli { file as "FILE", exercise as "-e --exercise EXERCISE" }
 
 // How long the program has to finish after a signal such as SIGTERM.
 const time_to_stop = 5s
@@ -61,6 +63,12 @@ fn run_on_screen(edit state: State) -> ui.Ending {
   ending
 }
 
+fn open_exercise(file: cli.File) -> Exercise {
+  documents.decode_exercise(io.read(file.path())) catch e {
+    fail Failure { message: "can't open the exercise: {e}" }
+  }
+}
+
 fn sketch(options: Options) -> u8 {
   path: Path = if options.file is some(named) { named.path() } else { "sketch.json" }
   (file, drawing) = sketch_files.open(path) catch e {
@@ -68,6 +76,8 @@ fn sketch(options: Options) -> u8 {
   }
 
   var state = State { app: App(drawing), file }
+  if options.exercise is some(named) { state.app.start_exercise(open_exercise(named)) }
+
   ending = run_on_screen(edit state) catch e {
     save_at_exit(edit state)
     fail Failure { message: "can't use the terminal: {e}" }

@@ -3,6 +3,7 @@ import extra/term_ui as ui
 import extra/tui { Run, Style }
 import ./app { App }
 import ./editors { Editor }
+import ./exercises { Exercise }
 import ./keys
 import ./pad
 import ./pictures { warning }
@@ -10,6 +11,7 @@ import ./rings { Ring }
 import ./surveys { Molecule }
 
 const sidebar_width = 30
+const success = Style { color: :green, bold: true }
 const accent = Style { color: :cyan }
 
 pub fn show(edit state: App) {
@@ -23,7 +25,12 @@ pub fn show(edit state: App) {
 
     ui.column(width: :fixed(sidebar_width), () => {
       molecule_list(edit state)
-      if state.editor.tool is :ring(chosen) { ring_palette(chosen) }
+      if state.editor.tool is :ring(chosen) {
+        ring_palette(chosen)
+      } else if state.exercise is some(exercise) {
+        target_list(exercise.value, state.answers)
+      }
+
       overload_count(state.editor)
     })
   })
@@ -68,6 +75,38 @@ fn molecule_row(index: Size, molecule: Molecule) {
   if molecule.is_overloaded() {
     ui.label("   ! too many bonds", style: Style { color: :red })
   }
+}
+
+// The student sees only formulas. Isomers share a row, with a tick or a circle for each.
+fn target_list(exercise: Exercise, answers: [Size?]) {
+  var rows = Map<Text, List<Run>>()
+  for index, target in exercise.targets {
+    formula = target.formula.text()
+    mark = match answers[index] {
+      some(answer) => Run { text: " ✓{surveys.name(answer)}", style: success }
+      none => Run { text: " ○" }
+    }
+
+    rows.get_or_insert(formula, [Run { text: formula, style: Style { bold: true } }]).push(mark)
+  }
+
+  found = answers.count(answer => answer is not none)
+  ui.panel(exercise.title, height: :fill, () => {
+    if found == answers.size {
+      ui.label("You've found them all!", style: success)
+    } else {
+      ui.label("Found {found} of {answers.size}")
+    }
+
+    ui.scroll_list(
+      "targets",
+      rows.size,
+      takes_focus: false,
+      row => ui.styled_text(rows.value_at(row)),
+    )
+    if ui.is_pressed(:char('[')) { ui.scroll_by("targets", -1) }
+    if ui.is_pressed(:char(']')) { ui.scroll_by("targets", 1) }
+  })
 }
 
 fn ring_palette(chosen: Ring) {

@@ -81,6 +81,32 @@ test "a refusal is shown until the next key" {
   expect not screen_after("x→").contains("There's no atom here.")
 }
 
+fn exercise_after(script: Str, targets: Str) -> Text {
+  var state = App(Drawing())
+  state.start_exercise(Exercise("Homework", smiles(targets)))
+  typed(edit state, script).text()
+}
+
+test "targets are ticked off as they're drawn, and no longer once they're changed" {
+  expect exercise_after("", "CCO.COC").contains("C₂H₆O ○ ○")
+  expect exercise_after(" →o→", "CCO.COC").contains("C₂H₆O ○ ✓#1")
+  expect exercise_after(" →o→ ↓ →o→", "CCO.COC").contains("Found 1 of 2")
+  expect exercise_after(" →o→ ↓ →→o", "CCO.COC").contains("You've found them all!")
+  expect exercise_after(" →o→→", "CCO.COC").contains("Found 0 of 2")
+}
+
+test "a bond or a ring counts only once it's finished" {
+  expect exercise_after("2→", "C=C").contains("Found 0 of 1")
+  expect exercise_after("r3⎋", "C1CC1").contains("Found 0 of 1")
+  expect exercise_after("r3⏎", "C1CC1").contains("You've found them all!")
+}
+
+test "a long list of targets scrolls" {
+  targets = "C.N.O.S.P.F.Cl.Br.I.CC"
+  expect not exercise_after("", targets).contains("C₂H₆")
+  expect exercise_after(each("]]]", "c]]]"), targets).contains("C₂H₆ ○")
+}
+
 test "g bends a molecule and G moves it" {
   expect screen_after("g←⏎", start: "CO").contains("CH₃───────OH")
   expect screen_after("GT⏎", start: "CO").contains("OH───CH₃")
