@@ -2,15 +2,20 @@
 import ./drawings { Drawing }
 import ./editors { Editor }
 import ./exercises { Exercise }
+import ./exports { Export }
 import ./grid { Point }
+
+pub type Dialog = ask_title(Export) | ask_to_replace(Export)
 
 pub data App {
   editor: Editor,
+  dialog: Dialog? = none,
   exercise: Frozen<Exercise>? = none,
   answers: List<Size?> = [],    // For each target, the molecule that answers it.
   corner: Point,                // The point at the top left of the pad.
   selected: Size = 0,           // The molecule that's selected in the list.
   save_problem: Text? = none,   // This is shown until a save works.
+  title: Text = "",             // What was last typed as an export's title.
   notice: Text = "",            // This is shown until the next key.
   shows_numbers: Bool = false,  // Whether the atoms of duplicates are numbered to match.
 }
@@ -30,6 +35,12 @@ pub fn App.mark_answers(edit self) {
   if @exercise is some(exercise) and not @editor.shows_preview() {
     @answers = exercise.answers_in(@editor.survey.value)
   }
+}
+
+// What's on the screen is what the user expects to export, so an unfinished edit is kept.
+pub fn App.open_export(edit self, export: Export) {
+  @editor.finish()
+  @dialog = :ask_title(export)
 }
 
 // Scrolls as little as possible to show the cursor and, if there's room, the points around it.

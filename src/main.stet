@@ -7,6 +7,7 @@ import screen_io { ScreenIo }
 import terminal
 import extra/term_ui as ui
 import ./app { App }
+import ./dialogs
 import ./documents
 import ./exercises { Exercise }
 import ./sketch_files { SketchFile }
@@ -54,6 +55,7 @@ fn run_on_screen(edit state: State) -> ui.Ending {
   (ending, received) = terminal.full_screen(time_to_stop, screen => with ScreenIo = screen.io() {
     ui.run(edit state, screen_options, (edit draft, edit provider) => with ui.View = edit provider {
       view.show(edit draft.app)
+      dialogs.show(edit draft.app, draft.file.path)
       autosave(edit draft)
     })
   })

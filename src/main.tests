@@ -112,3 +112,51 @@ test "it says so if there's no terminal" with scenarios {
     expect result.exit_code == 1 and result.stderr.contains("can't use the terminal")
   })
 }
+
+test "a teacher saves an exercise, and a student solves it" with scenarios {
+  scenarios.run(main, autostart: false, () => {
+    teacher = start("key.json")
+    press(teacher, " →→→ ↓↓ ←↓↑←EButanes⏎", "Saved Butanes.exercise.json.")
+    quit(teacher)
+    handed_out = read_file("Butanes.exercise.json")
+
+    student = start("mine.json --exercise Butanes.exercise.json")
+    press(student, "", "C₄H₁₀ ○ ○")
+    press(student, " ↓→↓ →→", "Found 1 of 2")
+    press(student, " →↑↓↓", "You've found them all!")
+    quit(student)
+    expect read_file("Butanes.exercise.json") == handed_out
+  })
+}
+
+test "an export replaces a file only after a yes" with scenarios {
+  scenarios.run(main, autostart: false, () => {
+    write_file("quiz.exercise.json", "last year's")
+    program = start("")
+    press(program, "cEquiz⏎", "Replace the file?")
+    press(program, "⏎n", "as an exercise")
+    expect read_file("quiz.exercise.json") == "last year's"
+
+    press(program, "⏎y", "Saved quiz.exercise.json.")
+    expect read_file("quiz.exercise.json")
+      == documents.encode_exercise(Exercise("quiz", smiles("C")))
+    quit(program)
+  })
+}
+
+test "an export that can't be made says why" with scenarios {
+  scenarios.run(main, autostart: false, () => {
+    write_file("own.exercise.json", documents.encode_sketch(smiles("C")))
+    program = start("own.exercise.json")
+    (script, reason) = each(
+      ("E ⏎", "can't be blank"),
+      ("E../up⏎", "have a slash"),
+      ("Eown⏎", "this sketch is kept in"),
+      ("xEnone⏎", "at least one molecule"),
+      ("2→fEwrong⏎", "a target has an atom with too many bonds"),
+    )
+    press(program, script, reason)
+    press(program, "⎋ ", "lift the pen")
+    quit(program)
+  })
+}

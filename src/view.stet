@@ -15,7 +15,7 @@ const success = Style { color: :green, bold: true }
 const accent = Style { color: :cyan }
 
 pub fn show(edit state: App) {
-  ui.intercept_keys(event => keys.handle(edit state, event))
+  ui.intercept_keys(event => state.dialog is none and keys.handle(edit state, event))
 
   ui.row(height: :fill, () => {
     ui.panel("Molecule Sketch Pad", width: :fill, () => ui.canvas((edit frame) => {
