@@ -4,9 +4,12 @@ import io
 import ./documents
 import ./drawings { Drawing }
 import ./exercises { Exercise }
+import ./printouts
+import ./surveys { Survey }
 
 pub table Export | action: Str                           | extension: Str  | advice: Str {
   exercise       | "Save these molecules as an exercise" | "exercise.json" | "Students open it with --exercise."
+  printout       | "Print the drawings"                  | "html"          | "Open it in a browser to print it."
 }
 
 pub table BadTitle | message: LogLine {
@@ -23,6 +26,7 @@ pub fn Export.file_name(self, title: Str) -> Text { "{title}.{@extension}" }
 fn Export.contents(self, title: Str, drawing: Drawing) -> Text {
   match self {
     :exercise => documents.encode_exercise(Exercise(title, drawing))
+    :printout => printouts.page(title, Survey(drawing).molecules)
   }
 }
 

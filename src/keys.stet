@@ -31,7 +31,7 @@ table step_for(key: Key) -> Point? {
 
 // Each hint is a key, a space and what the key does.
 pub table hints(tool: Tool) -> Str {
-  :pointer          => "arrows move|c,n,o… atom|Space pen|1,2,3 bond|r ring|g,G move atom, molecule|x erase|u undo|m match|E exercise|q quit"
+  :pointer          => "arrows move|c,n,o… atom|Space pen|1,2,3 bond|r ring|g,G move atom, molecule|x erase|u undo|m match|E exercise|P print|q quit"
   :pen              => "arrows draw a chain|c,n,o… change this atom|Space lift the pen"
   :bond(_, some(_)) => "arrows stretch the bond|Enter finish|c,n,o… end at that atom|1,2,3 finish and start another|Esc cancel"
   :bond(_, none)    => "arrows go to the bond's other end|Enter remove it|Esc cancel"
@@ -85,6 +85,7 @@ fn press(edit state: App, key: Key, has_shift: Bool) -> Bool {
     :tab => editor.go_to_next_molecule()
     :char('m') => toggle_numbers(edit state)
     :char('E') => state.open_export(:exercise)
+    :char('P') => state.open_export(:printout)
     :char('q') => ui.quit()
     else => editor.place(element_for(key) else return false)
   }

@@ -1,4 +1,4 @@
-// molsketch [FILE] [--exercise EXERCISE]
+// molsketch [FILE] [--exercise EXERCISE] [--print]
 //
 // A sketch pad for molecules. The drawing is saved in FILE as it changes.
 import cli
@@ -9,14 +9,18 @@ import extra/term_ui as ui
 import ./app { App }
 import ./dialogs
 import ./documents
+import ./drawings { Drawing }
 import ./exercises { Exercise }
+import ./printouts
 import ./sketch_files { SketchFile }
+import ./surveys { Survey }
 import ./view
 
 // Draws molecules, fills in their hydrogens and finds duplicates.
 data Options {
   file: cli.File?,      // where the sketch is kept (default: sketch.json)
   exercise: cli.File?,  // look for the target molecules in this exercise
+  print: Bool,          // write an HTML page of the sketch, or of the exercise's targets
 }
 
 Options is cli.Cli { file as "FILE", exercise as "-e --exercise EXERCISE" }
@@ -71,12 +75,29 @@ fn open_exercise(file: cli.File) -> Exercise {
   }
 }
 
-fn sketch(options: Options) -> u8 {
+fn open_sketch(options: Options) -> (SketchFile, Drawing) {
   path: Path = if options.file is some(named) { named.path() } else { "sketch.json" }
-  (file, drawing) = sketch_files.open(path) catch e {
-    fail Failure { message: "can't open the sketch: {e}" }
+  sketch_files.open(path) catch e { fail Failure { message: "can't open the sketch: {e}" } }
+}
+
+fn print_page(options: Options) -> u8 {
+  if options.exercise is some(named) {
+    exercise = open_exercise(named)
+    Console.print(printouts.page(exercise.title, exercise.targets))
+    return 0
   }
 
+  (file, drawing) = open_sketch(options)
+  if drawing.atoms.is_empty() {
+    fail Failure { message: "nothing has been drawn in {file.path.display()}" }
+  }
+
+  Console.print(printouts.page("Molecules", Survey(drawing).molecules))
+  0
+}
+
+fn sketch(options: Options) -> u8 {
+  (file, drawing) = open_sketch(options)
   var state = State { app: App(drawing), file }
   if options.exercise is some(named) { state.app.start_exercise(open_exercise(named)) }
 
@@ -94,5 +115,7 @@ fn sketch(options: Options) -> u8 {
 
 fn main() -> u8 {
   options = cli.read<Options>("molsketch") catch e { return cli.report(e) }
-  sketch(options) catch failure { io.report(1, "molsketch: {failure.message}") }
+  (if options.print { print_page(options) } else { sketch(options) }) catch failure {
+    io.report(1, "molsketch: {failure.message}")
+  }
 }

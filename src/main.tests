@@ -160,3 +160,18 @@ test "an export that can't be made says why" with scenarios {
     quit(program)
   })
 }
+
+test "P prints the drawings, and --print does so for a sketch or an exercise" with scenarios {
+  scenarios.run(main, autostart: false, () => {
+    program = start("")
+    press(program, "2→oPSheet⏎", "Saved Sheet.html.")
+    press(program, "E⏎", "Saved Sheet.exercise.json.")
+    quit(program)
+
+    page = read_file("Sheet.html") else panic("it wasn't saved")
+    expect page.contains("#1 CH₂O")
+    expect run_command("--print --exercise Sheet.exercise.json").stdout == "{page}\n"
+    expect run_command("--print").stdout.contains("#1 CH₂O")
+    expect run_command("--print missing.json").exit_code == 1
+  })
+}

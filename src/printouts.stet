@@ -1,0 +1,69 @@
+// Lays molecules out on a page for a browser to print, with a figure for each.
+import markup
+import ./curves { Curve, Vector }
+import ./drawings { Atom, Drawing }
+import ./grid { Bounds, Point }
+import ./labels { label }
+import ./surveys { Molecule }
+
+const style: Html = embed "printout_style.html"
+
+// These are in pixels.
+const step = 58
+const margin = 42
+const letter_width = 10
+
+// This is in steps of the grid.
+const strand_gap = 0.07
+
+pub fn page(title: Str, molecules: [Molecule]) -> Text {
+  figures = List.filled_by(molecules.size, index => figure(index, molecules[index]))
+  html: Html = """
+    <!doctype html>
+    <meta charset="utf-8">
+    <title>{title}</title>
+    {style}
+    <h1>{title}</h1>
+    {figures}
+    """
+  html.text()
+}
+
+fn figure(index: Size, molecule: Molecule) -> Html {
+  heading = "{surveys.name(index)} {molecule.formula.text()}"
+  warning = if molecule.is_overloaded() { " (! too many bonds)" } else { "" }
+  caption: Html = "<b>{heading}</b> {molecule.likeness.text()}{warning}"
+  "<figure>{svg(molecule.drawing)}<figcaption>{caption}</figcaption></figure>\n"
+}
+
+fn svg(molecule: Drawing) -> Html {
+  bounds = Bounds.around(molecule.atoms.keys())
+  drawing = molecule.rearranged(point => point.minus(Point(bounds.left, bounds.top)))
+    else panic("atoms that move together can't collide")
+
+  bonds =
+    drawing.bonds().flat_map(bond => curves.strands(bond, drawing, strand_gap).map(strand_path))
+  atoms = drawing.atoms.map(atom_label)
+  width = (bounds.right - bounds.left) * step + 2 * margin
+  height = (bounds.bottom - bounds.top) * step + 2 * margin
+  "<svg width='{width}' height='{height}' viewBox='0 0 {width} {height}'>{bonds}{atoms}</svg>"
+}
+
+fn strand_path(curve: Curve) -> Html {
+  "<path d='M {pixels(curve.from)} Q {pixels(curve.control)} {pixels(curve.to)}'/>"
+}
+
+fn pixels(position: Vector) -> Text {
+  [position.x, position.y].map(steps => (F64(margin) + steps * F64(step)).to_fixed(1)).join(" ")
+}
+
+// The element's symbol is centered on the point, and a white box hides the ends of its bonds.
+fn atom_label(point: Point, atom: Atom) -> Html {
+  text = label(atom)
+  left = margin + point.x * step - atom.element.symbol.size * letter_width / 2
+  middle = margin + point.y * step
+  width = text.char_count() * letter_width
+  box: Html = "<rect x='{left - 3}' y='{middle - 10}' width='{width + 6}' height='20' rx='4'/>"
+  class = if atom.is_overloaded() { "overloaded" } else { "atom" }
+  "<g class='{class}'>{box}<text x='{left}' y='{middle + 5}'>{text}</text></g>"
+}
