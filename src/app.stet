@@ -5,7 +5,7 @@ import ./exercises { Exercise }
 import ./exports { Export }
 import ./grid { Point }
 
-pub type Dialog = ask_title(Export) | ask_to_replace(Export)
+pub type Dialog = help | ask_title(Export) | ask_to_replace(Export)
 
 pub data App {
   editor: Editor,

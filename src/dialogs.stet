@@ -3,13 +3,37 @@ import io
 import extra/term_ui as ui
 import extra/tui { Style }
 import ./app { App }
+import ./elements { Element }
 import ./exports { Export }
+import ./keys
 
 pub fn show(edit state: App, sketch_path: Path) {
   match state.dialog else return {
+    :help => help(edit state)
     :ask_title(export) => ask_title(edit state, export, sketch_path)
     :ask_to_replace(export) => ask_to_replace(edit state, export, sketch_path)
   }
+}
+
+fn help(edit state: App) {
+  ui.dialog("help", "Keys (Esc closes this)", width: :fixed(80), height: :at_most(22), () => {
+    ui.scroll("keys", () => {
+      for (key, meaning) in keys.help {
+        ui.row(() => {
+          ui.label(key, style: Style { color: :cyan }, width: :fixed(17))
+          ui.text(meaning, width: :fill)
+        })
+      }
+
+      ui.separator()
+      ui.text("An atom is marked with ! if it has more bonds than this:")
+      ui.text(Element.all.map(element => "{element.symbol} {element.max_bonds}").join("   "))
+    })
+
+    for key in [tui.Key.escape, :enter, :char('?'), :char('q')] {
+      if ui.is_pressed(key) { state.dialog = none }
+    }
+  })
 }
 
 fn ask_title(edit state: App, export: Export, sketch_path: Path) {

@@ -31,13 +31,33 @@ table step_for(key: Key) -> Point? {
 
 // Each hint is a key, a space and what the key does.
 pub table hints(tool: Tool) -> Str {
-  :pointer          => "arrows move|c,n,o… atom|Space pen|1,2,3 bond|r ring|g,G move atom, molecule|x erase|u undo|m match|E exercise|P print|q quit"
+  :pointer          => "arrows move|c,n,o… atom|Space pen|1,2,3 bond|r ring|g,G move atom, molecule|x erase|u undo|m match|E exercise|P print|? help|q quit"
   :pen              => "arrows draw a chain|c,n,o… change this atom|Space lift the pen"
   :bond(_, some(_)) => "arrows stretch the bond|Enter finish|c,n,o… end at that atom|1,2,3 finish and start another|Esc cancel"
   :bond(_, none)    => "arrows go to the bond's other end|Enter remove it|Esc cancel"
   :ring(_)          => "3-8,b choose a ring|arrows move|t turn|T mirror|Enter stamp|Esc cancel"
   :carry(_, _)      => "arrows move|t turn|T mirror|Enter put down|Esc cancel"
 }
+
+pub const help: List<(Text, Text)> = [
+  ("arrows", "Move the cursor. With Shift, draw a bond as you go"),
+  ("Space", "Put the pen down or lift it. The pen draws carbon chains"),
+  ("c h n o s p f i", "Place that element, or change an atom to it"),
+  ("l b", "The same for chlorine and bromine"),
+  ("1 2 3", "Start a single, double or triple bond. Enter ends it"),
+  ("0", "Remove a bond: press it at one end, and Enter at the other"),
+  ("r", "Stamp a ring. It shares the atoms that it lands on"),
+  ("g G", "Grab the atom or its whole molecule, to move it"),
+  ("t T", "Turn or mirror a ring or a grabbed molecule"),
+  ("x X", "Erase the atom or its whole molecule"),
+  ("u U", "Undo or redo"),
+  ("Tab", "Go to the next molecule"),
+  ("m", "Number the atoms that match in duplicates"),
+  ("E", "Save these molecules as an exercise"),
+  ("[ ]", "Scroll an exercise's targets"),
+  ("P", "Print the drawings"),
+  ("q", "Quit. Your sketch is saved as you draw"),
+]
 
 // Returns false for an event that isn't ours, such as Ctrl-C.
 pub fn handle(edit state: App, event: Event) -> Bool {
@@ -86,6 +106,7 @@ fn press(edit state: App, key: Key, has_shift: Bool) -> Bool {
     :char('m') => toggle_numbers(edit state)
     :char('E') => state.open_export(:exercise)
     :char('P') => state.open_export(:printout)
+    :char('?') => state.dialog = :help
     :char('q') => ui.quit()
     else => editor.place(element_for(key) else return false)
   }

@@ -175,3 +175,12 @@ test "P prints the drawings, and --print does so for a sketch or an exercise" wi
     expect run_command("--print missing.json").exit_code == 1
   })
 }
+
+test "? shows the keys and the element table, and nothing is drawn behind them" with scenarios {
+  scenarios.run(main, autostart: false, () => {
+    program = start("")
+    press(program, "?", "C 4   H 1   N 3")
+    press(program, "cq→o", "#1 H₂O")
+    quit(program)
+  })
+}
