@@ -3,7 +3,7 @@ import ./drawings { Drawing }
 import ./editors { Editor }
 import ./exercises { Exercise }
 import ./exports { Export }
-import ./grid { Point }
+import ./grid { Bounds, Point }
 
 pub type Dialog = help | ask_title(Export) | ask_to_replace(Export)
 
@@ -43,13 +43,23 @@ pub fn App.open_export(edit self, export: Export) {
   @dialog = :ask_title(export)
 }
 
-// Scrolls as little as possible to show the cursor and, if there's room, the points around it.
+// Scrolls as little as possible to show the cursor. If there's room, it shows the molecule there
+// and the points around the cursor too.
 pub fn App.scroll_to_cursor(edit self, visible: Point) {
-  @corner.x = scrolled(@corner.x, visible.x, @editor.cursor.x)
-  @corner.y = scrolled(@corner.y, visible.y, @editor.cursor.y)
+  cursor = @editor.cursor
+  if @editor.survey.index_at(cursor) is some(index) {
+    @scroll_to(Bounds.around(@editor.survey.molecules[index].drawing.atoms.keys()), visible)
+  }
+
+  @scroll_to(Bounds.around([cursor.minus(Point(1, 1)), cursor.plus(Point(1, 1))]), visible)
+  @scroll_to(Bounds.around([cursor]), visible)
 }
 
-fn scrolled(first: Int, count: Int, cursor: Int) -> Int {
-  margin = if count >= 3 { 1 } else { 0 }
-  first.clamp(cursor + margin - (count - 1), cursor - margin)
+fn App.scroll_to(edit self, wanted: Bounds, visible: Point) {
+  @corner.x = scrolled(@corner.x, visible.x, wanted.left, wanted.right)
+  @corner.y = scrolled(@corner.y, visible.y, wanted.top, wanted.bottom)
+}
+
+fn scrolled(first: Int, count: Int, low: Int, high: Int) -> Int {
+  if high - low < count { first.clamp(high - (count - 1), low) } else { first }
 }

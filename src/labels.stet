@@ -1,20 +1,25 @@
 // How an atom is written, both on the screen and in print.
 import ./drawings { Atom }
 import ./formulas { term }
+import ./grid { Point }
 
 // Returns the symbol with its implied hydrogens, as in "CH₃", or with a "!" if it has too many
 // bonds.
-pub fn label(atom: Atom) -> Text {
+pub fn label(point: Point, atom: Atom) -> Text {
   claim result.ends_with("!")
     == (atom.bonds.values().sum(order => order.lines) > atom.element.max_bonds)
 
   symbol = atom.element.symbol
   if atom.is_overloaded() { return "{symbol}!" }
 
-  hydrogens = term(:hydrogen, atom.implied_hydrogens())
-  if not atom.bonds.is_empty() { return "{symbol}{hydrogens}" }
+  if atom.element == :hydrogen and atom.bonds.is_empty() { return "H₂" }
 
-  // Chemists write H₂O and HCl, but NH₃ and CH₄.
-  if atom.element == :hydrogen { return "H₂" }
-  if atom.element.usual_bonds <= 2 { "{hydrogens}{symbol}" } else { "{symbol}{hydrogens}" }
+  hydrogens = term(:hydrogen, atom.implied_hydrogens())
+  if has_hydrogens_first(point, atom) { "{hydrogens}{symbol}" } else { "{symbol}{hydrogens}" }
+}
+
+// Chemists write H₂O and HCl but NH₃, and they begin a chain with HO─ or H₂N─ but CH₃─.
+fn has_hydrogens_first(point: Point, atom: Atom) -> Bool {
+  if atom.bonds.is_empty() { return atom.element.usual_bonds <= 2 }
+  atom.element != :carbon and atom.bonds.all((other, _) => other.y == point.y and other.x > point.x)
 }

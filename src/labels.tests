@@ -1,9 +1,8 @@
 import ./samples { smiles }
 
-fn labels_of(molecule: Str) -> Text {
-  smiles(molecule).atoms.map((_, atom) => label(atom)).join(" ")
-}
+fn labels_of(molecule: Str) -> Text { smiles(molecule).atoms.map(label).join(" ") }
 
 expect labels_of("CC(=O)NCCl") == "CH₃ C O NH CH₂ Cl"
 expect labels_of("C.N.O.Cl.H") == "CH₄ NH₃ H₂O HCl H₂"
 expect labels_of("C#C=C.CFC.H=O") == "CH C! CH₂ CH₃ F! CH₃ H! O"
+expect labels_of("OCO.NCN") == "HO CH₂ OH H₂N CH₂ NH₂"

@@ -48,13 +48,13 @@ fn draw_names(edit picture: Picture, survey: Survey) {
 fn text_of(state: App, point: Point, atom: Atom) -> Text {
   if state.shows_numbers and state.editor.survey.roles.get(point) is some(role) {
     return if atom.is_overloaded() {
-      "{label(atom)}{role.number}"
+      "{label(point, atom)}{role.number}"
     } else {
       "{atom.element.symbol}{role.number}"
     }
   }
 
-  label(atom)
+  label(point, atom)
 }
 
 // The atoms that match the one at the cursor are underlined.

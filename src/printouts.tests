@@ -7,7 +7,8 @@ fn printed(drawing: Drawing, title: Str = "Sheet") -> Text {
 
 test "each molecule has a figure, with its formula and any duplicate" {
   html = printed(smiles("CCO.OCC"))
-  expect html.count("<figure>") == 2 and html.count(">OH</text>") == 2
+  expect html.count("<figure>") == 2
+  expect html.count(">OH</text>") == 1 and html.count(">HO</text>") == 1
   expect html.contains("<b>#2 C₂H₆O</b> same as #1")
 }
 

@@ -42,6 +42,10 @@ test "r opens the palette, and a ring can be chosen, turned and stamped" {
   expect phenol.contains("#1 C₆H₆O") and not phenol.contains("Rings")
 }
 
+test "the pad scrolls to show all of a ring at its edge" {
+  expect screen_after("→↓".repeat(20) + "r8").count("CH₂") == 8
+}
+
 test "every element has a key" {
   var state = App(Drawing())
   _ = typed(edit state, "c→h→n→o→s→p→f→l→b→i")
@@ -65,7 +69,7 @@ test "m numbers the atoms that match, and keeps their marks" {
 test "the atom at the cursor and its match are underlined" {
   var state = App(smiles("OCC.CCO"))
   runs = typed(edit state, "").runs().flat_map(row => row.filter(run => run.style.underline))
-  expect runs.map(run => run.text) == ["OH", "OH"]
+  expect runs.map(run => run.text) == ["HO", "OH"]
 }
 
 test "the list follows the cursor to a molecule that's far down it" {
@@ -109,7 +113,7 @@ test "a long list of targets scrolls" {
 
 test "g bends a molecule and G moves it" {
   expect screen_after("g←⏎", start: "CO").contains("CH₃───────OH")
-  expect screen_after("GT⏎", start: "CO").contains("OH───CH₃")
+  expect screen_after("GT⏎", start: "CO").contains("HO───CH₃")
 }
 
 const all_keys: List<Char> = "←→↑↓←→↑↓⏎⏎⎋\t chofs01235brtTgGxXuUm".char_list()

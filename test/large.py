@@ -1,0 +1,56 @@
+#!/usr/bin/env python3
+"""Prints sketches that are far larger than anyone draws by hand, and checks their captions."""
+import json
+import os
+import random
+import re
+import subprocess
+
+
+def captions(molecules):
+    """Each molecule is a number of carbons and a list of bonds. Its atoms are placed at random."""
+    rng = random.Random(1)
+    places = list(range(sum(size for size, _ in molecules)))
+    rng.shuffle(places)
+    atoms = [{"element": "carbon", "x": place % 100, "y": place // 100} for place in places]
+    bonds, first = [], 0
+    for size, pairs in molecules:
+        indexes = rng.sample(range(first, first + size), size)
+        bonds += [{"from": indexes[a], "to": indexes[b], "order": "single"} for a, b in pairs]
+        first += size
+
+    with open("large.json", "w") as file:
+        json.dump({"kind": "sketch", "atoms": atoms, "bonds": bonds}, file)
+    page = subprocess.check_output([os.environ["PROGRAM"], "large.json", "--print"], timeout=60)
+    found = re.findall("<figcaption><b>(.*?)</b>(.*?)</figcaption>", page.decode())
+    return [(heading + likeness).strip() for heading, likeness in found]
+
+
+def branched_chain(branch):
+    return 2000, [(at, at + 1) for at in range(1998)] + [(branch, 1999)]
+
+
+def honeycomb(side):
+    """It wraps around at its edges, so that every atom looks the same."""
+    pairs = []
+    for row in range(side):
+        for column in range(side):
+            pairs.append((row * side + column, row * side + (column + 1) % side))
+            if (row + column) % 2 == 0:
+                pairs.append((row * side + column, (row + 1) % side * side + column))
+    return side * side, pairs
+
+
+chains = [branched_chain(998), branched_chain(1000), branched_chain(999)]
+assert captions(chains) == [
+    "#1 C₂₀₀₀H₄₀₀₂",
+    "#2 C₂₀₀₀H₄₀₀₂ same as #1",
+    "#3 C₂₀₀₀H₄₀₀₂ isomer of #1",
+]
+
+assert captions([honeycomb(40)] * 2) == ["#1 C₁₆₀₀H₁₆₀₀", "#2 C₁₆₀₀H₁₆₀₀ same as #1"]
+
+tree = 1093, [((at - 1) // 3, at) for at in range(1, 1093)]
+assert captions([tree] * 2) == ["#1 C₁₀₉₃H₂₁₈₈", "#2 C₁₀₉₃H₂₁₈₈ same as #1"]
+
+assert captions([(2, [(0, 1)])] * 3000)[-1] == "#3000 C₂H₆ same as #1"
