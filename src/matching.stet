@@ -28,9 +28,6 @@ pub fn Shape.new(molecule: Drawing) -> Shape {
   Shape { skeleton, neighbors, colors }
 }
 
-// Molecules that are the same have the same fingerprint. A few that differ do too.
-pub fn Shape.fingerprint(self) -> List<u64> { @colors.sorted() }
-
 // Pairs up the atoms of the two skeletons, or returns none if the molecules differ.
 pub fn Shape.pairing_with(self, other: Shape) -> Pairing? {
   claim if result is some(pairing) { pairings.pairs_up(pairing, @skeleton, other.skeleton) }

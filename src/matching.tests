@@ -81,9 +81,9 @@ test "isomers aren't the same" {
   expect not are_same(smiles("CC1=C(C)C=CC=C1"), smiles("CC1C(C)=CC=CC=1"))
 }
 
-test "decalin isn't bicyclopentyl, though their fingerprints agree" {
+test "decalin isn't bicyclopentyl, though their atoms have the same colors" {
   (decalin, bicyclopentyl) = (smiles("C1CCC2CCCCC2C1"), smiles("C1CCCC1C1CCCC1"))
-  expect Shape(decalin).fingerprint() == Shape(bicyclopentyl).fingerprint()
+  expect Shape(decalin).colors.sorted() == Shape(bicyclopentyl).colors.sorted()
   expect not are_same(decalin, bicyclopentyl)
 }
 

@@ -48,8 +48,7 @@ fn roles_in(molecules: [Molecule]) -> Map<Point, Role> {
   for molecule in molecules {
     :same_as(original, pairing) = molecule.likeness else continue
     for point, partner in pairing {
-      position = molecules[original].shape.skeleton.atoms.position(partner)
-      role = Role { original, number: 1 + (position else panic("a partner is in the skeleton")) }
+      role = Role { original, number: 1 + molecules[original].shape.skeleton.index_of(partner) }
       roles[point] = role
       roles[partner] = role
     }
