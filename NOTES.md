@@ -18,3 +18,23 @@
 5. A target is ticked off only when I've drawn it, and drawing it twice doesn't count twice.
 6. My work isn't lost: what's saved comes back as it was, every edit can be undone, and no other
    file is replaced without asking me.
+
+## Other rules
+- Atoms have no charges, so the nitrogen in ammonium or a nitro group is marked as overloaded.
+- Sulfur's valences are 2, 4 and 6, and phosphorus's are 3 and 5. Hydrogens fill up to the next one.
+- An overloaded atom may be drawn, saved and printed. It gets no hydrogens.
+- A drawn hydrogen counts the same as an implied one.
+- Formulas are in Hill order, so ammonia is H₃N and hydrogen chloride is ClH.
+- Molecules are numbered in the order they were drawn, so erasing one renumbers those after it.
+- A bond may join any two atoms. It curves around an atom that's in its way.
+- A ring shares the atoms and bonds that it lands on. Benzene adds a double bond only between atoms
+  that have no multiple bond yet.
+- A bond, ring or move that isn't finished shows in the formulas, but isn't saved and doesn't answer
+  a target. Quitting drops it, and exporting finishes it.
+- Undo reaches back to when the program was started.
+- An exercise needs at least one molecule, and no overloaded atom. A molecule that the teacher drew
+  twice is one target. Solving an exercise never changes its file.
+- An exercise's answers aren't secret, since anyone who has its file can print them.
+- If another program changes the sketch's file, the pad stops saving and says so. A sketch that can't
+  be saved on quitting goes to rescued-N.json in the working folder, or else to standard output.
+- The sheet ends a billion steps from where the first drawing starts.
