@@ -18,7 +18,12 @@ pub data Bond { from: Point, to: Point, order: Order }
 
 pub fn Atom.bond_count(self) -> Size { @bonds.values().sum(order => order.lines) }
 
-pub fn Atom.implied_hydrogens(self) -> Size { @element.implied_hydrogens(@bond_count()) }
+pub fn Atom.implied_hydrogens(self) -> Size {
+  // With its hydrogens, an atom that isn't marked is never left with a bond too few or too many.
+  claim @is_overloaded() or @element.has_valence(@bonds.values().sum(order => order.lines) + result)
+
+  @element.implied_hydrogens(@bond_count())
+}
 
 pub fn Atom.is_overloaded(self) -> Bool { @element.is_overloaded_by(@bond_count()) }
 
