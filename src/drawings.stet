@@ -27,6 +27,16 @@ pub fn Atom.implied_hydrogens(self) -> Size {
 
 pub fn Atom.is_overloaded(self) -> Bool { @element.is_overloaded_by(@bond_count()) }
 
+// An atom's hydrogens and its mark don't depend on the order in which its bonds were drawn.
+pub proof fn equal_atoms_agree(first: Atom, second: Atom) {
+  require first == second
+  claim first.implied_hydrogens() == second.implied_hydrogens()
+  claim first.is_overloaded() == second.is_overloaded()
+
+  permutation_of_equal_maps(first.bonds, second.bonds)
+  permutation_sum(first.bonds.values(), second.bonds.values(), order => order.lines)
+}
+
 // The atoms are in the order in which they were drawn.
 pub type Drawing { pub readonly atoms: Map<Point, Atom> = Map() }
   // Every bond joins two different atoms, and both of them count it.
@@ -63,6 +73,10 @@ pub fn Drawing.bonds(self) -> List<Bond> {
 // Adds an atom, or changes the element of the one that's there.
 pub fn Drawing.place(edit self, point: Point, element: Element) {
   claim @element_at(point) == element
+  claim every other: Point {
+    other == point or @element_at(other) == (old self).element_at(other)
+  }
+
   claim every from: Point, to: Point {
     @order_between(from, to) == (old self).order_between(from, to)
   }
@@ -74,6 +88,12 @@ pub fn Drawing.place(edit self, point: Point, element: Element) {
 pub fn Drawing.set_bond(edit self, from: Point, to: Point, order: Order?) {
   require from != to, @atoms.has(from), @atoms.has(to)
   claim @order_between(from, to) == order
+  claim every point: Point { @element_at(point) == (old self).element_at(point) }
+  claim every one: Point, other: Point {
+    (one == from and other == to)
+      or (one == to and other == from)
+      or @order_between(one, other) == (old self).order_between(one, other)
+  }
 
   @atoms[from].set_bond(to, order)
   @atoms[to].set_bond(from, order)
@@ -134,32 +154,120 @@ pub fn Drawing.rearranged(self, destination: fn(Point) -> Point) -> Drawing? {
   moved
 }
 
-// Returns the atom at `start` and all that are bonded to it, directly or through others.
-pub fn Drawing.molecule_at(self, start: Point) -> Drawing {
-  require @atoms.has(start)
+// Each of these atoms is in `whole`, and has all of the bonds here that it has there.
+pub spec fn Drawing.is_part_of(self, whole: Drawing) -> Bool {
+  every point, atom in @atoms { whole.atoms.get(point) == atom }
+}
 
-  var molecule = Drawing(), reached: List<Point> = [start]
-  molecule.place(start, @atoms[start].element)
-  while reached.pop() is some(point) {
-    for neighbor, order in @atoms[point].bonds {
-      if not molecule.atoms.has(neighbor) {
-        molecule.place(neighbor, @atoms[neighbor].element)
-        reached.push(neighbor)
-      }
+// No bond leads into or out of these points.
+pub spec fn Drawing.is_closed_around(self, points: Set<Point>) -> Bool {
+  every from: Point, to: Point {
+    if @order_between(from, to) is not none { points.has(from) == points.has(to) }
+  }
+}
 
-      molecule.set_bond(point, neighbor, order)
+// It has an atom, and its atoms can't be divided in two without cutting a bond.
+pub spec fn Drawing.is_one_molecule(self) -> Bool {
+  not @atoms.is_empty() and every side: Set<Point> {
+    if @is_closed_around(side) {
+      every point, _ in @atoms { side.has(point) == side.has(@atoms.key_at(0)) }
+    }
+  }
+}
+
+// Every atom is in exactly one of the molecules, with all of its bonds, and they hold nothing else.
+pub spec fn Drawing.splits_into(self, molecules: [Drawing]) -> Bool {
+  each_is_whole = every molecule in molecules {
+    molecule.is_one_molecule() and molecule.is_part_of(self)
+  }
+
+  nothing_is_lost = every point, _ in @atoms {
+    any molecule in molecules { molecule.atoms.has(point) }
+  }
+
+  nothing_is_repeated = every later in 0..molecules.size {
+    every earlier in 0..later {
+      every point, _ in molecules[later].atoms { not molecules[earlier].atoms.has(point) }
     }
   }
 
-  molecule
+  each_is_whole and nothing_is_lost and nothing_is_repeated
+}
+
+// Returns the atom at `start` and all that are bonded to it, directly or through others.
+pub fn Drawing.molecule_at(self, start: Point) -> Drawing {
+  require @atoms.has(start)
+  claim result.atoms.has(start) and result.is_part_of(self) and result.is_one_molecule()
+
+  var atoms = Map<Point, Atom>(), reached: List<Point> = [start]
+  atoms[start] = @atoms[start]
+  while reached.pop() is some(point) {
+    invariant @has_led_to(start, atoms, reached)
+    invariant every from, atom in atoms {
+      every to, _ in atom.bonds { atoms.has(to) or reached.has(from) }
+    }
+
+    bonds = @atoms[point].bonds
+    for neighbor, _ in bonds {
+      invariant @has_led_to(start, atoms, reached) and atoms.has(point)
+      invariant every from, atom in atoms {
+        every to, _ in atom.bonds {
+          atoms.has(to) or reached.has(from) or (from == point and _rest.has(to))
+        }
+      }
+
+      if not atoms.has(neighbor) {
+        atoms[neighbor] = @atoms[neighbor]
+        reached.push(neighbor)
+      }
+    }
+  }
+
+  Drawing { atoms }
+}
+
+// What a search from `start` has found so far is in the drawing, and hangs together.
+spec fn Drawing.has_led_to(self, start: Point, atoms: Map<Point, Atom>, reached: [Point]) -> Bool {
+  are_copies = every point, atom in atoms { identical(@atoms.get(point), some(atom)) }
+  hang_together = every side: Set<Point> {
+    keeps_bonds = every from: Point, to: Point {
+      if atoms.has(from) and @order_between(from, to) is not none { side.has(from) == side.has(to) }
+    }
+
+    if keeps_bonds {
+      every point, _ in atoms { side.has(point) == side.has(start) }
+    }
+  }
+
+  atoms.has(start) and reached.all(point => atoms.has(point)) and are_copies and hang_together
 }
 
 // Splits the drawing into its molecules, oldest first.
 pub fn Drawing.molecules(self) -> List<Drawing> {
+  claim @splits_into(result)
+
   var molecules = List<Drawing>(), seen = Set<Point>()
   for point, _ in @atoms {
+    invariant @is_closed_around(seen)
+    invariant every molecule in molecules {
+      molecule.is_one_molecule() and molecule.is_part_of(self)
+    }
+
+    invariant every other: Point {
+      seen.has(other) == any molecule in molecules { molecule.atoms.has(other) }
+    }
+
+    invariant every other, _ in @atoms { _rest.has(other) or seen.has(other) }
+    invariant every later in 0..molecules.size {
+      every earlier in 0..later {
+        every other, _ in molecules[later].atoms { not molecules[earlier].atoms.has(other) }
+      }
+    }
+
     if seen.has(point) { continue }
     molecule = @molecule_at(point)
+    prove molecule.is_closed_around(seen)
+    prove every other, _ in molecule.atoms { not seen.has(other) }
     seen.extend(molecule.atoms.keys())
     molecules.push(molecule)
   }
