@@ -60,9 +60,39 @@ pub fn Drawing.index_of(self, point: Point) -> Size {
 
 // Lists each bond once.
 pub fn Drawing.bonds(self) -> List<Bond> {
+  claim every bond in result {
+    bond.from < bond.to and @order_between(bond.from, bond.to) == bond.order
+  }
+
+  claim every bond: Bond {
+    if bond.from < bond.to and @order_between(bond.from, bond.to) == bond.order { result.has(bond) }
+  }
+
   var bonds = List<Bond>()
   for from, atom in @atoms {
+    invariant every bond in bonds {
+      bond.from < bond.to and @order_between(bond.from, bond.to) == bond.order
+    }
+
+    invariant every bond: Bond {
+      if bond.from < bond.to and @order_between(bond.from, bond.to) == bond.order {
+        bonds.has(bond) or _rest.has(bond.from)
+      }
+    }
+
+    spec before = bonds
     for to, order in atom.bonds {
+      invariant every bond in bonds {
+        bond.from < bond.to and @order_between(bond.from, bond.to) == bond.order
+      }
+
+      invariant every bond in before { bonds.has(bond) }
+      invariant every bond: Bond {
+        if bond.from == from and from < bond.to and atom.bonds.get(bond.to) == bond.order {
+          bonds.has(bond) or _rest.has(bond.to)
+        }
+      }
+
       if from < to { bonds.push(Bond { from, to, order }) }
     }
   }
@@ -141,14 +171,81 @@ pub fn Drawing.erase(edit self, point: Point) {
   @atoms.retain((other, _) => other != point)
 }
 
+// The two have the same atoms in the same order, bonded in the same way. Only their points may
+// differ.
+pub spec fn Drawing.is_rearrangement_of(self, original: Drawing) -> Bool {
+  @atoms.size == original.atoms.size and every i in 0..@atoms.size {
+    @atoms.value_at(i).element == original.atoms.value_at(i).element and every j in 0..@atoms.size {
+      @order_between(@atoms.key_at(i), @atoms.key_at(j))
+        == original.order_between(original.atoms.key_at(i), original.atoms.key_at(j))
+    }
+  }
+}
+
 // Returns the same atoms and bonds at other points, or none if two atoms would land on one point.
 pub fn Drawing.rearranged(self, destination: fn(Point) -> Point) -> Drawing? {
-  var moved = Drawing()
-  for point, atom in @atoms { moved.place(destination(point), atom.element) }
-  if moved.atoms.size < @atoms.size { return none }
+  claim (result is none) == any one, _ in @atoms {
+    any other, _ in @atoms { one != other and destination(one) == destination(other) }
+  }
 
-  for bond in @bonds() {
+  claim if result is some(moved) {
+    moved.is_rearrangement_of(self)
+      and every i in 0..@atoms.size { moved.atoms.key_at(i) == destination(@atoms.key_at(i)) }
+  }
+
+  var moved = Drawing()
+  for at in 0..@atoms.size {
+    invariant moved.atoms.size == at
+    invariant every i in 0..at {
+      moved.atoms.key_at(i) == destination(@atoms.key_at(i))
+        and moved.atoms.value_at(i).element == @atoms.value_at(i).element
+    }
+
+    invariant every from: Point, to: Point { moved.order_between(from, to) is none }
+
+    point = destination(@atoms.key_at(at))
+    if moved.atoms.has(point) { return none }
+    moved.place(point, @atoms.value_at(at).element)
+  }
+
+  prove every one, _ in @atoms {
+    every other, _ in @atoms { one == other or destination(one) != destination(other) }
+  }
+
+  bonds = @bonds()
+  for at, bond in bonds {
+    invariant moved.atoms.size == @atoms.size
+    invariant every i in 0..@atoms.size {
+      moved.atoms.key_at(i) == destination(@atoms.key_at(i))
+        and moved.atoms.value_at(i).element == @atoms.value_at(i).element
+    }
+
+    invariant every done in bonds[..at] {
+      moved.order_between(destination(done.from), destination(done.to)) == done.order
+    }
+
+    invariant every from, _ in @atoms {
+      every to, _ in @atoms {
+        moved.order_between(destination(from), destination(to)) is none
+          or moved.order_between(destination(from), destination(to)) == @order_between(from, to)
+      }
+    }
+
     moved.set_bond(destination(bond.from), destination(bond.to), bond.order)
+  }
+
+  prove every from, atom in @atoms {
+    every to, order in atom.bonds {
+      bonds.has(
+        if from < to { Bond { from, to, order } } else { Bond { from: to, to: from, order } }
+      )
+    }
+  }
+
+  prove every from, _ in @atoms {
+    every to, _ in @atoms {
+      moved.order_between(destination(from), destination(to)) == @order_between(from, to)
+    }
   }
 
   moved

@@ -29,3 +29,11 @@ test "each atom is in exactly one molecule, with all of its bonds" (edits: List<
 test "atoms that are side by side but not bonded are separate molecules" {
   expect smiles("CC.O.C1CC1").molecules().map(molecule => molecule.atoms.size) == [2, 1, 3]
 }
+
+test "atoms keep their order and their bonds when they move, and never share a point" {
+  drawing = smiles("C1=NC1.O")
+  lowered = drawing.rearranged(point => point.plus(Point(0, 3))) else panic("there's room")
+  expect lowered == smiles("C1=NC1.O", y: 3)
+  expect lowered.atoms.keys() == smiles("C1=NC1.O", y: 3).atoms.keys()
+  expect drawing.rearranged(point => Point(point.x % 3, 0)) is none
+}
