@@ -144,6 +144,16 @@ pub fn Drawing.join(edit self, from: Point, to: Point, order: Order) {
   @set_bond(from, to, order)
 }
 
+pub spec fn Atom.lines(self) -> Int { @bonds.values().sum(order => order.lines) }
+
+pub spec fn Atom.has_lost(self, before: Atom, bond: Order?) -> Bool {
+  if bond is some(order) {
+    @lines() == before.lines() - order.lines
+  } else {
+    identical(self, before)
+  }
+}
+
 // Removes an atom and its bonds.
 pub fn Drawing.erase(edit self, point: Point) {
   claim not @atoms.has(point)
@@ -155,8 +165,27 @@ pub fn Drawing.erase(edit self, point: Point) {
     from == point or to == point or @order_between(from, to) == (old self).order_between(from, to)
   }
 
+  // Each other atom loses its bond to this one, and is otherwise as it was.
+  claim every other, atom in @atoms {
+    atom.has_lost((old self).atoms[other], (old self).order_between(other, point))
+  }
+
   neighbors = (@atoms.get(point) else return).bonds.keys()
   for at, neighbor in neighbors {
+    invariant every other: Point { @element_at(other) == (old self).element_at(other) }
+    invariant every other: Point {
+      @order_between(other, point)
+        == if neighbors[..at].has(other) { none } else { (old self).order_between(other, point) }
+    }
+
+    invariant every other, atom in @atoms {
+      other == point
+        or atom.has_lost(
+          (old self).atoms[other],
+          if neighbors[..at].has(other) { (old self).order_between(other, point) } else { none },
+        )
+    }
+
     invariant every other: Point {
       @order_between(point, other) is none or neighbors[at..].has(other)
     }

@@ -5,6 +5,7 @@
 import ./drawings { Drawing, Order }
 import ./grid { Point }
 import ./pairings { Pairing }
+import ./skeletons { skeleton_of }
 
 type Color = u64
 
@@ -19,7 +20,9 @@ pub type Shape {
 data Neighbor { index: Size, order: Order }
 
 pub fn Shape.new(molecule: Drawing) -> Shape {
-  skeleton = without_redundant_hydrogens(molecule)
+  claim skeletons.is_skeleton_of(result.skeleton, molecule)
+
+  skeleton = skeleton_of(molecule)
   neighbors = skeleton.atoms.map((_, atom) => atom.bonds.map((point, order) => {
     Neighbor { index: skeleton.index_of(point), order }
   }))
@@ -33,35 +36,6 @@ pub fn Shape.pairing_with(self, other: Shape) -> Pairing? {
   claim if result is some(pairing) { pairings.pairs_up(pairing, @skeleton, other.skeleton) }
 
   search(self, other, @colors, other.colors)
-}
-
-// Erases the drawn hydrogens that would be implied anyway, so that H─O─H is the same as O.
-fn without_redundant_hydrogens(molecule: Drawing) -> Drawing {
-  // Nothing but hydrogen is left out, and the atoms that remain keep the bonds between them.
-  claim every point: Point {
-    result.element_at(point) == molecule.element_at(point)
-      or (molecule.element_at(point) == :hydrogen and not result.atoms.has(point))
-  }
-
-  claim every from: Point, to: Point {
-    if result.atoms.has(from) and result.atoms.has(to) {
-      result.order_between(from, to) == molecule.order_between(from, to)
-    }
-  }
-
-  var skeleton = molecule
-  for point, _ in molecule.atoms {
-    if is_redundant_hydrogen(skeleton, point) { skeleton.erase(point) }
-  }
-
-  skeleton
-}
-
-fn is_redundant_hydrogen(drawing: Drawing, point: Point) -> Bool {
-  atom = drawing.atoms[point]
-  if atom.element != :hydrogen or atom.bond_count() != 1 { return false }
-  holder = drawing.atoms[atom.bonds.key_at(0)]
-  holder.element.implied_hydrogens(holder.bond_count() - 1) == holder.implied_hydrogens() + 1
 }
 
 fn search(first: Shape, second: Shape, first_colors: [Color], second_colors: [Color]) -> Pairing? {

@@ -1,4 +1,5 @@
 import random
+import ./elements { Element }
 import ./formulas { formula_of }
 import ./samples { Edit, drawn_by, smiles }
 
@@ -22,7 +23,38 @@ fn scrambled(molecule: Drawing, seed: u64) -> Drawing {
   redrawn
 }
 
-// The slow model, which tries every way to give the next atom of `first` a partner.
+// The slow model has its own valences, and draws every hydrogen instead of leaving any out.
+table valences(element: Element) -> List<Int> {
+  :carbon     => [4]
+  :nitrogen   => [3]
+  :oxygen     => [2]
+  :sulfur     => [2, 4, 6]
+  :phosphorus => [3, 5]
+  else        => [1]
+}
+
+// Draws up to `most` of the hydrogens that each atom lacks.
+fn with_hydrogens(molecule: Drawing, most: Int = 4) -> Drawing {
+  var filled = molecule
+  for point, atom in molecule.atoms {
+    bonds = atom.bonds.values().sum(order => 1 + Int(order))
+    valence = valences(atom.element).first_where(valence => valence >= bonds) else continue
+    for _ in 0..min(valence - bonds, most) {
+      spot = Point(filled.atoms.size, -1)
+      filled.place(spot, :hydrogen)
+      filled.join(point, spot, :single)
+    }
+  }
+
+  filled
+}
+
+fn are_same_by_model(first: Drawing, second: Drawing) -> Bool {
+  (one, other) = (with_hydrogens(first), with_hydrogens(second))
+  one.atoms.size == other.atoms.size and can_pair(one, other)
+}
+
+// Tries every way to give the next atom of `first` a partner.
 fn can_pair(first: Drawing, second: Drawing, partners: List<Point> = []) -> Bool {
   if partners.size == first.atoms.size { return partners.size == second.atoms.size }
   next = first.atoms.value_at(partners.size)
@@ -33,7 +65,9 @@ fn can_pair(first: Drawing, second: Drawing, partners: List<Point> = []) -> Bool
       }
     }
 
-    atom.element == next.element and can_pair(first, second, partners + [candidate])
+    atom.element == next.element
+      and atom.bonds.size == next.bonds.size
+      and can_pair(first, second, partners + [candidate])
   })
 }
 
@@ -107,7 +141,7 @@ test "a drawn hydrogen that wouldn't be implied makes a different molecule" {
 
 test "leaving hydrogens out of the skeleton never changes the formula" (edits: List<Edit>) {
   drawing = drawn_by(edits)
-  expect formula_of(without_redundant_hydrogens(drawing)) == formula_of(drawing)
+  expect formula_of(skeleton_of(drawing)) == formula_of(drawing)
 }
 
 test "a molecule matches itself however it's drawn" (edits: List<Edit>, seed: u64) {
@@ -119,7 +153,25 @@ test "a molecule matches itself however it's drawn" (edits: List<Edit>, seed: u6
 test "the search agrees with trying every pairing" (edits: List<Edit>, last: Edit, other: Edit) {
   for first in drawn_by(edits + [last]).molecules() {
     for second in drawn_by(edits + [other]).molecules() {
-      expect are_same(first, second) == can_pair(Shape(first).skeleton, Shape(second).skeleton)
+      expect are_same(first, second) == are_same_by_model(first, second)
+    }
+  }
+}
+
+test "a molecule matches itself with any of its hydrogens drawn" (edits: List<Edit>, seed: u64) {
+  for molecule in drawn_by(edits).molecules() {
+    for most in 1..=4 {
+      expect are_same(molecule, scrambled(with_hydrogens(molecule, most), seed))
+    }
+  }
+}
+
+test "the search agrees with the model on every element, with up to seven drawn hydrogens" {
+  atom = "{each(Element.all).symbol}{each("", "(C)", "(=O)", "(=H)", "(HH)")}"
+  for one in 0..=7 {
+    for other in 0..=7 {
+      (first, second) = (smiles(atom + "(H)".repeat(one)), smiles(atom + "(H)".repeat(other)))
+      expect are_same(first, second) == are_same_by_model(first, second)
     }
   }
 }

@@ -1,0 +1,91 @@
+// A molecule's skeleton leaves out the drawn hydrogens that would be implied anyway, so that H─O─H
+// is the same as O.
+import ./drawings { Atom, Drawing }
+import ./grid { Point }
+
+// Filling in the implied hydrogens of the two would give the same molecule.
+pub spec fn is_skeleton_of(skeleton: Drawing, molecule: Drawing) -> Bool {
+  // An atom that's kept gets an implied hydrogen for each bond that it has lost.
+  atoms_are_kept = every point, atom in skeleton.atoms {
+    molecule.atoms.get(point) is some(drawn)
+      and atom.element == drawn.element
+      and bonds_when_filled(atom) == bonds_when_filled(drawn)
+  }
+
+  bonds_are_kept = every from: Point, to: Point {
+    if skeleton.atoms.has(from) and skeleton.atoms.has(to) {
+      skeleton.order_between(from, to) == molecule.order_between(from, to)
+    }
+  }
+
+  // An atom that's left out is a hydrogen, whose only bond is a single one to an atom that's kept.
+  only_hydrogens_go = every point, atom in molecule.atoms {
+    skeleton.atoms.has(point)
+      or (is_singly_bonded_hydrogen(atom) and skeleton.atoms.has(atom.bonds.key_at(0)))
+  }
+
+  atoms_are_kept and bonds_are_kept and only_hydrogens_go
+}
+
+spec fn bonds_when_filled(atom: Atom) -> Int { atom.lines() + atom.implied_hydrogens() }
+
+spec fn is_singly_bonded_hydrogen(atom: Atom) -> Bool {
+  atom.element == :hydrogen and atom.bonds.size == 1 and atom.bonds.value_at(0) == :single
+}
+
+// Erasing this atom would only turn a drawn hydrogen into an implied one.
+pub spec fn would_be_implied(drawing: Drawing, atom: Atom) -> Bool {
+  is_singly_bonded_hydrogen(atom)
+    and drawing.atoms.get(atom.bonds.key_at(0)) is some(holder)
+    and holder.lines() <= holder.element.max_bonds
+    and not holder.element.has_valence(holder.lines() - 1)
+}
+
+pub fn skeleton_of(molecule: Drawing) -> Drawing {
+  claim is_skeleton_of(result, molecule)
+  claim every _, atom in result.atoms { not would_be_implied(result, atom) }
+
+  var skeleton = molecule
+  for point, _ in molecule.atoms {
+    invariant is_skeleton_of(skeleton, molecule)
+    invariant every other, atom in skeleton.atoms {
+      if atom.element == :hydrogen {
+        atom.bonds.is_empty() or identical(atom, molecule.atoms[other])
+      }
+    }
+
+    invariant every other, atom in skeleton.atoms {
+      _rest.has(other) or not would_be_implied(skeleton, atom)
+    }
+
+    if not is_redundant_hydrogen(skeleton, point) { continue }
+    spec before = skeleton
+    spec holder = skeleton.atoms[point].bonds.key_at(0)
+    prove every other: Point {
+      before.order_between(point, other) == if other == holder { some(:single) } else { none }
+    }
+
+    prove before.order_between(holder, point) == :single
+    skeleton.erase(point)
+    prove every other, atom in skeleton.atoms {
+      other == holder or identical(atom, before.atoms[other])
+    }
+
+    prove skeleton.atoms[holder].lines() == before.atoms[holder].lines() - 1
+    prove bonds_when_filled(skeleton.atoms[holder]) == bonds_when_filled(before.atoms[holder])
+    proof sum_bounds(skeleton.atoms[holder].bonds.values(), order => order.lines, 1, 3)
+  }
+
+  skeleton
+}
+
+fn is_redundant_hydrogen(drawing: Drawing, point: Point) -> Bool {
+  claim result == would_be_implied(drawing, drawing.atoms[point])
+
+  atom = drawing.atoms[point]
+  if atom.element != :hydrogen or atom.bond_count() != 1 { return false }
+  proof sum_bounds(atom.bonds.values(), order => order.lines, 1, 3)
+  holder = drawing.atoms[atom.bonds.key_at(0)]
+  proof sum_bounds(holder.bonds.values(), order => order.lines, 1, 3)
+  holder.element.implied_hydrogens(holder.bond_count() - 1) == holder.implied_hydrogens() + 1
+}
