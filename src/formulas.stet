@@ -2,7 +2,8 @@
 import ./drawings { Atom, Drawing }
 import ./elements { Element }
 
-pub data Formula { counts: Map<Element, Size> = Map() }
+pub type Formula { counts: Map<Element, Size> = Map() }
+  claim every _, count in @counts { count > 0 }
 
 pub fn Formula.count(self, element: Element) -> Size { @counts.get(element) else 0 }
 
@@ -15,11 +16,20 @@ spec fn drawn_or_implied(atoms: [Atom], element: Element) -> Int {
   if element == :hydrogen { drawn + atoms.sum(atom => atom.implied_hydrogens()) } else { drawn }
 }
 
-pub fn formula_of(molecule: Drawing) -> Formula {
-  // Every atom that's drawn is counted, and so is every hydrogen that's implied.
-  claim every element: Element {
-    result.count(element) == drawn_or_implied(molecule.atoms.values(), element)
+// Every atom that's drawn is counted, and so is every hydrogen that's implied.
+pub spec fn Formula.is_of(self, molecule: Drawing) -> Bool {
+  every element: Element {
+    @count(element) == drawn_or_implied(molecule.atoms.values(), element)
   }
+}
+
+pub proof fn only_counts_matter(first: Formula, second: Formula) {
+  claim (first == second)
+    == every element: Element { first.count(element) == second.count(element) }
+}
+
+pub fn formula_of(molecule: Drawing) -> Formula {
+  claim result.is_of(molecule)
 
   atoms = molecule.atoms.values()
   var formula = Formula {}

@@ -5,34 +5,70 @@ import ./formulas { Formula, formula_of }
 import ./grid { Point }
 import ./matching { Shape }
 import ./pairings { Pairing }
+import ./skeletons
 
 // How a molecule compares with those that were drawn before it, which it names by their positions
 // in the survey.
 pub type Likeness = first_of_its_kind | isomer_of(Size) | same_as(Size, Pairing)
 
-pub data Molecule { drawing: Drawing, formula: Formula, shape: Shape, likeness: Likeness }
+pub type Molecule {
+  pub readonly drawing: Drawing,
+  pub readonly formula: Formula,
+  pub readonly shape: Shape,
+  pub readonly likeness: Likeness,
+}
+  // Its formula and its shape are those of its drawing.
+  claim @formula.is_of(@drawing)
+  claim skeletons.is_skeleton_of(@shape.skeleton, @drawing)
 
 // Atoms that correspond in duplicate molecules have equal roles.
 pub data Role { original: Size, number: Int }
 
 pub type Survey { pub readonly molecules: List<Molecule>, pub readonly roles: Map<Point, Role> }
+  claim every index, molecule in @molecules {
+    molecule.likeness.is_true_of(molecule.formula, molecule.shape, @molecules[..index])
+  }
+
+// Its molecules are those of this drawing.
+pub spec fn Survey.is_of(self, drawing: Drawing) -> Bool {
+  drawing.splits_into(@molecules.map(molecule => molecule.drawing))
+}
+
+pub spec fn Likeness.is_true_of(self, formula: Formula, shape: Shape, earlier: [Molecule]) -> Bool {
+  match self {
+    :first_of_its_kind => every other in earlier { other.formula != formula }
+    :isomer_of(index) => earlier.get(index) is some(isomer) and isomer.formula == formula
+    :same_as(index, pairing) => earlier.get(index) is some(original)
+      and not original.is_duplicate()
+      and original.formula == formula
+      and pairings.pairs_up(pairing, shape.skeleton, original.shape.skeleton)
+  }
+}
 
 pub fn Survey.new(drawing: Drawing) -> Survey {
+  claim result.is_of(drawing)
+
   var molecules = List<Molecule>()
-  for part in take drawing.molecules() {
+  parts = drawing.molecules()
+  spec all_parts = parts
+  for at, part in take parts {
+    invariant molecules.size == at
+      and every index in 0..at { identical(molecules[index].drawing, all_parts[index]) }
+    invariant every index, molecule in molecules {
+      molecule.likeness.is_true_of(molecule.formula, molecule.shape, molecules[..index])
+    }
+
     (formula, shape) = (formula_of(part), Shape(part))
     likeness = likeness_to(molecules, formula, shape)
     molecules.push(Molecule { drawing: part, formula, shape, likeness })
   }
 
+  prove identical(molecules.map(molecule => molecule.drawing), all_parts)
   Survey { roles: roles_in(molecules), molecules }
 }
 
 fn likeness_to(earlier: [Molecule], formula: Formula, shape: Shape) -> Likeness {
-  claim if result is :same_as(original, pairing) {
-    original < earlier.size
-      and pairings.pairs_up(pairing, shape.skeleton, earlier[original].shape.skeleton)
-  }
+  claim result.is_true_of(formula, shape, earlier)
 
   for index, other in earlier {
     if other.is_duplicate() or other.formula != formula { continue }

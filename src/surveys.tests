@@ -1,4 +1,4 @@
-import ./samples { smiles }
+import ./samples { Edit, drawn_by, smiles }
 
 test "five drawings of C₅H₁₂ turn out to be three molecules" {
   survey = Survey(smiles("CCCCC.CC(C)CC.C(CC)CC.CCC(C)C.CC(C)(C)C"))
@@ -17,4 +17,33 @@ test "atoms that correspond share a number, and only in duplicates" {
   survey = Survey(drawing)
   expect drawing.atoms.map((point, _) => survey.roles.get(point)?.number else 0)
     == [1, 2, 3, 3, 2, 1, 0, 0, 0]
+}
+
+test "atoms that share a number have the same element and the same bonds" (edits: List<Edit>) {
+  original = drawn_by(edits)
+  var drawing = copy original
+  below = Point(0, 5)
+  for point in original.atoms.keys().reversed() {
+    drawing.place(point.plus(below), original.atoms[point].element)
+  }
+
+  for bond in original.bonds() {
+    drawing.join(bond.from.plus(below), bond.to.plus(below), bond.order)
+  }
+
+  survey = Survey(drawing)
+  expect drawing.atoms.all((point, atom) => atom.element == :hydrogen or survey.roles.has(point))
+  for point, role in survey.roles {
+    for other, other_role in survey.roles {
+      if point == other or role != other_role { continue }
+      expect survey.index_at(point) != survey.index_at(other)
+      expect drawing.element_at(point) == drawing.element_at(other)
+      for neighbor, order in drawing.atoms[point].bonds {
+        wanted = survey.roles.get(neighbor) else continue
+        expect drawing.atoms[other].bonds.any(
+          (end, found) => survey.roles.get(end) == wanted and found == order
+        )
+      }
+    }
+  }
 }
