@@ -54,6 +54,15 @@ pub fn Drawing.element_at(self, point: Point) -> Element? { @atoms.get(point)?.e
 
 pub fn Drawing.order_between(self, from: Point, to: Point) -> Order? { order_in(@atoms, from, to) }
 
+// The bond between the atoms at two positions.
+pub spec fn Drawing.order_at(self, i: Int, j: Int) -> Order? {
+  if 0 <= i < @atoms.size and 0 <= j < @atoms.size {
+    @order_between(@atoms.key_at(i), @atoms.key_at(j))
+  } else {
+    none
+  }
+}
+
 pub fn Drawing.index_of(self, point: Point) -> Size {
   @atoms.position(point) else panic("there's an atom at that point")
 }

@@ -1,5 +1,7 @@
 // What it means for two drawings to match atom by atom, and a check of that. The search in
 // matching.stet only proposes pairings, and this check decides.
+part proofs/pairings
+
 import ./drawings { Drawing }
 import ./grid { Point }
 
@@ -28,12 +30,70 @@ pub spec fn pairs_up(pairing: Pairing, first: Drawing, second: Drawing) -> Bool 
   elements_match and nothing_is_left_over and bonds_match
 }
 
+// The same in terms of positions: the atom at i in `first` matches the one at partners[i].
+pub spec fn lines_up(partners: [Int], first: Drawing, second: Drawing) -> Bool {
+  size = partners.size
+  first.atoms.size == size
+    and second.atoms.size == size
+    and (every i in 0..size { 0 <= partners[i] < size })
+    and (every i in 0..size {
+      first.atoms.value_at(i).element == second.atoms.value_at(partners[i]).element
+    })
+    and every i in 0..size {
+      every j in 0..size {
+        (i == j) == (partners[i] == partners[j])
+          and first.order_at(i, j) == second.order_at(partners[i], partners[j])
+      }
+    }
+}
+
+// Their elements and bonds match, wherever their atoms are and in whatever order they were drawn.
+pub spec fn are_alike(first: Drawing, second: Drawing) -> Bool {
+  opaque
+  any partners: List<Int> { lines_up(partners, first, second) }
+}
+
 // Checking in both directions takes a step for each bond, rather than one for each pair of atoms.
 pub fn is_valid(pairing: Pairing, first: Drawing, second: Drawing) -> Bool {
+  spec has_no_strays = every point, _ in pairing { first.atoms.has(point) }
   claim if result { pairs_up(pairing, first, second) }
+  claim if has_no_strays and pairs_up(pairing, first, second) { result }
 
-  inverse = Map.of_pairs(pairing.map((point, partner) => (partner, point)))
+  inverse = inverse_of(pairing)
+  proof if has_no_strays and pairs_up(pairing, first, second) {
+    prove every point, partner in pairing { inverse.get(partner) == point }
+    prove every partner, _ in second.atoms {
+      inverse.get(partner) is some(point)
+        and first.atoms.has(point)
+        and pairing.get(point) == partner
+    }
+
+    prove every point, atom in first.atoms {
+      every neighbor, order in atom.bonds {
+        first.order_between(neighbor, point) == order and first.atoms.has(neighbor)
+      }
+    }
+
+    prove every point, atom in second.atoms {
+      every neighbor, order in atom.bonds {
+        second.order_between(neighbor, point) == order and second.atoms.has(neighbor)
+      }
+    }
+
+    prove fits_into(first, second, pairing, inverse)
+    prove fits_into(second, first, inverse, pairing)
+  }
+
   fits_into(first, second, pairing, inverse) and fits_into(second, first, inverse, pairing)
+}
+
+fn inverse_of(pairing: Pairing) -> Pairing {
+  claim every partner, point in result { pairing.get(point) == partner }
+  claim every _, partner in pairing { result.has(partner) }
+
+  var inverse = Map<Point, Point>()
+  for point, partner in pairing { inverse[partner] = point }
+  inverse
 }
 
 fn fits_into(source: Drawing, target: Drawing, forward: Pairing, backward: Pairing) -> Bool {

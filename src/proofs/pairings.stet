@@ -1,0 +1,78 @@
+// Being alike works as equality does, and any pairing shows it.
+part of pairings
+
+pub proof fn alike_if_lined_up(partners: [Int], first: Drawing, second: Drawing) {
+  require lines_up(partners, first, second)
+  claim are_alike(first, second)
+}
+
+// Partners are all different, so each position is some atom's partner.
+pub proof fn partners_cover(partners: [Int], first: Drawing, second: Drawing) {
+  require lines_up(partners, first, second)
+  claim every position in 0..partners.size { partners.has(position) }
+
+  pigeonhole_in_range(partners, position => position, 0, partners.size)
+}
+
+pub proof fn alike_if_paired(pairing: Pairing, first: Drawing, second: Drawing) {
+  require pairs_up(pairing, first, second)
+  claim are_alike(first, second)
+
+  partners =
+    first.atoms.keys().map(point => second.atoms.position(pairing.get(point) else point) else 0)
+  prove every i in 0..partners.size {
+    0 <= partners[i] < second.atoms.size
+      and pairing.get(first.atoms.key_at(i)) == second.atoms.key_at(partners[i])
+  }
+
+  prove every i in 0..partners.size {
+    every j in 0..i {
+      first.atoms.key_at(i) != first.atoms.key_at(j) and partners[i] != partners[j]
+    }
+  }
+
+  pigeonhole_in_range(partners, position => position, 0, second.atoms.size)
+  prove every j in 0..second.atoms.size { partners.has(j) } by {
+    prove any point, _ in first.atoms { pairing.get(point) == second.atoms.key_at(j) }
+  }
+
+  pigeonhole(range_list(0, second.atoms.size), position => position, partners)
+  alike_if_lined_up(partners, first, second)
+}
+
+pub proof fn alike_both_ways(first: Drawing, second: Drawing) {
+  require are_alike(first, second)
+  claim are_alike(second, first)
+
+  prove every partners: List<Int> {
+    if lines_up(partners, first, second) { are_alike(second, first) }
+  } by {
+    partners_cover(partners, first, second)
+    inverse = range_list(0, partners.size).map(position => partners.find(position) else 0)
+    prove every j in 0..partners.size {
+      0 <= inverse[j] < partners.size and partners[inverse[j]] == j
+    }
+
+    alike_if_lined_up(inverse, second, first)
+  }
+}
+
+pub proof fn alike_through(first: Drawing, middle: Drawing, last: Drawing) {
+  require are_alike(first, middle), are_alike(middle, last)
+  claim are_alike(first, last)
+
+  prove every to_middle: List<Int>, to_last: List<Int> {
+    if lines_up(to_middle, first, middle) and lines_up(to_last, middle, last) {
+      are_alike(first, last)
+    }
+  } by {
+    alike_if_lined_up(to_middle.map(position => to_last.get(position) else 0), first, last)
+  }
+}
+
+pub proof fn alike_if_rearranged(moved: Drawing, original: Drawing) {
+  require moved.is_rearrangement_of(original)
+  claim are_alike(moved, original)
+
+  alike_if_lined_up(range_list(0, moved.atoms.size), moved, original)
+}
