@@ -2,9 +2,11 @@
 //
 // Each atom gets a color, which is a hash of its element and its surroundings. Only atoms of the
 // same color can be partners, so the search has to guess only where a molecule is symmetrical.
+part proofs/matching
+
 import ./drawings { Drawing, Order }
 import ./grid { Point }
-import ./pairings { Pairing }
+import ./pairings { Pairing, are_alike, lines_up }
 import ./skeletons { skeleton_of }
 
 type Color = u64
@@ -16,6 +18,8 @@ pub type Shape {
   neighbors: List<List<Neighbor>>,
   colors: List<Color>,
 }
+  claim lists_bonds(@neighbors, @skeleton)
+  claim @colors == after_all_rounds(@neighbors, element_colors(@skeleton))
 
 data Neighbor { index: Size, order: Order }
 
@@ -23,34 +27,102 @@ pub fn Shape.new(molecule: Drawing) -> Shape {
   claim skeletons.is_skeleton_of(result.skeleton, molecule)
 
   skeleton = skeleton_of(molecule)
+  neighbors = neighbors_in(skeleton)
+  by_element = skeleton.atoms.map((_, atom) => Color(Int(atom.element)))
+  prove identical(by_element, element_colors(skeleton))
+  colors = refined(neighbors, by_element)
+  Shape { skeleton, neighbors, colors }
+}
+
+fn neighbors_in(skeleton: Drawing) -> List<List<Neighbor>> {
+  claim lists_bonds(result, skeleton)
+
   neighbors = skeleton.atoms.map((_, atom) => atom.bonds.map((point, order) => {
     Neighbor { index: skeleton.index_of(point), order }
   }))
 
-  colors = refined(neighbors, skeleton.atoms.map((_, atom) => Color(Int(atom.element))))
-  Shape { skeleton, neighbors, colors }
+  prove neighbors.size == skeleton.atoms.size
+  prove every i in 0..neighbors.size { follows_bonds(neighbors[i], skeleton, i) }
+  prove every i in 0..neighbors.size { lists_bonds_at(neighbors[i], skeleton, i) } by {
+    bonds_are_listed(neighbors[i], skeleton, i)
+  }
+
+  neighbors
 }
 
 // Pairs up the atoms of the two skeletons, or returns none if the molecules differ.
 pub fn Shape.pairing_with(self, other: Shape) -> Pairing? {
+  claim (result is not none) == are_alike(@skeleton, other.skeleton)
   claim if result is some(pairing) { pairings.pairs_up(pairing, @skeleton, other.skeleton) }
 
-  search(self, other, @colors, other.colors)
+  prove every partners: List<Int> {
+    if lines_up(partners, @skeleton, other.skeleton) {
+      keeps_colors(partners, self, other, @colors, other.colors)
+    }
+  } by {
+    first_colors_are_kept(partners, self, other)
+  }
+
+  found = search(self, other, @colors, other.colors)
+  proof if found is some(pairing) { pairings.alike_if_paired(pairing, @skeleton, other.skeleton) }
+  found
 }
 
 fn search(first: Shape, second: Shape, first_colors: [Color], second_colors: [Color]) -> Pairing? {
   claim if result is some(pairing) { pairings.pairs_up(pairing, first.skeleton, second.skeleton) }
 
-  if first_colors.sorted() != second_colors.sorted() { return none }
+  // It gives up only if there's no way to pair the atoms that agrees with these colors.
+  claim if result is none {
+    every partners: List<Int> {
+      not keeps_colors(partners, first, second, first_colors, second_colors)
+    }
+  }
+
+  (first_sorted, second_sorted) = (first_colors.sorted(), second_colors.sorted())
+  prove every partners: List<Int> {
+    if keeps_colors(partners, first, second, first_colors, second_colors) {
+      first_sorted == second_sorted
+    }
+  } by {
+    colors_are_shuffled(partners, first, second, first_colors, second_colors)
+  }
+
+  if first_sorted != second_sorted { return none }
+
   chosen = most_ambiguous(first_colors) else {
     pairing = paired_by_color(first, second, first_colors, second_colors)
+    prove every partners: List<Int> {
+      if keeps_colors(partners, first, second, first_colors, second_colors) {
+        pairings.pairs_up(pairing, first.skeleton, second.skeleton)
+          and every point, _ in pairing { first.skeleton.atoms.has(point) }
+      }
+    } by {
+      colors_settle_pairing(partners, first, second, first_colors, second_colors, pairing)
+    }
+
     return if pairings.is_valid(pairing, first.skeleton, second.skeleton) { pairing } else { none }
   }
 
   first_guess = first.singled_out(first_colors, chosen)
   for candidate, color in second_colors {
+    invariant every partners: List<Int> {
+      if keeps_colors(partners, first, second, first_colors, second_colors) {
+        (partners.get(chosen) else 0) >= candidate
+      }
+    }
+
     if color != first_colors[chosen] { continue }
-    found = search(first, second, first_guess, second.singled_out(copy second_colors, candidate))
+    second_guess = second.singled_out(copy second_colors, candidate)
+    prove every partners: List<Int> {
+      if keeps_colors(partners, first, second, first_colors, second_colors)
+          and partners.get(chosen) == candidate {
+        keeps_colors(partners, first, second, first_guess, second_guess)
+      }
+    } by {
+      right_guess_keeps_colors(partners, first, second, first_colors, second_colors, chosen)
+    }
+
+    found = search(first, second, first_guess, second_guess)
     if found is not none { return found }
   }
 
@@ -60,8 +132,20 @@ fn search(first: Shape, second: Shape, first_colors: [Color], second_colors: [Co
 // Returns an atom of the commonest color, or none if each atom has a color of its own. Guessing
 // there first settles the most, so that a mismatch shows before small symmetries multiply the work.
 fn most_ambiguous(colors: [Color]) -> Int? {
+  claim if result is some(index) {
+    0 <= index < colors.size
+  } else {
+    colors.all_distinct(color => color)
+  }
+
   var counts = Map<Color, Int>()
-  for color in colors { counts.increment(color) }
+  for at, color in colors {
+    invariant counts.size <= at and every earlier in colors[..at] { counts.has(earlier) }
+    invariant counts.size < at or colors[..at].all_distinct(earlier => earlier)
+
+    counts.increment(color)
+  }
+
   if counts.size == colors.size { none } else { colors.find_max_by(color => counts[color]) }
 }
 
@@ -71,9 +155,25 @@ fn paired_by_color(
   first_colors: [Color],
   second_colors: [Color],
 ) -> Pairing {
+  claim is_by_color(result, first.skeleton, second.skeleton, first_colors, second_colors)
+
   var partners = Map<Color, Point>(), pairing = Map<Point, Point>()
-  for index, color in second_colors { partners[color] = second.skeleton.atoms.key_at(index) }
+  for index, color in second_colors {
+    invariant every known, partner in partners {
+      has_color(second.skeleton, second_colors, partner, known)
+    }
+
+    partners[color] = second.skeleton.atoms.key_at(index)
+  }
+
   for index, color in first_colors {
+    invariant index <= first.skeleton.atoms.size
+    invariant every point, _ in pairing { first.skeleton.atoms.has(point) }
+    invariant every i in 0..index {
+      pairing.get(first.skeleton.atoms.key_at(i)) is some(partner)
+        and has_color(second.skeleton, second_colors, partner, first_colors[i])
+    }
+
     pairing[first.skeleton.atoms.key_at(index)] = partners[color]
   }
 
@@ -82,28 +182,57 @@ fn paired_by_color(
 
 // Gives one atom a new color, and lets that spread.
 fn Shape.singled_out(self, take colors: List<Color>, index: Int) -> List<Color> {
+  claim identical(result, after_all_rounds(@neighbors, with_new_color(old colors, index)))
+
   colors[index] = mixed(colors[index], 0)
   refined(@neighbors, colors)
 }
 
 // Mixes each atom's color with its neighbors', until that tells no more atoms apart.
 fn refined(neighbors: [List<Neighbor>], take colors: List<Color>) -> List<Color> {
-  var known = Set.of(colors).size
+  claim identical(result, after_all_rounds(neighbors, old colors))
+
+  var known = count_distinct(colors)
   loop {
-    colors = List.filled_by(colors.size, index => {
-      // A sum doesn't depend on the order in which the bonds were drawn.
-      var around: Color = 0
-      for neighbor in neighbors[index] {
-        around = around +% mixed(colors[neighbor.index], Color(neighbor.order.lines))
-      }
+    invariant known == distinct(colors).size
+    invariant identical(
+      after_all_rounds(neighbors, colors),
+      after_all_rounds(neighbors, old colors),
+    )
 
-      mixed(colors[index], around)
-    })
-
-    distinct_colors = Set.of(colors).size
+    colors = recolored(neighbors, colors)
+    distinct_colors = count_distinct(colors)
     if distinct_colors <= known { return colors }
     known = distinct_colors
   }
+}
+
+fn recolored(neighbors: [List<Neighbor>], colors: [Color]) -> List<Color> {
+  claim identical(result, after_one_round(neighbors, colors))
+
+  List.filled_by(colors.size, index => mixed(colors[index], surroundings(neighbors[index], colors)))
+}
+
+// A sum doesn't depend on the order in which the bonds were drawn.
+fn surroundings(neighbors: [Neighbor], colors: [Color]) -> Color {
+  claim result == total_influence(neighbors, colors) % (1 << 64)
+
+  var around: Color = 0
+  for at, neighbor in neighbors {
+    invariant around == total_influence(neighbors[..at], colors) % (1 << 64)
+
+    around = around +% mixed(colors[neighbor.index], Color(neighbor.order.lines))
+  }
+
+  around
+}
+
+fn count_distinct(colors: [Color]) -> Size {
+  claim result == distinct(colors).size
+
+  seen = Set.of(colors)
+  proof same_members_same_size(seen.keys(), distinct(colors))
+  seen.size
 }
 
 // The constants are SplitMix64's.

@@ -76,3 +76,30 @@ pub proof fn alike_if_rearranged(moved: Drawing, original: Drawing) {
 
   alike_if_lined_up(range_list(0, moved.atoms.size), moved, original)
 }
+
+pub proof fn paired_if_lined_up(
+  partners: [Int],
+  first: Drawing,
+  second: Drawing,
+  pairing: Pairing,
+) {
+  require lines_up(partners, first, second)
+  require every i in 0..partners.size {
+    pairing.get(first.atoms.key_at(i)) == second.atoms.key_at(partners[i])
+  }
+
+  claim pairs_up(pairing, first, second)
+
+  partners_cover(partners, first, second)
+  prove every point, _ in first.atoms {
+    first.atoms.position(point) is some(i)
+      and first.atoms.key_at(i) == point
+      and pairing.get(point) == second.atoms.key_at(partners[i])
+  }
+
+  prove every partner, _ in second.atoms {
+    second.atoms.position(partner) is some(j)
+      and partners.find(j) is some(i)
+      and pairing.get(first.atoms.key_at(i)) == partner
+  }
+}

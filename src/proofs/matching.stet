@@ -1,0 +1,341 @@
+// Why the search misses no match. If two skeletons line up, then partners begin with the same color
+// and keep it through each round of mixing, and through the right guess. That holds even if two
+// hashes collide.
+part of matching
+
+spec fn lists_bonds_at(neighbors: [Neighbor], skeleton: Drawing, i: Int) -> Bool {
+  neighbors.all_distinct(neighbor => neighbor.index)
+    and (every neighbor in neighbors { skeleton.order_at(i, neighbor.index) == neighbor.order })
+    and every j in 0..skeleton.atoms.size {
+      skeleton.order_at(i, j) is none or any neighbor in neighbors { neighbor.index == j }
+    }
+}
+
+spec fn lists_bonds(neighbors: [List<Neighbor>], skeleton: Drawing) -> Bool {
+  opaque
+  neighbors.size == skeleton.atoms.size
+    and every i in 0..neighbors.size { lists_bonds_at(neighbors[i], skeleton, i) }
+}
+
+spec fn follows_bonds(neighbors: [Neighbor], skeleton: Drawing, i: Int) -> Bool {
+  if not 0 <= i < skeleton.atoms.size { return false }
+  bonds = skeleton.atoms.value_at(i).bonds
+  neighbors.size == bonds.size and every k in 0..bonds.size {
+    skeleton.atoms.position(bonds.key_at(k)) == neighbors[k].index
+      and neighbors[k].order == bonds.value_at(k)
+  }
+}
+
+proof fn bonds_are_listed(neighbors: [Neighbor], skeleton: Drawing, i: Int) {
+  require follows_bonds(neighbors, skeleton, i)
+  claim lists_bonds_at(neighbors, skeleton, i)
+
+  bonds = skeleton.atoms.value_at(i).bonds
+  prove every k in 0..bonds.size {
+    neighbors[k].index < skeleton.atoms.size
+      and skeleton.atoms.key_at(neighbors[k].index) == bonds.key_at(k)
+  }
+
+  prove every j in 0..skeleton.atoms.size {
+    if skeleton.order_at(i, j) is not none {
+      bonds.position(skeleton.atoms.key_at(j)) is some(k) and neighbors[k].index == j
+    }
+  }
+}
+
+spec fn element_colors(skeleton: Drawing) -> [Color] {
+  skeleton.atoms.values().map(atom => Color(Int(atom.element)))
+}
+
+spec fn with_new_color(colors: [Color], index: Int) -> [Color] {
+  if 0 <= index < colors.size {
+    colors.with_item_at(index, mixed(colors[index], 0))
+  } else {
+    colors
+  }
+}
+
+spec fn influence(colors: [Color], index: Int, order: Order?) -> Int {
+  if order is some(bond) and 0 <= index < colors.size {
+    mixed(colors[index], Color(bond.lines))
+  } else {
+    0
+  }
+}
+
+spec fn total_influence(neighbors: [Neighbor], colors: [Color]) -> Int {
+  neighbors.sum(neighbor => influence(colors, neighbor.index, neighbor.order))
+}
+
+spec fn next_color(neighbors: [List<Neighbor>], colors: [Color], i: Int) -> Color {
+  if not (0 <= i < colors.size and i < neighbors.size) { return 0 }
+  mixed(colors[i], Color(total_influence(neighbors[i], colors).floor_mod(1 << 64)))
+}
+
+spec fn after_one_round(neighbors: [List<Neighbor>], colors: [Color]) -> [Color] {
+  claim result.size == colors.size
+
+  range_list(0, colors.size).map(i => next_color(neighbors, colors, i))
+}
+
+spec fn after_all_rounds(neighbors: [List<Neighbor>], colors: [Color]) -> [Color] {
+  decreases colors.size - distinct(colors).size
+
+  next = after_one_round(neighbors, colors)
+  if distinct(next).size <= distinct(colors).size {
+    next
+  } else {
+    after_all_rounds(neighbors, next)
+  }
+}
+
+spec fn distinct(colors: [Color]) -> [Color] {
+  claim result.size <= colors.size
+  claim every color: Color { result.has(color) == colors.has(color) }
+  claim result.all_distinct(color => color)
+
+  last = colors.last() else return []
+  earlier = distinct(colors[..colors.size - 1])
+  if earlier.has(last) { earlier } else { earlier + [last] }
+}
+
+// The skeletons line up in this way, and partners have the same color.
+spec fn keeps_colors(
+  partners: [Int],
+  first: Shape,
+  second: Shape,
+  first_colors: [Color],
+  second_colors: [Color],
+) -> Bool {
+  first_colors.size == partners.size
+    and second_colors.size == partners.size
+    and (every i in 0..partners.size {
+      0 <= partners[i] < partners.size and first_colors[i] == second_colors[partners[i]]
+    })
+    and shapes_line_up(partners, first, second)
+}
+
+spec fn shapes_line_up(partners: [Int], first: Shape, second: Shape) -> Bool {
+  opaque
+  lines_up(partners, first.skeleton, second.skeleton)
+}
+
+spec fn has_color(skeleton: Drawing, colors: [Color], point: Point, color: Color) -> Bool {
+  skeleton.atoms.position(point) is some(index) and colors.get(index) == color
+}
+
+spec fn is_by_color(
+  pairing: Pairing,
+  first: Drawing,
+  second: Drawing,
+  first_colors: [Color],
+  second_colors: [Color],
+) -> Bool {
+  first_colors.size <= first.atoms.size
+    and (every point, _ in pairing { first.atoms.has(point) })
+    and every i in 0..first_colors.size {
+      pairing.get(first.atoms.key_at(i)) is some(partner)
+        and has_color(second, second_colors, partner, first_colors[i])
+    }
+}
+
+proof fn counted_once(items: [Int], item: Int) {
+  require items.all_distinct(each => each)
+  claim items.count_of(item) == if items.has(item) { 1 } else { 0 }
+
+  if items.size > 0 { counted_once(items[..items.size - 1], item) }
+}
+
+proof fn same_members_are_shuffled(first: [Int], second: [Int]) {
+  require first.all_distinct(item => item), every item in first { second.has(item) }
+  require second.all_distinct(item => item), every item in second { first.has(item) }
+  claim is_permutation(first, second)
+
+  prove every item in first + second { first.count_of(item) == second.count_of(item) } by {
+    counted_once(first, item)
+    counted_once(second, item)
+  }
+}
+
+proof fn same_members_same_size(first: [Color], second: [Color]) {
+  require first.all_distinct(color => color), second.all_distinct(color => color)
+  require every color: Color { first.has(color) == second.has(color) }
+  claim first.size == second.size
+
+  pigeonhole(first, color => color, second)
+  pigeonhole(second, color => color, first)
+}
+
+proof fn colors_are_shuffled(
+  partners: [Int],
+  first: Shape,
+  second: Shape,
+  first_colors: [Color],
+  second_colors: [Color],
+) {
+  require keeps_colors(partners, first, second, first_colors, second_colors)
+  claim is_permutation(first_colors, second_colors)
+  claim distinct(first_colors).size == distinct(second_colors).size
+
+  positions = range_list(0, partners.size)
+  prove lines_up(partners, first.skeleton, second.skeleton)
+  pairings.partners_cover(partners, first.skeleton, second.skeleton)
+  prove every i in 0..partners.size { positions[partners[i]] == partners[i] }
+  same_members_are_shuffled(partners, positions)
+  permutation_map(partners, positions, j => second_colors.get(j) else 0)
+  prove identical(partners.map(j => second_colors.get(j) else 0), first_colors)
+  prove identical(positions.map(j => second_colors.get(j) else 0), second_colors)
+  permutation_has_same_items(first_colors, second_colors)
+  same_members_same_size(distinct(first_colors), distinct(second_colors))
+}
+
+proof fn partners_have_same_surroundings(
+  partners: [Int],
+  first: Shape,
+  second: Shape,
+  first_colors: [Color],
+  second_colors: [Color],
+  i: Int,
+) {
+  require keeps_colors(partners, first, second, first_colors, second_colors), 0 <= i < partners.size
+  claim first.neighbors.size == partners.size and second.neighbors.size == partners.size
+  claim total_influence(first.neighbors[i], first_colors)
+    == total_influence(second.neighbors[partners[i]], second_colors)
+
+  prove lines_up(partners, first.skeleton, second.skeleton)
+  prove first.neighbors.size == partners.size and second.neighbors.size == partners.size
+
+  (ours, theirs) = (first.neighbors[i], second.neighbors[partners[i]])
+  prove lists_bonds_at(ours, first.skeleton, i)
+  prove lists_bonds_at(theirs, second.skeleton, partners[i])
+  pairings.partners_cover(partners, first.skeleton, second.skeleton)
+
+  matched = ours.map(neighbor => partners.get(neighbor.index) else 0)
+  found = theirs.map(neighbor => Int(neighbor.index))
+  prove every k in 0..ours.size {
+    ours[k].index < partners.size
+      and matched[k] == partners[ours[k].index]
+      and second.skeleton.order_at(partners[i], matched[k]) == ours[k].order
+  }
+
+  prove every k in 0..theirs.size {
+    theirs[k].index < partners.size and found[k] == theirs[k].index
+  }
+
+  prove every j in 0..partners.size {
+    if first.skeleton.order_at(i, j) is not none { matched.has(partners[j]) }
+  }
+
+  prove every j in 0..partners.size {
+    if second.skeleton.order_at(partners[i], j) is not none { found.has(j) }
+  }
+
+  prove every j in found { partners.has(j) and matched.has(j) }
+  same_members_are_shuffled(matched, found)
+  permutation_sum(
+    matched,
+    found,
+    j => influence(second_colors, j, second.skeleton.order_at(partners[i], j)),
+  )
+  prove total_influence(ours, first_colors)
+    == matched.sum(j => influence(second_colors, j, second.skeleton.order_at(partners[i], j)))
+  prove total_influence(theirs, second_colors)
+    == found.sum(j => influence(second_colors, j, second.skeleton.order_at(partners[i], j)))
+}
+
+proof fn rounds_keep_colors(
+  partners: [Int],
+  first: Shape,
+  second: Shape,
+  first_colors: [Color],
+  second_colors: [Color],
+) {
+  require keeps_colors(partners, first, second, first_colors, second_colors)
+  decreases first_colors.size - distinct(first_colors).size
+  claim keeps_colors(
+    partners,
+    first,
+    second,
+    after_all_rounds(first.neighbors, first_colors),
+    after_all_rounds(second.neighbors, second_colors),
+  )
+
+  first_next = after_one_round(first.neighbors, first_colors)
+  second_next = after_one_round(second.neighbors, second_colors)
+  prove every i in 0..partners.size { first_next[i] == second_next[partners[i]] } by {
+    partners_have_same_surroundings(partners, first, second, first_colors, second_colors, i)
+  }
+
+  colors_are_shuffled(partners, first, second, first_colors, second_colors)
+  colors_are_shuffled(partners, first, second, first_next, second_next)
+  if distinct(first_next).size > distinct(first_colors).size {
+    rounds_keep_colors(partners, first, second, first_next, second_next)
+  }
+}
+
+proof fn first_colors_are_kept(partners: [Int], first: Shape, second: Shape) {
+  require lines_up(partners, first.skeleton, second.skeleton)
+  claim keeps_colors(partners, first, second, first.colors, second.colors)
+
+  rounds_keep_colors(
+    partners,
+    first,
+    second,
+    element_colors(first.skeleton),
+    element_colors(second.skeleton),
+  )
+}
+
+proof fn right_guess_keeps_colors(
+  partners: [Int],
+  first: Shape,
+  second: Shape,
+  first_colors: [Color],
+  second_colors: [Color],
+  chosen: Int,
+) {
+  require keeps_colors(partners, first, second, first_colors, second_colors),
+    0 <= chosen < partners.size
+  claim keeps_colors(
+    partners,
+    first,
+    second,
+    after_all_rounds(first.neighbors, with_new_color(first_colors, chosen)),
+    after_all_rounds(second.neighbors, with_new_color(second_colors, partners[chosen])),
+  )
+
+  prove lines_up(partners, first.skeleton, second.skeleton)
+
+  rounds_keep_colors(
+    partners,
+    first,
+    second,
+    with_new_color(first_colors, chosen),
+    with_new_color(second_colors, partners[chosen]),
+  )
+}
+
+// Once each atom has a color of its own, there's only one pairing left to try.
+proof fn colors_settle_pairing(
+  partners: [Int],
+  first: Shape,
+  second: Shape,
+  first_colors: [Color],
+  second_colors: [Color],
+  pairing: Pairing,
+) {
+  require keeps_colors(partners, first, second, first_colors, second_colors)
+  require first_colors.all_distinct(color => color)
+  require is_by_color(pairing, first.skeleton, second.skeleton, first_colors, second_colors)
+  claim pairings.pairs_up(pairing, first.skeleton, second.skeleton)
+
+  prove lines_up(partners, first.skeleton, second.skeleton)
+
+  colors_are_shuffled(partners, first, second, first_colors, second_colors)
+  permutation_distinct(first_colors, second_colors, color => color)
+  prove every i in 0..partners.size {
+    pairing.get(first.skeleton.atoms.key_at(i)) == second.skeleton.atoms.key_at(partners[i])
+  }
+
+  pairings.paired_if_lined_up(partners, first.skeleton, second.skeleton, pairing)
+}
