@@ -1,6 +1,11 @@
 // Molecular formulas, such as C₂H₆O.
+part proofs/formulas
+
 import ./drawings { Atom, Drawing }
 import ./elements { Element }
+import ./grid { Point }
+import ./pairings
+import ./proofs/lists
 
 pub type Formula { counts: Map<Element, Size> = Map() }
   claim every _, count in @counts { count > 0 }
@@ -20,6 +25,13 @@ spec fn drawn_or_implied(atoms: [Atom], element: Element) -> Int {
 pub spec fn Formula.is_of(self, molecule: Drawing) -> Bool {
   every element: Element {
     @count(element) == drawn_or_implied(molecule.atoms.values(), element)
+  }
+}
+
+pub spec fn have_same_counts(first: Drawing, second: Drawing) -> Bool {
+  every element: Element {
+    drawn_or_implied(first.atoms.values(), element)
+      == drawn_or_implied(second.atoms.values(), element)
   }
 }
 

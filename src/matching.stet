@@ -5,8 +5,10 @@
 part proofs/matching
 
 import ./drawings { Drawing, Order }
+import ./formulas
 import ./grid { Point }
 import ./pairings { Pairing, are_alike, lines_up }
+import ./proofs/lists
 import ./skeletons { skeleton_of }
 
 type Color = u64
@@ -25,6 +27,7 @@ data Neighbor { index: Size, order: Order }
 
 pub fn Shape.new(molecule: Drawing) -> Shape {
   claim skeletons.is_skeleton_of(result.skeleton, molecule)
+  claim formulas.have_same_counts(result.skeleton, molecule)
 
   skeleton = skeleton_of(molecule)
   neighbors = neighbors_in(skeleton)

@@ -1,6 +1,7 @@
 // A molecule's skeleton leaves out the drawn hydrogens that would be implied anyway, so that H─O─H
 // is the same as O.
 import ./drawings { Atom, Drawing }
+import ./formulas
 import ./grid { Point }
 
 // Filling in the implied hydrogens of the two would give the same molecule.
@@ -43,11 +44,13 @@ pub spec fn would_be_implied(drawing: Drawing, atom: Atom) -> Bool {
 
 pub fn skeleton_of(molecule: Drawing) -> Drawing {
   claim is_skeleton_of(result, molecule)
+  claim formulas.have_same_counts(result, molecule)
   claim every _, atom in result.atoms { not would_be_implied(result, atom) }
 
   var skeleton = molecule
   for point, _ in molecule.atoms {
     invariant is_skeleton_of(skeleton, molecule)
+    invariant formulas.have_same_counts(skeleton, molecule)
     invariant every other, atom in skeleton.atoms {
       if atom.element == :hydrogen {
         atom.bonds.is_empty() or identical(atom, molecule.atoms[other])
@@ -73,6 +76,7 @@ pub fn skeleton_of(molecule: Drawing) -> Drawing {
 
     prove skeleton.atoms[holder].lines() == before.atoms[holder].lines() - 1
     prove bonds_when_filled(skeleton.atoms[holder]) == bonds_when_filled(before.atoms[holder])
+    proof formulas.hydrogen_is_still_counted(before, skeleton, point, holder)
     proof sum_bounds(skeleton.atoms[holder].bonds.values(), order => order.lines, 1, 3)
   }
 

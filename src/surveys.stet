@@ -4,7 +4,7 @@ import ./drawings { Drawing }
 import ./formulas { Formula, formula_of }
 import ./grid { Point }
 import ./matching { Shape }
-import ./pairings { Pairing }
+import ./pairings { Pairing, are_alike }
 import ./skeletons
 
 // How a molecule compares with those that were drawn before it, which it names by their positions
@@ -18,26 +18,35 @@ pub type Molecule {
   pub readonly likeness: Likeness,
 }
   // Its formula and its shape are those of its drawing.
-  claim @formula.is_of(@drawing)
+  claim @formula.is_of(@drawing) and @formula.is_of(@shape.skeleton)
   claim skeletons.is_skeleton_of(@shape.skeleton, @drawing)
 
 // Atoms that correspond in duplicate molecules have equal roles.
 pub data Role { original: Size, number: Int }
 
 pub type Survey { pub readonly molecules: List<Molecule>, pub readonly roles: Map<Point, Role> }
-  claim every index, molecule in @molecules {
-    molecule.likeness.is_true_of(molecule.formula, molecule.shape, @molecules[..index])
-  }
+  claim are_described_truly(@molecules)
 
 // Its molecules are those of this drawing.
 pub spec fn Survey.is_of(self, drawing: Drawing) -> Bool {
   drawing.splits_into(@molecules.map(molecule => molecule.drawing))
 }
 
+pub spec fn Molecule.is_same_as(self, other: Molecule) -> Bool {
+  are_alike(@shape.skeleton, other.shape.skeleton)
+}
+
+pub spec fn are_described_truly(molecules: [Molecule]) -> Bool {
+  every index, molecule in molecules {
+    molecule.likeness.is_true_of(molecule.formula, molecule.shape, molecules[..index])
+  }
+}
+
 pub spec fn Likeness.is_true_of(self, formula: Formula, shape: Shape, earlier: [Molecule]) -> Bool {
+  is_new = every other in earlier { not are_alike(shape.skeleton, other.shape.skeleton) }
   match self {
-    :first_of_its_kind => every other in earlier { other.formula != formula }
-    :isomer_of(index) => earlier.get(index) is some(isomer) and isomer.formula == formula
+    :first_of_its_kind => is_new and every other in earlier { other.formula != formula }
+    :isomer_of(index) => is_new and earlier.get(index) is some(isomer) and isomer.formula == formula
     :same_as(index, pairing) => earlier.get(index) is some(original)
       and not original.is_duplicate()
       and original.formula == formula
@@ -54,9 +63,7 @@ pub fn Survey.new(drawing: Drawing) -> Survey {
   for at, part in take parts {
     invariant molecules.size == at
       and every index in 0..at { identical(molecules[index].drawing, all_parts[index]) }
-    invariant every index, molecule in molecules {
-      molecule.likeness.is_true_of(molecule.formula, molecule.shape, molecules[..index])
-    }
+    invariant are_described_truly(molecules)
 
     (formula, shape) = (formula_of(part), Shape(part))
     likeness = likeness_to(molecules, formula, shape)
@@ -68,11 +75,34 @@ pub fn Survey.new(drawing: Drawing) -> Survey {
 }
 
 fn likeness_to(earlier: [Molecule], formula: Formula, shape: Shape) -> Likeness {
+  proved require are_described_truly(earlier) and formula.is_of(shape.skeleton)
   claim result.is_true_of(formula, shape, earlier)
 
+  prove every other in earlier {
+    other.formula == formula or not are_alike(shape.skeleton, other.shape.skeleton)
+  } by {
+    formulas.alike_have_same_formula(shape.skeleton, formula, other.shape.skeleton, other.formula)
+  }
+
   for index, other in earlier {
+    invariant every i in 0..index {
+      earlier[i].is_duplicate() or not are_alike(shape.skeleton, earlier[i].shape.skeleton)
+    }
+
     if other.is_duplicate() or other.formula != formula { continue }
     if shape.pairing_with(other.shape) is some(pairing) { return :same_as(index, pairing) }
+  }
+
+  prove every i in 0..earlier.size { not are_alike(shape.skeleton, earlier[i].shape.skeleton) } by {
+    if earlier[i].likeness is :same_as(original, pairing)
+        and are_alike(shape.skeleton, earlier[i].shape.skeleton) {
+      pairings.alike_if_paired(pairing, earlier[i].shape.skeleton, earlier[original].shape.skeleton)
+      pairings.alike_through(
+        shape.skeleton,
+        earlier[i].shape.skeleton,
+        earlier[original].shape.skeleton,
+      )
+    }
   }
 
   isomer = earlier.find_where(other => other.formula == formula) else return :first_of_its_kind

@@ -139,24 +139,6 @@ spec fn is_by_color(
     }
 }
 
-proof fn counted_once(items: [Int], item: Int) {
-  require items.all_distinct(each => each)
-  claim items.count_of(item) == if items.has(item) { 1 } else { 0 }
-
-  if items.size > 0 { counted_once(items[..items.size - 1], item) }
-}
-
-proof fn same_members_are_shuffled(first: [Int], second: [Int]) {
-  require first.all_distinct(item => item), every item in first { second.has(item) }
-  require second.all_distinct(item => item), every item in second { first.has(item) }
-  claim is_permutation(first, second)
-
-  prove every item in first + second { first.count_of(item) == second.count_of(item) } by {
-    counted_once(first, item)
-    counted_once(second, item)
-  }
-}
-
 proof fn same_members_same_size(first: [Color], second: [Color]) {
   require first.all_distinct(color => color), second.all_distinct(color => color)
   require every color: Color { first.has(color) == second.has(color) }
@@ -181,7 +163,7 @@ proof fn colors_are_shuffled(
   prove lines_up(partners, first.skeleton, second.skeleton)
   pairings.partners_cover(partners, first.skeleton, second.skeleton)
   prove every i in 0..partners.size { positions[partners[i]] == partners[i] }
-  same_members_are_shuffled(partners, positions)
+  lists.same_members_are_shuffled(partners, positions)
   permutation_map(partners, positions, j => second_colors.get(j) else 0)
   prove identical(partners.map(j => second_colors.get(j) else 0), first_colors)
   prove identical(positions.map(j => second_colors.get(j) else 0), second_colors)
@@ -231,7 +213,7 @@ proof fn partners_have_same_surroundings(
   }
 
   prove every j in found { partners.has(j) and matched.has(j) }
-  same_members_are_shuffled(matched, found)
+  lists.same_members_are_shuffled(matched, found)
   permutation_sum(
     matched,
     found,
