@@ -32,6 +32,8 @@ pub type Editor {
   history: History,
   orientation: Orientation = Orientation {},  // How the ring or the carried atoms are turned.
 }
+  // Whichever tool made it, an edit is one step to undo, and loses none of the steps before it.
+  claim every pub method except [undo, redo] { @history.follows(old @history) }
 
 pub fn Editor.new(take drawing: Drawing) -> Editor {
   cursor = if drawing.atoms.is_empty() { Point(0, 0) } else { drawing.atoms.key_at(0) }
@@ -142,11 +144,17 @@ pub fn Editor.finish(edit self) {
 pub fn Editor.cancel(edit self) { @pick(:pointer) }
 
 pub fn Editor.undo(edit self) {
+  claim fails == ((old @history).position() == 0)
+  claim @history.has_stepped(old @history, if fails { 0 } else { -1 })
+
   if not @history.undo() { fail Refusal.nothing_to_undo }
   @pick(:pointer)
 }
 
 pub fn Editor.redo(edit self) {
+  claim fails == ((old @history).position() + 1 == (old @history).versions().size)
+  claim @history.has_stepped(old @history, if fails { 0 } else { 1 })
+
   if not @history.redo() { fail Refusal.nothing_to_redo }
   @pick(:pointer)
 }
