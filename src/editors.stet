@@ -32,6 +32,15 @@ pub type Editor {
   history: History,
   orientation: Orientation = Orientation {},  // How the ring or the carried atoms are turned.
 }
+  // What's shown and its survey are never out of date.
+  claim if @tool is :pointer | :pen {
+    @shown.value == @history.current.value
+  } else {
+    preview(@history.current.value, @tool, @cursor, @orientation) is some(expected)
+      and expected == @shown.value
+  }
+  claim @survey.is_of(@shown.value)
+
   // Whichever tool made it, an edit is one step to undo, and loses none of the steps before it.
   claim every pub method except [undo, redo] { @history.follows(old @history) }
 
@@ -47,15 +56,26 @@ pub fn Editor.drawing(self) -> read Drawing { @history.current.value }
 
 pub fn Editor.has_unfinished_edit(self) -> Bool { @tool is not :pointer | :pen }
 
-pub fn Editor.shows_preview(self) -> Bool { @shown.value != @drawing() }
+pub fn Editor.shows_preview(self) -> Bool {
+  claim if result { @has_unfinished_edit() }
+
+  @shown.value != @drawing()
+}
+
+// Carrying, turning and mirroring atoms changes where they are, and nothing else.
+pub proof fn carrying_changes_no_molecule(editor: Editor) {
+  require editor.tool is :carry(_, _)
+  claim any moved: Drawing {
+    moved == editor.shown.value and moved.is_rearrangement_of(editor.drawing())
+  }
+}
 
 pub fn Editor.move_by(edit self, step: Point) {
   if @tool is :pen { return @draw_by(step) }
-  @cursor = @cursor.plus(step)
 
   // Atoms that are being carried hop over any that are in their way.
-  while @tool is :carry(_, _) and @preview() is none { @cursor = @cursor.plus(step) }
-  @refresh()
+  var cursor = @cursor.plus(step)
+  while not @steer(@tool, cursor, @orientation) { cursor = cursor.plus(step) }
 }
 
 // Moves and leaves a single bond behind. A bond that's already there is kept as it is, so that the
@@ -78,8 +98,8 @@ pub fn Editor.go_to_next_molecule(edit self) {
 
 pub fn Editor.go_to_molecule(edit self, index: Size) {
   if @tool is :carry(_, _) { return }
-  @cursor = @survey.molecules[index].drawing.atoms.key_at(0)
-  @refresh()
+  cursor = @survey.molecules[index].drawing.atoms.key_at(0)
+  if not @steer(@tool, cursor, @orientation) { panic("only carried atoms need room") }
 }
 
 pub fn Editor.toggle_pen(edit self) {
@@ -110,14 +130,7 @@ pub fn Editor.grab_molecule(edit self) {
 }
 
 pub fn Editor.reorient(edit self, turn: Orientation) {
-  before = @orientation
-  @orientation = before.followed_by(turn)
-  if @preview() is none {
-    @orientation = before
-    fail Refusal.no_room
-  }
-
-  @refresh()
+  if not @steer(@tool, @cursor, @orientation.followed_by(turn)) { fail Refusal.no_room }
 }
 
 // If a bond is being stretched, it ends at this atom.
@@ -137,6 +150,8 @@ pub fn Editor.erase_molecule(edit self) {
 }
 
 pub fn Editor.finish(edit self) {
+  claim if succeeds { @drawing() == (old @shown).value and @tool is :pointer }
+
   @change((edit _drawing) => {})
   @pick(:pointer)
 }
@@ -148,7 +163,8 @@ pub fn Editor.undo(edit self) {
   claim @history.has_stepped(old @history, if fails { 0 } else { -1 })
 
   if not @history.undo() { fail Refusal.nothing_to_undo }
-  @pick(:pointer)
+  @tool = :pointer
+  show(edit @shown, edit @survey, @history.current.value)
 }
 
 pub fn Editor.redo(edit self) {
@@ -156,7 +172,8 @@ pub fn Editor.redo(edit self) {
   claim @history.has_stepped(old @history, if fails { 0 } else { 1 })
 
   if not @history.redo() { fail Refusal.nothing_to_redo }
-  @pick(:pointer)
+  @tool = :pointer
+  show(edit @shown, edit @survey, @history.current.value)
 }
 
 fn Editor.atom_at_cursor(self) -> Point {
@@ -165,9 +182,15 @@ fn Editor.atom_at_cursor(self) -> Point {
 }
 
 fn Editor.pick(edit self, take tool: Tool) {
-  @tool = tool
-  @orientation = Orientation {}
-  @refresh()
+  if not @steer(tool, @cursor, Orientation {}) { panic("atoms are grabbed where they are") }
+}
+
+// Returns false, and changes nothing, if carried atoms would land on others.
+fn Editor.steer(edit self, take tool: Tool, cursor: Point, orientation: Orientation) -> Bool {
+  next = preview(@drawing(), tool, cursor, orientation) else return false
+  (@tool, @cursor, @orientation) = (tool, cursor, orientation)
+  show(edit @shown, edit @survey, next)
+  true
 }
 
 // Every edit goes through here. It includes any that's unfinished, and both are undone together.
@@ -177,29 +200,34 @@ fn Editor.change(edit self, apply: fn(edit Drawing)) {
   if not next.atoms.all((point, _) => grid.sheet.has(point)) { fail Refusal.off_the_sheet }
 
   @history.record(next)
-  if @has_unfinished_edit() { @tool = :pointer }
-  @refresh()
+  if @tool is not :pen { @tool = :pointer }
+  show(edit @shown, edit @survey, @history.current.value)
 }
 
-fn Editor.refresh(edit self) {
-  next = @preview() else panic("carried atoms never rest on others")
-  if next == @shown.value { return }
-  @survey = Frozen.of(Survey(next))
-  @shown = Frozen.of(next)
+fn show(edit shown: Frozen<Drawing>, edit survey: Frozen<Survey>, take next: Drawing) {
+  proved require survey.is_of(shown.value)
+  claim shown.value == old next and survey.is_of(shown.value)
+
+  if next == shown.value { return }
+  survey = Frozen.of(Survey(next))
+  shown = Frozen.of(next)
 }
 
 // Returns none if carried atoms would land on others.
-fn Editor.preview(self) -> Drawing? {
-  var drawing: Drawing = @drawing()
-  match @tool {
+fn preview(finished: Drawing, tool: Tool, cursor: Point, orientation: Orientation) -> Drawing? {
+  claim if tool is :pointer | :pen { identical(result, some(finished)) }
+  claim if tool is :carry(_, _) and result is some(moved) { moved.is_rearrangement_of(finished) }
+
+  var drawing = finished
+  match tool {
     :pointer | :pen => {}
-    :bond(from, some(order)) => if from != @cursor { drawing.join(from, @cursor, order) }
+    :bond(from, some(order)) => if from != cursor { drawing.join(from, cursor, order) }
     :bond(from, none) => {
-      if drawing.order_between(from, @cursor) is not none { drawing.set_bond(from, @cursor, none) }
+      if drawing.order_between(from, cursor) is not none { drawing.set_bond(from, cursor, none) }
     }
-    :ring(ring) => ring.stamp(edit drawing, @cursor, @orientation)
+    :ring(ring) => ring.stamp(edit drawing, cursor, orientation)
     :carry(grabbed, points) => return drawing.rearranged(point => {
-      if points.has(point) { @cursor.plus(@orientation.apply(point.minus(grabbed))) } else { point }
+      if points.has(point) { cursor.plus(orientation.apply(point.minus(grabbed))) } else { point }
     })
   }
 
