@@ -30,7 +30,8 @@
 - A ring shares the atoms and bonds that it lands on. Benzene adds a double bond only between atoms
   that have no multiple bond yet.
 - A bond, ring or move that isn't finished shows in the formulas, but isn't saved and doesn't answer
-  a target. Quitting drops it, and exporting finishes it.
+  a target. Quitting drops it, and exporting finishes it. While it shows, a target's tick leaves out
+  the molecule's number, which the edit may change.
 - Undo reaches back to when the program was started.
 - An exercise needs at least one molecule, and no overloaded atom. A molecule that the teacher drew
   twice is one target. Solving an exercise never changes its file.

@@ -25,15 +25,27 @@ pub fn App.new(take drawing: Drawing) -> App {
   App { corner: editor.cursor.minus(Point(1, 1)), editor }
 }
 
+// An edit that isn't finished, such as a ring that's still being chosen, doesn't count as drawn.
+pub spec fn App.has_right_answers(self) -> Bool {
+  if @exercise is some(exercise) {
+    exercise.is_marked_by(@answers, @editor.finished_survey.value)
+  } else {
+    true
+  }
+}
+
 pub fn App.start_exercise(edit self, take exercise: Exercise) {
+  claim @has_right_answers()
+
   @exercise = Frozen.of(exercise)
   @mark_answers()
 }
 
-// An edit that isn't finished, such as a ring that's still being chosen, doesn't count as drawn.
 pub fn App.mark_answers(edit self) {
-  if @exercise is some(exercise) and not @editor.shows_preview() {
-    @answers = exercise.answers_in(@editor.survey.value)
+  claim @has_right_answers()
+
+  if @exercise is some(exercise) {
+    @answers = exercise.answers_in(@editor.finished_survey.value)
   }
 }
 

@@ -29,6 +29,7 @@ pub type Editor {
   pub readonly tool: Tool = :pointer,
   pub readonly shown: Frozen<Drawing>,
   pub readonly survey: Frozen<Survey>,
+  pub readonly finished_survey: Frozen<Survey>,  // The same, without any unfinished edit.
   history: History,
   orientation: Orientation = Orientation {},  // How the ring or the carried atoms are turned.
 }
@@ -39,7 +40,7 @@ pub type Editor {
     preview(@history.current.value, @tool, @cursor, @orientation) is some(expected)
       and expected == @shown.value
   }
-  claim @survey.is_of(@shown.value)
+  claim @survey.is_of(@shown.value) and @finished_survey.is_of(@history.current.value)
 
   // Whichever tool made it, an edit is one step to undo, and loses none of the steps before it.
   claim every pub method except [undo, redo] { @history.follows(old @history) }
@@ -48,7 +49,7 @@ pub fn Editor.new(take drawing: Drawing) -> Editor {
   cursor = if drawing.atoms.is_empty() { Point(0, 0) } else { drawing.atoms.key_at(0) }
   survey = Frozen.of(Survey(drawing))
   history = History(drawing)
-  Editor { cursor, shown: history.current, survey, history }
+  Editor { cursor, shown: history.current, survey, finished_survey: survey, history }
 }
 
 // Returns the drawing without any edit that's still unfinished.
@@ -165,6 +166,7 @@ pub fn Editor.undo(edit self) {
   if not @history.undo() { fail Refusal.nothing_to_undo }
   @tool = :pointer
   show(edit @shown, edit @survey, @history.current.value)
+  @finished_survey = @survey
 }
 
 pub fn Editor.redo(edit self) {
@@ -174,6 +176,7 @@ pub fn Editor.redo(edit self) {
   if not @history.redo() { fail Refusal.nothing_to_redo }
   @tool = :pointer
   show(edit @shown, edit @survey, @history.current.value)
+  @finished_survey = @survey
 }
 
 fn Editor.atom_at_cursor(self) -> Point {
@@ -202,11 +205,12 @@ fn Editor.change(edit self, apply: fn(edit Drawing)) {
   @history.record(next)
   if @tool is not :pen { @tool = :pointer }
   show(edit @shown, edit @survey, @history.current.value)
+  @finished_survey = @survey
 }
 
 fn show(edit shown: Frozen<Drawing>, edit survey: Frozen<Survey>, take next: Drawing) {
   proved require survey.is_of(shown.value)
-  claim shown.value == old next and survey.is_of(shown.value)
+  claim shown.value == old next and survey.is_of(shown.value) and survey.is_of(old next)
 
   if next == shown.value { return }
   survey = Frozen.of(Survey(next))

@@ -61,6 +61,9 @@ pub const help: List<(Text, Text)> = [
 
 // Returns false for an event that isn't ours, such as Ctrl-C.
 pub fn handle(edit state: App, event: Event) -> Bool {
+  // No key leaves the ticks out of date.
+  claim if (old state).has_right_answers() { state.has_right_answers() }
+
   :key(key, mods) = event else return false
   if mods is not :plain | :shift { return false }
 

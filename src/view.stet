@@ -28,7 +28,7 @@ pub fn show(edit state: App) {
       if state.editor.tool is :ring(chosen) {
         ring_palette(chosen)
       } else if state.exercise is some(exercise) {
-        target_list(exercise.value, state.answers)
+        target_list(exercise.value, state.answers, shows_names: not state.editor.shows_preview())
       }
 
       overload_count(state.editor)
@@ -77,13 +77,15 @@ fn molecule_row(index: Size, molecule: Molecule) {
   }
 }
 
-// The student sees only formulas. Isomers share a row, with a tick or a circle for each.
-fn target_list(exercise: Exercise, answers: [Size?]) {
+// The student sees only formulas. Isomers share a row, with a tick or a circle for each. A tick
+// doesn't name its molecule during a preview, since an unfinished bond may have renumbered them.
+fn target_list(exercise: Exercise, answers: [Size?], shows_names: Bool) {
   var rows = Map<Text, List<Run>>()
   for index, target in exercise.targets {
     formula = target.formula.text()
     mark = match answers[index] {
-      some(answer) => Run { text: " ✓{surveys.name(answer)}", style: success }
+      some(answer) if shows_names => Run { text: " ✓{surveys.name(answer)}", style: success }
+      some(_) => Run { text: " ✓", style: success }
       none => Run { text: " ○" }
     }
 

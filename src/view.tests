@@ -105,6 +105,20 @@ test "a bond or a ring counts only once it's finished" {
   expect exercise_after("r3⏎", "C1CC1").contains("You've found them all!")
 }
 
+test "a bond that's finished by opening the ring palette counts at once" {
+  var state = App(smiles("C"))
+  state.start_exercise(Exercise("Homework", smiles("C.C=C")))
+  _ = typed(edit state, "2→r")
+  expect state.answers == [none, 0]
+}
+
+test "a tick never names the wrong molecule while an unfinished bond renumbers them" {
+  expect exercise_after("c→c→o→n←←←", "O").contains("H₂O ✓#3")
+
+  joining = exercise_after("c→c→o→n←←←1→", "O")
+  expect joining.contains("#3 H₃N") and joining.contains("H₂O ✓") and not joining.contains("✓#3")
+}
+
 test "a long list of targets scrolls" {
   targets = "C.N.O.S.P.F.Cl.Br.I.CC"
   expect not exercise_after("", targets).contains("C₂H₆")
