@@ -1,6 +1,6 @@
 // The JSON that the program saves.
 import json { Json }
-import ./drawings { Drawing, Order }
+import ./drawings { Bond, Drawing, Order }
 import ./elements { Element }
 import ./exercises { Exercise }
 import ./grid { Point }
@@ -57,10 +57,44 @@ pub fn decode_exercise(bytes: [u8]) -> Exercise {
 
 fn encode(document: Document) -> Text { "{json.encode(document)}\n" }
 
+// The structure lists the drawing's atoms in order, and its bonds.
+spec fn Structure.describes(self, drawing: Drawing) -> Bool {
+  @has_atoms_of(drawing) and has_bonds(@bonds, drawing)
+}
+
+spec fn Structure.has_atoms_of(self, drawing: Drawing) -> Bool {
+  @atoms.size == drawing.atoms.size and every i, atom in @atoms {
+    drawing.atoms.key_at(i) == Point(atom.x, atom.y)
+      and drawing.atoms.value_at(i).element == atom.element
+  }
+}
+
+spec fn has_bonds(bonds: [SavedBond], drawing: Drawing) -> Bool {
+  (every bond in bonds { drawing.order_at(bond.from, bond.to) == bond.order })
+    and every i in 0..drawing.atoms.size {
+      every j in 0..drawing.atoms.size {
+        drawing.order_at(i, j) is none or any bond in bonds {
+          (bond.from == i and bond.to == j) or (bond.from == j and bond.to == i)
+        }
+      }
+    }
+}
+
+// If a saved drawing is read back, it has the same atoms at the same points, in the same order, and
+// with the same bonds.
+pub proof fn reads_back_unchanged(drawing: Drawing) {
+  claim if drawing_of(structure_of(drawing)) returns read_back {
+    read_back.is_rearrangement_of(drawing) and read_back.atoms.keys() == drawing.atoms.keys()
+  }
+}
+
 fn structure_of(drawing: Drawing) -> Structure {
+  claim result.describes(drawing)
+
   atoms =
     drawing.atoms.map((point, atom) => SavedAtom { element: atom.element, x: point.x, y: point.y })
-  bonds = drawing.bonds().map(bond => {
+  drawn = drawing.bonds()
+  bonds = drawn.map(bond => {
     SavedBond {
       from: drawing.index_of(bond.from),
       to: drawing.index_of(bond.to),
@@ -68,12 +102,37 @@ fn structure_of(drawing: Drawing) -> Structure {
     }
   })
 
+  prove every k in 0..drawn.size {
+    drawing.order_between(drawn[k].to, drawn[k].from) is not none
+      and drawing.atoms.position(drawn[k].from) == bonds[k].from
+      and drawing.atoms.position(drawn[k].to) == bonds[k].to
+      and bonds[k].order == drawn[k].order
+  }
+
+  prove every from, atom in drawing.atoms {
+    every to, order in atom.bonds {
+      drawn.has(
+        if from < to { Bond { from, to, order } } else { Bond { from: to, to: from, order } }
+      )
+    }
+  }
+
+  prove has_bonds(bonds, drawing)
   Structure { atoms, bonds }
 }
 
 fn drawing_of(structure: Structure) -> Drawing {
+  claim if succeeds { structure.describes(result) }
+
   var drawing = Drawing()
-  for atom in structure.atoms {
+  for at, atom in structure.atoms {
+    invariant drawing.atoms.size == at and every i in 0..at {
+      drawing.atoms.key_at(i) == Point(structure.atoms[i].x, structure.atoms[i].y)
+        and drawing.atoms.value_at(i).element == structure.atoms[i].element
+    }
+
+    invariant every from: Point, to: Point { drawing.order_between(from, to) is none }
+
     point = Point(atom.x, atom.y)
     if not grid.sheet.has(point) { fail Flaw.off_the_sheet }
     if drawing.atoms.has(point) { fail Flaw.atoms_overlap }
@@ -81,7 +140,10 @@ fn drawing_of(structure: Structure) -> Drawing {
   }
 
   points = drawing.atoms.keys()
-  for bond in structure.bonds {
+  for at, bond in structure.bonds {
+    invariant structure.has_atoms_of(drawing) and identical(drawing.atoms.keys(), points)
+    invariant has_bonds(structure.bonds[..at], drawing)
+
     from = points.get(bond.from) else fail Flaw.loose_bond
     to = points.get(bond.to) else fail Flaw.loose_bond
     if from == to { fail Flaw.loose_bond }
