@@ -37,6 +37,9 @@ fn help(edit state: App) {
 }
 
 fn ask_title(edit state: App, export: Export, sketch_path: Path) {
+  // Only the next dialog, which asks first, can replace a file.
+  claim io.save never called
+
   ui.dialog("title", export.action, () => {
     if ui.text_input("title", edit state.title, placeholder: "Title") {
       save(edit state, export, sketch_path, may_replace: false)

@@ -32,6 +32,7 @@ fn Export.contents(self, title: Str, drawing: Drawing) -> Text {
 
 pub fn Export.save(self, title: Str, drawing: Drawing, sketch_path: Path, may_replace: Bool) {
   claim if not may_replace { io.save never called }
+  claim never uses files except [files.read, io.save, io.save_new]
 
   path: Path = "./{@file_name(title)}"
   if title.is_blank() or not path.is_valid() { fail BadTitle.not_a_name }

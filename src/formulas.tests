@@ -39,3 +39,22 @@ test "the hydrogens agree with the count of rings and multiple bonds" (edits: Li
       == 2 + Element.all.sum(element => formula.count(element) * (element.usual_bonds - 2))
   }
 }
+
+test "a written formula has each element's count, however large" (counts: List<(Element, u16)>) {
+  var formula = Formula {}
+  for (element, count) in counts { formula.add(element, count) }
+
+  var terms = List<Text>()
+  for char in formula.text().chars {
+    if char is 'A'..='Z' { terms.push("") }
+    terms[terms.size - 1].add(if char is '₀'..='₉' { "{Int(char) - Int('₀')}" } else { "{char}" })
+  }
+
+  expected = formula.counts.map((element, count) => if count == 1 {
+    "{element.symbol}"
+  } else {
+    "{element.symbol}{count}"
+  })
+
+  expect terms.sorted() == expected.sorted()
+}

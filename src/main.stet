@@ -11,6 +11,7 @@ import ./dialogs
 import ./documents
 import ./drawings { Drawing }
 import ./exercises { Exercise }
+import ./exports
 import ./printouts
 import ./sketch_files { SketchFile }
 import ./surveys { Survey }
@@ -24,6 +25,14 @@ data Options {
 }
 
 Options is cli.Cli { file as "FILE", exercise as "-e --exercise EXERCISE" }
+
+// These are the only ways in which it changes a file.
+claim never uses files except [
+  files.read,
+  SketchFile.save,
+  sketch_files.rescue,
+  exports.Export.save,
+]
 
 // How long the program has to finish after a signal such as SIGTERM.
 const time_to_stop = 5s

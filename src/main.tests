@@ -75,6 +75,25 @@ test "two windows on one file don't overwrite each other's work" with scenarios 
   })
 }
 
+test "two windows that save at the same moment both keep their work" with scenarios {
+  scenarios.run(main, autostart: false, () => {
+    if each(true, false) {
+      write_file("work.json", documents.encode_sketch(smiles("C")))
+    }
+
+    (first, second) = (start("work.json"), start("work.json"))
+    simulate(only: [], () => {
+      first.type_text("nq")
+      second.type_text("oq")
+      (first_exit, second_exit) = (first.wait_for_exit(5s), second.wait_for_exit(5s))
+      (kept, rescued) = if first_exit == 0 { ("N", "O") } else { ("O", "N") }
+      expect if first_exit == 0 { second_exit == 1 } else { first_exit == 1 and second_exit == 0 }
+      expect sketch_in("work.json") == smiles(kept)
+        and sketch_in("rescued-1.json") == smiles(rescued)
+    })
+  })
+}
+
 test "a full disk is reported, and the save is tried again" with scenarios {
   scenarios.run(main, autostart: false, () => {
     program = start("work.json")

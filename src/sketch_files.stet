@@ -46,6 +46,8 @@ pub fn SketchFile.save(edit self, drawing: Drawing) {
 
 // Saves a drawing under a new name in the working folder, for when its own file can't be used.
 pub fn rescue(drawing: Drawing) -> Path {
+  claim never uses files except [io.save_new]
+
   var number = 1
   loop {
     path: Path = "./rescued-{number}.json"
