@@ -102,13 +102,6 @@ fn structure_of(drawing: Drawing) -> Structure {
     }
   })
 
-  prove every k in 0..drawn.size {
-    drawing.order_between(drawn[k].to, drawn[k].from) is not none
-      and drawing.atoms.position(drawn[k].from) == bonds[k].from
-      and drawing.atoms.position(drawn[k].to) == bonds[k].to
-      and bonds[k].order == drawn[k].order
-  }
-
   prove every from, atom in drawing.atoms {
     every to, order in atom.bonds {
       drawn.has(
@@ -117,7 +110,6 @@ fn structure_of(drawing: Drawing) -> Structure {
     }
   }
 
-  prove has_bonds(bonds, drawing)
   Structure { atoms, bonds }
 }
 

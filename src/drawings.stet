@@ -34,7 +34,6 @@ pub proof fn equal_atoms_agree(first: Atom, second: Atom) {
   claim first.is_overloaded() == second.is_overloaded()
 
   permutation_of_equal_maps(first.bonds, second.bonds)
-  permutation_sum(first.bonds.values(), second.bonds.values(), order => order.lines)
 }
 
 // The atoms are in the order in which they were drawn.
@@ -153,8 +152,10 @@ pub fn Drawing.join(edit self, from: Point, to: Point, order: Order) {
   @set_bond(from, to, order)
 }
 
+// What `bond_count` should be, for claims.
 pub spec fn Atom.lines(self) -> Int { @bonds.values().sum(order => order.lines) }
 
+// It has that bond's lines fewer than before, or with no bond, is just as it was.
 pub spec fn Atom.has_lost(self, before: Atom, bond: Order?) -> Bool {
   if bond is some(order) {
     @lines() == before.lines() - order.lines

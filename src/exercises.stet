@@ -108,7 +108,6 @@ pub fn Exercise.answers_in(self, survey: Survey) -> List<Size?> {
   }
 
   answers = @targets.map(target => answer_to(target, survey.molecules))
-  prove @is_marked_by(answers, survey)
   prove every later in 0..answers.size {
     every earlier in 0..later {
       if answers[later] is some(one) and answers[earlier] is some(other) {
@@ -136,7 +135,6 @@ proof fn answers_differ(one: Molecule, target: Molecule, other: Molecule, other_
   pairings.alike_both_ways(one.shape.skeleton, target.shape.skeleton)
   pairings.alike_if_rearranged(one.shape.skeleton, one.shape.skeleton)
   if one.is_same_as(other) {
-    pairings.alike_through(target.shape.skeleton, one.shape.skeleton, other.shape.skeleton)
     pairings.alike_through(target.shape.skeleton, other.shape.skeleton, other_target.shape.skeleton)
   }
 }
@@ -145,8 +143,6 @@ fn answer_to(target: Molecule, drawn: [Molecule]) -> Size? {
   claim is_answer(result, target, drawn)
 
   for index, molecule in drawn {
-    invariant every earlier in drawn[..index] { not earlier.is_same_as(target) }
-
     proof formulas.alike_have_same_formula(
       molecule.shape.skeleton, molecule.formula, target.shape.skeleton, target.formula,
     )

@@ -44,11 +44,7 @@ fn neighbors_in(skeleton: Drawing) -> List<List<Neighbor>> {
     Neighbor { index: skeleton.index_of(point), order }
   }))
 
-  prove neighbors.size == skeleton.atoms.size
   prove every i in 0..neighbors.size { follows_bonds(neighbors[i], skeleton, i) }
-  prove every i in 0..neighbors.size { lists_bonds_at(neighbors[i], skeleton, i) } by {
-    bonds_are_listed(neighbors[i], skeleton, i)
-  }
 
   neighbors
 }
@@ -171,7 +167,6 @@ fn paired_by_color(
 
   for index, color in first_colors {
     invariant index <= first.skeleton.atoms.size
-    invariant every point, _ in pairing { first.skeleton.atoms.has(point) }
     invariant every i in 0..index {
       pairing.get(first.skeleton.atoms.key_at(i)) is some(partner)
         and has_color(second.skeleton, second_colors, partner, first_colors[i])

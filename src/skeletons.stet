@@ -62,6 +62,8 @@ pub fn skeleton_of(molecule: Drawing) -> Drawing {
     }
 
     if not is_redundant_hydrogen(skeleton, point) { continue }
+
+    // Only the atom that held the hydrogen changes, and it trades that bond for an implied one.
     spec before = skeleton
     spec holder = skeleton.atoms[point].bonds.key_at(0)
     prove every other: Point {

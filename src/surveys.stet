@@ -63,7 +63,6 @@ pub fn Survey.new(drawing: Drawing) -> Survey {
   for at, part in take parts {
     invariant molecules.size == at
       and every index in 0..at { identical(molecules[index].drawing, all_parts[index]) }
-    invariant are_described_truly(molecules)
 
     (formula, shape) = (formula_of(part), Shape(part))
     likeness = likeness_to(molecules, formula, shape)
@@ -85,6 +84,7 @@ fn likeness_to(earlier: [Molecule], formula: Formula, shape: Shape) -> Likeness 
   }
 
   for index, other in earlier {
+    // No original so far is the same. Each duplicate matches an original, so it needn't be tried.
     invariant every i in 0..index {
       earlier[i].is_duplicate() or not are_alike(shape.skeleton, earlier[i].shape.skeleton)
     }

@@ -31,8 +31,6 @@ proof fn counted_by_points(drawing: Drawing, points: [Point], element: Element) 
   shares_add_up(drawing.atoms.values(), element)
   lists.same_members_are_shuffled(points, drawing.atoms.keys())
   permutation_sum(points, drawing.atoms.keys(), point => share_at(drawing, point, element))
-  prove drawing.atoms.values().sum(atom => share(atom, element))
-    == drawing.atoms.keys().sum(point => share_at(drawing, point, element))
 }
 
 // So can an atom's bonds.
@@ -123,11 +121,6 @@ proof fn positions_give_points(partners: [Int], first: Drawing, second: Drawing)
   claim points_line_up(partners, first, second)
 
   pairings.partners_cover(partners, first, second)
-  prove every point, _ in first.atoms {
-    first.atoms.position(point) is some(i)
-      and first.atoms.key_at(i) == point
-      and partner_of(partners, first, second, point) == second.atoms.key_at(partners[i])
-  }
 
   prove every partner, _ in second.atoms {
     second.atoms.position(partner) is some(j)

@@ -26,23 +26,6 @@ spec fn follows_bonds(neighbors: [Neighbor], skeleton: Drawing, i: Int) -> Bool 
   }
 }
 
-proof fn bonds_are_listed(neighbors: [Neighbor], skeleton: Drawing, i: Int) {
-  require follows_bonds(neighbors, skeleton, i)
-  claim lists_bonds_at(neighbors, skeleton, i)
-
-  bonds = skeleton.atoms.value_at(i).bonds
-  prove every k in 0..bonds.size {
-    neighbors[k].index < skeleton.atoms.size
-      and skeleton.atoms.key_at(neighbors[k].index) == bonds.key_at(k)
-  }
-
-  prove every j in 0..skeleton.atoms.size {
-    if skeleton.order_at(i, j) is not none {
-      bonds.position(skeleton.atoms.key_at(j)) is some(k) and neighbors[k].index == j
-    }
-  }
-}
-
 spec fn element_colors(skeleton: Drawing) -> [Color] {
   skeleton.atoms.values().map(atom => Color(Int(atom.element)))
 }
@@ -160,14 +143,11 @@ proof fn colors_are_shuffled(
   claim distinct(first_colors).size == distinct(second_colors).size
 
   positions = range_list(0, partners.size)
-  prove lines_up(partners, first.skeleton, second.skeleton)
   pairings.partners_cover(partners, first.skeleton, second.skeleton)
   prove every i in 0..partners.size { positions[partners[i]] == partners[i] }
   lists.same_members_are_shuffled(partners, positions)
-  permutation_map(partners, positions, j => second_colors.get(j) else 0)
   prove identical(partners.map(j => second_colors.get(j) else 0), first_colors)
   prove identical(positions.map(j => second_colors.get(j) else 0), second_colors)
-  permutation_has_same_items(first_colors, second_colors)
   same_members_same_size(distinct(first_colors), distinct(second_colors))
 }
 
@@ -184,9 +164,6 @@ proof fn partners_have_same_surroundings(
   claim total_influence(first.neighbors[i], first_colors)
     == total_influence(second.neighbors[partners[i]], second_colors)
 
-  prove lines_up(partners, first.skeleton, second.skeleton)
-  prove first.neighbors.size == partners.size and second.neighbors.size == partners.size
-
   (ours, theirs) = (first.neighbors[i], second.neighbors[partners[i]])
   prove lists_bonds_at(ours, first.skeleton, i)
   prove lists_bonds_at(theirs, second.skeleton, partners[i])
@@ -200,18 +177,6 @@ proof fn partners_have_same_surroundings(
       and second.skeleton.order_at(partners[i], matched[k]) == ours[k].order
   }
 
-  prove every k in 0..theirs.size {
-    theirs[k].index < partners.size and found[k] == theirs[k].index
-  }
-
-  prove every j in 0..partners.size {
-    if first.skeleton.order_at(i, j) is not none { matched.has(partners[j]) }
-  }
-
-  prove every j in 0..partners.size {
-    if second.skeleton.order_at(partners[i], j) is not none { found.has(j) }
-  }
-
   prove every j in found { partners.has(j) and matched.has(j) }
   lists.same_members_are_shuffled(matched, found)
   permutation_sum(
@@ -221,8 +186,6 @@ proof fn partners_have_same_surroundings(
   )
   prove total_influence(ours, first_colors)
     == matched.sum(j => influence(second_colors, j, second.skeleton.order_at(partners[i], j)))
-  prove total_influence(theirs, second_colors)
-    == found.sum(j => influence(second_colors, j, second.skeleton.order_at(partners[i], j)))
 }
 
 proof fn rounds_keep_colors(
@@ -286,8 +249,6 @@ proof fn right_guess_keeps_colors(
     after_all_rounds(second.neighbors, with_new_color(second_colors, partners[chosen])),
   )
 
-  prove lines_up(partners, first.skeleton, second.skeleton)
-
   rounds_keep_colors(
     partners,
     first,
@@ -311,13 +272,7 @@ proof fn colors_settle_pairing(
   require is_by_color(pairing, first.skeleton, second.skeleton, first_colors, second_colors)
   claim pairings.pairs_up(pairing, first.skeleton, second.skeleton)
 
-  prove lines_up(partners, first.skeleton, second.skeleton)
-
   colors_are_shuffled(partners, first, second, first_colors, second_colors)
   permutation_distinct(first_colors, second_colors, color => color)
-  prove every i in 0..partners.size {
-    pairing.get(first.skeleton.atoms.key_at(i)) == second.skeleton.atoms.key_at(partners[i])
-  }
-
   pairings.paired_if_lined_up(partners, first.skeleton, second.skeleton, pairing)
 }

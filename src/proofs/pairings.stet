@@ -49,9 +49,6 @@ pub proof fn alike_both_ways(first: Drawing, second: Drawing) {
   } by {
     partners_cover(partners, first, second)
     inverse = range_list(0, partners.size).map(position => partners.find(position) else 0)
-    prove every j in 0..partners.size {
-      0 <= inverse[j] < partners.size and partners[inverse[j]] == j
-    }
 
     alike_if_lined_up(inverse, second, first)
   }
