@@ -45,19 +45,44 @@ ticked off when she draws it:
     tmp/molsketch --exercise Pentanes.exercise.json --print > key.html
 
 ## What's proved
-- When a molecule is matched with an earlier one or with a target, their atoms pair up one to one,
-  with the same elements and the same bonds. A search proposes the pairing, and a proved check tests
-  it on every call. Only hydrogens can be left out of that comparison. That those are just the ones
-  that would be implied anyway is only tested.
-- An element with a given number of bonds gets the fewest hydrogens that complete one of its
-  valences, and they never overload it. A formula's counts include every drawn atom and every
-  implied hydrogen. Writing the formula out is only tested.
-- An atom's label ends in `!` exactly when it has more bonds than the element table allows. Putting
-  that label on the screen or the page is only tested.
-- Every bond joins two different atoms, and both count it, even in a sketch read from an edited file.
+The proofs are about work that finishes. None says that the program can't hang or panic.
+
+- **Molecules.** Every bond joins two different atoms, and both count it, even in a sketch read from
+  an edited file. Each atom is in exactly one molecule, with all of its bonds, and each molecule
+  hangs together.
+- **Hydrogens and formulas.** An atom gets the fewest hydrogens that complete one of its valences,
+  and they never overload it. A molecule's formula counts every atom of its drawing and every implied
+  hydrogen. Writing the formula out is only tested.
+- **Marks.** An atom's label ends in `!` exactly when it has more bonds than the element table
+  allows. Putting that label on the screen or the page is only tested.
+- **Duplicates.** Molecules are compared by their skeletons. A skeleton leaves out only hydrogens that
+  are implied again in the same place, and keeps none that would be. A molecule is "same as" an
+  earlier one exactly when their skeletons' atoms pair up one to one, with the same elements and
+  bonds, wherever they are and in whatever order they were drawn. A search proposes the pairing, and
+  a proved check tests it on every call. The search is proved to find one if there is one. That two
+  drawings of a molecule have matching skeletons when they have drawn hydrogens is only tested.
+- **Isomers.** "Isomer of" names an earlier molecule with the same formula, and is said only of one
+  that matches no earlier molecule. A molecule with neither note has a new formula.
+- **Exercises.** The targets are the teacher's molecules, each kind once, and none is overloaded.
+  After each key, a target is ticked exactly when the finished drawing has a molecule that matches
+  it. One molecule never ticks two targets, even if it's drawn twice. That a fair exercise isn't
+  refused is only tested.
+- **Editing.** The molecules that the editor lists are those of the drawing that it shows. Carrying,
+  turning or mirroring atoms changes no element or bond, and finishing an edit keeps what was shown.
+  Where the atoms land is only tested.
+- **Undo.** Each change to the drawing is one step to undo, and loses none of the steps before it.
+  Undo and redo move one step through the same versions, and are refused only at the two ends.
+- **Files.** If the lists of atoms and bonds that are saved are read back, they give the same atoms at
+  the same points, in the same order, with the same bonds. Writing them as JSON, and that they're
+  accepted on reading, are only tested. Only saving the sketch, rescuing it and exporting change
+  files. A rescue never replaces a file, and nor does entering an export's title.
 
 ## What's only tested
-That a duplicate is never missed is tested against a search of every pairing, on scrambled drawings,
-and by counting the isomers of the alkanes up to octane. The element table's numbers, splitting a
-drawing into molecules, rings, undo, the keys, the screen, printing and saving are only tested too.
-Saving is tried with power cuts, a full disk and two windows on one file.
+- Matching as a whole is compared with a slow model, which draws every hydrogen from its own table of
+  valences and tries every pairing. It's also tried on scrambled drawings, on very large ones, and by
+  counting the isomers of the alkanes up to octane.
+- The element table's numbers, what each key and tool draws, rings, the numbers on matching atoms,
+  the screen and the printed page.
+- That an export replaces a file only after a yes, and that saving leaves another program's changes
+  alone. Saving is tried with power cuts, a full disk, and two windows that save one file at the same
+  moment.
