@@ -64,9 +64,9 @@ The proofs are about work that finishes. None says that the program can't hang o
 - **Isomers.** "Isomer of" names an earlier molecule with the same formula, and is said only of one
   that matches no earlier molecule. A molecule with neither note has a new formula.
 - **Exercises.** The targets are the teacher's molecules, each kind once, and none is overloaded.
-  After each key, a target is ticked exactly when the finished drawing has a molecule that matches
-  it. One molecule never ticks two targets, even if it's drawn twice. That a fair exercise isn't
-  refused is only tested.
+  After each key that edits, a target is ticked exactly when the finished drawing has a molecule that
+  matches it. One molecule never ticks two targets, even if it's drawn twice. Showing the ticks, and
+  that a fair exercise isn't refused, are only tested.
 - **Editing.** The molecules that the editor lists are those of the drawing that it shows. Carrying,
   turning or mirroring atoms changes no element or bond, and finishing an edit keeps what was shown.
   Where the atoms land is only tested.

@@ -20,6 +20,7 @@ pub type Shape {
   neighbors: List<List<Neighbor>>,
   colors: List<Color>,
 }
+  claim every _, atom in @skeleton.atoms { not skeletons.would_be_implied(@skeleton, atom) }
   claim lists_bonds(@neighbors, @skeleton)
   claim @colors == after_all_rounds(@neighbors, element_colors(@skeleton))
 
