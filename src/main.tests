@@ -85,7 +85,9 @@ test "two windows that save at the same moment both keep their work" with scenar
     simulate(only: [], () => {
       first.type_text("nq")
       second.type_text("oq")
-      (first_exit, second_exit) = (first.wait_for_exit(5s), second.wait_for_exit(5s))
+
+      // The simulator may hold a task up for seconds.
+      (first_exit, second_exit) = (first.wait_for_exit(2m), second.wait_for_exit(2m))
       (kept, rescued) = if first_exit == 0 { ("N", "O") } else { ("O", "N") }
       expect if first_exit == 0 { second_exit == 1 } else { first_exit == 1 and second_exit == 0 }
       expect sketch_in("work.json") == smiles(kept)
