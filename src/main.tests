@@ -96,6 +96,17 @@ test "two windows that save at the same moment both keep their work" with scenar
   })
 }
 
+test "a sketch whose file was replaced after the last edit is rescued" with scenarios {
+  scenarios.run(main, autostart: false, () => {
+    program = start("work.json")
+    press(program, "n", "NH₃")
+    expect becomes_true(1s, () => read_file("work.json") is not none)
+    write_file("work.json", documents.encode_sketch(smiles("O")))
+    quit(program, exit_code: 1)
+    expect sketch_in("work.json") == smiles("O") and sketch_in("rescued-1.json") == smiles("N")
+  })
+}
+
 test "a full disk is reported, and the save is tried again" with scenarios {
   scenarios.run(main, autostart: false, () => {
     program = start("work.json")
