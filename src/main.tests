@@ -1,9 +1,11 @@
 // These tests run the real main on a simulated machine, where waiting takes no time.
 import extra/tui
 import server/scenarios {
-  HostProcess, becomes_true, main_host, read_file, run_command, start_command, write_file,
+  HostProcess, becomes_true, main_host, read_file, remove_file, run_command, start_command, wait,
+  write_file,
 }
 import ./drawings { Drawing }
+import ./grid { Point }
 import ./samples { keystrokes, smiles }
 
 fn screen(program: HostProcess) -> Text {
@@ -104,6 +106,52 @@ test "a sketch whose file was replaced after the last edit is rescued" with scen
     write_file("work.json", documents.encode_sketch(smiles("O")))
     quit(program, exit_code: 1)
     expect sketch_in("work.json") == smiles("O") and sketch_in("rescued-1.json") == smiles("N")
+  })
+}
+
+type Column = Int where 0 <= it < 3
+type Happening = draw(Column) | erase(Column) | pause | file_is_replaced | file_is_removed
+type Happenings = List<Happening> where it.size <= 8
+
+fn type_at(program: HostProcess, column: Column, key: Str) {
+  program.type_text(keystrokes("→".repeat(column) + key + "←".repeat(column)))
+}
+
+test "whatever happens to the file, nobody's work is lost" (happenings: Happenings) with scenarios {
+  scenarios.run(main, autostart: false, () => {
+    (opened, theirs) = (smiles("N"), smiles("O"))
+    write_file("work.json", documents.encode_sketch(opened))
+    program = start("work.json")
+    var drawn = copy opened, is_theirs = false
+    for happening in happenings {
+      match happening {
+        :draw(column) => {
+          type_at(program, column, "n")
+          drawn.place(Point(column, 0), :nitrogen)
+        }
+        :erase(column) => {
+          type_at(program, column, "x")
+          drawn.erase(Point(column, 0))
+        }
+        :pause => wait(1s)
+        :file_is_replaced => {
+          write_file("work.json", documents.encode_sketch(theirs))
+          is_theirs = true
+        }
+        :file_is_removed => {
+          remove_file("work.json")
+          is_theirs = false
+        }
+      }
+    }
+
+    program.type_text("q")
+    exit_code = program.wait_for_exit(2s)
+    if is_theirs { expect sketch_in("work.json") == theirs } else { expect exit_code == 0 }
+    if drawn != opened {
+      expect exit_code == if is_theirs { 1 } else { 0 }
+      expect sketch_in(if is_theirs { "rescued-1.json" } else { "work.json" }) == drawn
+    }
   })
 }
 
