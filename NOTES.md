@@ -36,6 +36,9 @@
 - An exercise needs at least one molecule, and no overloaded atom. A molecule that the teacher drew
   twice is one target. Solving an exercise never changes its file.
 - An exercise's answers aren't secret, since anyone who has its file can print them.
-- If another program changes the sketch's file, the pad stops saving and says so. A sketch that can't
-  be saved on quitting goes to rescued-N.json in the working folder, or else to standard output.
+- If another program changes the sketch's file, the pad stops saving, and says so at the next edit or
+  on quitting. A file that was removed is made again then. If the sketch was only viewed, quitting
+  writes nothing.
+- A sketch that can't be saved on quitting goes to rescued-N.json in the working folder, or else to
+  standard output.
 - The sheet ends a billion steps from where the first drawing starts.

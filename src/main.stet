@@ -51,7 +51,7 @@ fn autosave(edit state: State) {
 
 fn save_at_exit(edit state: State) {
   drawing = state.app.editor.drawing()
-  if state.file.holds(drawing) { return }
+  if not state.file.lacks_work_in(drawing) { return }
 
   state.file.save(drawing) catch e {
     rescued = sketch_files.rescue(drawing) catch _ {

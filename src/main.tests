@@ -109,6 +109,16 @@ test "a sketch whose file was replaced after the last edit is rescued" with scen
   })
 }
 
+test "a window that only viewed a sketch leaves no file behind" with scenarios {
+  scenarios.run(main, autostart: false, () => {
+    write_file("work.json", documents.encode_sketch(smiles("N")))
+    program = start("work.json")
+    remove_file("work.json")
+    quit(program)
+    expect read_file("work.json") is none and read_file("rescued-1.json") is none
+  })
+}
+
 type Column = Int where 0 <= it < 3
 type Happening = draw(Column) | erase(Column) | pause | file_is_replaced | file_is_removed
 type Happenings = List<Happening> where it.size <= 8

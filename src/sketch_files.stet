@@ -6,7 +6,12 @@ import ./drawings { Drawing }
 // `known` has all that the file may hold without anyone else having changed it: what was last read
 // or saved, and what was sent by each save since then, because one that fails may still have
 // worked.
-pub type SketchFile { pub readonly path: Path, saved: Frozen<Drawing>?, known: List<List<u8>> }
+pub type SketchFile {
+  pub readonly path: Path,
+  saved: Frozen<Drawing>?,
+  known: List<List<u8>>,
+  has_been_saved: Bool = false,
+}
 
 pub type ChangedElsewhere {}
 
@@ -24,8 +29,20 @@ pub fn open(path: Path) -> (SketchFile, Drawing) {
   (SketchFile { path, saved: Frozen.of(drawing), known: [contents] }, drawing)
 }
 
+// This goes by what was last read or saved, and doesn't look at the file.
 pub fn SketchFile.holds(self, drawing: Drawing) -> Bool {
   @saved is some(saved) and saved.value == drawing
+}
+
+// This does look, since another program may have replaced or removed what was saved. A sketch that
+// was only viewed has no work in it to lose.
+pub fn SketchFile.lacks_work_in(self, drawing: Drawing) -> Bool {
+  if not @holds(drawing) { return true }
+  if not @has_been_saved { return false }
+
+  // If it can't be read, the save that follows says why.
+  contents = io.read(@path) catch _ { return true }
+  not @known.has(contents)
 }
 
 pub fn SketchFile.save(edit self, drawing: Drawing) {
@@ -42,6 +59,7 @@ pub fn SketchFile.save(edit self, drawing: Drawing) {
 
   @known = [contents]
   @saved = Frozen.of(drawing)
+  @has_been_saved = true
 }
 
 // Saves a drawing under a new name in the working folder, for when its own file can't be used.
