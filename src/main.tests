@@ -266,6 +266,14 @@ test "P prints the drawings, and --print does so for a sketch or an exercise" wi
   })
 }
 
+test "an answer key names the right isomer, though the teacher drew a duplicate" with scenarios {
+  scenarios.run(main, autostart: false, () => {
+    write_file("quiz.json", documents.encode_exercise(Exercise("Quiz", smiles("O.O.CCCC.CC(C)C"))))
+    key = run_command("--print --exercise quiz.json").stdout
+    expect key.contains("<b>#2 C₄H₁₀</b> <") and key.contains("<b>#3 C₄H₁₀</b> isomer of #2<")
+  })
+}
+
 test "? shows the keys and the element table, and nothing is drawn behind them" with scenarios {
   scenarios.run(main, autostart: false, () => {
     program = start("")
