@@ -17,6 +17,9 @@ const letter_width = 10
 const strand_gap = 0.07
 
 pub fn page(title: Str, molecules: [Molecule]) -> Text {
+  // A caption names another molecule by its number, so it has to be true of this very list.
+  proved require surveys.are_described_truly(molecules)
+
   figures = List.filled_by(molecules.size, index => figure(index, molecules[index]))
   html: Html = """
     <!doctype html>
