@@ -11,7 +11,7 @@ pub type Exercise {
   pub readonly targets: List<Molecule>,
 }
   claim not @targets.is_empty() and every target in @targets { not target.is_overloaded() }
-  claim are_all_different(@targets)
+  claim are_all_different(@targets) and surveys.are_described_truly(@targets)
 
 spec fn are_all_different(molecules: [Molecule]) -> Bool {
   every later in 0..molecules.size {
@@ -22,7 +22,9 @@ spec fn are_all_different(molecules: [Molecule]) -> Bool {
 // Each kind of molecule that was drawn is there, and nothing else is.
 spec fn are_the_kinds_in(kinds: [Molecule], drawn: [Molecule]) -> Bool {
   (every kind in kinds {
-    any molecule in drawn { identical(kind, molecule) }
+    any molecule in drawn {
+      identical(kind.drawing, molecule.drawing) and identical(kind.shape, molecule.shape)
+    }
   })
     and every molecule in drawn {
       any kind in kinds { molecule.is_same_as(kind) }
@@ -54,11 +56,13 @@ pub fn Exercise.new(title: Str, drawing: Drawing) -> Exercise {
 
 fn without_duplicates(survey: Survey) -> List<Molecule> {
   claim are_all_different(result) and are_the_kinds_in(result, survey.molecules)
+  claim surveys.are_described_truly(result)
 
   drawn = survey.molecules
   var kinds = List<Molecule>()
   for at, molecule in drawn {
     invariant are_all_different(kinds) and are_the_kinds_in(kinds, drawn[..at])
+    invariant surveys.are_described_truly(kinds)
 
     proof pairings.alike_if_rearranged(molecule.shape.skeleton, molecule.shape.skeleton)
     proof if molecule.likeness is :same_as(original, pairing) {
@@ -74,7 +78,7 @@ fn without_duplicates(survey: Survey) -> List<Molecule> {
       }
     }
 
-    if not molecule.is_duplicate() { kinds.push(molecule) }
+    if not molecule.is_duplicate() { kinds.push(molecule.listed_after(kinds)) }
   }
 
   kinds

@@ -73,6 +73,15 @@ pub fn Survey.new(drawing: Drawing) -> Survey {
   Survey { roles: roles_in(molecules), molecules }
 }
 
+// The same molecule, as it's described when it comes after these in place of its survey's.
+pub fn Molecule.listed_after(self, earlier: [Molecule]) -> Molecule {
+  proved require are_described_truly(earlier)
+  claim identical(result.drawing, @drawing) and identical(result.shape, @shape)
+  claim result.likeness.is_true_of(result.formula, result.shape, earlier)
+
+  Molecule { ..self, likeness: likeness_to(earlier, @formula, @shape) }
+}
+
 fn likeness_to(earlier: [Molecule], formula: Formula, shape: Shape) -> Likeness {
   proved require are_described_truly(earlier) and formula.is_of(shape.skeleton)
   claim result.is_true_of(formula, shape, earlier)
