@@ -274,6 +274,15 @@ test "an answer key names the right isomer, though the teacher drew a duplicate"
   })
 }
 
+test "a student's sketch isn't swapped for the answer key when it's printed" with scenarios {
+  scenarios.run(main, autostart: false, () => {
+    write_file("quiz.json", documents.encode_exercise(Exercise("Quiz", smiles("CCO"))))
+    write_file("mine.json", documents.encode_sketch(smiles("COC")))
+    result = run_command("mine.json --exercise quiz.json --print")
+    expect result.stdout == "" and result.exit_code == 1 and result.stderr.contains("not both")
+  })
+}
+
 test "? shows the keys and the element table, and nothing is drawn behind them" with scenarios {
   scenarios.run(main, autostart: false, () => {
     program = start("")
