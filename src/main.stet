@@ -90,6 +90,10 @@ fn open_sketch(options: Options) -> (SketchFile, Drawing) {
 }
 
 fn print_page(options: Options) -> u8 {
+  // Nothing is printed in place of a file that was named.
+  claim before Console.print(_) { options.file is none or open_sketch returned _ }
+  claim before Console.print(_) { options.exercise is none or open_exercise returned _ }
+
   if options.exercise is some(named) {
     exercise = open_exercise(named)
     Console.print(printouts.page(exercise.title, exercise.targets))
