@@ -35,7 +35,8 @@
 - Undo reaches back to when the program was started.
 - An exercise needs at least one molecule, and no overloaded atom. A molecule that the teacher drew
   twice is one target. Solving an exercise never changes its file.
-- An exercise's answers aren't secret, since anyone who has its file can print them.
+- An exercise's answers aren't secret, since anyone who has its file can print them. `--print` refuses
+  a sketch and an exercise together.
 - If another program changes the sketch's file, the pad stops saving, and says so at the next edit or
   on quitting. A file that was removed is made again then. If the sketch was only viewed, quitting
   writes nothing.

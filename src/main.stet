@@ -95,6 +95,12 @@ fn print_page(options: Options) -> u8 {
   claim before Console.print(_) { options.exercise is none or open_exercise returned _ }
 
   if options.exercise is some(named) {
+    if options.file is not none {
+      fail Failure {
+        message: "--print takes a sketch, or an exercise for its answers, but not both",
+      }
+    }
+
     exercise = open_exercise(named)
     Console.print(printouts.page(exercise.title, exercise.targets))
     return 0
