@@ -251,6 +251,16 @@ test "an export that can't be made says why" with scenarios {
   })
 }
 
+test "an export can't take the sketch's name before the sketch is first saved" with scenarios {
+  scenarios.run(main, autostart: false, () => {
+    program = start(each("own.html", "./own.html"))
+    press(program, "Pown⏎", "this sketch is kept in")
+    press(program, "⎋n", "NH₃")
+    quit(program)
+    expect sketch_in("own.html") == smiles("N")
+  })
+}
+
 test "P prints the drawings, and --print does so for a sketch or an exercise" with scenarios {
   scenarios.run(main, autostart: false, () => {
     program = start("")
