@@ -36,7 +36,11 @@ pub fn Export.save(self, title: Str, drawing: Drawing, sketch_path: Path, may_re
 
   path: Path = "./{@file_name(title)}"
   if title.is_blank() or not path.is_valid() { fail BadTitle.not_a_name }
-  if io.is_same_file(path, sketch_path) { fail BadTitle.own_file }
+
+  // The sketch's file may not exist yet, and `is_within` compares the paths even then.
+  if io.is_same_file(path, sketch_path) or io.is_within(path, sketch_path) {
+    fail BadTitle.own_file
+  }
 
   contents = @contents(title, drawing)
   if may_replace { io.save(path, contents) } else { io.save_new(path, contents) }
