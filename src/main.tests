@@ -47,6 +47,19 @@ test "a sketch is saved on quitting, and comes back" with scenarios {
   })
 }
 
+test "molecules keep their numbers when one is erased and quickly drawn again" with scenarios {
+  scenarios.run(main, autostart: false, () => {
+    write_file("sketch.json", documents.encode_sketch(smiles("C.N")))
+    first = start("")
+    press(first, "xc", "#2 CH₄")
+    quit(first)
+
+    second = start("")
+    press(second, "", "#2 CH₄")
+    quit(second)
+  })
+}
+
 test "Ctrl-C or a signal saves the last edit, and puts the terminal back" with scenarios {
   scenarios.run(main, autostart: false, () => {
     program = start("work.json")
