@@ -1,5 +1,6 @@
+import random
 import system { FakeDisk }
-import ./samples { smiles }
+import ./samples { Edit, drawn_by, smiles }
 
 with Fs, Disk, FileInfo, FileControl = FakeDisk.new()
 
@@ -23,4 +24,16 @@ test "a save that fails at any step isn't later mistaken for another program's" 
   Fs.failing_changes = []
   file.save(smiles("CN"))
   expect open("work.json").1 == smiles("CN")
+}
+
+test "a file is up to date only if it reads back as the drawing" (edits: List<Edit>, seed: u64) {
+  var file = open("work.json").0, rng = random.new(seed), shuffled = copy edits
+  file.save(drawn_by(edits))
+
+  // The same edits in another order often leave the same atoms, in another order.
+  rng.shuffle(edit shuffled)
+  drawing = drawn_by(shuffled)
+  saved = open("work.json").1
+  is_up_to_date = saved == drawing and saved.atoms.keys() == drawing.atoms.keys()
+  expect file.holds(drawing) == is_up_to_date and file.lacks_work_in(drawing) != is_up_to_date
 }
