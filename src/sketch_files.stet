@@ -29,9 +29,10 @@ pub fn open(path: Path) -> (SketchFile, Drawing) {
   (SketchFile { path, saved: Frozen.of(drawing), known: [contents] }, drawing)
 }
 
-// This goes by what was last read or saved, and doesn't look at the file.
+// This goes by what was last read or saved, and doesn't look at the file. The order of the atoms
+// numbers the molecules, and `==` ignores it.
 pub fn SketchFile.holds(self, drawing: Drawing) -> Bool {
-  @saved is some(saved) and saved.value == drawing
+  @saved is some(saved) and saved.value == drawing and saved.atoms.keys() == drawing.atoms.keys()
 }
 
 // This does look, since another program may have replaced or removed what was saved. A sketch that
