@@ -182,3 +182,8 @@ test "many small symmetries don't multiply the work" {
   expect are_same(decalin, scrambled(decalin, 1))
   expect not are_same(decalin, smiles("{tail}C1(CCCC1)C1(CCCC1){tail}"))
 }
+
+test "a long fluorinated tail doesn't hold up two rings that look alike" {
+  tail = "F" + "C(F)(F)".repeat(30)
+  expect not are_same(smiles("{tail}C(C1CO1)C1CO1"), smiles("{tail}C1C2COC1CO2"))
+}
