@@ -187,3 +187,32 @@ test "a long fluorinated tail doesn't hold up two rings that look alike" {
   tail = "F" + "C(F)(F)".repeat(30)
   expect not are_same(smiles("{tail}C(C1CO1)C1CO1"), smiles("{tail}C1C2COC1CO2"))
 }
+
+// The two of each pair differ, but have the same colors, so only a guess in them can show it.
+const look_alikes: List<(Text, Text)> = [
+  ("C(C1CO1)C1CO1", "C1C2COC1CO2"),
+  ("C(C1CC1)C1CC1", "C1C2CCC1CC2"),
+  ("C1C2(CCCC2)C13CCCC3", "C1C23CCCCC12CCCC3"),
+]
+
+// Each is a link of a chain, and can be paired with itself in several ways.
+const symmetrical_links: List<Text> = [
+  "C(F)(F)",
+  "C(C(F)(F)F)",
+  "C(C(C(F)(F)F)C(F)(F)F)",
+  "C9(CC9)",
+  "C9CCC(CC9)",
+  "C(C9CCCCC9)(C9CCCCC9)",
+]
+
+test "no kind of symmetry holds up the search, wherever the difference is" {
+  (one, other) = each(look_alikes)
+  tail = each(symmetrical_links).repeat(24)
+  (first, second) = (smiles("{tail}{one}"), smiles("{tail}{other}"))
+  expect Shape(first).colors.sorted() == Shape(second).colors.sorted()
+  expect not are_same(first, second) and not are_same(scrambled(second, 1), first)
+
+  // Here a wrong guess between the two arms shows only at their ends.
+  both = smiles("N({tail}{one}){tail}{other}")
+  expect are_same(both, smiles("N({tail}{other}){tail}{one}"))
+}
