@@ -63,12 +63,20 @@ pub fn Shape.pairing_with(self, other: Shape) -> Pairing? {
     first_colors_are_kept(partners, self, other)
   }
 
-  found = search(self, other, @colors, other.colors)
+  var dead_ends = Map<Int, Int>()
+  found = search(self, other, @colors, other.colors, edit dead_ends)
   proof if found is some(pairing) { pairings.alike_if_paired(pairing, @skeleton, other.skeleton) }
   found
 }
 
-fn search(first: Shape, second: Shape, first_colors: [Color], second_colors: [Color]) -> Pairing? {
+// `dead_ends` counts how often each atom of `first` has turned out to have no partner.
+fn search(
+  first: Shape,
+  second: Shape,
+  first_colors: [Color],
+  second_colors: [Color],
+  edit dead_ends: Map<Int, Int>,
+) -> Pairing? {
   claim if result is some(pairing) { pairings.pairs_up(pairing, first.skeleton, second.skeleton) }
 
   // It gives up only if there's no way to pair the atoms that agrees with these colors.
@@ -89,7 +97,7 @@ fn search(first: Shape, second: Shape, first_colors: [Color], second_colors: [Co
 
   if first_sorted != second_sorted { return none }
 
-  chosen = most_ambiguous(first_colors) else {
+  chosen = next_to_guess(first_colors, dead_ends) else {
     pairing = paired_by_color(first, second, first_colors, second_colors)
     prove every partners: List<Int> {
       if keeps_colors(partners, first, second, first_colors, second_colors) {
@@ -122,16 +130,19 @@ fn search(first: Shape, second: Shape, first_colors: [Color], second_colors: [Co
       right_guess_keeps_colors(partners, first, second, first_colors, second_colors, chosen)
     }
 
-    found = search(first, second, first_guess, second_guess)
+    found = search(first, second, first_guess, second_guess, edit dead_ends)
     if found is not none { return found }
   }
 
+  dead_ends.increment(chosen)
   none
 }
 
-// Returns an atom of the commonest color, or none if each atom has a color of its own. Guessing
-// there first settles the most, so that a mismatch shows before small symmetries multiply the work.
-fn most_ambiguous(colors: [Color]) -> Int? {
+// Returns an atom that shares its color, or none if each has a color of its own. One that has been
+// a dead end goes first, or the same mismatch would be found again for every way to pair the
+// symmetrical parts elsewhere. Otherwise the commonest color does, since a guess there settles
+// most.
+fn next_to_guess(colors: [Color], dead_ends: Map<Int, Int>) -> Int? {
   claim if result is some(index) {
     0 <= index < colors.size
   } else {
@@ -146,7 +157,13 @@ fn most_ambiguous(colors: [Color]) -> Int? {
     counts.increment(color)
   }
 
-  if counts.size == colors.size { none } else { colors.find_max_by(color => counts[color]) }
+  if counts.size == colors.size { return none }
+  ranks = List.filled_by(colors.size, index => {
+    count = counts[colors[index]]
+    (count > 1, dead_ends.get(index) else 0, count)
+  })
+
+  ranks.find_max_by(rank => rank)
 }
 
 fn paired_by_color(
