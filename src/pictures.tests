@@ -69,3 +69,30 @@ test "a bond at any other slope is made of dots" {
 test "only the visible part of a very long bond is drawn" {
   expect shown(path([(0, 0), (1_000_000_000, 900_000_000)], [:triple])).size == 7
 }
+
+// Returns the points of the atoms whose labels would cover a part of the bond from (0, 0) to `end`.
+// It would look as if it joined those.
+fn crossed_by_bond(end: Point, others: [Point], label_width: Int = 3) -> List<Point> {
+  var drawing = Drawing()
+  drawing.join(Point(0, 0), end, :single)
+  for point in others { drawing.place(point, :carbon) }
+
+  var picture = Picture(140, 54, Point(-13, -13))
+  picture.draw_bonds(drawing, Style {})
+  lines = picture.frame.text().lines().map(line => line.pad_end(140).char_list())
+  others.filter(point => {
+    (column, row) = picture.cell_of(point)
+    point != Point(0, 0)
+      and point != end
+      and lines[row][column..column + label_width].any(char => char != ' ')
+  })
+}
+
+test "a bond that closes a chain into a ring runs through none of its atoms" {
+  (end, chain) = each(
+    (Point(11, 0), List.filled_by(11, x => Point(x, 0))),
+    (Point(3, 3), List.filled_by(6, step => Point(step / 2, (step + 1) / 2))),
+    (Point(1, 3), List.filled_by(4, y => Point(0, y))),
+  )
+  expect crossed_by_bond(end, chain) == []
+}
