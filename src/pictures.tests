@@ -72,19 +72,19 @@ test "only the visible part of a very long bond is drawn" {
 
 // Returns the points of the atoms whose labels would cover a part of the bond from (0, 0) to `end`.
 // It would look as if it joined those.
-fn crossed_by_bond(end: Point, others: [Point], label_width: Int = 3) -> List<Point> {
+fn crossed_by_bond(end: Point, others: [Point]) -> List<Point> {
   var drawing = Drawing()
   drawing.join(Point(0, 0), end, :single)
   for point in others { drawing.place(point, :carbon) }
 
-  var picture = Picture(140, 54, Point(-13, -13))
+  var picture = Picture(140, 58, Point(-13, -13))
   picture.draw_bonds(drawing, Style {})
   lines = picture.frame.text().lines().map(line => line.pad_end(140).char_list())
   others.filter(point => {
     (column, row) = picture.cell_of(point)
     point != Point(0, 0)
       and point != end
-      and lines[row][column..column + label_width].any(char => char != ' ')
+      and lines[row][column..column + "CH₂".char_count()].any(char => char != ' ')
   })
 }
 
@@ -94,5 +94,25 @@ test "a bond that closes a chain into a ring runs through none of its atoms" {
     (Point(3, 3), List.filled_by(6, step => Point(step / 2, (step + 1) / 2))),
     (Point(1, 3), List.filled_by(4, y => Point(0, y))),
   )
+  expect crossed_by_bond(end, chain) == []
+}
+
+test "a bond along a row or a column is clear of every atom, however full the sheet is" {
+  (step, length) = (each(Point(1, 0), Point(0, 1)), each(2..=12))
+  crowd = List.filled_by(15 * 15, at => Point(at % 15 - 1, at / 15 - 1))
+  expect crossed_by_bond(Point(step.x * length, step.y * length), crowd) == []
+}
+
+test "a bond at any slope is clear of a chain that stays on one side of it" {
+  end = Point(each(0..=9), each(-9..=9))
+  if end == Point(0, 0) { return }
+
+  // These are the points on the line, and all those on one side that are near it.
+  side = each(-1, 1)
+  near = List.filled_by(12 * 21, at => Point(at % 12 - 1, at / 12 - 10))
+  chain = near.filter(point => {
+    Bounds.around([Point(0, 0), end]).has(point) and side * (point.x * end.y - point.y * end.x) >= 0
+  })
+
   expect crossed_by_bond(end, chain) == []
 }
