@@ -26,7 +26,8 @@
 - A drawn hydrogen counts the same as an implied one.
 - Formulas are in Hill order, so ammonia is H₃N and hydrogen chloride is ClH.
 - Molecules are numbered in the order they were drawn, so erasing one renumbers those after it.
-- A bond may join any two atoms. It curves around an atom that's in its way.
+- A bond may join any two atoms. It curves around the atoms that are in its way. Only a slanting bond
+  with atoms close on both sides may still run under a label.
 - A ring shares the atoms and bonds that it lands on. Benzene adds a double bond only between atoms
   that have no multiple bond yet.
 - A bond, ring or move that isn't finished shows in the formulas, but isn't saved and doesn't answer

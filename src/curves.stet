@@ -1,11 +1,13 @@
 // The path that a bond takes. It's straight, unless that would run through another atom and so
 // look like two bonds.
+import arrays
 import ./drawings { Bond, Drawing }
 import ./grid { Point }
 
-// These distances are in steps of the grid.
-const clearance = 0.3
-const bow_depth = 0.55
+// All distances are in steps of the grid. A label such as CH₂ starts at its atom's point, so its
+// center is to the right of that.
+const label_center = Vector { x: 0.2, y: 0.0 }
+const label_half_size = Vector { x: 0.35, y: 0.25 }  // with a little room to spare
 
 // A position that may be between the grid's points.
 pub data Vector { x: F64, y: F64 }
@@ -22,45 +24,88 @@ fn Vector.dot(self, other: Vector) -> F64 { @x * other.x + @y * other.y }
 
 fn midpoint(first: Vector, second: Vector) -> Vector { first.plus(second.minus(first), 0.5) }
 
-// Returns a vector of length 1 that's at a right angle to a line.
-fn normal(from: Vector, to: Vector) -> Vector {
-  along = to.minus(from)
-  length = along.dot(along).sqrt()
-  Vector { x: -along.y / length, y: along.x / length }
+// The straight line between a bond's ends. `along` and `across` have a length of 1.
+data Line { start: Vector, length: F64, along: Vector, across: Vector }
+
+fn Line.of(bond: Bond) -> Line {
+  span = Vector.at(bond.to).minus(Vector.at(bond.from))
+  length = span.dot(span).sqrt()
+  along = Vector { x: span.x / length, y: span.y / length }
+  Line { start: Vector.at(bond.from), length, along, across: Vector { x: -along.y, y: along.x } }
 }
 
 // A quadratic Bézier curve.
 pub data Curve { from: Vector, control: Vector, to: Vector }
 
-// If an atom is in a bond's way, returns how far it is to one side of the straight line.
-pub fn obstacle(bond: Bond, drawing: Drawing) -> F64? {
-  if bond.from.is_beside(bond.to) { return none }
-  (from, to) = (Vector.at(bond.from), Vector.at(bond.to))
-  across = normal(from, to)
-  for point, _ in drawing.atoms {
-    atom = Vector.at(point)
-    is_between = atom.minus(from).dot(atom.minus(to)) < 0.0
-    offset = atom.minus(from).dot(across)
-    if is_between and offset.abs() < clearance { return offset }
-  }
+// One line of a bond. Each curve begins where the last one ends.
+pub type Strand = List<Curve>
 
-  none
+// How far a bond swings to one side. It reaches its `shoulder` a step from each end, so that it's
+// clear of the very next atom, and its `belly` is added in the middle. The sign gives the side.
+data Bow { shoulder: F64, belly: F64 }
+
+const straight = Bow { shoulder: 0.0, belly: 0.0 }
+
+// The first of these that's clear of every label is used, or else the one that cuts in least. The
+// flat ones fit between two full rows or columns, and the widest get around a label's far end.
+const bows = [
+  straight,
+  Bow { shoulder: 0.35, belly: 0.2 },
+  Bow { shoulder: -0.35, belly: -0.2 },
+  Bow { shoulder: 0.35, belly: 0.0 },
+  Bow { shoulder: -0.35, belly: 0.0 },
+  Bow { shoulder: 0.6, belly: 0.2 },
+  Bow { shoulder: -0.6, belly: -0.2 },
+]
+
+fn Bow.offset(self, along: F64, length: F64) -> F64 {
+  to_shoulder = max(1.0 - min(along, length - along), 0.0)
+  from_middle = 2.0 * along / length - 1.0
+  @shoulder * (1.0 - to_shoulder.powi(2)) + @belly * (1.0 - from_middle.powi(2))
 }
 
-// Returns a curve for each of a bond's lines, `gap` apart.
-pub fn strands(bond: Bond, drawing: Drawing, gap: F64) -> List<Curve> {
-  (from, to) = (Vector.at(bond.from), Vector.at(bond.to))
-  across = normal(from, to)
-  bow = match obstacle(bond, drawing) {
-    none => 0.0
-    some(offset) => if offset > 0.0 { -bow_depth } else { bow_depth }
+// Returns how far a bond with this bow cuts into the label of an atom that it doesn't join.
+fn overlap(bow: Bow, bond: Bond, drawing: Drawing) -> F64 {
+  line = Line.of(bond)
+  reach = line.across.x.abs() * label_half_size.x + line.across.y.abs() * label_half_size.y
+  var deepest = 0.0
+  for point, _ in drawing.atoms {
+    label = Vector.at(point).minus(line.start).plus(label_center, 1.0)
+    (along, across) = (label.dot(line.along), label.dot(line.across))
+    if point != bond.from and point != bond.to and 0.0 < along < line.length {
+      deepest = max(deepest, reach - (across - bow.offset(along, line.length)).abs())
+    }
   }
 
-  List.filled_by(bond.order.lines, line => {
-    shift = gap * (F64(line) - F64(bond.order.lines - 1) / 2.0)
-    control = midpoint(from, to).plus(across, 2.0 * bow + shift)
-    Curve { from: from.plus(across, shift), control, to: to.plus(across, shift) }
+  deepest
+}
+
+pub fn is_obstructed(bond: Bond, drawing: Drawing) -> Bool {
+  not bond.from.is_beside(bond.to) and overlap(straight, bond, drawing) > 0.0
+}
+
+// Returns a strand for each of a bond's lines, `gap` apart.
+pub fn strands(bond: Bond, drawing: Drawing, gap: F64) -> List<Strand> {
+  line = Line.of(bond)
+  var bow = straight, joints: List<F64> = [0.0, line.length]
+  if is_obstructed(bond, drawing) {
+    bow = bows.min_by(choice => overlap(choice, bond, drawing)) else panic("there are bows")
+    joints = [0.0, 1.0, line.length - 1.0, line.length]
+  }
+
+  List.filled_by(bond.order.lines, index => {
+    shift = gap * (F64(index) - F64(bond.order.lines - 1) / 2.0)
+    List.filled_by(joints.size - 1, at => line.piece(bow, shift, joints[at], joints[at + 1]))
   })
+}
+
+// Between two joints a bow is a parabola, so three of its points fix the curve.
+fn Line.piece(self, bow: Bow, shift: F64, start: F64, end: F64) -> Curve {
+  [from, middle, to] = arrays.map([start, (start + end) / 2.0, end], along => {
+    @start.plus(@along, along).plus(@across, shift + bow.offset(along, @length))
+  })
+
+  Curve { from, control: middle.plus(middle.minus(midpoint(from, to)), 1.0), to }
 }
 
 pub fn Curve.halves(self) -> [Curve; 2] {

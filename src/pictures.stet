@@ -75,10 +75,12 @@ pub fn Picture.draw_bonds(edit self, drawing: Drawing, style: Style) {
   for bond in drawing.bonds() {
     if not Bounds.around([bond.from, bond.to]).overlaps(@window) { continue }
     if bond.from.is_beside(bond.to)
-        or (is_straight(bond) and curves.obstacle(bond, drawing) is none) {
+        or (is_straight(bond) and not curves.is_obstructed(bond, drawing)) {
       lined.push(bond)
     } else {
-      for strand in curves.strands(bond, drawing, strand_gap) { @plot(strand, edit dots) }
+      for strand in curves.strands(bond, drawing, strand_gap) {
+        for curve in strand { @plot(curve, edit dots) }
+      }
     }
   }
 

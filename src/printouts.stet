@@ -1,6 +1,6 @@
 // Lays molecules out on a page for a browser to print, with a figure for each.
 import markup
-import ./curves { Curve, Vector }
+import ./curves { Strand, Vector }
 import ./drawings { Atom, Drawing }
 import ./grid { Bounds, Point }
 import ./labels { label }
@@ -52,8 +52,9 @@ fn svg(molecule: Drawing) -> Html {
   "<svg width='{width}' height='{height}' viewBox='0 0 {width} {height}'>{bonds}{atoms}</svg>"
 }
 
-fn strand_path(curve: Curve) -> Html {
-  "<path d='M {pixels(curve.from)} Q {pixels(curve.control)} {pixels(curve.to)}'/>"
+fn strand_path(strand: Strand) -> Html {
+  onward = strand.map(curve => "Q {pixels(curve.control)} {pixels(curve.to)}").join(" ")
+  "<path d='M {pixels(strand[0].from)} {onward}'/>"
 }
 
 fn pixels(position: Vector) -> Text {
