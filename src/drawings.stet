@@ -22,6 +22,10 @@ pub fn Atom.implied_hydrogens(self) -> Size {
   // With its hydrogens, an atom that isn't marked is never left with a bond too few or too many.
   claim @is_overloaded() or @element.has_valence(@bonds.values().sum(order => order.lines) + result)
 
+  // No fewer would do, and an overloaded atom gets none.
+  claim every fewer in 0..result { not @element.has_valence(@lines() + fewer) }
+  claim result == 0 or @lines() + result <= @element.max_bonds
+
   @element.implied_hydrogens(@bond_count())
 }
 
