@@ -3,12 +3,20 @@
 ## Open questions
 - **Should the two ways of alternating a benzene ring count as one molecule?** The spec says that
   bonds must match, so they don't: 1,2-dimethylbenzene with a double bond between its two
-  substituted carbons differs from the one with a single bond there. A chemist would call them the
-  same.
+  substituted carbons is called an isomer of the one with a single bond there, and doesn't tick it off
+  as a target. A chemist would call them the same.
 - **Should cis and trans forms, or mirror images, differ?** The spec says that position doesn't
   matter, so they count as the same.
 - **What does "print" mean in a terminal program?** Here it writes a page that any browser can
   print. It doesn't talk to a printer.
+- **Should stamping benzene rearrange double bonds that are already there?** It doesn't, and it adds
+  its own in just one alternation. So stamping a ring between two others gives C₁₄H₁₂, where stamping
+  the three in a row gives anthracene, C₁₄H₁₀. Across two facing C=O groups it gives C₆H₆O₂, and not
+  quinone. The formula is right for what's shown.
+- **Should quitting keep a ring or bond that's shown but not finished?** It's dropped without a word,
+  so `r` `b` `q` saves nothing, though the list showed C₆H₆.
+- **Should an exercise's answers be hidden from students?** They aren't: anyone who has its file can
+  print them.
 
 ## Rules that must always hold
 1. Two drawings are called the same only if their elements and bonds match, atom for atom.
@@ -27,7 +35,7 @@
 - Formulas are in Hill order, so ammonia is H₃N and hydrogen chloride is ClH.
 - Molecules are numbered in the order they were drawn, so erasing one renumbers those after it.
 - A bond may join any two atoms. It curves around the atoms that are in its way. Only a slanting bond
-  with atoms close on both sides may still run under a label.
+  with atoms close on both sides may still run under a label. Two curved bonds may overlap.
 - A ring shares the atoms and bonds that it lands on. Benzene adds a double bond only between atoms
   that have no multiple bond yet.
 - A bond, ring or move that isn't finished shows in the formulas, but isn't saved and doesn't answer
@@ -36,8 +44,7 @@
 - Undo reaches back to when the program was started.
 - An exercise needs at least one molecule, and no overloaded atom. A molecule that the teacher drew
   twice is one target. Solving an exercise never changes its file.
-- An exercise's answers aren't secret, since anyone who has its file can print them. `--print` refuses
-  a sketch and an exercise together.
+- `--print` refuses a sketch and an exercise together.
 - If another program changes the sketch's file, the pad stops saving, and says so at the next edit or
   on quitting. A file that was removed is made again then. If the sketch was only viewed, quitting
   writes nothing.

@@ -45,16 +45,17 @@ ticked off when she draws it:
     tmp/molsketch --exercise Pentanes.exercise.json --print > key.html
 
 ## What's proved
-The proofs are about work that finishes. None says that the program can't hang or panic.
+The proofs are about work that finishes. None says that the program can't hang or panic. They cover
+the answers that it works out, and putting those on the screen or the page is only tested.
 
 - **Molecules.** Every bond joins two different atoms, and both count it, even in a sketch read from
   an edited file. Each atom is in exactly one molecule, with all of its bonds, and each molecule
   hangs together.
 - **Hydrogens and formulas.** An atom gets the fewest hydrogens that complete one of its valences,
   and they never overload it. A molecule's formula counts every atom of its drawing and every implied
-  hydrogen. Writing the formula out is only tested.
+  hydrogen.
 - **Marks.** An atom's label ends in `!` exactly when it has more bonds than the element table
-  allows. Putting that label on the screen or the page is only tested.
+  allows.
 - **Duplicates.** Molecules are compared by their skeletons. A skeleton leaves out only hydrogens that
   are implied again in the same place, and keeps none that would be. A molecule is "same as" an
   earlier one exactly when their skeletons' atoms pair up one to one, with the same elements and
@@ -62,11 +63,12 @@ The proofs are about work that finishes. None says that the program can't hang o
   a proved check tests it on every call. The search is proved to find one if there is one. That two
   drawings of a molecule have matching skeletons when they have drawn hydrogens is only tested.
 - **Isomers.** "Isomer of" names an earlier molecule with the same formula, and is said only of one
-  that matches no earlier molecule. A molecule with neither note has a new formula.
+  that matches no earlier molecule. A molecule with neither note has a new formula. This holds for
+  a printed answer key too, by its own numbers.
 - **Exercises.** The targets are the teacher's molecules, each kind once, and none is overloaded.
   After each key that edits, a target is ticked exactly when the finished drawing has a molecule that
-  matches it. One molecule never ticks two targets, even if it's drawn twice. Showing the ticks, and
-  that a fair exercise isn't refused, are only tested.
+  matches it. One molecule never ticks two targets, even if it's drawn twice. That a fair exercise
+  isn't refused is only tested.
 - **Editing.** The molecules that the editor lists are those of the drawing that it shows. Carrying,
   turning or mirroring atoms changes no element or bond, and finishing an edit keeps what was shown.
   Where the atoms land is only tested.
@@ -75,14 +77,16 @@ The proofs are about work that finishes. None says that the program can't hang o
 - **Files.** If the lists of atoms and bonds that are saved are read back, they give the same atoms at
   the same points, in the same order, with the same bonds. Writing them as JSON, and that they're
   accepted on reading, are only tested. Only saving the sketch, rescuing it and exporting change
-  files. A rescue never replaces a file, and nor does entering an export's title.
+  files. A rescue never replaces a file, and nor does entering an export's title. `--print` prints
+  nothing unless it has opened each file that you named.
 
 ## What's only tested
 - Matching as a whole is compared with a slow model, which draws every hydrogen from its own table of
   valences and tries every pairing. It's also tried on scrambled drawings, on very large ones, and by
-  counting the isomers of the alkanes up to octane.
+  counting the isomers of the alkanes up to octane. Its speed is tried on molecules with many
+  symmetrical groups.
 - The element table's numbers, what each key and tool draws, rings, the numbers on matching atoms,
-  the screen and the printed page.
-- That an export replaces a file only after a yes, and that saving leaves another program's changes
-  alone. Saving is tried with power cuts, a full disk, and two windows that save one file at the same
-  moment.
+  the paths of bonds, the screen and the printed page.
+- That your work gets saved, that an export replaces a file only after a yes, and that saving leaves
+  another program's changes alone. Saving is tried with power cuts, a full disk, a file that's replaced
+  or removed while it's open, and two windows that save one file at the same moment.
