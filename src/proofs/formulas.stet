@@ -44,6 +44,8 @@ proof fn lines_by_points(drawing: Drawing, from: Point, ends: [Point]) {
 
   bonds = drawing.atoms[from].bonds
   lists.same_members_are_shuffled(ends, bonds.keys())
+
+  // Shuffling the ends doesn't change their sum.
   permutation_sum(ends, bonds.keys(), to => lines_between(drawing, from, to))
   prove drawing.atoms[from].lines() == bonds.keys().sum(to => lines_between(drawing, from, to))
 }
