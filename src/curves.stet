@@ -1,6 +1,5 @@
 // The path that a bond takes. It's straight, unless that would run through another atom and so
 // look like two bonds.
-import arrays
 import ./drawings { Bond, Drawing }
 import ./grid { Point }
 
@@ -101,11 +100,13 @@ pub fn strands(bond: Bond, drawing: Drawing, gap: F64) -> List<Strand> {
 
 // Between two joints a bow is a parabola, so three of its points fix the curve.
 fn Line.piece(self, bow: Bow, shift: F64, start: F64, end: F64) -> Curve {
-  [from, middle, to] = arrays.map([start, (start + end) / 2.0, end], along => {
-    @start.plus(@along, along).plus(@across, shift + bow.offset(along, @length))
-  })
-
+  (from, to) = (@bowed(bow, shift, start), @bowed(bow, shift, end))
+  middle = @bowed(bow, shift, (start + end) / 2.0)
   Curve { from, control: middle.plus(middle.minus(midpoint(from, to)), 1.0), to }
+}
+
+fn Line.bowed(self, bow: Bow, shift: F64, along: F64) -> Vector {
+  @start.plus(@along, along).plus(@across, shift + bow.offset(along, @length))
 }
 
 pub fn Curve.halves(self) -> [Curve; 2] {
