@@ -1,29 +1,21 @@
 # Notes
 
 ## Open questions
-- **Should the two ways of alternating a benzene ring count as one molecule?** The spec says that
-  bonds must match, so they don't: 1,2-dimethylbenzene with a double bond between its two
-  substituted carbons is called an isomer of the one with a single bond there, and doesn't tick it off
-  as a target. A chemist would call them the same.
-- **Should cis and trans forms, or mirror images, differ?** The spec says that position doesn't
-  matter, so they count as the same.
-- **What does "print" mean in a terminal program?** Here it writes a page that any browser can
-  print. It doesn't talk to a printer.
 - **Should stamping benzene rearrange double bonds that are already there?** It doesn't, and it adds
   its own in just one alternation. So stamping a ring between two others gives C₁₄H₁₂, where stamping
   the three in a row gives anthracene, C₁₄H₁₀. Across two facing C=O groups it gives C₆H₆O₂, and not
   quinone. The formula is right for what's shown.
 - **Should quitting keep a ring or bond that's shown but not finished?** It's dropped without a word,
   so `r` `b` `q` saves nothing, though the list showed C₆H₆.
-- **Should an exercise's answers be hidden from students?** They aren't: anyone who has its file can
-  print them.
 
 ## Rules that must always hold
-1. Two drawings are called the same only if their elements and bonds match, atom for atom.
-2. The same molecule is always recognized, however I place, bend, turn or mirror it.
+1. "Same as" and `✓` appear only if elements and bonds match, atom for atom.
+2. The same molecule is always recognized, however I place, bend, turn or mirror it. Resonance forms,
+   however they're placed, are never called isomers or counted twice.
 3. The formula counts every atom, including the hydrogens that I didn't draw.
 4. An atom with more bonds than the element table allows is always marked, and no other atom is.
-5. A target is ticked off only when I've drawn it, and drawing it twice doesn't count twice.
+5. A target counts as found exactly when I've drawn it or a resonance form of it. One molecule never
+   answers two targets, and drawing it twice doesn't count twice.
 6. My work isn't lost: what's saved comes back as it was, every edit can be undone, and no other
    file is replaced without asking me.
 
@@ -32,6 +24,10 @@
 - Sulfur's valences are 2, 4 and 6, and phosphorus's are 3 and 5. Hydrogens fill up to the next one.
 - An overloaded atom may be drawn, saved and printed. It gets no hydrogens.
 - A drawn hydrogen counts the same as an implied one.
+- Cis and trans forms count as the same, and so do mirror images.
+- A molecule is "same as" an earlier one if it can be, or else "resonance of" the earliest that it's
+  a resonance form of. Only otherwise can it be an isomer. A resonance form doesn't add to the count
+  of "different", and `m` numbers only exact duplicates.
 - Formulas are in Hill order, so ammonia is H₃N and hydrogen chloride is ClH.
 - Molecules are numbered in the order they were drawn, so erasing one renumbers those after it.
 - A bond may join any two atoms. It curves around the atoms that are in its way. Only a slanting bond
@@ -42,8 +38,13 @@
   a target. Quitting drops it, and exporting finishes it. While it shows, a target's tick leaves out
   the molecule's number, which the edit may change.
 - Undo reaches back to when the program was started.
-- An exercise needs at least one molecule, and no overloaded atom. A molecule that the teacher drew
-  twice is one target. Solving an exercise never changes its file.
+- An exercise needs at least one molecule, and no overloaded atom. The teacher's duplicates and
+  resonance forms of a molecule are one target, the first that she drew, even in an exercise that was
+  saved earlier. Solving an exercise never changes its file.
+- A target shows `✓` and its earliest exact drawing, or if it has none, `≈` and its earliest resonance
+  form.
+- An exercise's answers aren't secret: anyone who has its file can print them.
+- Printing writes a page for a browser, and doesn't talk to a printer.
 - `--print` refuses a sketch and an exercise together.
 - If another program changes the sketch's file, the pad stops saving, and says so at the next edit or
   on quitting. A file that was removed is made again then. If the sketch was only viewed, quitting
