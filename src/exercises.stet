@@ -66,7 +66,12 @@ fn without_duplicates(survey: Survey) -> List<Molecule> {
 
     proof pairings.alike_if_rearranged(molecule.shape.skeleton, molecule.shape.skeleton)
     proof if molecule.likeness is :same_as(original, pairing) {
-      pairings.alike_if_paired(pairing, molecule.shape.skeleton, drawn[original].shape.skeleton)
+      pairings.alike_if_paired(
+        pairing,
+        molecule.shape.skeleton,
+        drawn[original].shape.skeleton,
+        :exact,
+      )
       prove every kind in kinds {
         if drawn[original].is_same_as(kind) { molecule.is_same_as(kind) }
       } by {
@@ -74,6 +79,7 @@ fn without_duplicates(survey: Survey) -> List<Molecule> {
           molecule.shape.skeleton,
           drawn[original].shape.skeleton,
           kind.shape.skeleton,
+          :exact,
         )
       }
     }
@@ -136,10 +142,12 @@ proof fn answers_differ(one: Molecule, target: Molecule, other: Molecule, other_
     not target.is_same_as(other_target)
   claim not identical(one, other) and not one.is_same_as(other)
 
-  pairings.alike_both_ways(one.shape.skeleton, target.shape.skeleton)
+  pairings.alike_both_ways(one.shape.skeleton, target.shape.skeleton, :exact)
   pairings.alike_if_rearranged(one.shape.skeleton, one.shape.skeleton)
   if one.is_same_as(other) {
-    pairings.alike_through(target.shape.skeleton, other.shape.skeleton, other_target.shape.skeleton)
+    pairings.alike_through(
+      target.shape.skeleton, other.shape.skeleton, other_target.shape.skeleton, :exact,
+    )
   }
 }
 
@@ -151,7 +159,7 @@ fn answer_to(target: Molecule, drawn: [Molecule]) -> Size? {
       molecule.shape.skeleton, molecule.formula, target.shape.skeleton, target.formula,
     )
     if molecule.formula != target.formula { continue }
-    if molecule.shape.pairing_with(target.shape) is not none { return index }
+    if molecule.shape.pairing_with(target.shape, :exact) is not none { return index }
   }
 
   none

@@ -1,4 +1,5 @@
-// Finds out whether two molecules are the same, without looking at where their atoms are.
+// Finds out whether two molecules are the same, or the same up to resonance, without looking at
+// where their atoms are.
 //
 // Each atom gets a color, which is a hash of its element and its surroundings. Only atoms of the
 // same color can be partners, so the search has to guess only where a molecule is symmetrical.
@@ -7,7 +8,7 @@ part proofs/matching
 import ./drawings { Drawing, Order }
 import ./formulas
 import ./grid { Point }
-import ./pairings { Pairing, are_alike, lines_up }
+import ./pairings { Pairing, Strictness, are_alike, lines_up }
 import ./proofs/lists
 import ./skeletons { skeleton_of }
 
@@ -18,11 +19,13 @@ type Color = u64
 pub type Shape {
   pub readonly skeleton: Drawing,
   neighbors: List<List<Neighbor>>,
-  colors: List<Color>,
+  resonance_colors: List<Color>,  // These ignore where the multiple bonds lie.
+  exact_colors: List<Color>,
 }
   claim every _, atom in @skeleton.atoms { not skeletons.would_be_implied(@skeleton, atom) }
   claim lists_bonds(@neighbors, @skeleton)
-  claim @colors == after_all_rounds(@neighbors, element_colors(@skeleton))
+  claim @resonance_colors == after_all_rounds(@neighbors, own_colors(@skeleton), :up_to_resonance)
+  claim @exact_colors == after_all_rounds(@neighbors, @resonance_colors, :exact)
 
 data Neighbor { index: Size, order: Order }
 
@@ -32,10 +35,17 @@ pub fn Shape.new(molecule: Drawing) -> Shape {
 
   skeleton = skeleton_of(molecule)
   neighbors = neighbors_in(skeleton)
-  by_element = skeleton.atoms.map((_, atom) => Color(Int(atom.element)))
-  prove identical(by_element, element_colors(skeleton))
-  colors = refined(neighbors, by_element)
-  Shape { skeleton, neighbors, colors }
+  own = skeleton.atoms.map((_, atom) => mixed(Color(Int(atom.element)), Color(atom.bond_count())))
+  prove identical(own, own_colors(skeleton))
+  resonance_colors = refined(neighbors, own, :up_to_resonance)
+
+  // Starting from those seldom takes more than one more round.
+  exact_colors = refined(neighbors, resonance_colors, :exact)
+  Shape { skeleton, neighbors, resonance_colors, exact_colors }
+}
+
+fn Shape.colors(self, strictness: Strictness) -> [Color] {
+  if strictness is :exact { @exact_colors } else { @resonance_colors }
 }
 
 fn neighbors_in(skeleton: Drawing) -> List<List<Neighbor>> {
@@ -51,21 +61,27 @@ fn neighbors_in(skeleton: Drawing) -> List<List<Neighbor>> {
 }
 
 // Pairs up the atoms of the two skeletons, or returns none if the molecules differ.
-pub fn Shape.pairing_with(self, other: Shape) -> Pairing? {
-  claim (result is not none) == are_alike(@skeleton, other.skeleton)
-  claim if result is some(pairing) { pairings.pairs_up(pairing, @skeleton, other.skeleton) }
+pub fn Shape.pairing_with(self, other: Shape, strictness: Strictness) -> Pairing? {
+  claim (result is not none) == are_alike(@skeleton, other.skeleton, strictness)
+  claim if result is some(pairing) {
+    pairings.pairs_up(pairing, @skeleton, other.skeleton, strictness)
+  }
 
   prove every partners: List<Int> {
-    if lines_up(partners, @skeleton, other.skeleton) {
-      keeps_colors(partners, self, other, @colors, other.colors)
+    if lines_up(partners, @skeleton, other.skeleton, strictness) {
+      keeps_colors(partners, self, other, @colors(strictness), other.colors(strictness), strictness)
     }
   } by {
-    first_colors_are_kept(partners, self, other)
+    first_colors_are_kept(partners, self, other, strictness)
   }
 
   var dead_ends = Map<Int, Int>()
-  found = search(self, other, @colors, other.colors, edit dead_ends)
-  proof if found is some(pairing) { pairings.alike_if_paired(pairing, @skeleton, other.skeleton) }
+  found =
+    search(self, other, @colors(strictness), other.colors(strictness), strictness, edit dead_ends)
+  proof if found is some(pairing) {
+    pairings.alike_if_paired(pairing, @skeleton, other.skeleton, strictness)
+  }
+
   found
 }
 
@@ -75,24 +91,27 @@ fn search(
   second: Shape,
   first_colors: [Color],
   second_colors: [Color],
+  strictness: Strictness,
   edit dead_ends: Map<Int, Int>,
 ) -> Pairing? {
-  claim if result is some(pairing) { pairings.pairs_up(pairing, first.skeleton, second.skeleton) }
+  claim if result is some(pairing) {
+    pairings.pairs_up(pairing, first.skeleton, second.skeleton, strictness)
+  }
 
   // It gives up only if there's no way to pair the atoms that agrees with these colors.
   claim if result is none {
     every partners: List<Int> {
-      not keeps_colors(partners, first, second, first_colors, second_colors)
+      not keeps_colors(partners, first, second, first_colors, second_colors, strictness)
     }
   }
 
   (first_sorted, second_sorted) = (first_colors.sorted(), second_colors.sorted())
   prove every partners: List<Int> {
-    if keeps_colors(partners, first, second, first_colors, second_colors) {
+    if keeps_colors(partners, first, second, first_colors, second_colors, strictness) {
       first_sorted == second_sorted
     }
   } by {
-    colors_are_shuffled(partners, first, second, first_colors, second_colors)
+    colors_are_shuffled(partners, first, second, first_colors, second_colors, strictness)
   }
 
   if first_sorted != second_sorted { return none }
@@ -100,37 +119,45 @@ fn search(
   chosen = next_to_guess(first_colors, dead_ends) else {
     pairing = paired_by_color(first, second, first_colors, second_colors)
     prove every partners: List<Int> {
-      if keeps_colors(partners, first, second, first_colors, second_colors) {
-        pairings.pairs_up(pairing, first.skeleton, second.skeleton)
+      if keeps_colors(partners, first, second, first_colors, second_colors, strictness) {
+        pairings.pairs_up(pairing, first.skeleton, second.skeleton, strictness)
           and every point, _ in pairing { first.skeleton.atoms.has(point) }
       }
     } by {
-      colors_settle_pairing(partners, first, second, first_colors, second_colors, pairing)
+      colors_settle_pairing(
+        partners, first, second, first_colors, second_colors, pairing, strictness,
+      )
     }
 
-    return if pairings.is_valid(pairing, first.skeleton, second.skeleton) { pairing } else { none }
+    return if pairings.is_valid(pairing, first.skeleton, second.skeleton, strictness) {
+      pairing
+    } else {
+      none
+    }
   }
 
-  first_guess = first.singled_out(first_colors, chosen)
+  first_guess = first.singled_out(first_colors, chosen, strictness)
   for candidate, color in second_colors {
     invariant every partners: List<Int> {
-      if keeps_colors(partners, first, second, first_colors, second_colors) {
+      if keeps_colors(partners, first, second, first_colors, second_colors, strictness) {
         (partners.get(chosen) else 0) >= candidate
       }
     }
 
     if color != first_colors[chosen] { continue }
-    second_guess = second.singled_out(copy second_colors, candidate)
+    second_guess = second.singled_out(copy second_colors, candidate, strictness)
     prove every partners: List<Int> {
-      if keeps_colors(partners, first, second, first_colors, second_colors)
+      if keeps_colors(partners, first, second, first_colors, second_colors, strictness)
           and partners.get(chosen) == candidate {
-        keeps_colors(partners, first, second, first_guess, second_guess)
+        keeps_colors(partners, first, second, first_guess, second_guess, strictness)
       }
     } by {
-      right_guess_keeps_colors(partners, first, second, first_colors, second_colors, chosen)
+      right_guess_keeps_colors(
+        partners, first, second, first_colors, second_colors, chosen, strictness,
+      )
     }
 
-    found = search(first, second, first_guess, second_guess, edit dead_ends)
+    found = search(first, second, first_guess, second_guess, strictness, edit dead_ends)
     if found is not none { return found }
   }
 
@@ -197,47 +224,62 @@ fn paired_by_color(
 }
 
 // Gives one atom a new color, and lets that spread.
-fn Shape.singled_out(self, take colors: List<Color>, index: Int) -> List<Color> {
-  claim identical(result, after_all_rounds(@neighbors, with_new_color(old colors, index)))
+fn Shape.singled_out(
+  self,
+  take colors: List<Color>,
+  index: Int,
+  strictness: Strictness,
+) -> List<Color> {
+  claim identical(
+    result,
+    after_all_rounds(@neighbors, with_new_color(old colors, index), strictness),
+  )
 
   colors[index] = mixed(colors[index], 0)
-  refined(@neighbors, colors)
+  refined(@neighbors, colors, strictness)
 }
 
 // Mixes each atom's color with its neighbors', until that tells no more atoms apart.
-fn refined(neighbors: [List<Neighbor>], take colors: List<Color>) -> List<Color> {
-  claim identical(result, after_all_rounds(neighbors, old colors))
+fn refined(
+  neighbors: [List<Neighbor>],
+  take colors: List<Color>,
+  strictness: Strictness,
+) -> List<Color> {
+  claim identical(result, after_all_rounds(neighbors, old colors, strictness))
 
   var known = count_distinct(colors)
   loop {
     invariant known == distinct(colors).size
     invariant identical(
-      after_all_rounds(neighbors, colors),
-      after_all_rounds(neighbors, old colors),
+      after_all_rounds(neighbors, colors, strictness),
+      after_all_rounds(neighbors, old colors, strictness),
     )
 
-    colors = recolored(neighbors, colors)
+    colors = recolored(neighbors, colors, strictness)
     distinct_colors = count_distinct(colors)
     if distinct_colors <= known { return colors }
     known = distinct_colors
   }
 }
 
-fn recolored(neighbors: [List<Neighbor>], colors: [Color]) -> List<Color> {
-  claim identical(result, after_one_round(neighbors, colors))
+fn recolored(neighbors: [List<Neighbor>], colors: [Color], strictness: Strictness) -> List<Color> {
+  claim identical(result, after_one_round(neighbors, colors, strictness))
 
-  List.filled_by(colors.size, index => mixed(colors[index], surroundings(neighbors[index], colors)))
+  List.filled_by(
+    colors.size,
+    index => mixed(colors[index], surroundings(neighbors[index], colors, strictness)),
+  )
 }
 
 // A sum doesn't depend on the order in which the bonds were drawn.
-fn surroundings(neighbors: [Neighbor], colors: [Color]) -> Color {
-  claim result == total_influence(neighbors, colors) % (1 << 64)
+fn surroundings(neighbors: [Neighbor], colors: [Color], strictness: Strictness) -> Color {
+  claim result == total_influence(neighbors, colors, strictness) % (1 << 64)
 
   var around: Color = 0
   for at, neighbor in neighbors {
-    invariant around == total_influence(neighbors[..at], colors) % (1 << 64)
+    invariant around == total_influence(neighbors[..at], colors, strictness) % (1 << 64)
 
-    around = around +% mixed(colors[neighbor.index], Color(neighbor.order.lines))
+    around = around +% mixed(colors[neighbor.index], Color(strictness.weight(neighbor.order)))
   }
 
   around

@@ -1,10 +1,15 @@
 import random
+import ./drawings { Atom }
 import ./elements { Element }
 import ./formulas { formula_of }
 import ./samples { Edit, drawn_by, smiles }
 
 fn are_same(first: Drawing, second: Drawing) -> Bool {
-  Shape(first).pairing_with(Shape(second)) is not none
+  Shape(first).pairing_with(Shape(second), :exact) is not none
+}
+
+fn match_up_to_resonance(first: Drawing, second: Drawing) -> Bool {
+  Shape(first).pairing_with(Shape(second), :up_to_resonance) is not none
 }
 
 // Draws the same molecule again, with its atoms at other points and in another order.
@@ -33,11 +38,13 @@ table valences(element: Element) -> List<Int> {
   else        => [1]
 }
 
+fn total_of(atom: Atom) -> Int { atom.bonds.values().sum(order => 1 + Int(order)) }
+
 // Draws up to `most` of the hydrogens that each atom lacks.
 fn with_hydrogens(molecule: Drawing, most: Int = 4) -> Drawing {
   var filled = molecule
   for point, atom in molecule.atoms {
-    bonds = atom.bonds.values().sum(order => 1 + Int(order))
+    bonds = total_of(atom)
     valence = valences(atom.element).first_where(valence => valence >= bonds) else continue
     for _ in 0..min(valence - bonds, most) {
       spot = Point(filled.atoms.size, -1)
@@ -49,25 +56,36 @@ fn with_hydrogens(molecule: Drawing, most: Int = 4) -> Drawing {
   filled
 }
 
-fn are_same_by_model(first: Drawing, second: Drawing) -> Bool {
+fn match_by_model(first: Drawing, second: Drawing, strictness: Strictness) -> Bool {
   (one, other) = (with_hydrogens(first), with_hydrogens(second))
-  one.atoms.size == other.atoms.size and can_pair(one, other)
+  one.atoms.size == other.atoms.size and can_pair(one, other, strictness)
+}
+
+fn expect_model_agrees(first: Drawing, second: Drawing) {
+  expect are_same(first, second) == match_by_model(first, second, :exact)
+  expect match_up_to_resonance(first, second) == match_by_model(first, second, :up_to_resonance)
 }
 
 // Tries every way to give the next atom of `first` a partner.
-fn can_pair(first: Drawing, second: Drawing, partners: List<Point> = []) -> Bool {
+fn can_pair(
+  first: Drawing,
+  second: Drawing,
+  strictness: Strictness,
+  partners: List<Point> = [],
+) -> Bool {
   if partners.size == first.atoms.size { return partners.size == second.atoms.size }
   next = first.atoms.value_at(partners.size)
   second.atoms.any((candidate, atom) => {
     for at, partner in partners {
-      if partner == candidate or next.bonds.get(first.atoms.key_at(at)) != atom.bonds.get(partner) {
-        return false
-      }
+      (ours, theirs) = (next.bonds.get(first.atoms.key_at(at)), atom.bonds.get(partner))
+      if partner == candidate or (ours is none) != (theirs is none) { return false }
+      if strictness is :exact and ours != theirs { return false }
     }
 
     atom.element == next.element
       and atom.bonds.size == next.bonds.size
-      and can_pair(first, second, partners + [candidate])
+      and total_of(atom) == total_of(next)
+      and can_pair(first, second, strictness, partners + [candidate])
   })
 }
 
@@ -76,7 +94,7 @@ fn count_different(molecules: [Drawing]) -> Size {
   for molecule in molecules {
     if molecule.atoms.any((_, atom) => atom.is_overloaded()) { continue }
     shape = Shape(molecule)
-    if kinds.all(kind => kind.pairing_with(shape) is none) { kinds.push(shape) }
+    if kinds.all(kind => kind.pairing_with(shape, :exact) is none) { kinds.push(shape) }
   }
 
   kinds.size
@@ -112,12 +130,46 @@ test "with rings, single bonds can connect five carbons in 21 ways" {
 test "isomers aren't the same" {
   expect not are_same(smiles("CCO"), smiles("COC"))
   expect not are_same(smiles("C=CCC"), smiles("CC=CC"))
-  expect not are_same(smiles("CC1=C(C)C=CC=C1"), smiles("CC1C(C)=CC=CC=1"))
+  expect not match_up_to_resonance(smiles("C=CCC"), smiles("CC=CC"))
+}
+
+test "resonance forms aren't the same, but match up to resonance" (seed: u64) {
+  (one, other) = each(
+    ("CC1=C(C)C=CC=C1", "CC1C(C)=CC=CC=1"),
+    ("CC1=C(C)C=C1", "CC1C(C)=CC=1"),
+    ("CC1=C(C)C=CC=CC=C1", "CC1C(C)=CC=CC=CC=1"),
+    ("C1#CC=CC=C1", "C1=C=CC=CC=1"),
+  )
+  (first, second) = (smiles(one), scrambled(with_hydrogens(smiles(other), each(0, 2)), seed))
+  expect not are_same(first, second) and match_up_to_resonance(first, second)
+}
+
+test "the same neighbors and hydrogens aren't enough if the totals differ" {
+  expect not match_up_to_resonance(smiles("S1SSS1"), smiles("S1=S=S=S=1"))
+}
+
+// Generated edits seldom make two resonance forms, so this tries every way to bond a small ring.
+test "the search agrees with the model on every placing of multiple bonds in a ring of four" {
+  ring = each("C1_C_C_C_1", "CC1_C(C)_C_C_1", "N1_C_C_S_1", "HS1_S_S_S_1")
+  var written: List<Text> = [ring]
+  for _ in 0..4 {
+    written = written.flat_map(text => {
+      (before, after) = text.cut('_')
+      ["", "=", "#"].map(bond => "{before}{bond}{after else panic("there are four")}")
+    })
+  }
+
+  molecules = written.map(text => smiles(text))
+  for first in molecules {
+    for second in molecules.filter(other => formula_of(other) == formula_of(first)) {
+      expect_model_agrees(first, second)
+    }
+  }
 }
 
 test "decalin isn't bicyclopentyl, though their atoms have the same colors" {
   (decalin, bicyclopentyl) = (smiles("C1CCC2CCCCC2C1"), smiles("C1CCCC1C1CCCC1"))
-  expect Shape(decalin).colors.sorted() == Shape(bicyclopentyl).colors.sorted()
+  expect Shape(decalin).exact_colors.sorted() == Shape(bicyclopentyl).exact_colors.sorted()
   expect not are_same(decalin, bicyclopentyl)
 }
 
@@ -152,9 +204,7 @@ test "a molecule matches itself however it's drawn" (edits: List<Edit>, seed: u6
 
 test "the search agrees with trying every pairing" (edits: List<Edit>, last: Edit, other: Edit) {
   for first in drawn_by(edits + [last]).molecules() {
-    for second in drawn_by(edits + [other]).molecules() {
-      expect are_same(first, second) == are_same_by_model(first, second)
-    }
+    for second in drawn_by(edits + [other]).molecules() { expect_model_agrees(first, second) }
   }
 }
 
@@ -171,7 +221,7 @@ test "the search agrees with the model on every element, with up to seven drawn 
   for one in 0..=7 {
     for other in 0..=7 {
       (first, second) = (smiles(atom + "(H)".repeat(one)), smiles(atom + "(H)".repeat(other)))
-      expect are_same(first, second) == are_same_by_model(first, second)
+      expect_model_agrees(first, second)
     }
   }
 }
@@ -209,8 +259,9 @@ test "no kind of symmetry holds up the search, wherever the difference is" {
   (one, other) = each(look_alikes)
   tail = each(symmetrical_links).repeat(24)
   (first, second) = (smiles("{tail}{one}"), smiles("{tail}{other}"))
-  expect Shape(first).colors.sorted() == Shape(second).colors.sorted()
+  expect Shape(first).exact_colors.sorted() == Shape(second).exact_colors.sorted()
   expect not are_same(first, second) and not are_same(scrambled(second, 1), first)
+  expect not match_up_to_resonance(first, second)
 
   // Here a wrong guess between the two arms shows only at their ends.
   both = smiles("N({tail}{one}){tail}{other}")

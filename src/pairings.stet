@@ -1,16 +1,44 @@
 // What it means for two drawings to match atom by atom, and a check of that. The search in
 // matching.stet only proposes pairings, and this check decides.
-part proofs/pairings
+part proofs/pairings, proofs/totals
 
-import ./drawings { Drawing }
+import ./drawings { Atom, Drawing, Order }
 import ./grid { Point }
+import ./proofs/lists
 
 // Gives each atom of one drawing a partner in another.
 pub type Pairing = Map<Point, Point>
 
-pub spec fn pairs_up(pairing: Pairing, first: Drawing, second: Drawing) -> Bool {
-  elements_match = every point, atom in first.atoms {
-    pairing.get(point) is some(partner) and second.element_at(partner) == atom.element
+// How closely two drawings have to match. Either way, partners have the same element, and their
+// neighbors are partners too.
+pub type Strictness =
+  | exact  // Each bond is single, double or triple in both.
+  // Each atom has the same total of bonds in both, wherever the multiple ones lie.
+  | up_to_resonance
+
+pub spec fn Strictness.atoms_match(self, one: Atom, other: Atom) -> Bool {
+  one.element == other.element and (self is :exact or one.lines() == other.lines())
+}
+
+pub spec fn Strictness.bonds_match(self, one: Order?, other: Order?) -> Bool {
+  if self is :exact { one == other } else { (one is none) == (other is none) }
+}
+
+// Bonds can be told apart only if their weights differ.
+pub fn Strictness.weight(self, order: Order) -> Size {
+  if self is :exact { order.lines } else { 1 }
+}
+
+pub spec fn pairs_up(
+  pairing: Pairing,
+  first: Drawing,
+  second: Drawing,
+  strictness: Strictness,
+) -> Bool {
+  atoms_match = every point, atom in first.atoms {
+    pairing.get(point) is some(partner)
+      and second.atoms.get(partner) is some(other)
+      and strictness.atoms_match(atom, other)
   }
 
   nothing_is_left_over = every partner, _ in second.atoms {
@@ -23,44 +51,55 @@ pub spec fn pairs_up(pairing: Pairing, first: Drawing, second: Drawing) -> Bool 
       pairing.get(from) is some(from_partner)
         and pairing.get(to) is some(to_partner)
         and (from == to) == (from_partner == to_partner)
-        and first.order_between(from, to) == second.order_between(from_partner, to_partner)
+        and strictness.bonds_match(
+          first.order_between(from, to),
+          second.order_between(from_partner, to_partner),
+        )
     }
   }
 
-  elements_match and nothing_is_left_over and bonds_match
+  atoms_match and nothing_is_left_over and bonds_match
 }
 
 // The same in terms of positions: the atom at i in `first` matches the one at partners[i].
-pub spec fn lines_up(partners: [Int], first: Drawing, second: Drawing) -> Bool {
+pub spec fn lines_up(
+  partners: [Int],
+  first: Drawing,
+  second: Drawing,
+  strictness: Strictness,
+) -> Bool {
   size = partners.size
   first.atoms.size == size
     and second.atoms.size == size
     and (every i in 0..size { 0 <= partners[i] < size })
     and (every i in 0..size {
-      first.atoms.value_at(i).element == second.atoms.value_at(partners[i]).element
+      strictness.atoms_match(first.atoms.value_at(i), second.atoms.value_at(partners[i]))
     })
     and every i in 0..size {
       every j in 0..size {
         (i == j) == (partners[i] == partners[j])
-          and first.order_at(i, j) == second.order_at(partners[i], partners[j])
+          and strictness.bonds_match(
+            first.order_at(i, j),
+            second.order_at(partners[i], partners[j]),
+          )
       }
     }
 }
 
-// Their elements and bonds match, wherever their atoms are and in whatever order they were drawn.
-pub spec fn are_alike(first: Drawing, second: Drawing) -> Bool {
+// They match, wherever their atoms are and in whatever order they were drawn.
+pub spec fn are_alike(first: Drawing, second: Drawing, strictness: Strictness) -> Bool {
   opaque
-  any partners: List<Int> { lines_up(partners, first, second) }
+  any partners: List<Int> { lines_up(partners, first, second, strictness) }
 }
 
 // Checking in both directions takes a step for each bond, rather than one for each pair of atoms.
-pub fn is_valid(pairing: Pairing, first: Drawing, second: Drawing) -> Bool {
+pub fn is_valid(pairing: Pairing, first: Drawing, second: Drawing, strictness: Strictness) -> Bool {
   spec has_no_strays = every point, _ in pairing { first.atoms.has(point) }
-  claim if result { pairs_up(pairing, first, second) }
-  claim if has_no_strays and pairs_up(pairing, first, second) { result }
+  claim if result { pairs_up(pairing, first, second, strictness) }
+  claim if has_no_strays and pairs_up(pairing, first, second, strictness) { result }
 
   inverse = inverse_of(pairing)
-  proof if has_no_strays and pairs_up(pairing, first, second) {
+  proof if has_no_strays and pairs_up(pairing, first, second, strictness) {
     prove every point, partner in pairing { inverse.get(partner) == point }
     prove every partner, _ in second.atoms {
       inverse.get(partner) is some(point)
@@ -80,11 +119,12 @@ pub fn is_valid(pairing: Pairing, first: Drawing, second: Drawing) -> Bool {
       }
     }
 
-    prove fits_into(first, second, pairing, inverse)
-    prove fits_into(second, first, inverse, pairing)
+    prove fits_into(first, second, pairing, inverse, strictness)
+    prove fits_into(second, first, inverse, pairing, strictness)
   }
 
-  fits_into(first, second, pairing, inverse) and fits_into(second, first, inverse, pairing)
+  fits_into(first, second, pairing, inverse, strictness)
+    and fits_into(second, first, inverse, pairing, strictness)
 }
 
 fn inverse_of(pairing: Pairing) -> Pairing {
@@ -96,13 +136,23 @@ fn inverse_of(pairing: Pairing) -> Pairing {
   inverse
 }
 
-fn fits_into(source: Drawing, target: Drawing, forward: Pairing, backward: Pairing) -> Bool {
+fn fits_into(
+  source: Drawing,
+  target: Drawing,
+  forward: Pairing,
+  backward: Pairing,
+  strictness: Strictness,
+) -> Bool {
   source.atoms.all((point, atom) => {
     forward.get(point) is some(partner)
       and backward.get(partner) == point
-      and target.element_at(partner) == atom.element
+      and target.atoms.get(partner) is some(counterpart)
+      and counterpart.element == atom.element
+      and (strictness is :exact or counterpart.bond_count() == atom.bond_count())
       and atom.bonds.all((neighbor, order) => {
-        forward.get(neighbor) is some(other) and target.order_between(partner, other) == order
+        forward.get(neighbor) is some(other)
+          and target.order_between(partner, other) is some(found)
+          and strictness.weight(found) == strictness.weight(order)
       })
   })
 }

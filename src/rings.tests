@@ -2,7 +2,7 @@ import ./matching { Shape }
 import ./samples { smiles }
 
 fn is_drawing_of(drawing: Drawing, molecule: Str) -> Bool {
-  Shape(drawing).pairing_with(Shape(smiles(molecule))) is not none
+  Shape(drawing).pairing_with(Shape(smiles(molecule)), :exact) is not none
 }
 
 test "each ring is what its name says, whichever way it faces" {

@@ -33,7 +33,7 @@ pub spec fn Survey.is_of(self, drawing: Drawing) -> Bool {
 }
 
 pub spec fn Molecule.is_same_as(self, other: Molecule) -> Bool {
-  are_alike(@shape.skeleton, other.shape.skeleton)
+  are_alike(@shape.skeleton, other.shape.skeleton, :exact)
 }
 
 pub spec fn are_described_truly(molecules: [Molecule]) -> Bool {
@@ -43,14 +43,14 @@ pub spec fn are_described_truly(molecules: [Molecule]) -> Bool {
 }
 
 pub spec fn Likeness.is_true_of(self, formula: Formula, shape: Shape, earlier: [Molecule]) -> Bool {
-  is_new = every other in earlier { not are_alike(shape.skeleton, other.shape.skeleton) }
+  is_new = every other in earlier { not are_alike(shape.skeleton, other.shape.skeleton, :exact) }
   match self {
     :first_of_its_kind => is_new and every other in earlier { other.formula != formula }
     :isomer_of(index) => is_new and earlier.get(index) is some(isomer) and isomer.formula == formula
     :same_as(index, pairing) => earlier.get(index) is some(original)
       and not original.is_duplicate()
       and original.formula == formula
-      and pairings.pairs_up(pairing, shape.skeleton, original.shape.skeleton)
+      and pairings.pairs_up(pairing, shape.skeleton, original.shape.skeleton, :exact)
   }
 }
 
@@ -87,7 +87,7 @@ fn likeness_to(earlier: [Molecule], formula: Formula, shape: Shape) -> Likeness 
   claim result.is_true_of(formula, shape, earlier)
 
   prove every other in earlier {
-    other.formula == formula or not are_alike(shape.skeleton, other.shape.skeleton)
+    other.formula == formula or not are_alike(shape.skeleton, other.shape.skeleton, :exact)
   } by {
     formulas.alike_have_same_formula(shape.skeleton, formula, other.shape.skeleton, other.formula)
   }
@@ -95,21 +95,29 @@ fn likeness_to(earlier: [Molecule], formula: Formula, shape: Shape) -> Likeness 
   for index, other in earlier {
     // No original so far is the same. Each duplicate matches an original, so it needn't be tried.
     invariant every i in 0..index {
-      earlier[i].is_duplicate() or not are_alike(shape.skeleton, earlier[i].shape.skeleton)
+      earlier[i].is_duplicate() or not are_alike(shape.skeleton, earlier[i].shape.skeleton, :exact)
     }
 
     if other.is_duplicate() or other.formula != formula { continue }
-    if shape.pairing_with(other.shape) is some(pairing) { return :same_as(index, pairing) }
+    if shape.pairing_with(other.shape, :exact) is some(pairing) { return :same_as(index, pairing) }
   }
 
-  prove every i in 0..earlier.size { not are_alike(shape.skeleton, earlier[i].shape.skeleton) } by {
+  prove every i in 0..earlier.size {
+    not are_alike(shape.skeleton, earlier[i].shape.skeleton, :exact)
+  } by {
     if earlier[i].likeness is :same_as(original, pairing)
-        and are_alike(shape.skeleton, earlier[i].shape.skeleton) {
-      pairings.alike_if_paired(pairing, earlier[i].shape.skeleton, earlier[original].shape.skeleton)
+        and are_alike(shape.skeleton, earlier[i].shape.skeleton, :exact) {
+      pairings.alike_if_paired(
+        pairing,
+        earlier[i].shape.skeleton,
+        earlier[original].shape.skeleton,
+        :exact,
+      )
       pairings.alike_through(
         shape.skeleton,
         earlier[i].shape.skeleton,
         earlier[original].shape.skeleton,
+        :exact,
       )
     }
   }

@@ -11,10 +11,6 @@ spec fn share_at(drawing: Drawing, point: Point, element: Element) -> Int {
   if drawing.atoms.get(point) is some(atom) { share(atom, element) } else { 0 }
 }
 
-spec fn lines_between(drawing: Drawing, from: Point, to: Point) -> Int {
-  drawing.order_between(from, to)?.lines else 0
-}
-
 proof fn shares_add_up(atoms: [Atom], element: Element) {
   claim drawn_or_implied(atoms, element) == atoms.sum(atom => share(atom, element))
 
@@ -31,23 +27,6 @@ proof fn counted_by_points(drawing: Drawing, points: [Point], element: Element) 
   shares_add_up(drawing.atoms.values(), element)
   lists.same_members_are_shuffled(points, drawing.atoms.keys())
   permutation_sum(points, drawing.atoms.keys(), point => share_at(drawing, point, element))
-}
-
-// So can an atom's bonds.
-proof fn lines_by_points(drawing: Drawing, from: Point, ends: [Point]) {
-  require drawing.atoms.has(from), ends.all_distinct(to => to)
-  require every to: Point {
-    ends.has(to) == (drawing.order_between(from, to) is not none)
-  }
-
-  claim drawing.atoms[from].lines() == ends.sum(to => lines_between(drawing, from, to))
-
-  bonds = drawing.atoms[from].bonds
-  lists.same_members_are_shuffled(ends, bonds.keys())
-
-  // Shuffling the ends doesn't change their sum.
-  permutation_sum(ends, bonds.keys(), to => lines_between(drawing, from, to))
-  prove drawing.atoms[from].lines() == bonds.keys().sum(to => lines_between(drawing, from, to))
 }
 
 // The hydrogen at `gone` has become an implied one on `holder`.
@@ -87,82 +66,6 @@ pub proof fn hydrogen_is_still_counted(
   }
 }
 
-spec fn partner_of(partners: [Int], first: Drawing, second: Drawing, point: Point) -> Point {
-  if first.atoms.position(point) is some(i)
-      and partners.get(i) is some(j)
-      and 0 <= j < second.atoms.size {
-    second.atoms.key_at(j)
-  } else {
-    point
-  }
-}
-
-// This says of points what `lines_up` says of positions.
-spec fn points_line_up(partners: [Int], first: Drawing, second: Drawing) -> Bool {
-  (every point, atom in first.atoms {
-    second.element_at(partner_of(partners, first, second, point)) == atom.element
-  })
-    and (every partner, _ in second.atoms {
-      any point, _ in first.atoms { partner_of(partners, first, second, point) == partner }
-    })
-    and every from, _ in first.atoms {
-      every to, _ in first.atoms {
-        (from == to)
-            == (partner_of(partners, first, second, from)
-              == partner_of(partners, first, second, to))
-          and first.order_between(from, to) == second.order_between(
-            partner_of(partners, first, second, from),
-            partner_of(partners, first, second, to),
-          )
-      }
-    }
-}
-
-proof fn positions_give_points(partners: [Int], first: Drawing, second: Drawing) {
-  require pairings.lines_up(partners, first, second)
-  claim points_line_up(partners, first, second)
-
-  pairings.partners_cover(partners, first, second)
-
-  prove every partner, _ in second.atoms {
-    second.atoms.position(partner) is some(j)
-      and partners.find(j) is some(i)
-      and partner_of(partners, first, second, first.atoms.key_at(i)) == partner
-  }
-}
-
-proof fn partners_have_same_lines(partners: [Int], first: Drawing, second: Drawing, from: Point) {
-  require points_line_up(partners, first, second), first.atoms.has(from)
-  claim second.atoms.get(partner_of(partners, first, second, from)) is some(atom)
-    and atom.lines() == first.atoms[from].lines()
-
-  partner = partner_of(partners, first, second, from)
-  ends = first.atoms[from].bonds.keys()
-  matched = ends.map(to => partner_of(partners, first, second, to))
-  prove every k in 0..ends.size {
-    first.order_between(ends[k], from) is not none
-      and first.atoms.has(ends[k])
-      and second.order_between(partner, matched[k]) == first.order_between(from, ends[k])
-  }
-
-  prove every to, _ in first.atoms {
-    if first.order_between(from, to) is not none {
-      ends.has(to) and matched.has(partner_of(partners, first, second, to))
-    }
-  }
-
-  prove every to: Point {
-    if second.order_between(partner, to) is not none {
-      second.order_between(to, partner) is not none and second.atoms.has(to) and matched.has(to)
-    }
-  }
-
-  lines_by_points(first, from, ends)
-  lines_by_points(second, partner, matched)
-  prove ends.sum(to => lines_between(first, from, to))
-    == matched.sum(to => lines_between(second, partner, to))
-}
-
 pub proof fn alike_have_same_formula(
   first: Drawing,
   first_formula: Formula,
@@ -170,33 +73,38 @@ pub proof fn alike_have_same_formula(
   second_formula: Formula,
 ) {
   require first_formula.is_of(first), second_formula.is_of(second)
-  claim if pairings.are_alike(first, second) { first_formula == second_formula }
+  claim every strictness: pairings.Strictness {
+    if pairings.are_alike(first, second, strictness) { first_formula == second_formula }
+  }
 
-  if pairings.are_alike(first, second) { alike_have_same_counts(first, second) }
+  pairings.exact_is_stricter(first, second)
+  if pairings.are_alike(first, second, :up_to_resonance) { alike_have_same_counts(first, second) }
   only_counts_matter(first_formula, second_formula)
 }
 
 proof fn alike_have_same_counts(first: Drawing, second: Drawing) {
-  require pairings.are_alike(first, second)
+  require pairings.are_alike(first, second, :up_to_resonance)
   claim have_same_counts(first, second)
 
   prove every partners: List<Int> {
-    if pairings.lines_up(partners, first, second) { have_same_counts(first, second) }
+    if pairings.lines_up(partners, first, second, :up_to_resonance) {
+      have_same_counts(first, second)
+    }
   } by {
-    positions_give_points(partners, first, second)
+    pairings.positions_give_points(partners, first, second, :up_to_resonance)
     counts_follow_points(partners, first, second)
   }
 }
 
 proof fn counts_follow_points(partners: [Int], first: Drawing, second: Drawing) {
-  require points_line_up(partners, first, second)
+  require pairings.points_line_up(partners, first, second, :up_to_resonance)
   claim have_same_counts(first, second)
 
   points = first.atoms.keys()
-  matched = points.map(point => partner_of(partners, first, second, point))
+  matched = points.map(point => pairings.partner_of(partners, first, second, point))
   prove matched.all_distinct(point => point)
   prove every point, _ in first.atoms {
-    points.has(point) and matched.has(partner_of(partners, first, second, point))
+    points.has(point) and matched.has(pairings.partner_of(partners, first, second, point))
   }
 
   prove every point: Point { matched.has(point) == second.atoms.has(point) }
@@ -208,8 +116,6 @@ proof fn counts_follow_points(partners: [Int], first: Drawing, second: Drawing) 
     counted_by_points(second, matched, element)
     prove every k in 0..points.size {
       share_at(first, points[k], element) == share_at(second, matched[k], element)
-    } by {
-      partners_have_same_lines(partners, first, second, points[k])
     }
 
     prove points.sum(point => share_at(first, point, element))

@@ -26,8 +26,9 @@ spec fn follows_bonds(neighbors: [Neighbor], skeleton: Drawing, i: Int) -> Bool 
   }
 }
 
-spec fn element_colors(skeleton: Drawing) -> [Color] {
-  skeleton.atoms.values().map(atom => Color(Int(atom.element)))
+spec fn own_colors(skeleton: Drawing) -> [Color] {
+  skeleton.atoms.values()
+    .map(atom => mixed(Color(Int(atom.element)), Color(atom.lines().floor_mod(1 << 64))))
 }
 
 spec fn with_new_color(colors: [Color], index: Int) -> [Color] {
@@ -38,37 +39,50 @@ spec fn with_new_color(colors: [Color], index: Int) -> [Color] {
   }
 }
 
-spec fn influence(colors: [Color], index: Int, order: Order?) -> Int {
+spec fn influence(colors: [Color], index: Int, order: Order?, strictness: Strictness) -> Int {
   if order is some(bond) and 0 <= index < colors.size {
-    mixed(colors[index], Color(bond.lines))
+    mixed(colors[index], Color(strictness.weight(bond)))
   } else {
     0
   }
 }
 
-spec fn total_influence(neighbors: [Neighbor], colors: [Color]) -> Int {
-  neighbors.sum(neighbor => influence(colors, neighbor.index, neighbor.order))
+spec fn total_influence(neighbors: [Neighbor], colors: [Color], strictness: Strictness) -> Int {
+  neighbors.sum(neighbor => influence(colors, neighbor.index, neighbor.order, strictness))
 }
 
-spec fn next_color(neighbors: [List<Neighbor>], colors: [Color], i: Int) -> Color {
+spec fn next_color(
+  neighbors: [List<Neighbor>],
+  colors: [Color],
+  i: Int,
+  strictness: Strictness,
+) -> Color {
   if not (0 <= i < colors.size and i < neighbors.size) { return 0 }
-  mixed(colors[i], Color(total_influence(neighbors[i], colors).floor_mod(1 << 64)))
+  mixed(colors[i], Color(total_influence(neighbors[i], colors, strictness).floor_mod(1 << 64)))
 }
 
-spec fn after_one_round(neighbors: [List<Neighbor>], colors: [Color]) -> [Color] {
+spec fn after_one_round(
+  neighbors: [List<Neighbor>],
+  colors: [Color],
+  strictness: Strictness,
+) -> [Color] {
   claim result.size == colors.size
 
-  range_list(0, colors.size).map(i => next_color(neighbors, colors, i))
+  range_list(0, colors.size).map(i => next_color(neighbors, colors, i, strictness))
 }
 
-spec fn after_all_rounds(neighbors: [List<Neighbor>], colors: [Color]) -> [Color] {
+spec fn after_all_rounds(
+  neighbors: [List<Neighbor>],
+  colors: [Color],
+  strictness: Strictness,
+) -> [Color] {
   decreases colors.size - distinct(colors).size
 
-  next = after_one_round(neighbors, colors)
+  next = after_one_round(neighbors, colors, strictness)
   if distinct(next).size <= distinct(colors).size {
     next
   } else {
-    after_all_rounds(neighbors, next)
+    after_all_rounds(neighbors, next, strictness)
   }
 }
 
@@ -89,18 +103,24 @@ spec fn keeps_colors(
   second: Shape,
   first_colors: [Color],
   second_colors: [Color],
+  strictness: Strictness,
 ) -> Bool {
   first_colors.size == partners.size
     and second_colors.size == partners.size
     and (every i in 0..partners.size {
       0 <= partners[i] < partners.size and first_colors[i] == second_colors[partners[i]]
     })
-    and shapes_line_up(partners, first, second)
+    and shapes_line_up(partners, first, second, strictness)
 }
 
-spec fn shapes_line_up(partners: [Int], first: Shape, second: Shape) -> Bool {
+spec fn shapes_line_up(
+  partners: [Int],
+  first: Shape,
+  second: Shape,
+  strictness: Strictness,
+) -> Bool {
   opaque
-  lines_up(partners, first.skeleton, second.skeleton)
+  lines_up(partners, first.skeleton, second.skeleton, strictness)
 }
 
 spec fn has_color(skeleton: Drawing, colors: [Color], point: Point, color: Color) -> Bool {
@@ -137,13 +157,14 @@ proof fn colors_are_shuffled(
   second: Shape,
   first_colors: [Color],
   second_colors: [Color],
+  strictness: Strictness,
 ) {
-  require keeps_colors(partners, first, second, first_colors, second_colors)
+  require keeps_colors(partners, first, second, first_colors, second_colors, strictness)
   claim is_permutation(first_colors, second_colors)
   claim distinct(first_colors).size == distinct(second_colors).size
 
   positions = range_list(0, partners.size)
-  pairings.partners_cover(partners, first.skeleton, second.skeleton)
+  pairings.partners_cover(partners, first.skeleton, second.skeleton, strictness)
   prove every i in 0..partners.size { positions[partners[i]] == partners[i] }
   lists.same_members_are_shuffled(partners, positions)
   prove identical(partners.map(j => second_colors.get(j) else 0), first_colors)
@@ -158,23 +179,25 @@ proof fn partners_have_same_surroundings(
   first_colors: [Color],
   second_colors: [Color],
   i: Int,
+  strictness: Strictness,
 ) {
-  require keeps_colors(partners, first, second, first_colors, second_colors), 0 <= i < partners.size
+  require keeps_colors(partners, first, second, first_colors, second_colors, strictness),
+    0 <= i < partners.size
   claim first.neighbors.size == partners.size and second.neighbors.size == partners.size
-  claim total_influence(first.neighbors[i], first_colors)
-    == total_influence(second.neighbors[partners[i]], second_colors)
+  claim total_influence(first.neighbors[i], first_colors, strictness)
+    == total_influence(second.neighbors[partners[i]], second_colors, strictness)
 
   (ours, theirs) = (first.neighbors[i], second.neighbors[partners[i]])
   prove lists_bonds_at(ours, first.skeleton, i)
   prove lists_bonds_at(theirs, second.skeleton, partners[i])
-  pairings.partners_cover(partners, first.skeleton, second.skeleton)
+  pairings.partners_cover(partners, first.skeleton, second.skeleton, strictness)
 
   matched = ours.map(neighbor => partners.get(neighbor.index) else 0)
   found = theirs.map(neighbor => Int(neighbor.index))
   prove every k in 0..ours.size {
     ours[k].index < partners.size
       and matched[k] == partners[ours[k].index]
-      and second.skeleton.order_at(partners[i], matched[k]) == ours[k].order
+      and strictness.bonds_match(ours[k].order, second.skeleton.order_at(partners[i], matched[k]))
   }
 
   prove every j in found { partners.has(j) and matched.has(j) }
@@ -182,10 +205,11 @@ proof fn partners_have_same_surroundings(
   permutation_sum(
     matched,
     found,
-    j => influence(second_colors, j, second.skeleton.order_at(partners[i], j)),
+    j => influence(second_colors, j, second.skeleton.order_at(partners[i], j), strictness),
   )
-  prove total_influence(ours, first_colors)
-    == matched.sum(j => influence(second_colors, j, second.skeleton.order_at(partners[i], j)))
+  prove total_influence(ours, first_colors, strictness) == matched.sum(
+    j => influence(second_colors, j, second.skeleton.order_at(partners[i], j), strictness)
+  )
 }
 
 proof fn rounds_keep_colors(
@@ -194,41 +218,67 @@ proof fn rounds_keep_colors(
   second: Shape,
   first_colors: [Color],
   second_colors: [Color],
+  strictness: Strictness,
 ) {
-  require keeps_colors(partners, first, second, first_colors, second_colors)
+  require keeps_colors(partners, first, second, first_colors, second_colors, strictness)
   decreases first_colors.size - distinct(first_colors).size
   claim keeps_colors(
     partners,
     first,
     second,
-    after_all_rounds(first.neighbors, first_colors),
-    after_all_rounds(second.neighbors, second_colors),
+    after_all_rounds(first.neighbors, first_colors, strictness),
+    after_all_rounds(second.neighbors, second_colors, strictness),
+    strictness,
   )
 
-  first_next = after_one_round(first.neighbors, first_colors)
-  second_next = after_one_round(second.neighbors, second_colors)
+  first_next = after_one_round(first.neighbors, first_colors, strictness)
+  second_next = after_one_round(second.neighbors, second_colors, strictness)
   prove every i in 0..partners.size { first_next[i] == second_next[partners[i]] } by {
-    partners_have_same_surroundings(partners, first, second, first_colors, second_colors, i)
+    partners_have_same_surroundings(
+      partners, first, second, first_colors, second_colors, i, strictness,
+    )
   }
 
-  colors_are_shuffled(partners, first, second, first_colors, second_colors)
-  colors_are_shuffled(partners, first, second, first_next, second_next)
+  colors_are_shuffled(partners, first, second, first_colors, second_colors, strictness)
+  colors_are_shuffled(partners, first, second, first_next, second_next, strictness)
   if distinct(first_next).size > distinct(first_colors).size {
-    rounds_keep_colors(partners, first, second, first_next, second_next)
+    rounds_keep_colors(partners, first, second, first_next, second_next, strictness)
   }
 }
 
-proof fn first_colors_are_kept(partners: [Int], first: Shape, second: Shape) {
-  require lines_up(partners, first.skeleton, second.skeleton)
-  claim keeps_colors(partners, first, second, first.colors, second.colors)
+proof fn first_colors_are_kept(
+  partners: [Int],
+  first: Shape,
+  second: Shape,
+  strictness: Strictness,
+) {
+  require lines_up(partners, first.skeleton, second.skeleton, strictness)
+  claim keeps_colors(
+    partners,
+    first,
+    second,
+    first.colors(strictness),
+    second.colors(strictness),
+    strictness,
+  )
+
+  if strictness is :exact {
+    pairings.totals_line_up(partners, first.skeleton, second.skeleton)
+  }
 
   rounds_keep_colors(
     partners,
     first,
     second,
-    element_colors(first.skeleton),
-    element_colors(second.skeleton),
+    own_colors(first.skeleton),
+    own_colors(second.skeleton),
+    :up_to_resonance,
   )
+  if strictness is :exact {
+    rounds_keep_colors(
+      partners, first, second, first.resonance_colors, second.resonance_colors, :exact,
+    )
+  }
 }
 
 proof fn right_guess_keeps_colors(
@@ -238,15 +288,17 @@ proof fn right_guess_keeps_colors(
   first_colors: [Color],
   second_colors: [Color],
   chosen: Int,
+  strictness: Strictness,
 ) {
-  require keeps_colors(partners, first, second, first_colors, second_colors),
+  require keeps_colors(partners, first, second, first_colors, second_colors, strictness),
     0 <= chosen < partners.size
   claim keeps_colors(
     partners,
     first,
     second,
-    after_all_rounds(first.neighbors, with_new_color(first_colors, chosen)),
-    after_all_rounds(second.neighbors, with_new_color(second_colors, partners[chosen])),
+    after_all_rounds(first.neighbors, with_new_color(first_colors, chosen), strictness),
+    after_all_rounds(second.neighbors, with_new_color(second_colors, partners[chosen]), strictness),
+    strictness,
   )
 
   rounds_keep_colors(
@@ -255,6 +307,7 @@ proof fn right_guess_keeps_colors(
     second,
     with_new_color(first_colors, chosen),
     with_new_color(second_colors, partners[chosen]),
+    strictness,
   )
 }
 
@@ -266,13 +319,14 @@ proof fn colors_settle_pairing(
   first_colors: [Color],
   second_colors: [Color],
   pairing: Pairing,
+  strictness: Strictness,
 ) {
-  require keeps_colors(partners, first, second, first_colors, second_colors)
+  require keeps_colors(partners, first, second, first_colors, second_colors, strictness)
   require first_colors.all_distinct(color => color)
   require is_by_color(pairing, first.skeleton, second.skeleton, first_colors, second_colors)
-  claim pairings.pairs_up(pairing, first.skeleton, second.skeleton)
+  claim pairings.pairs_up(pairing, first.skeleton, second.skeleton, strictness)
 
-  colors_are_shuffled(partners, first, second, first_colors, second_colors)
+  colors_are_shuffled(partners, first, second, first_colors, second_colors, strictness)
   permutation_distinct(first_colors, second_colors, color => color)
-  pairings.paired_if_lined_up(partners, first.skeleton, second.skeleton, pairing)
+  pairings.paired_if_lined_up(partners, first.skeleton, second.skeleton, pairing, strictness)
 }

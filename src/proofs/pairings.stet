@@ -1,22 +1,37 @@
 // Being alike works as equality does, and any pairing shows it.
 part of pairings
 
-pub proof fn alike_if_lined_up(partners: [Int], first: Drawing, second: Drawing) {
-  require lines_up(partners, first, second)
-  claim are_alike(first, second)
+pub proof fn alike_if_lined_up(
+  partners: [Int],
+  first: Drawing,
+  second: Drawing,
+  strictness: Strictness,
+) {
+  require lines_up(partners, first, second, strictness)
+  claim are_alike(first, second, strictness)
 }
 
 // Partners are all different, so each position is some atom's partner.
-pub proof fn partners_cover(partners: [Int], first: Drawing, second: Drawing) {
-  require lines_up(partners, first, second)
+pub proof fn partners_cover(
+  partners: [Int],
+  first: Drawing,
+  second: Drawing,
+  strictness: Strictness,
+) {
+  require lines_up(partners, first, second, strictness)
   claim every position in 0..partners.size { partners.has(position) }
 
   pigeonhole_in_range(partners, position => position, 0, partners.size)
 }
 
-pub proof fn alike_if_paired(pairing: Pairing, first: Drawing, second: Drawing) {
-  require pairs_up(pairing, first, second)
-  claim are_alike(first, second)
+pub proof fn alike_if_paired(
+  pairing: Pairing,
+  first: Drawing,
+  second: Drawing,
+  strictness: Strictness,
+) {
+  require pairs_up(pairing, first, second, strictness)
+  claim are_alike(first, second, strictness)
 
   partners =
     first.atoms.keys().map(point => second.atoms.position(pairing.get(point) else point) else 0)
@@ -37,41 +52,47 @@ pub proof fn alike_if_paired(pairing: Pairing, first: Drawing, second: Drawing) 
   }
 
   pigeonhole(range_list(0, second.atoms.size), position => position, partners)
-  alike_if_lined_up(partners, first, second)
+  alike_if_lined_up(partners, first, second, strictness)
 }
 
-pub proof fn alike_both_ways(first: Drawing, second: Drawing) {
-  require are_alike(first, second)
-  claim are_alike(second, first)
+pub proof fn alike_both_ways(first: Drawing, second: Drawing, strictness: Strictness) {
+  require are_alike(first, second, strictness)
+  claim are_alike(second, first, strictness)
 
   prove every partners: List<Int> {
-    if lines_up(partners, first, second) { are_alike(second, first) }
+    if lines_up(partners, first, second, strictness) { are_alike(second, first, strictness) }
   } by {
-    partners_cover(partners, first, second)
+    partners_cover(partners, first, second, strictness)
     inverse = range_list(0, partners.size).map(position => partners.find(position) else 0)
 
-    alike_if_lined_up(inverse, second, first)
+    alike_if_lined_up(inverse, second, first, strictness)
   }
 }
 
-pub proof fn alike_through(first: Drawing, middle: Drawing, last: Drawing) {
-  require are_alike(first, middle), are_alike(middle, last)
-  claim are_alike(first, last)
+pub proof fn alike_through(first: Drawing, middle: Drawing, last: Drawing, strictness: Strictness) {
+  require are_alike(first, middle, strictness), are_alike(middle, last, strictness)
+  claim are_alike(first, last, strictness)
 
   prove every to_middle: List<Int>, to_last: List<Int> {
-    if lines_up(to_middle, first, middle) and lines_up(to_last, middle, last) {
-      are_alike(first, last)
+    if lines_up(to_middle, first, middle, strictness)
+        and lines_up(to_last, middle, last, strictness) {
+      are_alike(first, last, strictness)
     }
   } by {
-    alike_if_lined_up(to_middle.map(position => to_last.get(position) else 0), first, last)
+    alike_if_lined_up(
+      to_middle.map(position => to_last.get(position) else 0),
+      first,
+      last,
+      strictness,
+    )
   }
 }
 
 pub proof fn alike_if_rearranged(moved: Drawing, original: Drawing) {
   require moved.is_rearrangement_of(original)
-  claim are_alike(moved, original)
+  claim are_alike(moved, original, :exact)
 
-  alike_if_lined_up(range_list(0, moved.atoms.size), moved, original)
+  alike_if_lined_up(range_list(0, moved.atoms.size), moved, original, :exact)
 }
 
 pub proof fn paired_if_lined_up(
@@ -79,15 +100,16 @@ pub proof fn paired_if_lined_up(
   first: Drawing,
   second: Drawing,
   pairing: Pairing,
+  strictness: Strictness,
 ) {
-  require lines_up(partners, first, second)
+  require lines_up(partners, first, second, strictness)
   require every i in 0..partners.size {
     pairing.get(first.atoms.key_at(i)) == second.atoms.key_at(partners[i])
   }
 
-  claim pairs_up(pairing, first, second)
+  claim pairs_up(pairing, first, second, strictness)
 
-  partners_cover(partners, first, second)
+  partners_cover(partners, first, second, strictness)
   prove every point, _ in first.atoms {
     first.atoms.position(point) is some(i)
       and first.atoms.key_at(i) == point
