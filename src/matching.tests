@@ -135,7 +135,7 @@ test "isomers aren't the same" {
 
 test "resonance forms aren't the same, but match up to resonance" (seed: u64) {
   (one, other) = each(
-    ("CC1=C(C)C=CC=C1", "CC1C(C)=CC=CC=1"),
+    (samples.ortho_double, samples.ortho_single),
     ("CC1=C(C)C=C1", "CC1C(C)=CC=1"),
     ("CC1=C(C)C=CC=CC=C1", "CC1C(C)=CC=CC=CC=1"),
     ("C1#CC=CC=C1", "C1=C=CC=CC=1"),

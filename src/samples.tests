@@ -57,7 +57,14 @@ pub fn drawn_by(edits: [Edit]) -> Drawing {
   drawing
 }
 
-// Turns arrows, ⏎ and ⎋ into what a terminal sends for the arrow keys, Enter and Esc.
+// These are 1,2-dimethylbenzene, with each kind of bond between its substituted carbons, and
+// 1,3-dimethylbenzene.
+pub const ortho_single = "CC1C(C)=CC=CC=1"
+pub const ortho_double = "CC1=C(C)C=CC=C1"
+pub const meta = "CC1=CC(C)=CC=C1"
+
+// Turns arrows, ⏎ and ⎋ into what a terminal sends for the arrow keys, Enter and Esc. ⇐ and ⇒ are
+// arrows with Shift.
 pub fn keystrokes(script: Str) -> Text {
   script.char_list()
     .map(char => match char {
@@ -65,6 +72,8 @@ pub fn keystrokes(script: Str) -> Text {
       '↓' => "\x1b[B"
       '→' => "\x1b[C"
       '←' => "\x1b[D"
+      '⇒' => "\x1b[1;2C"
+      '⇐' => "\x1b[1;2D"
       '⏎' => "\r"
       '⎋' => "\x1b"
       else => "{char}"

@@ -1,15 +1,19 @@
 // A survey is all that the program works out from a drawing: its molecules, their formulas, and
-// which of them are the same.
+// which of them are the same or resonance forms.
 import ./drawings { Drawing }
 import ./formulas { Formula, formula_of }
 import ./grid { Point }
 import ./matching { Shape }
-import ./pairings { Pairing, are_alike }
+import ./pairings { Pairing, Strictness, are_alike }
 import ./skeletons
 
 // How a molecule compares with those that were drawn before it, which it names by their positions
 // in the survey.
-pub type Likeness = first_of_its_kind | isomer_of(Size) | same_as(Size, Pairing)
+pub type Likeness =
+  | first_of_its_kind
+  | isomer_of(Size)
+  | resonance_of(Size)
+  | same_as(Size, Pairing)
 
 pub type Molecule {
   pub readonly drawing: Drawing,
@@ -36,6 +40,30 @@ pub spec fn Molecule.is_same_as(self, other: Molecule) -> Bool {
   are_alike(@shape.skeleton, other.shape.skeleton, :exact)
 }
 
+// They're one compound: the same, or resonance forms.
+pub spec fn Molecule.is_form_of(self, other: Molecule) -> Bool {
+  are_alike(@shape.skeleton, other.shape.skeleton, :up_to_resonance)
+}
+
+// It's the position of the first of the molecules that matches the shape, or none if none does.
+pub spec fn is_first_match(
+  position: Size?,
+  shape: Shape,
+  molecules: [Molecule],
+  strictness: Strictness,
+) -> Bool {
+  (every index, other in molecules {
+    (position is some(first) and first <= index)
+      or not are_alike(shape.skeleton, other.shape.skeleton, strictness)
+  })
+    and if position is some(first) {
+      molecules.get(first) is some(other)
+        and are_alike(shape.skeleton, other.shape.skeleton, strictness)
+    } else {
+      true
+    }
+}
+
 pub spec fn are_described_truly(molecules: [Molecule]) -> Bool {
   every index, molecule in molecules {
     molecule.likeness.is_true_of(molecule.formula, molecule.shape, molecules[..index])
@@ -43,10 +71,15 @@ pub spec fn are_described_truly(molecules: [Molecule]) -> Bool {
 }
 
 pub spec fn Likeness.is_true_of(self, formula: Formula, shape: Shape, earlier: [Molecule]) -> Bool {
-  is_new = every other in earlier { not are_alike(shape.skeleton, other.shape.skeleton, :exact) }
+  is_unmatched = every other in earlier {
+    not are_alike(shape.skeleton, other.shape.skeleton, :exact)
+  }
+
+  is_new = is_unmatched and is_first_match(none, shape, earlier, :up_to_resonance)
   match self {
     :first_of_its_kind => is_new and every other in earlier { other.formula != formula }
     :isomer_of(index) => is_new and earlier.get(index) is some(isomer) and isomer.formula == formula
+    :resonance_of(index) => is_unmatched and is_first_match(index, shape, earlier, :up_to_resonance)
     :same_as(index, pairing) => earlier.get(index) is some(original)
       and not original.is_duplicate()
       and original.formula == formula
@@ -122,8 +155,32 @@ fn likeness_to(earlier: [Molecule], formula: Formula, shape: Shape) -> Likeness 
     }
   }
 
+  if first_match(shape, formula, earlier, :up_to_resonance) is some(form) {
+    return :resonance_of(form)
+  }
+
   isomer = earlier.find_where(other => other.formula == formula) else return :first_of_its_kind
   :isomer_of(isomer)
+}
+
+pub fn first_match(
+  shape: Shape,
+  formula: Formula,
+  molecules: [Molecule],
+  strictness: Strictness,
+) -> Size? {
+  proved require formula.is_of(shape.skeleton)
+  claim is_first_match(result, shape, molecules, strictness)
+
+  for index, other in molecules {
+    proof formulas.alike_have_same_formula(
+      shape.skeleton, formula, other.shape.skeleton, other.formula,
+    )
+    if other.formula != formula { continue }
+    if shape.pairing_with(other.shape, strictness) is not none { return index }
+  }
+
+  none
 }
 
 fn roles_in(molecules: [Molecule]) -> Map<Point, Role> {
@@ -142,6 +199,8 @@ fn roles_in(molecules: [Molecule]) -> Map<Point, Role> {
 
 pub fn Molecule.is_duplicate(self) -> Bool { @likeness is :same_as(_, _) }
 
+pub fn Molecule.is_new_compound(self) -> Bool { @likeness is :first_of_its_kind | :isomer_of(_) }
+
 pub fn Molecule.is_overloaded(self) -> Bool {
   @drawing.atoms.any((_, atom) => atom.is_overloaded())
 }
@@ -150,12 +209,13 @@ pub fn Likeness.text(self) -> Text {
   match self {
     :first_of_its_kind => ""
     :isomer_of(other) => "isomer of {name(other)}"
+    :resonance_of(form) => "resonance of {name(form)}"
     :same_as(original, _) => "same as {name(original)}"
   }
 }
 
 pub fn Survey.different_count(self) -> Size {
-  @molecules.count(molecule => not molecule.is_duplicate())
+  @molecules.count(molecule => molecule.is_new_compound())
 }
 
 pub fn Survey.index_at(self, point: Point) -> Size? {

@@ -60,10 +60,10 @@ fn molecule_list(edit state: App) {
 }
 
 fn molecule_row(index: Size, molecule: Molecule) {
-  likeness_style = if molecule.is_duplicate() {
-    Style { color: :yellow, bold: true }
-  } else {
+  likeness_style = if molecule.is_new_compound() {
     Style { dim: true }
+  } else {
+    Style { color: :yellow, bold: true }
   }
 
   ui.styled_text([

@@ -1,6 +1,7 @@
 // A Session runs the view with no terminal.
 import extra/tui { Frame }
 import ./drawings { Drawing }
+import ./printouts
 import ./samples { keystrokes, smiles }
 
 fn typed(edit state: App, script: Str, size: (Int, Int) = (80, 24)) -> Frame {
@@ -23,6 +24,30 @@ test "a bent pentane is the same as a straight one, and a branched one is an iso
   expect screen.contains("CH₃──CH₂──CH₂──CH₂──CH₃")
   expect screen.contains("#2 C₅H₁₂ same as #1") and screen.contains("#3 C₅H₁₂ isomer of #1")
   expect screen.contains("3 drawn, 2 different")
+}
+
+// These draw 1,2-dimethylbenzene, with each kind of bond between its substituted carbons.
+const keys_for_single = "rb⏎⇐→↓⇐"
+const keys_for_double = "rb⏎→→⇒←↓⇒"
+const to_empty_spot = "↓↓↓↓"
+
+test "a benzene ring that's alternated the other way is a resonance form" {
+  script = [keys_for_single, keys_for_double, keys_for_double, "rb⏎⇐→→→⇒"].join(to_empty_spot)
+  var state = App(Drawing())
+  screen = typed(edit state, script).text()
+  page = printouts.page("Sheet", state.editor.survey.molecules)
+  for index, note in ["", "resonance of #1", "same as #2", "isomer of #1"] {
+    expect screen.contains("#{index + 1} C₈H₁₀ {note} ")
+    expect page.contains("<b>#{index + 1} C₈H₁₀</b> {note}<")
+  }
+
+  expect screen.contains("4 drawn, 2 different")
+}
+
+test "a note that's too long for the list keeps its whole number" {
+  forms = "{samples.ortho_single}(CCNCl).{samples.ortho_double}(CCNCl)"
+  screen = screen_after("", start: "O.".repeat(11) + forms)
+  expect screen.contains("#13 C₁₀H₁₄ClN resonance of") and screen.contains("│#12  ")
 }
 
 test "digits draw bonds, and letters place atoms" {
