@@ -1,7 +1,7 @@
 // The state of the interface.
 import ./drawings { Drawing }
 import ./editors { Editor }
-import ./exercises { Exercise }
+import ./exercises { Answer, Exercise }
 import ./exports { Export }
 import ./grid { Bounds, Point }
 
@@ -11,7 +11,7 @@ pub data App {
   editor: Editor,
   dialog: Dialog? = none,
   exercise: Frozen<Exercise>? = none,
-  answers: List<Size?> = [],    // For each target, the molecule that answers it.
+  answers: List<Answer?> = [],  // For each target, the molecule that answers it.
   corner: Point,                // The point at the top left of the pad.
   selected: Size = 0,           // The molecule that's selected in the list.
   save_problem: Text? = none,   // This is shown until a save works.

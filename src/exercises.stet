@@ -1,10 +1,9 @@
 // An exercise is a set of target molecules for a student to draw.
 import ./drawings { Drawing }
-import ./formulas
-import ./pairings
-import ./surveys { Molecule, Survey }
+import ./pairings { Strictness }
+import ./surveys { Molecule, Survey, first_match, is_first_match }
 
-// `drawing` is the teacher's, and may have duplicates.
+// `drawing` is the teacher's, and may have duplicates and resonance forms.
 pub type Exercise {
   pub readonly title: Text,
   pub readonly drawing: Drawing,
@@ -15,19 +14,21 @@ pub type Exercise {
 
 spec fn are_all_different(molecules: [Molecule]) -> Bool {
   every later in 0..molecules.size {
-    every earlier in 0..later { not molecules[later].is_same_as(molecules[earlier]) }
+    every earlier in 0..later { not molecules[later].is_form_of(molecules[earlier]) }
   }
 }
 
-// Each kind of molecule that was drawn is there, and nothing else is.
+// The first drawing of each compound is there, and nothing else is.
 spec fn are_the_kinds_in(kinds: [Molecule], drawn: [Molecule]) -> Bool {
   (every kind in kinds {
-    any molecule in drawn {
-      identical(kind.drawing, molecule.drawing) and identical(kind.shape, molecule.shape)
+    any index, molecule in drawn {
+      identical(kind.drawing, molecule.drawing)
+        and identical(kind.shape, molecule.shape)
+        and every earlier in drawn[..index] { not molecule.is_form_of(earlier) }
     }
   })
     and every molecule in drawn {
-      any kind in kinds { molecule.is_same_as(kind) }
+      any kind in kinds { molecule.is_form_of(kind) }
     }
 }
 
@@ -48,13 +49,13 @@ pub fn Exercise.new(title: Str, drawing: Drawing) -> Exercise {
   }
 
   survey = Survey(drawing)
-  targets = without_duplicates(survey)
+  targets = compounds_in(survey)
   if targets.is_empty() { fail Unsuitable.empty }
   if targets.any(target => target.is_overloaded()) { fail Unsuitable.overloaded }
   Exercise { title, drawing, targets }
 }
 
-fn without_duplicates(survey: Survey) -> List<Molecule> {
+fn compounds_in(survey: Survey) -> List<Molecule> {
   claim are_all_different(result) and are_the_kinds_in(result, survey.molecules)
   claim surveys.are_described_truly(result)
 
@@ -64,55 +65,41 @@ fn without_duplicates(survey: Survey) -> List<Molecule> {
     invariant are_all_different(kinds) and are_the_kinds_in(kinds, drawn[..at])
     invariant surveys.are_described_truly(kinds)
 
-    proof pairings.alike_if_rearranged(molecule.shape.skeleton, molecule.shape.skeleton)
-    proof if molecule.likeness is :same_as(original, pairing) {
-      pairings.alike_if_paired(
-        pairing,
-        molecule.shape.skeleton,
-        drawn[original].shape.skeleton,
-        :exact,
-      )
-      prove every kind in kinds {
-        if drawn[original].is_same_as(kind) { molecule.is_same_as(kind) }
-      } by {
-        pairings.alike_through(
-          molecule.shape.skeleton,
-          drawn[original].shape.skeleton,
-          kind.shape.skeleton,
-          :exact,
-        )
-      }
-    }
-
-    if not molecule.is_duplicate() { kinds.push(molecule.listed_after(kinds)) }
+    if molecule.is_new_compound() { kinds.push(molecule.listed_after(kinds)) }
   }
 
   kinds
 }
 
-// A target has an answer exactly when it's been drawn, and the answer is a drawing of it.
-pub spec fn Exercise.is_marked_by(self, answers: [Size?], survey: Survey) -> Bool {
+// The position of the molecule that answers a target, and how well it does.
+pub data Answer { index: Size, strictness: Strictness }
+
+// A target has an answer exactly when it or a resonance form of it has been drawn.
+pub spec fn Exercise.is_marked_by(self, answers: [Answer?], survey: Survey) -> Bool {
   answers.size == @targets.size
     and every at, target in @targets { is_answer(answers[at], target, survey.molecules) }
 }
 
-spec fn is_answer(answer: Size?, target: Molecule, drawn: [Molecule]) -> Bool {
-  if answer is some(index) {
-    index < drawn.size and drawn[index].is_same_as(target)
-  } else {
-    every molecule in drawn { not molecule.is_same_as(target) }
+// The first exact drawing wins, even over a resonance form that was drawn before it.
+spec fn is_answer(answer: Answer?, target: Molecule, drawn: [Molecule]) -> Bool {
+  found = answer else return every molecule in drawn {
+    not target.is_form_of(molecule) and not target.is_same_as(molecule)
   }
+
+  is_first_match(found.index, target.shape, drawn, found.strictness)
+    and (found.strictness is :exact or every molecule in drawn { not target.is_same_as(molecule) })
 }
 
-// Returns, for each target, the first of the survey's molecules that is the same.
-pub fn Exercise.answers_in(self, survey: Survey) -> List<Size?> {
+// Returns an answer for each target.
+pub fn Exercise.answers_in(self, survey: Survey) -> List<Answer?> {
   claim @is_marked_by(result, survey)
 
-  // One molecule never ticks off two targets, even if it's drawn twice.
+  // One molecule never answers two targets, even if it's drawn twice or in two forms.
   claim every later in 0..result.size {
     every earlier in 0..later {
       if result[later] is some(one) and result[earlier] is some(other) {
-        one != other and not survey.molecules[one].is_same_as(survey.molecules[other])
+        one.index != other.index
+          and not survey.molecules[one.index].is_form_of(survey.molecules[other.index])
       }
     }
   }
@@ -121,14 +108,15 @@ pub fn Exercise.answers_in(self, survey: Survey) -> List<Size?> {
   prove every later in 0..answers.size {
     every earlier in 0..later {
       if answers[later] is some(one) and answers[earlier] is some(other) {
-        one != other and not survey.molecules[one].is_same_as(survey.molecules[other])
+        one.index != other.index
+          and not survey.molecules[one.index].is_form_of(survey.molecules[other.index])
       }
     }
   } by {
     answers_differ(
-      survey.molecules[answers[later] else 0],
+      survey.molecules[answers[later]?.index else 0],
       @targets[later],
-      survey.molecules[answers[earlier] else 0],
+      survey.molecules[answers[earlier]?.index else 0],
       @targets[earlier],
     )
   }
@@ -137,30 +125,34 @@ pub fn Exercise.answers_in(self, survey: Survey) -> List<Size?> {
 }
 
 proof fn answers_differ(one: Molecule, target: Molecule, other: Molecule, other_target: Molecule) {
-  require one.is_same_as(target),
-    other.is_same_as(other_target),
-    not target.is_same_as(other_target)
-  claim not identical(one, other) and not one.is_same_as(other)
+  require target.is_form_of(one),
+    other_target.is_form_of(other),
+    not target.is_form_of(other_target)
+  claim not identical(one, other) and not one.is_form_of(other)
 
-  pairings.alike_both_ways(one.shape.skeleton, target.shape.skeleton, :exact)
-  pairings.alike_if_rearranged(one.shape.skeleton, one.shape.skeleton)
-  if one.is_same_as(other) {
+  pairings.alike_both_ways(other_target.shape.skeleton, other.shape.skeleton, :up_to_resonance)
+  if one.is_form_of(other) {
     pairings.alike_through(
-      target.shape.skeleton, other.shape.skeleton, other_target.shape.skeleton, :exact,
+      target.shape.skeleton, one.shape.skeleton, other.shape.skeleton, :up_to_resonance,
+    )
+  }
+
+  if target.is_form_of(other) {
+    pairings.alike_through(
+      target.shape.skeleton, other.shape.skeleton, other_target.shape.skeleton, :up_to_resonance,
     )
   }
 }
 
-fn answer_to(target: Molecule, drawn: [Molecule]) -> Size? {
+fn answer_to(target: Molecule, drawn: [Molecule]) -> Answer? {
   claim is_answer(result, target, drawn)
+  claim if result is some(answer) { target.is_form_of(drawn[answer.index]) }
 
-  for index, molecule in drawn {
-    proof formulas.alike_have_same_formula(
-      molecule.shape.skeleton, molecule.formula, target.shape.skeleton, target.formula,
-    )
-    if molecule.formula != target.formula { continue }
-    if molecule.shape.pairing_with(target.shape, :exact) is not none { return index }
+  if first_match(target.shape, target.formula, drawn, :exact) is some(index) {
+    proof pairings.exact_is_stricter(target.shape.skeleton, drawn[index].shape.skeleton)
+    return Answer { index, strictness: :exact }
   }
 
-  none
+  index = try first_match(target.shape, target.formula, drawn, :up_to_resonance)
+  Answer { index, strictness: :up_to_resonance }
 }

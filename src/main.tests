@@ -6,7 +6,9 @@ import server/scenarios {
 }
 import ./drawings { Drawing }
 import ./grid { Point }
-import ./samples { keystrokes, smiles }
+import ./samples {
+  keys_for_double, keys_for_meta, keys_for_single, keystrokes, smiles, to_empty_spot,
+}
 
 fn screen(program: HostProcess) -> Text {
   var pane = tui.Pane.new(80, 24, 0)
@@ -229,6 +231,26 @@ test "a teacher saves an exercise, and a student solves it" with scenarios {
     press(student, " →↑↓↓", "You've found them all!")
     quit(student)
     expect read_file("Butanes.exercise.json") == handed_out
+  })
+}
+
+test "a saved exercise that has two resonance forms has one target for both" with scenarios {
+  scenarios.run(main, autostart: false, () => {
+    teacher = start("key.json")
+    drawn = [keys_for_single, keys_for_double, keys_for_meta].join(to_empty_spot)
+    press(teacher, "{drawn}EXylenes⏎", "Saved Xylenes.exercise.json.")
+    quit(teacher)
+
+    // The file has all three drawings, just as one from an earlier release does.
+    expect (read_file("Xylenes.exercise.json") else "").count("carbon") == 3 * 8
+    key = run_command("--print --exercise Xylenes.exercise.json").stdout
+    expect key.count("<figure>") == 2
+    expect key.contains("<b>#1 C₈H₁₀</b> <") and key.contains("<b>#2 C₈H₁₀</b> isomer of #1<")
+
+    student = start("mine.json --exercise Xylenes.exercise.json")
+    press(student, keys_for_double + to_empty_spot + keys_for_single, "C₈H₁₀ ✓#2 ○")
+    expect screen(student).contains("Found 1 of 2")
+    quit(student)
   })
 }
 

@@ -63,6 +63,12 @@ pub const ortho_single = "CC1C(C)=CC=CC=1"
 pub const ortho_double = "CC1=C(C)C=CC=C1"
 pub const meta = "CC1=CC(C)=CC=C1"
 
+// These keys draw the same three.
+pub const keys_for_single = "rb⏎⇐→↓⇐"
+pub const keys_for_double = "rb⏎→→⇒←↓⇒"
+pub const keys_for_meta = "rb⏎⇐→→→⇒"
+pub const to_empty_spot = "↓↓↓↓"
+
 // Turns arrows, ⏎ and ⎋ into what a terminal sends for the arrow keys, Enter and Esc. ⇐ and ⇒ are
 // arrows with Shift.
 pub fn keystrokes(script: Str) -> Text {

@@ -3,9 +3,10 @@ import extra/term_ui as ui
 import extra/tui { Run, Style }
 import ./app { App }
 import ./editors { Editor }
-import ./exercises { Exercise }
+import ./exercises { Answer, Exercise }
 import ./keys
 import ./pad
+import ./pairings { Strictness }
 import ./pictures { warning }
 import ./rings { Ring }
 import ./surveys { Molecule }
@@ -77,15 +78,23 @@ fn molecule_row(index: Size, molecule: Molecule) {
   }
 }
 
+table tick(strictness: Strictness) -> Str {
+  :exact           => "✓"
+  :up_to_resonance => "≈"
+}
+
 // The student sees only formulas. Isomers share a row, with a tick or a circle for each. A tick
 // doesn't name its molecule during a preview, since an unfinished bond may have renumbered them.
-fn target_list(exercise: Exercise, answers: [Size?], shows_names: Bool) {
+fn target_list(exercise: Exercise, answers: [Answer?], shows_names: Bool) {
   var rows = Map<Text, List<Run>>()
   for index, target in exercise.targets {
     formula = target.formula.text()
     mark = match answers[index] {
-      some(answer) if shows_names => Run { text: " ✓{surveys.name(answer)}", style: success }
-      some(_) => Run { text: " ✓", style: success }
+      some(answer) if shows_names => Run {
+        text: " {tick(answer.strictness)}{surveys.name(answer.index)}",
+        style: success,
+      }
+      some(answer) => Run { text: " {tick(answer.strictness)}", style: success }
       none => Run { text: " ○" }
     }
 

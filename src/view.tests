@@ -2,7 +2,9 @@
 import extra/tui { Frame }
 import ./drawings { Drawing }
 import ./printouts
-import ./samples { keystrokes, smiles }
+import ./samples {
+  keys_for_double, keys_for_meta, keys_for_single, keystrokes, smiles, to_empty_spot,
+}
 
 fn typed(edit state: App, script: Str, size: (Int, Int) = (80, 24)) -> Frame {
   var session = ui.Session.new(size)
@@ -26,13 +28,8 @@ test "a bent pentane is the same as a straight one, and a branched one is an iso
   expect screen.contains("3 drawn, 2 different")
 }
 
-// These draw 1,2-dimethylbenzene, with each kind of bond between its substituted carbons.
-const keys_for_single = "rb⏎⇐→↓⇐"
-const keys_for_double = "rb⏎→→⇒←↓⇒"
-const to_empty_spot = "↓↓↓↓"
-
 test "a benzene ring that's alternated the other way is a resonance form" {
-  script = [keys_for_single, keys_for_double, keys_for_double, "rb⏎⇐→→→⇒"].join(to_empty_spot)
+  script = [keys_for_single, keys_for_double, keys_for_double, keys_for_meta].join(to_empty_spot)
   var state = App(Drawing())
   screen = typed(edit state, script).text()
   page = printouts.page("Sheet", state.editor.survey.molecules)
@@ -124,6 +121,19 @@ test "targets are ticked off as they're drawn, and no longer once they're change
   expect exercise_after(" →o→→", "CCO.COC").contains("Found 0 of 2")
 }
 
+test "a resonance form answers a target, until an exact drawing does" {
+  near = exercise_after(keys_for_double, samples.ortho_single)
+  expect near.contains("C₈H₁₀ ≈#1") and near.contains("You've found them all!")
+
+  both = keys_for_double + to_empty_spot + keys_for_single
+  expect exercise_after(both, samples.ortho_single).contains("C₈H₁₀ ✓#2")
+}
+
+test "a resonance form gets no ✓ while an unfinished bond hides its number" {
+  screen = exercise_after(keys_for_double + to_empty_spot + "1→", samples.ortho_single)
+  expect screen.contains("C₈H₁₀ ≈ ") and not screen.contains("✓")
+}
+
 test "a bond or a ring counts only once it's finished" {
   expect exercise_after("2→", "C=C").contains("Found 0 of 1")
   expect exercise_after("r3⎋", "C1CC1").contains("Found 0 of 1")
@@ -134,7 +144,7 @@ test "a bond that's finished by opening the ring palette counts at once" {
   var state = App(smiles("C"))
   state.start_exercise(Exercise("Homework", smiles("C.C=C")))
   _ = typed(edit state, "2→r")
-  expect state.answers == [none, 0]
+  expect state.answers == [none, Answer { index: 0, strictness: :exact }]
 }
 
 test "a tick never names the wrong molecule while an unfinished bond renumbers them" {
