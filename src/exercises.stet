@@ -65,10 +65,42 @@ fn compounds_in(survey: Survey) -> List<Molecule> {
     invariant are_all_different(kinds) and are_the_kinds_in(kinds, drawn[..at])
     invariant surveys.are_described_truly(kinds)
 
+    proof repeat_has_a_kind(kinds, drawn, at)
     if molecule.is_new_compound() { kinds.push(molecule.listed_after(kinds)) }
   }
 
   kinds
+}
+
+// A molecule that isn't a new compound is a form of an earlier one, and so of that one's kind.
+proof fn repeat_has_a_kind(kinds: [Molecule], drawn: [Molecule], at: Int) {
+  require 0 <= at < drawn.size,
+    surveys.are_described_truly(drawn),
+    are_the_kinds_in(kinds, drawn[..at])
+  claim drawn[at].is_form_of(drawn[at])
+  claim drawn[at].is_new_compound() or any kind in kinds { drawn[at].is_form_of(kind) }
+
+  skeleton = drawn[at].shape.skeleton
+  pairings.alike_if_rearranged(skeleton, skeleton)
+  pairings.exact_is_stricter(skeleton, skeleton)
+  if drawn[at].likeness is :same_as(original, pairing) {
+    pairings.alike_if_paired(pairing, skeleton, drawn[original].shape.skeleton, :exact)
+    pairings.exact_is_stricter(skeleton, drawn[original].shape.skeleton)
+  }
+
+  if drawn[at].likeness is :same_as(earlier, _) | :resonance_of(earlier) {
+    prove drawn[at].is_form_of(drawn[..at][earlier])
+    prove every kind in kinds {
+      if drawn[earlier].is_form_of(kind) { drawn[at].is_form_of(kind) }
+    } by {
+      pairings.alike_through(
+        skeleton,
+        drawn[earlier].shape.skeleton,
+        kind.shape.skeleton,
+        :up_to_resonance,
+      )
+    }
+  }
 }
 
 // The position of the molecule that answers a target, and how well it does.
@@ -145,14 +177,15 @@ proof fn answers_differ(one: Molecule, target: Molecule, other: Molecule, other_
 }
 
 fn answer_to(target: Molecule, drawn: [Molecule]) -> Answer? {
+  proved require surveys.are_described_truly(drawn)
   claim is_answer(result, target, drawn)
   claim if result is some(answer) { target.is_form_of(drawn[answer.index]) }
 
-  if first_match(target.shape, target.formula, drawn, :exact) is some(index) {
+  if first_match(target.shape, target.formula, drawn, :exact) is some((index, _)) {
     proof pairings.exact_is_stricter(target.shape.skeleton, drawn[index].shape.skeleton)
     return Answer { index, strictness: :exact }
   }
 
-  index = try first_match(target.shape, target.formula, drawn, :up_to_resonance)
+  (index, _) = try first_match(target.shape, target.formula, drawn, :up_to_resonance)
   Answer { index, strictness: :up_to_resonance }
 }

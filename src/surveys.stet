@@ -119,43 +119,11 @@ fn likeness_to(earlier: [Molecule], formula: Formula, shape: Shape) -> Likeness 
   proved require are_described_truly(earlier) and formula.is_of(shape.skeleton)
   claim result.is_true_of(formula, shape, earlier)
 
-  prove every other in earlier {
-    other.formula == formula or not are_alike(shape.skeleton, other.shape.skeleton, :exact)
-  } by {
-    formulas.alike_have_same_formula(shape.skeleton, formula, other.shape.skeleton, other.formula)
+  if first_match(shape, formula, earlier, :exact) is some((original, pairing)) {
+    return :same_as(original, pairing)
   }
 
-  for index, other in earlier {
-    // No original so far is the same. Each duplicate matches an original, so it needn't be tried.
-    invariant every i in 0..index {
-      earlier[i].is_duplicate() or not are_alike(shape.skeleton, earlier[i].shape.skeleton, :exact)
-    }
-
-    if other.is_duplicate() or other.formula != formula { continue }
-    if shape.pairing_with(other.shape, :exact) is some(pairing) { return :same_as(index, pairing) }
-  }
-
-  prove every i in 0..earlier.size {
-    not are_alike(shape.skeleton, earlier[i].shape.skeleton, :exact)
-  } by {
-    if earlier[i].likeness is :same_as(original, pairing)
-        and are_alike(shape.skeleton, earlier[i].shape.skeleton, :exact) {
-      pairings.alike_if_paired(
-        pairing,
-        earlier[i].shape.skeleton,
-        earlier[original].shape.skeleton,
-        :exact,
-      )
-      pairings.alike_through(
-        shape.skeleton,
-        earlier[i].shape.skeleton,
-        earlier[original].shape.skeleton,
-        :exact,
-      )
-    }
-  }
-
-  if first_match(shape, formula, earlier, :up_to_resonance) is some(form) {
+  if first_match(shape, formula, earlier, :up_to_resonance) is some((form, _)) {
     return :resonance_of(form)
   }
 
@@ -163,21 +131,51 @@ fn likeness_to(earlier: [Molecule], formula: Formula, shape: Shape) -> Likeness 
   :isomer_of(isomer)
 }
 
+// Returns the position of the first of the molecules that matches the shape, and how it does.
 pub fn first_match(
   shape: Shape,
   formula: Formula,
   molecules: [Molecule],
   strictness: Strictness,
-) -> Size? {
-  proved require formula.is_of(shape.skeleton)
-  claim is_first_match(result, shape, molecules, strictness)
+) -> (Size, Pairing)? {
+  proved require are_described_truly(molecules) and formula.is_of(shape.skeleton)
+  claim if result is some((index, pairing)) {
+    is_first_match(index, shape, molecules, strictness)
+      and not molecules[index].is_duplicate()
+      and molecules[index].formula == formula
+      and pairings.pairs_up(pairing, shape.skeleton, molecules[index].shape.skeleton, strictness)
+  } else {
+    is_first_match(none, shape, molecules, strictness)
+  }
 
   for index, other in molecules {
+    invariant every i in 0..index {
+      not are_alike(shape.skeleton, molecules[i].shape.skeleton, strictness)
+    }
+
+    // A duplicate needn't be tried, since its original has been.
+    proof if other.likeness is :same_as(original, pairing)
+        and are_alike(shape.skeleton, other.shape.skeleton, strictness) {
+      pairings.alike_if_paired(
+        pairing,
+        other.shape.skeleton,
+        molecules[original].shape.skeleton,
+        :exact,
+      )
+      pairings.exact_is_stricter(other.shape.skeleton, molecules[original].shape.skeleton)
+      pairings.alike_through(
+        shape.skeleton,
+        other.shape.skeleton,
+        molecules[original].shape.skeleton,
+        strictness,
+      )
+    }
+
     proof formulas.alike_have_same_formula(
       shape.skeleton, formula, other.shape.skeleton, other.formula,
     )
-    if other.formula != formula { continue }
-    if shape.pairing_with(other.shape, strictness) is not none { return index }
+    if other.is_duplicate() or other.formula != formula { continue }
+    if shape.pairing_with(other.shape, strictness) is some(pairing) { return (index, pairing) }
   }
 
   none
