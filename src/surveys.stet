@@ -212,7 +212,29 @@ pub fn Likeness.text(self) -> Text {
   }
 }
 
+spec fn is_first_form(molecules: [Molecule], index: Int) -> Bool {
+  molecules.get(index) is some(molecule)
+    and every earlier in molecules[..index] { not molecule.is_form_of(earlier) }
+}
+
 pub fn Survey.different_count(self) -> Size {
+  // Each compound counts once, however many of its forms are drawn.
+  claim result == range_list(0, @molecules.size).count(index => is_first_form(@molecules, index))
+
+  prove every index, molecule in @molecules {
+    molecule.is_new_compound() == is_first_form(@molecules, index)
+  } by {
+    if molecule.likeness is :same_as(original, pairing) {
+      pairings.alike_if_paired(
+        pairing,
+        molecule.shape.skeleton,
+        @molecules[original].shape.skeleton,
+        :exact,
+      )
+      pairings.exact_is_stricter(molecule.shape.skeleton, @molecules[original].shape.skeleton)
+    }
+  }
+
   @molecules.count(molecule => molecule.is_new_compound())
 }
 
