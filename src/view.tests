@@ -64,6 +64,23 @@ test "r opens the palette, and a ring can be chosen, turned and stamped" {
   expect phenol.contains("#1 C₆H₆O") and not phenol.contains("Rings")
 }
 
+test "benzene stamped between two others makes anthracene, and one undo takes it back" {
+  var state = App(Drawing())
+  _ = typed(edit state, "rb⏎→→→→rb⏎")
+  two_rings: Drawing = state.editor.drawing()
+  expect typed(edit state, "←←rb").text().contains("#1 C₁₄H₁₀")
+
+  previewed: Drawing = state.editor.shown.value
+  expect typed(edit state, "⏎").text().contains("#1 C₁₄H₁₀") and state.editor.drawing() == previewed
+  _ = typed(edit state, "u")
+  expect state.editor.drawing() == two_rings
+}
+
+test "benzene stamped across two facing C=O groups makes quinone, but one leaves a CH₂" {
+  expect screen_after("2↑o↓↓↓↓2↓o↑↑↑←rb⏎").contains("#1 C₆H₄O₂")
+  expect screen_after("2↑o↓↓←rb⏎").contains("#1 C₆H₆O ")
+}
+
 test "the pad scrolls to show all of a ring at its edge" {
   expect screen_after("→↓".repeat(20) + "r8").count("CH₂") == 8
 }
