@@ -1,10 +1,10 @@
 # Notes
 
 ## Open questions
-- **Should stamping benzene rearrange double bonds that are already there?** It doesn't, and it adds
-  its own in just one alternation. So stamping a ring between two others gives C₁₄H₁₂, where stamping
-  the three in a row gives anthracene, C₁₄H₁₀. Across two facing C=O groups it gives C₆H₆O₂, and not
-  quinone. The formula is right for what's shown.
+- **May a stamp take a hydrogen from a CH₂ outside its ring, to make pyrene?** The owner asked for
+  C₁₆H₁₀ from pyrene's four rings in all 24 orders, and also for rule 7. In 8 orders they clash: the
+  first three rings meet at one atom and have 13 carbons, so one is left as CH₂, outside the fourth
+  ring. Rule 7 wins, and those orders give C₁₆H₁₂. Stamping either middle ring last always works.
 - **Should quitting keep a ring or bond that's shown but not finished?** It's dropped without a word,
   so `r` `b` `q` saves nothing, though the list showed C₆H₆.
 
@@ -18,6 +18,7 @@
    answers two targets, and drawing it twice doesn't count twice.
 6. My work isn't lost: what's saved comes back as it was, every edit can be undone, and no other
    file is replaced without asking me.
+7. Stamping never changes the hydrogens of an atom outside the new ring.
 
 ## Other rules
 - Atoms have no charges, so the nitrogen in ammonium or a nitro group is marked as overloaded.
@@ -32,8 +33,11 @@
 - Molecules are numbered in the order they were drawn, so erasing one renumbers those after it.
 - A bond may join any two atoms. It curves around the atoms that are in its way. Only a slanting bond
   with atoms close on both sides may still run under a label. Two curved bonds may overlap.
-- A ring shares the atoms and bonds that it lands on. Benzene adds a double bond only between atoms
-  that have no multiple bond yet.
+- A ring shares the atoms and bonds that it lands on. Whenever it can, benzene gives one double bond
+  to each of its atoms that has no multiple bond, even if that overloads the atom. Every other atom,
+  in the ring or outside it, keeps its total of bonds, and triple bonds stay. It shifts only the
+  double bonds that it has to, and prefers those nearby. If it can't be done, nothing shifts, and it
+  takes the one alternation that adds the most double bonds between atoms that have no multiple bond.
 - A bond, ring or move that isn't finished shows in the formulas, but isn't saved and doesn't answer
   a target. Quitting drops it, and exporting finishes it. While it shows, a target's tick leaves out
   the molecule's number, which the edit may change.

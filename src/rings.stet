@@ -1,4 +1,5 @@
 // The palette of rings, and how one is stamped on a drawing.
+import ./double_bonds
 import ./drawings { Drawing }
 import ./grid { Orientation, Point }
 
@@ -35,17 +36,19 @@ pub fn Ring.stamp(self, edit drawing: Drawing, at: Point, orientation: Orientati
   if self is :benzene { alternate_double_bonds(edit drawing, sides) }
 }
 
-// A shared atom may have its double bond already, so this takes the alternation that fits best.
+// A shared atom may have its double bond already, so this takes the alternation that fits best. If
+// that would leave an atom without one, it first looks for another way to give each its own.
 fn alternate_double_bonds(edit drawing: Drawing, sides: [(Point, Point)]) {
+  bare = sides
+    .map(side => side.0)
+    .filter(corner => drawing.atoms[corner].bonds.all((_, order) => order == :single))
   var even = List<(Point, Point)>(), odd = List<(Point, Point)>()
   for index, (from, to) in sides {
-    if [from, to].any(end => drawing.atoms[end].bonds.any((_, order) => order != :single)) {
-      continue
-    }
-
+    if not (bare.has(from) and bare.has(to)) { continue }
     if index % 2 == 0 { even.push((from, to)) } else { odd.push((from, to)) }
   }
 
   doubled = if odd.size > even.size { odd } else { even }
+  if 2 * doubled.size < bare.size and double_bonds.give_one_each(edit drawing, bare) { return }
   for (from, to) in doubled { drawing.join(from, to, :double) }
 }
