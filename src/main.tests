@@ -62,6 +62,44 @@ test "molecules keep their numbers when one is erased and quickly drawn again" w
   })
 }
 
+test "q keeps the bond or ring that's showing" with scenarios {
+  scenarios.run(main, autostart: false, () => {
+    (script, formula) = each((" →→2→", "#1 C₄H₈"), ("rb", "#1 C₆H₆"))
+    first = start("")
+    press(first, script, formula)
+    quit(first)
+
+    second = start("")
+    press(second, "", formula)
+    quit(second)
+  })
+}
+
+test "Esc, Ctrl-C or a signal drops the ring that's showing" with scenarios {
+  scenarios.run(main, autostart: false, () => {
+    program = start("")
+    press(program, "rb", "#1 C₆H₆")
+    exit_code = each(0, 130, 143)
+    match exit_code {
+      0 => program.type_text(keystrokes("⎋q"))
+      130 => program.type_text("\x03")
+      else => program.signal(:term)
+    }
+
+    expect program.wait_for_exit(2s) == exit_code and read_file("sketch.json") is none
+  })
+}
+
+test "q drops a ring that's past the edge of the sheet, and still quits" with scenarios {
+  scenarios.run(main, autostart: false, () => {
+    write_file("sketch.json", documents.encode_sketch(smiles("C", y: grid.sheet.bottom)))
+    program = start("")
+    press(program, "nrb", "#1 C₅H₅N")
+    quit(program)
+    expect sketch_in("sketch.json") == smiles("N", y: grid.sheet.bottom)
+  })
+}
+
 test "Ctrl-C or a signal saves the last edit, and puts the terminal back" with scenarios {
   scenarios.run(main, autostart: false, () => {
     program = start("work.json")
