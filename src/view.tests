@@ -204,6 +204,17 @@ test "whatever is typed, each overloaded atom in sight is marked, and no other" 
   }
 }
 
+test "whatever is typed, q quits with the drawing that was showing" (choices: Choices) {
+  var state = App(smiles("CC(=O)C=N"))
+  _ = typed(edit state, script_of(choices) + each("", "2↓", "0→", "rb", "g↓", "GT"))
+  showing: Drawing = state.editor.shown.value
+
+  var session = ui.Session.new((80, 24))
+  session.send_keys("q", uses_alt: false)
+  _ = session.render((edit provider) => with ui.View = edit provider { show(edit state) })
+  expect session.has_quit() and state.editor.drawing() == showing
+}
+
 test "whatever is typed can be undone and redone" (choices: Choices) {
   var state = App(smiles("CCO"))
   _ = typed(edit state, script_of(choices))
