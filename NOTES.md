@@ -5,8 +5,6 @@
   C₁₆H₁₀ from pyrene's four rings in all 24 orders, and also for rule 7. In 8 orders they clash: the
   first three rings meet at one atom and have 13 carbons, so one is left as CH₂, outside the fourth
   ring. Rule 7 wins, and those orders give C₁₆H₁₂. Stamping either middle ring last always works.
-- **Should quitting keep a ring or bond that's shown but not finished?** It's dropped without a word,
-  so `r` `b` `q` saves nothing, though the list showed C₆H₆.
 
 ## Rules that must always hold
 1. "Same as" and `✓` appear only if elements and bonds match, atom for atom.
@@ -39,8 +37,9 @@
   double bonds that it has to, and prefers those nearby. If it can't be done, nothing shifts, and it
   takes the one alternation that adds the most double bonds between atoms that have no multiple bond.
 - A bond, ring or move that isn't finished shows in the formulas, but isn't saved and doesn't answer
-  a target. Quitting drops it, and exporting finishes it. While it shows, a target's tick leaves out
-  the molecule's number, which the edit may change.
+  a target. Exporting finishes it, and so does `q`, which drops one that's past the sheet's edge and
+  still quits. Esc, Ctrl-C and signals drop it. While it shows, a target's tick leaves out the
+  molecule's number, which the edit may change.
 - Undo reaches back to when the program was started.
 - An exercise needs at least one molecule, and no overloaded atom. The teacher's duplicates and
   resonance forms of a molecule are one target, the first that she drew, even in an exercise that was

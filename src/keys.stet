@@ -110,7 +110,7 @@ fn press(edit state: App, key: Key, has_shift: Bool) -> Bool {
     :char('E') => state.open_export(:exercise)
     :char('P') => state.open_export(:printout)
     :char('?') => state.dialog = :help
-    :char('q') => ui.quit()
+    :char('q') => quit(edit editor)
     else => editor.place(element_for(key) else return false)
   }
 
@@ -131,6 +131,12 @@ fn steer_tool(edit editor: Editor, key: Key) -> Bool {
   }
 
   true
+}
+
+// What's on the screen is what the user expects to keep, but nothing stops her from leaving.
+fn quit(edit editor: Editor) {
+  editor.finish() catch _ { editor.cancel() }
+  ui.quit()
 }
 
 fn toggle_numbers(edit state: App) {
