@@ -27,3 +27,17 @@ test "every atom, line and mark is printed" (edits: List<Edit>) {
   expect html.count("<path") == drawing.bonds().sum(bond => bond.order.lines)
   expect html.count("!</text>") == drawing.atoms.count((_, atom) => atom.is_overloaded())
 }
+
+// Returns the x and y of each point that a curved bond on the page goes through or toward.
+fn curves_on(html: Str) -> List<List<(F64, F64)>> {
+  paths = html.split_text("<path d='")[1..].map(rest => "{rest.cut('\'').0}")
+  paths.filter(path => path.count("Q") > 1).map(path => {
+    numbers = path.words().filter_map(word => word.to_float())
+    List.filled_by(numbers.size / 2, at => (numbers[2 * at], numbers[2 * at + 1]))
+  })
+}
+
+test "two rings that are closed on one chain are printed on opposite sides of it" {
+  [outer, inner] = curves_on(printed(smiles("C1C2CCC2C1"))) else panic("there are two curves")
+  expect outer.all(((_, y)) => y >= F64(margin)) and inner.all(((_, y)) => y <= F64(margin))
+}

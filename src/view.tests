@@ -177,6 +177,19 @@ test "a long list of targets scrolls" {
   expect exercise_after(each("]]]", "c]]]"), targets).contains("C₂H₆ ○")
 }
 
+fn has_dots(line: Str) -> Bool {
+  line.char_list().any(char => char is '\u{2801}'..='\u{28ff}')
+}
+
+test "two rings that are closed on one chain curve to opposite sides" {
+  screen = screen_after(" →→→→→ 1←←←←←⏎→1→→→⏎")
+  lines = screen.lines()
+  chain =
+    lines.find_where(line => line.contains("CH₂──CH───CH₂──CH₂──CH───CH₂")) else panic("it's shown")
+  expect screen.contains("#1 C₆H₁₀") and lines[chain - 1].contains(" #1 ")
+  expect has_dots(lines[chain - 1]) and has_dots(lines[chain + 1])
+}
+
 test "g bends a molecule and G moves it" {
   expect screen_after("g←⏎", start: "CO").contains("CH₃───────OH")
   expect screen_after("GT⏎", start: "CO").contains("HO───CH₃")
