@@ -116,3 +116,21 @@ test "a bond at any slope is clear of a chain that stays on one side of it" {
 
   expect crossed_by_bond(end, chain) == []
 }
+
+test "two curves on a chain take opposite sides exactly when they'd run alongside each other" {
+  order = each(Order.all)
+  for bicycle in samples.bicycles() {
+    var picture = Picture(50, 32, Point(-1, -7))
+    picture.draw_bonds(bicycle.drawing(order), Style {})
+    (left, top) = picture.cell_of(Point(0, 0))
+    var dots = List<(F64, F64)>()
+    for row, line in picture.frame.text().lines() {
+      for column, char in line.char_list() {
+        if char is not '\u{2801}'..='\u{28ff}' { continue }
+        dots.push((F64(column - left) / F64(columns_per_step), F64(row - top) / F64(rows_per_step)))
+      }
+    }
+
+    expect bicycle.sides_used(dots) == if bicycle.spans_overlap() { 2 } else { 1 }
+  }
+}

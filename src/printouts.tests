@@ -41,3 +41,22 @@ test "two rings that are closed on one chain are printed on opposite sides of it
   [outer, inner] = curves_on(printed(smiles("C1C2CCC2C1"))) else panic("there are two curves")
   expect outer.all(((_, y)) => y >= F64(margin)) and inner.all(((_, y)) => y <= F64(margin))
 }
+
+test "so are any two that would run alongside each other, and they stay inside the figure" {
+  order = each(drawings.Order.all)
+  for bicycle in samples.bicycles() {
+    drawing = bicycle.drawing(order)
+    bounds = Bounds.around(drawing.atoms.keys())
+    var positions = List<(F64, F64)>()
+    for points in curves_on(printed(drawing)) {
+      // This is halfway along the middle one of its three pieces.
+      x = (points[2].0 + 2.0 * points[3].0 + points[4].0) / 4.0 - F64(margin)
+      y = (points[2].1 + 2.0 * points[3].1 + points[4].1) / 4.0 - F64(margin)
+      expect -F64(margin) < x < F64((bounds.right - bounds.left) * step + margin)
+      expect -F64(margin) < y < F64((bounds.bottom - bounds.top) * step + margin)
+      positions.push((x / F64(step), y / F64(step) + F64(bounds.top)))
+    }
+
+    expect bicycle.sides_used(positions) == if bicycle.spans_overlap() { 2 } else { 1 }
+  }
+}

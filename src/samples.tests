@@ -38,6 +38,45 @@ pub fn smiles(text: Str, y: Int = 0) -> Drawing {
   drawing
 }
 
+// A straight chain of seven carbons, which starts at (0, 0), with two more bonds between its atoms.
+pub data Bicycle { step: Point, spans: [(Int, Int); 2] }
+
+// Returns every such chain across, down or on a diagonal.
+pub fn bicycles() -> List<Bicycle> {
+  var spans = List<(Int, Int)>(), all = List<Bicycle>()
+  for from in 0..5 {
+    for to in from + 2..7 { spans.push((from, to)) }
+  }
+
+  for step in [Point(1, 0), Point(0, 1), Point(1, 1), Point(1, -1)] {
+    for at, one in spans {
+      for other in spans[..at] { all.push(Bicycle { step, spans: [one, other] }) }
+    }
+  }
+
+  all
+}
+
+pub fn Bicycle.drawing(self, order: Order) -> Drawing {
+  points = List.filled_by(7, at => Point(at * @step.x, at * @step.y))
+  var drawing = Drawing()
+  for at in 1..7 { drawing.join(points[at - 1], points[at], :single) }
+  for (from, to) in @spans { drawing.join(points[from], points[to], order) }
+  drawing
+}
+
+pub fn Bicycle.spans_overlap(self) -> Bool {
+  max(@spans[0].0, @spans[1].0) < min(@spans[0].1, @spans[1].1)
+}
+
+// Returns how many sides of the chain these positions are well out on. They're in steps from its
+// start.
+pub fn Bicycle.sides_used(self, positions: [(F64, F64)]) -> Size {
+  (x, y) = (F64(@step.x), F64(@step.y))
+  offsets = positions.map(position => (position.1 * x - position.0 * y) / (x * x + y * y).sqrt())
+  [-1.0, 1.0].count(side => offsets.any(offset => side * offset > 0.35))
+}
+
 // Generated edits use only six points, so that they often meet.
 pub type Spot = Int where 0 <= it < 6
 pub type Edit = place(Spot, Element) | join(Spot, Spot, Order) | erase(Spot)
