@@ -30,7 +30,9 @@
 - Formulas are in Hill order, so ammonia is H₃N and hydrogen chloride is ClH.
 - Molecules are numbered in the order they were drawn, so erasing one renumbers those after it.
 - A bond may join any two atoms. It curves around the atoms that are in its way. Only a slanting bond
-  with atoms close on both sides may still run under a label. Two curved bonds may overlap.
+  with atoms close on both sides may still run under a label. If two curves would touch away from their
+  ends, the shorter takes its other side, or else the longer does, so long as no label or curve is in
+  the way there. More crowded curves may still overlap.
 - A ring shares the atoms and bonds that it lands on. Whenever it can, benzene gives one double bond
   to each of its atoms that has no multiple bond, even if that overloads the atom. Every other atom,
   in the ring or outside it, keeps its total of bonds, and triple bonds stay. It shifts only the

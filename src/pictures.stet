@@ -72,13 +72,13 @@ pub fn style_of(atom: Atom) -> Style {
 pub fn Picture.draw_bonds(edit self, drawing: Drawing, style: Style) {
   // The dots go first, since they're easier to follow through a gap than a line is.
   var dots = Map<Cell, u8>(), lined = List<Bond>()
-  for bond in drawing.bonds() {
+  for route in curves.routes(drawing) {
+    bond = route.bond
     if not Bounds.around([bond.from, bond.to]).overlaps(@window) { continue }
-    if bond.from.is_beside(bond.to)
-        or (is_straight(bond) and not curves.is_obstructed(bond, drawing)) {
+    if bond.from.is_beside(bond.to) or (is_straight(bond) and not route.is_obstructed()) {
       lined.push(bond)
     } else {
-      for strand in curves.strands(bond, drawing, strand_gap) {
+      for strand in route.strands(strand_gap) {
         for curve in strand { @plot(curve, edit dots) }
       }
     }

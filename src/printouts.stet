@@ -1,7 +1,8 @@
 // Lays molecules out on a page for a browser to print, with a figure for each.
 import markup
-import ./curves { Strand, Vector }
+import ./curves { Strand }
 import ./drawings { Atom, Drawing }
+import ./geometry { Vector }
 import ./grid { Bounds, Point }
 import ./labels { label }
 import ./surveys { Molecule }
@@ -44,8 +45,7 @@ fn svg(molecule: Drawing) -> Html {
   drawing = molecule.rearranged(point => point.minus(Point(bounds.left, bounds.top)))
     else panic("atoms that move together can't collide")
 
-  bonds =
-    drawing.bonds().flat_map(bond => curves.strands(bond, drawing, strand_gap).map(strand_path))
+  bonds = curves.routes(drawing).flat_map(route => route.strands(strand_gap).map(strand_path))
   atoms = drawing.atoms.map(atom_label)
   width = (bounds.right - bounds.left) * step + 2 * margin
   height = (bounds.bottom - bounds.top) * step + 2 * margin

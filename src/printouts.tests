@@ -1,3 +1,4 @@
+import ./drawings { Order }
 import ./samples { Edit, drawn_by, smiles }
 import ./surveys { Survey }
 
@@ -43,7 +44,7 @@ test "two rings that are closed on one chain are printed on opposite sides of it
 }
 
 test "so are any two that would run alongside each other, and they stay inside the figure" {
-  order = each(drawings.Order.all)
+  order = each(Order.all)
   for bicycle in samples.bicycles() {
     drawing = bicycle.drawing(order)
     bounds = Bounds.around(drawing.atoms.keys())
