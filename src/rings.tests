@@ -129,6 +129,23 @@ test "on any bonds, benzene gives each atom a multiple bond if it can, and shift
   expect Outcome.all.all(outcome => (outcomes.get(outcome) else 0) >= 100)
 }
 
+test "double bonds shift around a loop of any length, if that's the only way" {
+  // The triple bonds keep the ring's two bare corners from being paired along its sides.
+  var drawing = smiles("C" + "C=C".repeat(200) + "C", y: -5)
+  drawing = drawing.rearranged(point => match point.x {
+    0 => Point(0, 0)
+    401 => Point(2, 1)
+    else => point
+  }) else panic("those points are free")
+
+  drawing.join(Point(1, -1), Point(2, 0), :triple)
+  drawing.join(Point(1, 2), Point(0, 1), :triple)
+
+  Ring.benzene.stamp(edit drawing, Point(0, 0), Orientation {})
+  expect formula_of(drawing).text() == "C₄₀₆H₄₀₀"
+  expect drawing.order_between(Point(0, 0), Point(1, -5)) == :double
+}
+
 type Cell = Int where 0 <= it < 9
 
 test "so it does in a honeycomb, in whatever order its rings are stamped" (cells: List<Cell>) {
