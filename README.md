@@ -32,10 +32,15 @@ of the keys and the element table, and `q` to quit. To begin, try each of these 
 `m` numbers the atoms that match in duplicates. `g` grabs an atom, so that you can bend a molecule
 and see that it stays the same. An atom with too many bonds turns red and gets a `!`.
 
+Two molecules are *resonance forms* if they aren't the same, but their atoms, hydrogens included, pair
+up with equal elements, neighbors and totals of bonds. So they differ only in where the multiple bonds
+lie, as the two ways of alternating the ring of 1,2-dimethylbenzene do. This holds for rings of any
+size, and not just for benzene. The pad says "resonance of #1", and counts them as one compound.
+
 ## Exercises and printing
 Draw the target molecules, press `E` and type a title, such as Pentanes. That saves
 Pentanes.exercise.json in the working folder. A student sees only the targets' formulas, and each is
-ticked off when she draws it:
+ticked off when she draws it, with `✓`, or with `≈` if she has drawn only a resonance form of it:
 
     tmp/molsketch my-answers.json --exercise Pentanes.exercise.json
 
@@ -62,12 +67,17 @@ the answers that it works out, and putting those on the screen or the page is on
   bonds, wherever they are and in whatever order they were drawn. A search proposes the pairing, and
   a proved check tests it on every call. The search is proved to find one if there is one. That two
   drawings of a molecule have matching skeletons when they have drawn hydrogens is only tested.
+- **Resonance forms.** A molecule that isn't the same as an earlier one is "resonance of" one exactly
+  when their skeletons' atoms pair up with the same elements, neighbors and totals of bonds, and it
+  names the earliest. The count of "different" takes all of a compound's forms as one. Here too, that
+  drawn hydrogens don't keep two forms from matching is only tested.
 - **Isomers.** "Isomer of" names an earlier molecule with the same formula, and is said only of one
-  that matches no earlier molecule. A molecule with neither note has a new formula. This holds for
-  a printed answer key too, by its own numbers.
-- **Exercises.** The targets are the teacher's molecules, each kind once, and none is overloaded.
-  After each key that edits, a target is ticked exactly when the finished drawing has a molecule that
-  matches it. One molecule never ticks two targets, even if it's drawn twice. That a fair exercise
+  that's neither the same as an earlier molecule nor a resonance form of one. A molecule with no note
+  has a new formula. This holds for a printed answer key too, by its own numbers.
+- **Exercises.** The targets are the teacher's first drawing of each compound, and none is overloaded.
+  After each key that edits, a target is found exactly when the finished drawing has it or a resonance
+  form of it. Its answer is the earliest exact drawing, or if there's none, the earliest form. One
+  molecule never answers two targets, even if it's drawn twice or in two forms. That a fair exercise
   isn't refused is only tested.
 - **Editing.** The molecules that the editor lists are those of the drawing that it shows. Carrying,
   turning or mirroring atoms changes no element or bond, and finishing an edit keeps what was shown.
@@ -81,12 +91,16 @@ the answers that it works out, and putting those on the screen or the page is on
   nothing unless it has opened each file that you named.
 
 ## What's only tested
-- Matching as a whole is compared with a slow model, which draws every hydrogen from its own table of
-  valences and tries every pairing. It's also tried on scrambled drawings, on very large ones, and by
-  counting the isomers of the alkanes up to octane. Its speed is tried on molecules with many
-  symmetrical groups.
+- Matching as a whole, both exactly and up to resonance, is compared with a slow model, which draws
+  every hydrogen from its own table of valences and tries every pairing. It's also tried on
+  scrambled drawings, on very large ones, and by counting the isomers of the alkanes up to octane.
+  Its speed is tried on molecules with many symmetrical groups.
+- Stamping benzene is compared with a slow model, which lists every way that the double bonds could
+  lie. That covers giving each atom a multiple bond, shifting no bond that could have stayed, and
+  leaving alone the hydrogens outside the ring.
 - The element table's numbers, what each key and tool draws, rings, the numbers on matching atoms,
   the paths of bonds, the screen and the printed page.
-- That your work gets saved, that an export replaces a file only after a yes, and that saving leaves
-  another program's changes alone. Saving is tried with power cuts, a full disk, a file that's replaced
-  or removed while it's open, and two windows that save one file at the same moment.
+- That your work gets saved, with an unfinished edit on `q`, that an export replaces a file only
+  after a yes, and that saving leaves another program's changes alone. Saving is tried with power
+  cuts, a full disk, a file that's replaced or removed while it's open, and two windows that save
+  one file at the same moment.
