@@ -85,7 +85,6 @@ proof fn repeat_has_a_kind(kinds: [Molecule], drawn: [Molecule], at: Int) {
   pairings.exact_is_stricter(skeleton, skeleton)
   if drawn[at].likeness is :same_as(original, pairing) {
     pairings.alike_if_paired(pairing, skeleton, drawn[original].shape.skeleton, :exact)
-    pairings.exact_is_stricter(skeleton, drawn[original].shape.skeleton)
   }
 
   if drawn[at].likeness is :same_as(earlier, _) | :resonance_of(earlier) {

@@ -122,8 +122,6 @@ pub proof fn totals_line_up(partners: [Int], first: Drawing, second: Drawing) {
     first.atoms.value_at(i).lines() == second.atoms.value_at(partners[i]).lines()
   } by {
     partners_have_same_lines(partners, first, second, first.atoms.key_at(i))
-    prove partner_of(partners, first, second, first.atoms.key_at(i))
-      == second.atoms.key_at(partners[i])
   }
 }
 
@@ -134,6 +132,5 @@ pub proof fn exact_is_stricter(first: Drawing, second: Drawing) {
     if lines_up(partners, first, second, :exact) { are_alike(first, second, :up_to_resonance) }
   } by {
     totals_line_up(partners, first, second)
-    alike_if_lined_up(partners, first, second, :up_to_resonance)
   }
 }
