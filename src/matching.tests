@@ -252,6 +252,7 @@ const symmetrical_links: List<Text> = [
   "C(C(C(F)(F)F)C(F)(F)F)",
   "C9(CC9)",
   "C9CCC(CC9)",
+  "C9=CC=C(C=C9)",
   "C(C9CCCCC9)(C9CCCCC9)",
 ]
 
@@ -265,5 +266,6 @@ test "no kind of symmetry holds up the search, wherever the difference is" {
 
   // Here a wrong guess between the two arms shows only at their ends.
   both = smiles("N({tail}{one}){tail}{other}")
-  expect are_same(both, smiles("N({tail}{other}){tail}{one}"))
+  swapped = smiles("N({tail}{other}){tail}{one}")
+  expect are_same(both, swapped) and match_up_to_resonance(both, swapped)
 }
