@@ -1,10 +1,7 @@
 # Notes
 
 ## Open questions
-- **May a stamp take a hydrogen from a CH₂ outside its ring, to make pyrene?** The owner asked for
-  C₁₆H₁₀ from pyrene's four rings in all 24 orders, and also for rule 7. In 8 orders they clash: the
-  first three rings meet at one atom and have 13 carbons, so one is left as CH₂, outside the fourth
-  ring. Rule 7 wins, and those orders give C₁₆H₁₂. Stamping either middle ring last always works.
+None.
 
 ## Rules that must always hold
 1. "Same as" and `✓` appear only if elements and bonds match, atom for atom.
@@ -17,6 +14,10 @@
 6. My work isn't lost: what's saved comes back as it was, every edit can be undone, and no other
    file is replaced without asking me.
 7. Stamping never changes the hydrogens of an atom outside the new ring.
+8. A hunt's targets are exactly the compounds that have its formula, with every atom at its lowest
+   valence. None is missing, none is there twice, and none is overloaded or in pieces.
+9. A hint is true of a target that I haven't found, and copying its picture finds that target.
+10. Hunts and hints never put anything of their own in my sketch, or tick a target for me.
 
 ## Other rules
 - Atoms have no charges, so the nitrogen in ammonium or a nitro group is marked as overloaded.
@@ -38,10 +39,12 @@
   in the ring or outside it, keeps its total of bonds, and triple bonds stay. It shifts only the
   double bonds that it has to, and prefers those nearby. If it can't be done, nothing shifts, and it
   takes the one alternation that adds the most double bonds between atoms that have no multiple bond.
+- Pyrene's four rings give C₁₆H₁₂ in the 8 orders that leave a CH₂ outside the last ring, by rule 7.
+  Stamping either middle ring last always gives C₁₆H₁₀.
 - A bond, ring or move that isn't finished shows in the formulas, but isn't saved and doesn't answer
-  a target. Exporting finishes it, and so does `q`, which drops one that's past the sheet's edge and
-  still quits. Esc, Ctrl-C and signals drop it. While it shows, a target's tick leaves out the
-  molecule's number, which the edit may change.
+  a target. Exporting, `a` and `w` finish it, and lift the pen. `q` finishes it too, but drops one
+  that's past the sheet's edge and still quits. Esc, Ctrl-C and signals drop it. While it shows, a
+  target's tick leaves out the molecule's number, which the edit may change.
 - Undo reaches back to when the program was started.
 - An exercise needs at least one molecule, and no overloaded atom. The teacher's duplicates and
   resonance forms of a molecule are one target, the first that she drew, even in an exercise that was
@@ -50,7 +53,20 @@
   form.
 - An exercise's answers aren't secret: anyone who has its file can print them.
 - Printing writes a page for a browser, and doesn't talk to a printer.
-- `--print` refuses a sketch and an exercise together.
+- `--print` takes only one of a sketch, an exercise and a formula.
+- A formula is written either as the element table writes its symbols or all in lower case, so `SiH4`
+  and `HCL` can't be read. Spaces around it are ignored. If several refusals apply, the first of these
+  is given: it can't be read, has too many atoms, fits no molecule, or has too many isomers.
+- The question that `a` asks always starts empty. After a refusal, it keeps what was typed.
+- A hunt's targets with fewer rings come first, and a double or triple bond isn't a ring. Then those
+  without a ring go by their longest carbon chain, and the others by their smallest ring, larger first.
+  Ties come in the same order on every run.
+- A hint is about the panel's first `○`, even if that's scrolled out of sight. The panel has a row for
+  each formula, so in an exercise that may not be the first missing target that the teacher drew.
+- Any key closes a hint's picture and does nothing else, except that Ctrl-C still quits and Ctrl-Z
+  still suspends. A picture that doesn't fit the screen is never cut: its box says so instead.
+- A hunt's pictures fit at 80 by 24. Their bonds are straight, and pass under no label. Bonds cross
+  only if there are two rings or more. With no ring, a longest carbon chain runs straight across.
 - If another program changes the sketch's file, the pad stops saving, and says so at the next edit or
   on quitting. A file that was removed is made again then. If the sketch was only viewed, quitting
   writes nothing.
