@@ -81,3 +81,40 @@ pub fn term(element: Element, count: Size) -> Text {
 
   text
 }
+
+// A count is read exactly up to here. That's far more than any hunt allows, so a larger one is
+// refused for the same reason as this.
+const largest_count = 1_000_000
+
+// Reads a formula such as "C2H6O", "CH3CH2OH" or "c2h6o".
+pub fn parse(text: Str) -> Formula? {
+  if text.is_empty() { return none }
+  is_lower_case = text == text.lower_ascii()
+  var formula = Formula {}, rest = text.bytes
+  while not rest.is_empty() {
+    // The longest symbol wins, so that "Cl" isn't taken for carbon.
+    element = try Element.all
+      .filter(known => if is_lower_case {
+        rest.starts_with(known.symbol.lower_ascii())
+      } else {
+        rest.starts_with(known.symbol)
+      })
+      .max_by(known => known.symbol.size)
+
+    end = rest.skip(element.symbol.size, digits)
+    count = if end == element.symbol.size { 1 } else { count_in(rest[element.symbol.size..end]) }
+    if count == 0 { return none }
+    formula.add(element, count)
+    rest = rest[end..]
+  }
+
+  formula
+}
+
+const digits = ascii_set("0123456789")
+
+fn count_in(numeral: [u8]) -> Size {
+  var count = 0
+  for digit in numeral { count = min(10 * count + Int(digit - '0'), largest_count) }
+  count
+}

@@ -58,3 +58,31 @@ test "a written formula has each element's count, however large" (counts: List<(
 
   expect terms.sorted() == expected.sorted()
 }
+
+fn reread(text: Str) -> Text? { parse(text).map(formula => formula.text()) }
+
+test "a formula is read in any order, with repeats, or all in lower case" {
+  expect reread(each("C2H6O", "OH6C2", "CH3CH2OH", "C2H5O1H", "c2h6o")) == "C₂H₆O"
+  expect reread(each("CCl2BrI", "ccl2bri")) == "CBrCl₂I"
+  expect reread(each("CO", "co")) == "CO" and reread("C10H22") == "C₁₀H₂₂"
+}
+
+test "anything else can't be read" {
+  expect reread(each("C5H0", "C(CH3)4", "SiH4", "5C", "", "C H4", "HCL", "Ch4", "C-1", "C₅", "l"))
+    is none
+}
+
+test "a count of any length is read" {
+  expect parse("H" + "9".repeat(40))?.count(:hydrogen) == largest_count
+  expect reread("C" + "0".repeat(40)) is none
+}
+
+test "what's typed is what's counted" (terms: List<(Element, u8)>, is_lower_case: Bool) {
+  text = terms.map(((element, count)) => "{element.symbol}{Int(count) + 1}").join("")
+  formula = parse(if is_lower_case { text.lower_ascii() } else { text })
+  expect (formula is none) == terms.is_empty()
+  for element in Element.all {
+    expected = terms.sum(((other, count)) => if other == element { Int(count) + 1 } else { 0 })
+    expect terms.is_empty() or formula?.count(element) == expected
+  }
+}
