@@ -4,6 +4,7 @@ import ./editors { Editor }
 import ./exercises { Answer, Exercise }
 import ./exports { Export }
 import ./grid { Bounds, Point }
+import ./hints
 
 pub type Dialog = help | ask_title(Export) | ask_to_replace(Export)
 
@@ -53,6 +54,23 @@ pub fn App.mark_answers(edit self) {
 pub fn App.open_export(edit self, export: Export) {
   @editor.finish()
   @dialog = :ask_title(export)
+}
+
+// An unfinished edit is kept, so that the hint isn't about the molecule that she has just drawn.
+pub fn App.give_hint(edit self) {
+  @editor.finish()
+  @mark_answers()
+  exercise = @exercise else {
+    @notice = "There are no targets to give a hint for."
+    return
+  }
+
+  index = hints.first_missing(exercise.value, @answers) else {
+    @notice = "Nothing is missing."
+    return
+  }
+
+  @notice = hints.description(exercise.targets[index])
 }
 
 // Scrolls as little as possible to show the cursor. If there's room, it shows the molecule there

@@ -16,7 +16,7 @@ pub fn show(edit state: App, sketch_path: Path) {
 }
 
 fn help(edit state: App) {
-  ui.dialog("help", "Keys (Esc closes this)", width: :fixed(80), height: :at_most(22), () => {
+  ui.dialog("help", "Keys (Esc closes this)", width: :fixed(80), height: :at_most(24), () => {
     ui.scroll("keys", () => {
       for (key, meaning) in keys.help {
         ui.row(() => {

@@ -177,6 +177,28 @@ test "a long list of targets scrolls" {
   expect exercise_after(each("]]]", "c]]]"), targets).contains("C₂H₆ ○")
 }
 
+test "w describes the first missing target, until any form of it is drawn" {
+  targets = "C1=CC=C2C=CC=CC2=C1.O"
+  expect exercise_after("w", targets)
+    .contains("Missing: C₁₀H₈ with 2 rings, the smallest of 6 atoms.")
+
+  naphthalene = each("rb⏎→→rb⏎", "→→rb⏎←←rb⏎", "rb⏎→→rb")
+  expect exercise_after("{naphthalene}w", targets).contains("Missing: H₂O with no ring.")
+}
+
+test "w goes by the panel's order, in which isomers share a row" {
+  screen = exercise_after(" →→ow", "CCO.N.COC")
+  expect screen.contains("C₂H₆O ✓#1 ○")
+  expect screen.contains("Missing: C₂H₆O with no ring, and a longest carbon chain of 1.")
+}
+
+test "w finishes the edit that's showing, and says if there's nothing to hint at" {
+  expect exercise_after("2→w", "C=C").contains("Nothing is missing.")
+
+  screen = screen_after("rbw⎋w")
+  expect screen.contains("There are no targets") and screen.contains("#1 C₆H₆")
+}
+
 fn has_dots(line: Str) -> Bool {
   line.char_list().any(char => char is '\u{2801}'..='\u{28ff}')
 }
