@@ -6,7 +6,7 @@ import ./exports { Export }
 import ./grid { Bounds, Point }
 import ./hints
 
-pub type Dialog = help | ask_title(Export) | ask_to_replace(Export)
+pub type Dialog = help | ask_title(Export) | ask_to_replace(Export) | picture(Frozen<Drawing>)
 
 pub data App {
   editor: Editor,
@@ -18,6 +18,7 @@ pub data App {
   save_problem: Text? = none,   // This is shown until a save works.
   title: Text = "",             // What was last typed as an export's title.
   notice: Text = "",            // This is shown until the next key.
+  has_hinted: Bool = false,     // Whether the last key described a target.
   shows_numbers: Bool = false,  // Whether the atoms of duplicates are numbered to match.
 }
 
@@ -57,7 +58,7 @@ pub fn App.open_export(edit self, export: Export) {
 }
 
 // An unfinished edit is kept, so that the hint isn't about the molecule that she has just drawn.
-pub fn App.give_hint(edit self) {
+pub fn App.give_hint(edit self, with_picture: Bool) {
   @editor.finish()
   @mark_answers()
   exercise = @exercise else {
@@ -70,7 +71,9 @@ pub fn App.give_hint(edit self) {
     return
   }
 
-  @notice = hints.description(exercise.targets[index])
+  target = exercise.targets[index]
+  @notice = hints.description(target)
+  if with_picture { @dialog = :picture(Frozen.of(target.drawing)) } else { @has_hinted = true }
 }
 
 // Scrolls as little as possible to show the cursor. If there's room, it shows the molecule there

@@ -3,15 +3,19 @@ import io
 import extra/term_ui as ui
 import extra/tui { Style }
 import ./app { App }
+import ./drawings { Drawing }
 import ./elements { Element }
 import ./exports { Export }
 import ./keys
+import ./pad
+import ./pictures
 
 pub fn show(edit state: App, sketch_path: Path) {
   match state.dialog else return {
     :help => help(edit state)
     :ask_title(export) => ask_title(edit state, export, sketch_path)
     :ask_to_replace(export) => ask_to_replace(edit state, export, sketch_path)
+    :picture(target) => picture(edit state, copy target)
   }
 }
 
@@ -34,6 +38,37 @@ fn help(edit state: App) {
       if ui.is_pressed(key) { state.dialog = none }
     }
   })
+}
+
+// A dialog's border and padding take this many columns and rows.
+const border = (4, 2)
+const narrowest_picture = 46
+
+fn picture(edit state: App, target: Frozen<Drawing>) {
+  ui.intercept_keys(event => {
+    if event is not :key(_, _) or event is :key(:char('c' | 'z'), :ctrl) { return false }
+    state.dialog = none
+    state.notice.clear()
+    true
+  })
+
+  window = pictures.window_around(target.value)
+  (columns, rows) = pictures.cells_needed(window)
+  ui.dialog(
+    "picture",
+    "Draw this (any key closes it)",
+    width: :fixed(max(columns, narrowest_picture) + border.0),
+    height: :fixed(rows + 1 + border.1),  // If there's room, a blank row matches the top margin.
+    () => ui.with_size((room_across, room_down) => {
+      if columns > room_across or rows > room_down {
+        return ui.text("The picture is too large for the screen.")
+      }
+
+      ui.canvas((edit frame) => {
+        frame.put_frame((room_across - columns) / 2, 0, pad.paint_alone(target.value, window))
+      })
+    }),
+  )
 }
 
 fn ask_title(edit state: App, export: Export, sketch_path: Path) {

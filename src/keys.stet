@@ -54,7 +54,7 @@ pub const help: List<(Text, Text)> = [
   ("Tab", "Go to the next molecule"),
   ("m", "Number the atoms that match in duplicates"),
   ("E", "Save these molecules as an exercise"),
-  ("w", "Describe a missing target"),
+  ("w", "Describe a missing target. Press it again for a picture"),
   ("[ ]", "Scroll an exercise's targets"),
   ("P", "Print the drawings"),
   ("q", "Quit. Your sketch is saved as you draw"),
@@ -69,7 +69,8 @@ pub fn handle(edit state: App, event: Event) -> Bool {
   if mods is not :plain | :shift { return false }
 
   state.notice.clear()
-  is_ours = press(edit state, key, mods.has_shift) catch refusal {
+  follows_hint = replace(edit state.has_hinted, false)
+  is_ours = press(edit state, key, mods.has_shift, follows_hint) catch refusal {
     state.notice = refusal.message
     true
   }
@@ -78,7 +79,7 @@ pub fn handle(edit state: App, event: Event) -> Bool {
   is_ours
 }
 
-fn press(edit state: App, key: Key, has_shift: Bool) -> Bool {
+fn press(edit state: App, key: Key, has_shift: Bool, follows_hint: Bool) -> Bool {
   edit editor = state.editor
   if step_for(key) is some(step) {
     if has_shift and not editor.has_unfinished_edit() {
@@ -108,7 +109,7 @@ fn press(edit state: App, key: Key, has_shift: Bool) -> Bool {
     :enter | :escape => editor.cancel()
     :tab => editor.go_to_next_molecule()
     :char('m') => toggle_numbers(edit state)
-    :char('w') => state.give_hint()
+    :char('w') => state.give_hint(with_picture: follows_hint)
     :char('E') => state.open_export(:exercise)
     :char('P') => state.open_export(:printout)
     :char('?') => state.dialog = :help

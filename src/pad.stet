@@ -1,8 +1,8 @@
 // Paints the part of the screen that the user draws on.
 import extra/tui { Frame, Style }
 import ./app { App }
-import ./drawings { Atom }
-import ./grid { Point }
+import ./drawings { Atom, Drawing }
+import ./grid { Bounds, Point }
 import ./labels { label }
 import ./pictures { Picture }
 import ./surveys { Survey }
@@ -22,6 +22,19 @@ pub fn paint(state: App, columns: Size, rows: Size) -> Frame {
     if picture.window.has(point) {
       picture.write(point, text_of(state, point, atom), style_of(state, point, atom))
     }
+  }
+
+  picture.frame
+}
+
+// Paints a molecule as it will look once it's copied onto the pad.
+pub fn paint_alone(molecule: Drawing, window: Bounds) -> Frame {
+  (columns, rows) = pictures.cells_needed(window)
+  var picture = Picture(columns, rows, Point(window.left, window.top))
+  draw_grid(edit picture)
+  picture.draw_bonds(molecule, Style {})
+  for point, atom in molecule.atoms {
+    picture.write(point, label(point, atom), pictures.style_of(atom))
   }
 
   picture.frame

@@ -46,6 +46,32 @@ pub fn points_that_fit(columns: Size, rows: Size) -> Point {
   Point(max((columns - left_margin) / columns_per_step, 1), max(rows / rows_per_step, 1))
 }
 
+// Returns the columns and rows of the smallest frame that these points fit in.
+pub fn cells_needed(window: Bounds) -> (Size, Size) {
+  (
+    left_margin + (window.right - window.left + 1) * columns_per_step,
+    (window.bottom - window.top + 1) * rows_per_step,
+  )
+}
+
+// Returns the points that show all of a molecule, with any bond that curves out past its atoms.
+pub fn window_around(molecule: Drawing) -> Bounds {
+  var points = molecule.atoms.keys()
+  for route in curves.routes(molecule).filter(route => route.is_obstructed()) {
+    for curve in route.strands(0.0)[0] {
+      for half in curve.halves() {
+        (low, high) = half.corners()
+        points.push(Point(whole((low.x + dot_size).floor()), whole((low.y + dot_size).floor())))
+        points.push(Point(whole((high.x - dot_size).ceil()), whole((high.y - dot_size).ceil())))
+      }
+    }
+  }
+
+  Bounds.around(points)
+}
+
+fn whole(steps: F64) -> Int { steps.to_int() else panic("a curve is near the sheet") }
+
 pub fn Picture.new(columns: Size, rows: Size, corner: Point) -> Picture {
   far_corner = corner.plus(points_that_fit(columns, rows)).minus(Point(1, 1))
   Picture { frame: Frame.new((columns, rows)), window: Bounds.around([corner, far_corner]) }
