@@ -48,6 +48,9 @@ fn Shape.colors(self, strictness: Strictness) -> [Color] {
   if strictness is :exact { @exact_colors } else { @resonance_colors }
 }
 
+// All of a compound's forms have the same fingerprint, and different compounds seldom do.
+pub fn Shape.fingerprint(self) -> List<u64> { @resonance_colors.sorted() }
+
 fn neighbors_in(skeleton: Drawing) -> List<List<Neighbor>> {
   claim lists_bonds(result, skeleton)
 
