@@ -1,4 +1,4 @@
-// molsketch [FILE] [--exercise EXERCISE] [--print]
+// molsketch [FILE] [--exercise EXERCISE | --isomers FORMULA] [--print]
 //
 // A sketch pad for molecules. The drawing is saved in FILE as it changes.
 import cli
@@ -12,6 +12,7 @@ import ./documents
 import ./drawings { Drawing }
 import ./exercises { Exercise }
 import ./exports
+import ./hunts
 import ./printouts
 import ./sketch_files { SketchFile }
 import ./surveys { Survey }
@@ -21,10 +22,13 @@ import ./view
 data Options {
   file: cli.File?,      // where the sketch is kept (default: sketch.json)
   exercise: cli.File?,  // look for the target molecules in this exercise
-  print: Bool,          // write an HTML page of the sketch, or of the exercise's targets
+  isomers: Text?,       // hunt for every isomer of this formula
+  print: Bool,          // write an HTML page of the sketch, or of the targets
 }
 
-Options is cli.Cli { file as "FILE", exercise as "-e --exercise EXERCISE" }
+Options is cli.Cli {
+  file as "FILE", exercise as "-e --exercise EXERCISE", isomers as "--isomers FORMULA"
+}
 
 // These are the only ways in which it changes a file.
 claim never uses files except [
@@ -84,6 +88,17 @@ fn open_exercise(file: cli.File) -> Exercise {
   }
 }
 
+fn hunt_in(options: Options) -> Exercise? {
+  formula = try options.isomers
+  if options.exercise is not none {
+    fail Failure { message: "a hunt can't be started together with an exercise" }
+  }
+
+  hunts.hunt_for(hunts.read_formula(formula)) catch e {
+    fail Failure { message: "can't start the hunt: {e}" }
+  }
+}
+
 fn open_sketch(options: Options) -> (SketchFile, Drawing) {
   path: Path = if options.file is some(named) { named.path() } else { "sketch.json" }
   sketch_files.open(path) catch e { fail Failure { message: "can't open the sketch: {e}" } }
@@ -93,6 +108,15 @@ fn print_page(options: Options) -> u8 {
   // Nothing is printed in place of a file that was named.
   claim before Console.print(_) { options.file is none or open_sketch returned _ }
   claim before Console.print(_) { options.exercise is none or open_exercise returned _ }
+
+  if hunt_in(options) is some(hunt) {
+    if options.file is not none {
+      fail Failure { message: "--print takes a sketch, or a formula for its isomers, but not both" }
+    }
+
+    Console.print(printouts.page(hunt.title, hunt.targets))
+    return 0
+  }
 
   if options.exercise is some(named) {
     if options.file is not none {
@@ -116,8 +140,10 @@ fn print_page(options: Options) -> u8 {
 }
 
 fn sketch(options: Options) -> u8 {
+  hunt = hunt_in(options)
   (file, drawing) = open_sketch(options)
   var state = State { app: App(drawing), file }
+  if hunt is some(isomers) { state.app.start_exercise(isomers) }
   if options.exercise is some(named) { state.app.start_exercise(open_exercise(named)) }
 
   ending = run_on_screen(edit state) catch e {

@@ -366,6 +366,62 @@ test "a student's sketch isn't swapped for the answer key when it's printed" wit
   })
 }
 
+test "--isomers starts a hunt, which credits what's drawn and isn't saved" with scenarios {
+  scenarios.run(main, autostart: false, () => {
+    saved = documents.encode_sketch(smiles("CCC(C)C"))
+    write_file("mine.json", saved)
+    program = start("mine.json --isomers C5H12")
+    press(program, "", "C₅H₁₂ ○ ✓#1 ○")
+    press(program, "ww", "CH₃──CH₂──CH₂──CH₂──CH₃")
+    press(program, "x", "Isomers of C₅H₁₂")
+    quit(program)
+    expect read_file("mine.json") == saved
+  })
+}
+
+test "in a hunt, P and E use my own drawings" with scenarios {
+  scenarios.run(main, autostart: false, () => {
+    program = start("--isomers C5H12")
+    press(program, "nPMine⏎", "Saved Mine.html.")
+    press(program, "E⏎", "Saved Mine.exercise.json.")
+    quit(program)
+
+    mine = Exercise("Mine", smiles("N"))
+    expect read_file("Mine.html") == printouts.page("Mine", mine.targets)
+    expect read_file("Mine.exercise.json") == documents.encode_exercise(mine)
+  })
+}
+
+test "a hunt that's refused on the command line says why, and writes nothing" with scenarios {
+  scenarios.run(main, autostart: false, () => {
+    write_file("quiz.json", documents.encode_exercise(Exercise("Quiz", smiles("CCO"))))
+    (arguments, reason) = each(
+      ("SiH4", "can't be read"),
+      ("C3F8", "more than 10 atoms besides hydrogen"),
+      ("C5H11", "fits no molecule"),
+      ("C9H18", "more than 250 isomers"),
+      ("C5H12 --exercise quiz.json", "together with an exercise"),
+    )
+    result = run_command("{each("new.json", "--print")} --isomers {arguments}")
+    expect result.exit_code == 1 and result.stdout == "" and result.stderr.contains(reason)
+    expect read_file("new.json") is none and read_file("sketch.json") is none
+  })
+}
+
+test "--isomers --print writes the key, but not in place of a sketch" with scenarios {
+  scenarios.run(main, autostart: false, () => {
+    key = run_command("--isomers C4H10O --print").stdout
+    expect key.contains("<h1>Isomers of C₄H₁₀O</h1>") and key.count("<figure>") == 7
+    expect key.contains("<b>#1 C₄H₁₀O</b> <")
+    for number in 2..=7 { expect key.contains("<b>#{number} C₄H₁₀O</b> isomer of #1<") }
+    expect run_command("--isomers C4H10O --print").stdout == key
+
+    write_file("mine.json", documents.encode_sketch(smiles("COC")))
+    result = run_command("mine.json --isomers C4H10O --print")
+    expect result.stdout == "" and result.exit_code == 1 and result.stderr.contains("not both")
+  })
+}
+
 test "? shows the keys and the element table, and nothing is drawn behind them" with scenarios {
   scenarios.run(main, autostart: false, () => {
     program = start("")
