@@ -5,18 +5,26 @@ import ./exercises { Answer, Exercise }
 import ./exports { Export }
 import ./grid { Bounds, Point }
 import ./hints
+import ./hunts
 
-pub type Dialog = help | ask_title(Export) | ask_to_replace(Export) | picture(Frozen<Drawing>)
+pub type Dialog =
+  | help
+  | ask_title(Export)
+  | ask_to_replace(Export)
+  | ask_formula
+  | picture(Frozen<Drawing>)
 
 pub data App {
   editor: Editor,
   dialog: Dialog? = none,
   exercise: Frozen<Exercise>? = none,
+  is_hunting: Bool = false,     // Whether the exercise is a hunt, and not a teacher's.
   answers: List<Answer?> = [],  // For each target, the molecule that answers it.
   corner: Point,                // The point at the top left of the pad.
   selected: Size = 0,           // The molecule that's selected in the list.
   save_problem: Text? = none,   // This is shown until a save works.
   title: Text = "",             // What was last typed as an export's title.
+  formula: Text = "",           // What has been typed as a hunt's formula.
   notice: Text = "",            // This is shown until the next key.
   has_hinted: Bool = false,     // Whether the last key described a target.
   shows_numbers: Bool = false,  // Whether the atoms of duplicates are numbered to match.
@@ -43,6 +51,35 @@ pub fn App.start_exercise(edit self, take exercise: Exercise) {
   @mark_answers()
 }
 
+pub fn App.start_hunt(edit self, take hunt: Exercise) {
+  @is_hunting = true
+  @start_exercise(hunt)
+}
+
+pub fn App.ask_for_formula(edit self) {
+  @editor.finish()
+  if @exercise is not none and not @is_hunting {
+    @notice = "A hunt can't be started in an exercise."
+  } else {
+    @formula.clear()
+    @dialog = :ask_formula
+  }
+}
+
+// Hunts for the formula that was typed, or else for that of the molecule at the cursor. With
+// neither, it ends the hunt.
+pub fn App.answer_formula(edit self) {
+  if not @formula.is_blank() {
+    @start_hunt(hunts.hunt_for(hunts.read_formula(@formula)))
+  } else if @editor.survey.index_at(@editor.cursor) is some(index) {
+    @start_hunt(hunts.hunt_for(@editor.survey.molecules[index].formula))
+  } else {
+    (@exercise, @is_hunting, @answers) = (none, false, [])
+  }
+
+  @dialog = none
+}
+
 pub fn App.mark_answers(edit self) {
   claim @has_right_answers()
 
@@ -62,7 +99,7 @@ pub fn App.give_hint(edit self, with_picture: Bool) {
   @editor.finish()
   @mark_answers()
   exercise = @exercise else {
-    @notice = "There are no targets to give a hint for."
+    @notice = "There are no targets. Press a to hunt for isomers."
     return
   }
 

@@ -15,6 +15,7 @@ pub fn show(edit state: App, sketch_path: Path) {
     :help => help(edit state)
     :ask_title(export) => ask_title(edit state, export, sketch_path)
     :ask_to_replace(export) => ask_to_replace(edit state, export, sketch_path)
+    :ask_formula => ask_formula(edit state)
     :picture(target) => picture(edit state, copy target)
   }
 }
@@ -38,6 +39,27 @@ fn help(edit state: App) {
       if ui.is_pressed(key) { state.dialog = none }
     }
   })
+}
+
+fn ask_formula(edit state: App) {
+  ui.dialog("formula", "Hunt for isomers", () => {
+    if ui.text_input("formula", edit state.formula, placeholder: "A formula, such as C4H10O") {
+      state.notice.clear()
+      state.answer_formula() catch refusal { state.notice = "Can't start the hunt: {refusal}." }
+    }
+
+    ui.label("Enter {meaning_of_enter(state)}  Esc cancel", style: Style { dim: true })
+    if ui.is_pressed(:escape) {
+      state.dialog = none
+      state.notice.clear()
+    }
+  })
+}
+
+fn meaning_of_enter(state: App) -> Str {
+  if not state.formula.is_blank() { return "start" }
+  if state.editor.shown.atoms.has(state.editor.cursor) { return "use this molecule's formula" }
+  if state.is_hunting { "end the hunt" } else { "start" }
 }
 
 // A dialog's border and padding take this many columns and rows.

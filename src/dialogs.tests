@@ -86,3 +86,86 @@ test "a teacher's curves aren't cut off at the picture's edge" {
     expect dots_in(tight.text()).size == dots_in(roomy.text()).size
   }
 }
+
+test "a student hunts for the pentanes, and gets a hint for the last" {
+  var state = App(Drawing())
+  started = typed(edit state, "ac5h12⏎")
+  expect ["Isomers of C₅H₁₂", "Found 0 of 3", "C₅H₁₂ ○ ○ ○"].all(text => started.contains(text))
+
+  two = typed(edit state, " →→←↑↓↓ ↓← →→→→ ↓←←←← →↓→→ ")
+  expect two.contains("Found 2 of 3") and two.contains("C₅H₁₂ ✓#2 ○ ✓#1")
+  expect typed(edit state, "w")
+    .contains("Missing: C₅H₁₂ with no ring, and a longest carbon chain of 4.")
+  expect typed(edit state, "w").contains("CH₃──CH───CH₂──CH₃")
+  expect typed(edit state, "x") == two
+
+  expect typed(edit state, "↓←←← →↓↑→→ ").contains("You've found them all!")
+  expect typed(edit state, "ww").contains("Nothing is missing.") and state.dialog is none
+}
+
+test "a refusal leaves the question open, and the earlier hunt as it was" {
+  var state = App(smiles("CCCCC"))
+  before = typed(edit state, "aC5H12⏎")
+  (formula, reason) = each(
+    (each("C5H0", "C(CH3)4", "SiH4", "5C"), "can't be read"),
+    (each("C11H24", "C3F8"), "more than 10 atoms besides hydrogen"),
+    (each("C5H11", "C5H14", "C2"), "fits no molecule"),
+    (each("C9H18", "C10H8"), "more than 250 isomers"),
+  )
+  expect typed(edit state, "a{formula}⏎").contains(reason) and state.dialog is some(:ask_formula)
+  expect typed(edit state, "⎋") == before and before.contains("Found 1 of 3")
+}
+
+test "a formula can be corrected, and a new hunt takes the place of the last" {
+  var state = App(Drawing())
+  screen = typed(edit state, "aC5H12⏎aC4H11⏎\x7f0⏎")
+  expect screen.contains("C₄H₁₀ ○ ○ ")
+    and not screen.contains("C₅H₁₂")
+    and not screen.contains("Can't")
+}
+
+test "with nothing typed, Enter takes the molecule at the cursor, or else ends the hunt" {
+  drawn = smiles("C=CCCC.CC=CCC.C=C(C)CC.CC(C)=CC.CC(C)C=C.C1CCCC1")
+  var state = App(drawn)
+  expect typed(edit state, "aCH4⏎a⏎").contains("Found 6 of 10")
+  expect typed(edit state, "w").contains("Missing: C₅H₁₀ with 1 ring of 4 atoms.")
+  expect not typed(edit state, "↓a⏎").contains("Isomers of")
+  expect typed(edit state, "w").contains("There are no targets")
+  expect state.editor.drawing() == drawn and typed(edit state, "u").contains("nothing to undo")
+}
+
+test "the molecule at the cursor may be refused too" {
+  var state = App(smiles("CC(C)(C)(C)C"))
+  expect typed(edit state, "a⏎").contains("fits no molecule")
+}
+
+test "a finishes the edit that's showing" {
+  var state = App(Drawing())
+  expect typed(edit state, "r3a⏎").contains("C₃H₆ ○ ✓#1")
+}
+
+test "a hunt can't be started in an exercise" {
+  var state = solving(smiles("CCO"))
+  expect typed(edit state, "a").contains("A hunt can't be started in an exercise.")
+  expect typed(edit state, "⏎").contains("Found 0 of 1")
+}
+
+test "a long hunt scrolls to its last target, and the next hunt starts at its top" {
+  var state = App(Drawing())
+  expect typed(edit state, "aC7H12⏎").contains("C₇H₁₂ ○")
+
+  last = (state.exercise else panic("it has started")).targets[221].drawing
+  var found = App(last)
+  expect not typed(edit found, "a⏎").contains("✓")
+  expect typed(edit found, "]".repeat(20)).contains("✓#1")
+  expect typed(edit found, "]".repeat(20) + "aC6H6⏎").contains("C₆H₆ ○")
+}
+
+test "the help shows every key at 80 by 24" {
+  var state = App(Drawing())
+  expect typed(edit state, "").contains("a hunt  w hint")
+    and typed(edit state, "").contains("q quit")
+
+  screen = typed(edit state, "?")
+  expect keys.help.all(((_, meaning)) => screen.contains(meaning)) and screen.contains("Br 1")
+}

@@ -31,7 +31,7 @@ table step_for(key: Key) -> Point? {
 
 // Each hint is a key, a space and what the key does.
 pub table hints(tool: Tool) -> Str {
-  :pointer          => "arrows move|c,n,o… atom|Space pen|1,2,3 bond|r ring|g,G move atom, molecule|x erase|u undo|m match|w hint|E exercise|P print|? help|q quit"
+  :pointer          => "arrows move|c,n,o… atom|Space pen|1,2,3 bond|r ring|g,G move atom, molecule|x erase|u undo|m match|a hunt|w hint|E exercise|P print|? help|q quit"
   :pen              => "arrows draw a chain|c,n,o… change this atom|Space lift the pen"
   :bond(_, some(_)) => "arrows stretch the bond|Enter finish|c,n,o… end at that atom|1,2,3 finish and start another|Esc cancel"
   :bond(_, none)    => "arrows go to the bond's other end|Enter remove it|Esc cancel"
@@ -54,8 +54,9 @@ pub const help: List<(Text, Text)> = [
   ("Tab", "Go to the next molecule"),
   ("m", "Number the atoms that match in duplicates"),
   ("E", "Save these molecules as an exercise"),
+  ("a", "Hunt for every isomer of a formula"),
   ("w", "Describe a missing target. Press it again for a picture"),
-  ("[ ]", "Scroll an exercise's targets"),
+  ("[ ]", "Scroll the targets of an exercise or a hunt"),
   ("P", "Print the drawings"),
   ("q", "Quit. Your sketch is saved as you draw"),
 ]
@@ -109,6 +110,7 @@ fn press(edit state: App, key: Key, has_shift: Bool, follows_hint: Bool) -> Bool
     :enter | :escape => editor.cancel()
     :tab => editor.go_to_next_molecule()
     :char('m') => toggle_numbers(edit state)
+    :char('a') => state.ask_for_formula()
     :char('w') => state.give_hint(with_picture: follows_hint)
     :char('E') => state.open_export(:exercise)
     :char('P') => state.open_export(:printout)

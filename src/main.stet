@@ -143,7 +143,7 @@ fn sketch(options: Options) -> u8 {
   hunt = hunt_in(options)
   (file, drawing) = open_sketch(options)
   var state = State { app: App(drawing), file }
-  if hunt is some(isomers) { state.app.start_exercise(isomers) }
+  if hunt is some(isomers) { state.app.start_hunt(isomers) }
   if options.exercise is some(named) { state.app.start_exercise(open_exercise(named)) }
 
   ending = run_on_screen(edit state) catch e {

@@ -29,7 +29,10 @@ pub fn show(edit state: App) {
       if state.editor.tool is :ring(chosen) {
         ring_palette(chosen)
       } else if state.exercise is some(exercise) {
-        target_list(exercise.value, state.answers, shows_names: not state.editor.shows_preview())
+        // Named by its title, a new hunt's list doesn't start where the last one was scrolled to.
+        ui.component(exercise.title, () => {
+          target_list(exercise.value, state.answers, shows_names: not state.editor.shows_preview())
+        })
       }
 
       overload_count(state.editor)
