@@ -1,7 +1,10 @@
 // A Session runs the view and its dialogs with no terminal.
 import ./drawings { Order }
+import ./editors
+import ./elements { Element }
 import ./exercises { Exercise }
 import ./grid { Point }
+import ./hints
 import ./samples { keystrokes, smiles }
 import ./view
 
@@ -168,4 +171,94 @@ test "the help shows every key at 80 by 24" {
 
   screen = typed(edit state, "?")
   expect keys.help.all(((_, meaning)) => screen.contains(meaning)) and screen.contains("Br 1")
+}
+
+// Returns the cells of the picture in the box, from its first row and column of points.
+fn picture_on(screen: Str) -> List<List<Char>> {
+  lines = screen.lines()
+  top = lines.find_where(line => line.contains("╭ Draw this"))
+    else panic("there's no box: {screen}")
+  left = lines[top].cut_text("╭ Draw this").0.char_count()
+  width = lines[top].char_list()[left..].find('╮') else panic("the box is cut off")
+  rows = lines[top + 2..].map(line => line.pad_end(80).char_list())
+  height = rows.find_where(row => row[left] == '╰') else panic("the box is cut off")
+  inside = rows[..height].map(row => copy row[left + 1..left + width])
+  margin = inside[0].find_where(char => char != ' ') else panic("the box is empty")
+  inside.map(row => copy row[margin..])
+}
+
+fn cells(picture: [List<Char>], column: Int, row: Int, count: Int) -> Text {
+  List.filled_by(count, at => "{(picture.get(row) else []).get(column + at) else ' '}").join("")
+}
+
+// Reads the picture as a student would, and copies it so that it starts in row `top`. It can follow
+// only the bonds between points that are side by side.
+fn copy_picture(picture: [List<Char>], edit sheet: Drawing, top: Int) {
+  for y in 0..=picture.size / 2 {
+    for x in 0..15 {
+      (column, row) = (5 * x, 2 * y)
+      (across, down) = (cells(picture, column + 4, row, 1), cells(picture, column, row + 1, 2))
+      slant = cells(picture, column + 2, row + 1, 3)
+      for (from, to, lines) in [
+        ((0, 0), (1, 0), 1 + (["─", "═", "≡"].find(across) else -1)),
+        ((0, 0), (0, 1), 1 + (["│ ", "║ ", "║│"].find(down) else -1)),
+        ((0, 0), (1, 1), slant.count("\u{2572}") + slant.count("╳")),
+        ((0, 1), (1, 0), slant.count("\u{2571}") + slant.count("╳")),
+      ] {
+        order = Order.all.first_where(order => order.lines == lines) else continue
+        sheet.join(Point(x + from.0, top + y + from.1), Point(x + to.0, top + y + to.1), order)
+      }
+
+      label = cells(picture, column, row, 4)
+      named = Element.all.filter(element => element != :hydrogen and label.contains(element.symbol))
+      if named.max_by(element => element.symbol.size) is some(element) {
+        sheet.place(Point(x, top + y), element)
+      }
+    }
+  }
+}
+
+test "copying each picture off the screen finds the target that was described, and no other" {
+  set_time_limit(120s)
+  (formula, count) = each(("C10H22", 75), ("C4H6", 9), ("C3H6O", 9), ("C3H6Cl2", 4), ("C4H11N", 8))
+  var state = App(Drawing()), sheet = Drawing()
+  _ = typed(edit state, "a{formula}⏎")
+  for found in 1..=count {
+    copy_picture(picture_on(typed(edit state, "ww")), edit sheet, top: 12 * found)
+    hint: Text = state.notice
+    state.editor = editors.Editor(sheet)
+    _ = typed(edit state, "⎋→")
+    expect hint == hints.description(state.editor.survey.molecules[found - 1])
+    expect state.answers.count(answer => answer is not none) == found
+    expect state.answers[found - 1]?.index == found - 1
+  }
+
+  screen = typed(edit state, "")
+  expect screen.contains("You've found them all!")
+    and screen.contains("{count} drawn, {count} different")
+}
+
+test "at 80 by 24, decane is shown in one row" {
+  var state = App(Drawing())
+  expect typed(edit state, "aC10H22⏎ww").contains("CH₃──{"CH₂──".repeat(8)}CH₃")
+}
+
+const edits: List<Text> = [
+  "→", "↓", "←", " ", "c", "o", "2", "r", "3", "g", "x", "u", "U", "⏎", "⎋",
+]
+
+const aids: List<Text> = ["w]", "ww]", "aC3H6⏎", "aC2H6O⏎", "a⏎⎋", "aC2⏎⎋"]
+
+type Steps = List<(u8, u8?)> where it.size <= 16
+
+// Enter finishes an edit or lifts the pen, just as a and w do.
+test "hunts and hints leave the sketch and its undo steps as they'd be without them" (
+  steps: Steps,
+) {
+  var aided = App(smiles("CCO")), unaided = App(smiles("CCO"))
+  for (key, aid) in steps {
+    _ = typed(edit aided, edits[key % edits.size] + (aid.map(at => aids[at % aids.size]) else ""))
+    _ = typed(edit unaided, edits[key % edits.size] + if aid is none { "" } else { "⏎" })
+    expect aided.editor == unaided.editor
+  }
 }
