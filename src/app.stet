@@ -6,6 +6,7 @@ import ./exports { Export }
 import ./grid { Bounds, Point }
 import ./hints
 import ./hunts
+import ./surveys { Molecule }
 
 pub type Dialog =
   | help
@@ -45,18 +46,22 @@ pub spec fn App.has_right_answers(self) -> Bool {
 }
 
 pub fn App.start_exercise(edit self, take exercise: Exercise) {
-  claim @has_right_answers()
+  claim @has_right_answers() and identical(@editor, old @editor)
 
   @exercise = Frozen.of(exercise)
   @mark_answers()
 }
 
 pub fn App.start_hunt(edit self, take hunt: Exercise) {
+  claim @has_right_answers() and identical(@editor, old @editor)
+
   @is_hunting = true
   @start_exercise(hunt)
 }
 
 pub fn App.ask_for_formula(edit self) {
+  claim if succeeds { @editor.drawing() == (old @editor).shown.value }
+
   @editor.finish()
   if @exercise is not none and not @is_hunting {
     @notice = "A hunt can't be started in an exercise."
@@ -69,6 +74,10 @@ pub fn App.ask_for_formula(edit self) {
 // Hunts for the formula that was typed, or else for that of the molecule at the cursor. With
 // neither, it ends the hunt.
 pub fn App.answer_formula(edit self) {
+  // A refusal changes nothing at all, and a hunt ticks only what has been drawn.
+  claim if fails { identical(self, old self) } else { @has_right_answers() }
+  claim identical(@editor, old @editor)
+
   if not @formula.is_blank() {
     @start_hunt(hunts.hunt_for(hunts.read_formula(@formula)))
   } else if @editor.survey.index_at(@editor.cursor) is some(index) {
@@ -94,8 +103,30 @@ pub fn App.open_export(edit self, export: Export) {
   @dialog = :ask_title(export)
 }
 
+spec fn App.has_drawn(self, target: Molecule) -> Bool {
+  any molecule in @editor.finished_survey.molecules {
+    target.is_form_of(molecule) or target.is_same_as(molecule)
+  }
+}
+
 // An unfinished edit is kept, so that the hint isn't about the molecule that she has just drawn.
 pub fn App.give_hint(edit self, with_picture: Bool) {
+  claim if succeeds { @editor.drawing() == (old @editor).shown.value and @has_right_answers() }
+
+  // Unless every target has been drawn, it describes one that hasn't, and shows no other.
+  claim if succeeds and @exercise is some(exercise) {
+    (every target in exercise.targets { @has_drawn(target) })
+      or any target in exercise.targets {
+        not @has_drawn(target)
+          and @notice == hints.description(target)
+          and if with_picture {
+            @dialog is some(:picture(shown)) and identical(shown.value, target.drawing)
+          } else {
+            identical(@dialog, old @dialog)
+          }
+      }
+  }
+
   @editor.finish()
   @mark_answers()
   exercise = @exercise else {
