@@ -22,6 +22,18 @@ test count {
   "C7H12"   => 222
 }
 
+test "larger formulas have as many isomers as the textbooks say" {
+  (text, expected) = each(
+    ("C9H20", 35),
+    ("C8H16", 139),
+    ("C8H18O", 171),
+    ("C8H19N", 211),
+    ("C9H19Cl", 211),
+    ("C6H10", 77),
+  )
+  expect count(text) == expected
+}
+
 test "a formula that's too large or fits nothing is refused" {
   expect count(each("C11H24", "C3F8", "C99999999999999999999")) fails :too_many_atoms
   expect count(
@@ -148,4 +160,63 @@ test "the search agrees with the model on larger formulas" {
   set_time_limit(120s)
   atoms = samples.smiles(each("CCCCC", "CCCNO", "CCPSCl", "NNNNP", "CCCFFBr", "COOOSN"))
   expect_model_agrees(atoms.atoms.map((_, atom) => atom.element))
+}
+
+// Adds a line between two atoms, or takes one away. None stands for a hydrogen.
+fn Model.change(edit self, one: Int, other: Int?, by: Int) {
+  atom = other else return
+  @lines[one][atom] += by
+  @lines[atom][one] += by
+}
+
+// Returns the molecules that come of two lines trading ends, as A─B and C─D become A─C and B─D.
+fn Model.after_trades(self) -> List<Model> {
+  var ends = List<(Int, Int?)>(), traded = List<Model>()
+  for one, row in @lines {
+    if @hydrogens(one) > 0 { ends.push((one, none)) }
+    for other, lines in row {
+      if lines > 0 { ends.push((one, other)) }
+    }
+  }
+
+  for (a, b) in ends {
+    for (c, fourth) in ends {
+      d = fourth else continue
+      if a == c or b == d { continue }
+      var model = copy self
+      model.change(a, b, -1)
+      model.change(c, d, -1)
+      model.change(a, c, 1)
+      model.change(d, b, 1)
+      if model.lines.all(row => row.all(lines => 0 <= lines <= 3)) { traded.push(model) }
+    }
+  }
+
+  traded.filter(model => model.hangs_together())
+}
+
+fn Model.drawing(self) -> Drawing {
+  var drawing = Drawing()
+  for atom, element in @elements {
+    drawing.place(Point(atom, 0), element)
+    for other, lines in @lines[atom][..atom] {
+      if lines > 0 {
+        drawing.join(Point(atom, 0), Point(other, 0), Order.all[lines - 1])
+      }
+    }
+  }
+
+  drawing
+}
+
+// A trade keeps the formula, so this checks formulas too large for the model.
+test "trading the ends of two bonds never makes an isomer that the search missed" {
+  set_time_limit(120s)
+  found = isomers_of(formula(each("C2O8", "N10", "CNO7F", "C3HF4Cl3", "H3NO8S", "C7")))
+  known = Set.of(found.map(molecule => Shape(molecule).fingerprint()))
+  for molecule in found {
+    for traded in model_of(molecule).after_trades() {
+      expect known.has(Shape(traded.drawing()).fingerprint())
+    }
+  }
 }
