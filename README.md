@@ -49,6 +49,25 @@ ticked off when she draws it, with `✓`, or with `≈` if she has drawn only a 
     tmp/molsketch my-answers.json --print > answers.html
     tmp/molsketch --exercise Pentanes.exercise.json --print > key.html
 
+## Hunts and hints
+Press `a` and type a formula, such as `C5H12`, `CH3CH2OH` or `c4h10o`, to hunt for all of its isomers.
+The pad works them out, and ticks them off as it does an exercise's targets. With nothing typed, Enter
+takes the formula of the molecule at the cursor, or ends the hunt if there's none. A hunt isn't saved,
+and can't be started in an exercise.
+
+    tmp/molsketch my-answers.json --isomers C5H12
+    tmp/molsketch --isomers C5H12 --print > key.html
+
+- A formula may have at most 10 atoms besides hydrogen, and at most 250 isomers. It has only symbols
+  from the element table and their counts, with no brackets.
+- The targets are all the compounds with that formula, stable or not, in which each atom has its lowest
+  valence. So sulfur has 2 bonds, and phosphorus has 3.
+- Cis and trans forms count once, and so do mirror images and resonance forms.
+
+In a hunt or an exercise, `w` describes the first target that's missing, by its rings or its longest
+carbon chain. Press `w` again for its picture, which you then have to draw yourself. `[` and `]` scroll
+a long list of targets.
+
 ## What's proved
 The proofs are about work that finishes. None says that the program can't hang or panic. They cover
 the answers that it works out, and putting those on the screen or the page is only tested.
@@ -79,6 +98,13 @@ the answers that it works out, and putting those on the screen or the page is on
   form of it. Its answer is the earliest exact drawing, or if there's none, the earliest form. One
   molecule never answers two targets, even if it's drawn twice or in two forms. That a fair exercise
   isn't refused is only tested.
+- **Hunts.** A hunt is an exercise, so all of that holds for its ticks. No two of its targets are the
+  same or resonance forms, and each is in one piece and isn't overloaded. That each has the formula,
+  with every atom at its lowest valence, is checked whenever a hunt starts. That none is missing is
+  only tested. Answering `a`'s question never changes the drawing, and a refusal keeps the earlier hunt.
+- **Hints.** Unless every target has been drawn, `w` describes one that hasn't, and the drawing that it
+  picks to show is that target's. `a` and `w` leave just the drawing that was showing. That the words
+  are true of the target, and that it's the panel's first `○`, are only tested.
 - **Editing.** The molecules that the editor lists are those of the drawing that it shows. Carrying,
   turning or mirroring atoms changes no element or bond, and finishing an edit keeps what was shown.
   Where the atoms land is only tested.
@@ -98,6 +124,14 @@ the answers that it works out, and putting those on the screen or the page is on
 - Stamping benzene is compared with a slow model, which lists every way that the double bonds could
   lie. That covers giving each atom a multiple bond, shifting no bond that could have stayed, and
   leaving alone the hydrogens outside the ring.
+- That a hunt misses no isomer. The search is compared with a slow model, which tries every bond
+  between every two atoms, on each formula with up to four atoms besides hydrogen and on some with five
+  or six. Larger ones are checked by known counts, and by trading the ends of bonds to look for a new
+  isomer. Reading a formula, the refusals and the targets' order are tested too.
+- A hint's rings and chain are compared with a model that lists every path. Pictures are read back off
+  the screen and copied, for a few hunts whose bonds are all short. slow/hunts.py prints the key of every
+  formula, up to swapping elements of one valence, and checks its time and its drawings' sizes, labels
+  and crossings. The slowest is C₈, at just over a second.
 - The element table's numbers, what each key and tool draws, rings, the numbers on matching atoms,
   the paths of bonds, the screen and the printed page.
 - That your work gets saved, with an unfinished edit on `q`, that an export replaces a file only
