@@ -111,20 +111,21 @@ spec fn App.has_drawn(self, target: Molecule) -> Bool {
 
 // An unfinished edit is kept, so that the hint isn't about the molecule that she has just drawn.
 pub fn App.give_hint(edit self, with_picture: Bool) {
-  claim if succeeds { @editor.drawing() == (old @editor).shown.value and @has_right_answers() }
+  claim if succeeds {
+    @editor.drawing() == (old @editor).shown.value and @has_right_answers()
+  }
 
   // Unless every target has been drawn, it describes one that hasn't, and shows no other.
   claim if succeeds and @exercise is some(exercise) {
-    (every target in exercise.targets { @has_drawn(target) })
-      or any target in exercise.targets {
-        not @has_drawn(target)
-          and @notice == hints.description(target)
-          and if with_picture {
-            @dialog is some(:picture(shown)) and identical(shown.value, target.drawing)
-          } else {
-            identical(@dialog, old @dialog)
-          }
-      }
+    (every target in exercise.targets { @has_drawn(target) }) or any target in exercise.targets {
+      not @has_drawn(target)
+        and @notice == hints.description(target)
+        and if with_picture {
+          @dialog is some(:picture(shown)) and identical(shown.value, target.drawing)
+        } else {
+          identical(@dialog, old @dialog)
+        }
+    }
   }
 
   @editor.finish()
