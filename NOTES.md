@@ -1,14 +1,17 @@
 # Notes
 
 ## Open questions
-None.
+- Should a carbon with too many bonds be a plain dot in the skeletal view? The ticket says that every
+  carbon with a bond is one, with nothing beside it, but rule 4 says that such an atom is always marked.
+  Rule 4 wins for now: that carbon stays a red `C!`, on the screen and on the page.
 
 ## Rules that must always hold
 1. "Same as" and `✓` appear only if elements and bonds match, atom for atom.
 2. The same molecule is always recognized, however I place, bend, turn or mirror it. Resonance forms,
    however they're placed, are never called isomers or counted twice.
 3. The formula counts every atom, including the hydrogens that I didn't draw.
-4. An atom with more bonds than the element table allows is always marked, and no other atom is.
+4. An atom with more bonds than the element table allows is always marked, in either view, and no
+   other atom is.
 5. A target counts as found exactly when I've drawn it or a resonance form of it. One molecule never
    answers two targets, and drawing it twice doesn't count twice.
 6. My work isn't lost: what's saved comes back as it was, every edit can be undone, and no other
@@ -18,6 +21,9 @@ None.
    valence. None is missing, none is there twice, and none is overloaded or in pieces.
 9. A hint is true of a target that I haven't found, and copying its picture finds that target.
 10. Hunts and hints never put anything of their own in my sketch, or tick a target for me.
+11. The view changes only how drawings look. Formulas, captions, ticks, and saved sketches and exercises
+    are the same in both views.
+12. I can see every carbon in a skeleton, even in the middle of a straight chain.
 
 ## Other rules
 - Atoms have no charges, so the nitrogen in ammonium or a nitro group is marked as overloaded.
@@ -53,6 +59,7 @@ None.
   form.
 - An exercise's answers aren't secret: anyone who has its file can print them.
 - Printing writes a page for a browser, and doesn't talk to a printer.
+- `m` numbers atoms only on the pad, so a skeletal page or hint's picture has its dots even while `m` is on.
 - `--print` takes only one of a sketch, an exercise and a formula.
 - A formula is written either as the element table writes its symbols or all in lower case, so `SiH4`
   and `HCL` can't be read. Spaces around it are ignored. If several refusals apply, the first of these
