@@ -30,7 +30,6 @@ fn help(edit state: App) {
         })
       }
 
-      ui.separator()
       ui.text("An atom is marked with ! if it has more bonds than this:")
       ui.text(Element.all.map(element => "{element.symbol} {element.max_bonds}").join("   "))
     })
@@ -87,7 +86,11 @@ fn picture(edit state: App, target: Frozen<Drawing>) {
       }
 
       ui.canvas((edit frame) => {
-        frame.put_frame((room_across - columns) / 2, 0, pad.paint_alone(target.value, window))
+        frame.put_frame(
+          (room_across - columns) / 2,
+          0,
+          pad.paint_alone(target.value, window, state.notation),
+        )
       })
     }),
   )

@@ -84,8 +84,8 @@ test "a teacher's curves aren't cut off at the picture's edge" {
   order = each(Order.all)
   for bicycle in samples.bicycles() {
     drawing = bicycle.drawing(order)
-    roomy = pad.paint_alone(drawing, grid.Bounds { left: -3, top: -9, right: 9, bottom: 9 })
-    tight = pad.paint_alone(drawing, pictures.window_around(drawing))
+    roomy = pad.paint_alone(drawing, grid.Bounds { left: -3, top: -9, right: 9, bottom: 9 }, :usual)
+    tight = pad.paint_alone(drawing, pictures.window_around(drawing), :usual)
     expect dots_in(tight.text()).size == dots_in(roomy.text()).size
   }
 }
@@ -164,6 +164,20 @@ test "a long hunt scrolls to its last target, and the next hunt starts at its to
   expect typed(edit found, "]".repeat(20) + "aC6H6⏎").contains("C₆H₆ ○")
 }
 
+test "a hint's picture is a skeleton in the skeletal view, and k only closes it" {
+  var state = App(Drawing())
+  expect typed(edit state, "kaC5H12⏎ww").contains("●────●────●────●────●")
+  expect not typed(edit state, "k").contains("●") and state.notation == :skeletal
+
+  screen = typed(edit state, " →→→→")
+  expect screen.contains("Found 1 of 3") and screen.contains("●────●────●────●────●")
+}
+
+test "a k that's typed into a question doesn't change the view" {
+  var state = App(smiles("CC"))
+  expect typed(edit state, each("ak⎋", "Pk⎋", "?k⎋")).contains("CH₃──CH₃")
+}
+
 test "the help shows every key at 80 by 24" {
   var state = App(Drawing())
   expect typed(edit state, "").contains("a hunt  w hint")
@@ -171,6 +185,7 @@ test "the help shows every key at 80 by 24" {
 
   screen = typed(edit state, "?")
   expect keys.help.all(((_, meaning)) => screen.contains(meaning)) and screen.contains("Br 1")
+  expect screen.contains("k                Switch between")
 }
 
 // Returns the cells of the picture in the box, from its first row and column of points.

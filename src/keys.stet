@@ -53,6 +53,7 @@ pub const help: List<(Text, Text)> = [
   ("u U", "Undo or redo"),
   ("Tab", "Go to the next molecule"),
   ("m", "Number the atoms that match in duplicates"),
+  ("k", "Switch between the usual view and skeletons"),
   ("E", "Save these molecules as an exercise"),
   ("a", "Hunt for every isomer of a formula"),
   ("w", "Describe a missing target. Press it again for a picture"),
@@ -110,6 +111,7 @@ fn press(edit state: App, key: Key, has_shift: Bool, follows_hint: Bool) -> Bool
     :enter | :escape => editor.cancel()
     :tab => editor.go_to_next_molecule()
     :char('m') => toggle_numbers(edit state)
+    :char('k') => state.notation = if state.notation == :usual { :skeletal } else { :usual }
     :char('a') => state.ask_for_formula()
     :char('w') => state.give_hint(with_picture: follows_hint)
     :char('E') => state.open_export(:exercise)

@@ -3,11 +3,24 @@ import ./drawings { Atom }
 import ./formulas { term }
 import ./grid { Point }
 
+// The two views of a drawing.
+pub type Notation = usual | skeletal
+
+// A carbon with too many bonds isn't a dot, since that would lose its mark.
+pub fn Notation.has_dot_for(self, atom: Atom) -> Bool {
+  self == :skeletal
+    and atom.element == :carbon
+    and not atom.bonds.is_empty()
+    and not atom.is_overloaded()
+}
+
 // Returns the symbol with its implied hydrogens, as in "CH₃", or with a "!" if it has too many
-// bonds.
-pub fn label(point: Point, atom: Atom) -> Text {
+// bonds. In a skeleton, a carbon may be just a dot.
+pub fn label(point: Point, atom: Atom, notation: Notation) -> Text {
   claim result.ends_with("!")
     == (atom.bonds.values().sum(order => order.lines) > atom.element.max_bonds)
+
+  if notation.has_dot_for(atom) { return "●" }
 
   symbol = atom.element.symbol
   if atom.is_overloaded() { return "{symbol}!" }

@@ -11,7 +11,7 @@ import ./samples { smiles }
 
 fn shown(molecule: Str) -> List<Text> {
   drawing = laid_out(smiles(molecule))
-  text = pad.paint_alone(drawing, pictures.window_around(drawing)).text().replace("·", " ")
+  text = pad.paint_alone(drawing, pictures.window_around(drawing), :usual).text().replace("·", " ")
   text.trim_end().lines()[1..].map(line => "{line.trim_end()}")
 }
 

@@ -3,7 +3,7 @@ import extra/tui { Frame, Style }
 import ./app { App }
 import ./drawings { Atom, Drawing }
 import ./grid { Bounds, Point }
-import ./labels { label }
+import ./labels { Notation, label }
 import ./pictures { Picture }
 import ./surveys { Survey }
 
@@ -28,13 +28,13 @@ pub fn paint(state: App, columns: Size, rows: Size) -> Frame {
 }
 
 // Paints a molecule as it will look once it's copied onto the pad.
-pub fn paint_alone(molecule: Drawing, window: Bounds) -> Frame {
+pub fn paint_alone(molecule: Drawing, window: Bounds, notation: Notation) -> Frame {
   (columns, rows) = pictures.cells_needed(window)
   var picture = Picture(columns, rows, Point(window.left, window.top))
   draw_grid(edit picture)
   picture.draw_bonds(molecule, Style {})
   for point, atom in molecule.atoms {
-    picture.write(point, label(point, atom), pictures.style_of(atom))
+    picture.write(point, label(point, atom, notation), pictures.style_of(atom))
   }
 
   picture.frame
@@ -61,13 +61,13 @@ fn draw_names(edit picture: Picture, survey: Survey) {
 fn text_of(state: App, point: Point, atom: Atom) -> Text {
   if state.shows_numbers and state.editor.survey.roles.get(point) is some(role) {
     return if atom.is_overloaded() {
-      "{label(point, atom)}{role.number}"
+      "{label(point, atom, :usual)}{role.number}"
     } else {
       "{atom.element.symbol}{role.number}"
     }
   }
 
-  label(point, atom)
+  label(point, atom, state.notation)
 }
 
 // The atoms that match the one at the cursor are underlined.

@@ -5,7 +5,10 @@ import ./samples { smiles }
 fn shown(drawing: Drawing, corner: Point = Point(0, 0)) -> List<Text> {
   var picture = Picture(24, 8, corner)
   picture.draw_bonds(drawing, Style {})
-  for point, atom in drawing.atoms { picture.write(point, label(point, atom), style_of(atom)) }
+  for point, atom in drawing.atoms {
+    picture.write(point, label(point, atom, :usual), style_of(atom))
+  }
+
   text = picture.frame.text().replace(rising_stroke, "/").replace(falling_stroke, `\`)
   text.trim_end().lines()[top_margin..].map(line => "{line.trim_end()}")
 }

@@ -63,7 +63,7 @@ fn pixels(position: Vector) -> Text {
 
 // The element's symbol is centered on the point, and a white box hides the ends of its bonds.
 fn atom_label(point: Point, atom: Atom) -> Html {
-  text = label(point, atom)
+  text = label(point, atom, :usual)
   left = margin + point.x * step - atom.element.symbol.size * letter_width / 2
   middle = margin + point.y * step
   width = text.char_count() * letter_width

@@ -111,6 +111,50 @@ test "the atom at the cursor and its match are underlined" {
   expect runs.map(run => run.text) == ["HO", "OH"]
 }
 
+test "k shows a skeleton, with the same formula and status line, and then the usual view" {
+  var state = App(Drawing())
+  usual = typed(edit state, " →→o ←").text()
+  expect usual.contains("CH₃──CH₂──OH")
+
+  skeletal = typed(edit state, "k").text()
+  expect skeletal.contains("●────●────OH") and skeletal.contains("#1 C₂H₆O")
+  expect skeletal.contains("This carbon has 2 bonds and 2 implied hydrogens.")
+  expect typed(edit state, "k").text() == usual
+}
+
+test "a carbon is a dot only while it has a bond, even to a drawn hydrogen" {
+  expect screen_after(each("kc", "kc3→nx")).count("CH₄") == 2  // on the pad, and in the list
+  expect screen_after("kc3→n").contains("●≡≡≡≡N")
+  expect screen_after("k1→h").contains("●────H") and screen_after("k1→h").contains("#1 CH₄")
+}
+
+test "k lets an unfinished edit go on, and isn't a step to undo" {
+  var state = App(Drawing())
+  expect typed(edit state, "2→k→⏎").text().contains("●═════════●")
+  expect typed(edit state, "u").text().contains("0 drawn")
+
+  ring = typed(edit state, "rb").text()
+  expect ring.count("●") == 6 and ring.contains("#1 C₆H₆") and state.editor.drawing() == Drawing()
+}
+
+test "k leaves the pen down" { expect screen_after(" →k→").contains("●────●────●") }
+
+test "a carbon with too many bonds keeps its mark in a skeleton" {
+  expect screen_after("k", start: "C#C=C").contains("●≡≡≡≡C!═══●")
+}
+
+test "m numbers the same atoms in a skeleton, and leaves the other dots" {
+  expect screen_after("km", start: "CCO.OCC.CC").contains("C1───C2───O3   O3───C2───C1   ●────●")
+  expect screen_after("kmm", start: "CCO.OCC").contains("●────●────OH   HO───●────●")
+}
+
+test "the cursor and the underlining of matches show on a dot" {
+  var state = App(smiles("CCO.OCC"))
+  dots = typed(edit state, "k").runs().flat_map(row => row.filter(run => run.text == "●"))
+  expect dots.map(run => run.style.reverse) == [true, false, false, false]
+  expect dots.map(run => run.style.underline) == [true, false, false, true]
+}
+
 test "the list follows the cursor to a molecule that's far down it" {
   expect screen_after("c↓".repeat(40) + "o").contains("#41 H₂O")
 }
@@ -217,7 +261,7 @@ test "g bends a molecule and G moves it" {
   expect screen_after("GT⏎", start: "CO").contains("HO───CH₃")
 }
 
-const all_keys: List<Char> = "←→↑↓←→↑↓⏎⏎⎋\t chofs01235brtTgGxXuUm".char_list()
+const all_keys: List<Char> = "←→↑↓←→↑↓⏎⏎⎋\t chofs01235brtTgGxXuUmk".char_list()
 
 fn script_of(choices: [u8]) -> Text {
   choices.map(choice => "{all_keys[choice % all_keys.size]}").join("")
@@ -227,7 +271,8 @@ type Choices = List<u8> where it.size <= 60
 
 test "whatever is typed, each overloaded atom in sight is marked, and no other" (choices: Choices) {
   var state = App(smiles("CC(=O)C=N"))
-  lines = typed(edit state, script_of(choices)).text().lines().map(line => line.char_list())
+  screen = typed(edit state, each("", "k") + script_of(choices)).text()
+  lines = screen.lines().map(line => line.char_list())
   picture = pictures.Picture(80 - sidebar_width - 2, 19, state.corner)
   bonds = state.editor.shown.bonds()
   for point, atom in state.editor.shown.atoms {
@@ -237,6 +282,45 @@ test "whatever is typed, each overloaded atom in sight is marked, and no other" 
     after_symbol = lines[1 + row][1 + column + atom.element.symbol.size]
     expect (after_symbol == '!') == (count > atom.element.max_bonds)
   }
+}
+
+test "whatever is typed, each carbon in sight is a dot or a C, and no other point is a dot" (
+  choices: Choices,
+) {
+  var state = App(smiles("CCC=C=C"))
+  screen = typed(edit state, "k" + script_of(choices)).text()
+  lines = screen.lines().map(line => line.char_list())
+  picture = pictures.Picture(80 - sidebar_width - 2, 19, state.corner)
+  var dots = 0
+  for point, atom in state.editor.shown.atoms {
+    if atom.element != :carbon or not picture.window.has(point) { continue }
+    is_numbered = state.shows_numbers and state.editor.survey.roles.has(point)
+    is_dot = state.notation == :skeletal and 1 <= atom.bond_count() <= 4 and not is_numbered
+    (column, row) = picture.cell_of(point)
+    expect lines[1 + row][1 + column] == if is_dot { '●' } else { 'C' }
+    if is_dot { dots += 1 }
+  }
+
+  expect screen.count("●") == dots
+}
+
+// Returns the list of molecules and the targets, which are to the right of the pad.
+fn sidebar_of(screen: Frame) -> List<List<Char>> {
+  screen.text().lines()[..20].map(line => copy line.char_list().last_items(sidebar_width))
+}
+
+test "whatever is typed, k changes no drawing, undo step, formula or tick" (
+  before: Choices,
+  after: Choices,
+) {
+  var switched = App(smiles("CCO"))
+  switched.start_exercise(Exercise("Homework", smiles("CCO.CC.C")))
+  var unswitched = copy switched
+  one = typed(edit switched, script_of(before) + "k" + script_of(after) + "→")
+  other = typed(edit unswitched, script_of(before) + script_of(after) + "→")
+  expect switched.notation != unswitched.notation
+  expect switched.editor == unswitched.editor and switched.answers == unswitched.answers
+  expect sidebar_of(one) == sidebar_of(other)
 }
 
 test "whatever is typed, q quits with the drawing that was showing" (choices: Choices) {
