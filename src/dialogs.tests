@@ -173,6 +173,12 @@ test "a hint's picture is a skeleton in the skeletal view, and k only closes it"
   expect screen.contains("Found 1 of 3") and screen.contains("●────●────●────●────●")
 }
 
+test "a skeletal picture's diagonals reach their dots, as they do on the pad" {
+  var state = solving(chain(2, Point(1, 1)))
+  screen = typed(edit state, "kww")
+  expect screen.contains("●⣀") and screen.contains("⠉●")
+}
+
 test "a k that's typed into a question doesn't change the view" {
   var state = App(smiles("CC"))
   expect typed(edit state, each("ak⎋", "Pk⎋", "?k⎋")).contains("CH₃──CH₃")

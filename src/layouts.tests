@@ -30,7 +30,7 @@ fn runs_under_a_label(bond: Bond, molecule: Drawing) -> Bool {
   bounds = Bounds.around(molecule.atoms.keys())
   var alone = Drawing(), picture = Picture(76, 22, Point(bounds.left, bounds.top))
   alone.join(bond.from, bond.to, bond.order)
-  picture.draw_bonds(alone, Style {})
+  picture.draw_bonds(alone, Style {}, _ => false)
   lines = picture.frame.text().lines()
   molecule.atoms.any((point, _) => {
     (column, row) = picture.cell_of(point)

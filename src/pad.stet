@@ -13,7 +13,10 @@ pub fn paint(state: App, columns: Size, rows: Size) -> Frame {
   editor = state.editor
   var picture = Picture(columns, rows, state.corner)
   draw_grid(edit picture)
-  picture.draw_bonds(editor.shown.value, Style {})
+  picture.draw_bonds(editor.shown.value, Style {}, point => {
+    state.notation.has_dot_for(editor.shown.atoms[point]) and number_at(state, point) is none
+  })
+
   draw_names(edit picture, editor.survey.value)
   picture.write(editor.cursor, "+", Style { reverse: true })
 
@@ -32,7 +35,7 @@ pub fn paint_alone(molecule: Drawing, window: Bounds, notation: Notation) -> Fra
   (columns, rows) = pictures.cells_needed(window)
   var picture = Picture(columns, rows, Point(window.left, window.top))
   draw_grid(edit picture)
-  picture.draw_bonds(molecule, Style {})
+  picture.draw_bonds(molecule, Style {}, point => notation.has_dot_for(molecule.atoms[point]))
   for point, atom in molecule.atoms {
     picture.write(point, label(point, atom, notation), pictures.style_of(atom))
   }
@@ -58,12 +61,17 @@ fn draw_names(edit picture: Picture, survey: Survey) {
   }
 }
 
+// Returns the number that `m` shows on an atom, if it has one.
+fn number_at(state: App, point: Point) -> Int? {
+  if state.shows_numbers { state.editor.survey.roles.get(point)?.number } else { none }
+}
+
 fn text_of(state: App, point: Point, atom: Atom) -> Text {
-  if state.shows_numbers and state.editor.survey.roles.get(point) is some(role) {
+  if number_at(state, point) is some(number) {
     return if atom.is_overloaded() {
-      "{label(point, atom, :usual)}{role.number}"
+      "{label(point, atom, :usual)}{number}"
     } else {
-      "{atom.element.symbol}{role.number}"
+      "{atom.element.symbol}{number}"
     }
   }
 

@@ -95,13 +95,16 @@ pub fn style_of(atom: Atom) -> Style {
   if atom.is_overloaded() { warning } else { Style { color: color_of(atom.element), bold: true } }
 }
 
-pub fn Picture.draw_bonds(edit self, drawing: Drawing, style: Style) {
+// `is_bare` says whether the atom at a point is shown with no symbol, as a skeleton's carbons are.
+// A diagonal's strokes leave room for a label, so they'd stop short of such an atom.
+pub fn Picture.draw_bonds(edit self, drawing: Drawing, style: Style, is_bare: fn(Point) -> Bool) {
   // The dots go first, since they're easier to follow through a gap than a line is.
   var dots = Map<Cell, u8>(), lined = List<Bond>()
   for route in curves.routes(drawing) {
     bond = route.bond
     if not Bounds.around([bond.from, bond.to]).overlaps(@window) { continue }
-    if bond.from.is_beside(bond.to) or (is_straight(bond) and not route.is_obstructed()) {
+    has_strokes = bond.from.is_beside(bond.to) and not is_bare(bond.from) and not is_bare(bond.to)
+    if has_strokes or (is_straight(bond) and not route.is_obstructed()) {
       lined.push(bond)
     } else {
       for strand in route.strands(strand_gap) {

@@ -1,12 +1,12 @@
-import ./labels { label }
+import ./labels { Notation, label }
 import ./samples { smiles }
 
 // Returns the rows of the picture, with plain slashes for its diagonal strokes.
-fn shown(drawing: Drawing, corner: Point = Point(0, 0)) -> List<Text> {
+fn shown(drawing: Drawing, corner: Point = Point(0, 0), notation: Notation = :usual) -> List<Text> {
   var picture = Picture(24, 8, corner)
-  picture.draw_bonds(drawing, Style {})
+  picture.draw_bonds(drawing, Style {}, point => notation.has_dot_for(drawing.atoms[point]))
   for point, atom in drawing.atoms {
-    picture.write(point, label(point, atom, :usual), style_of(atom))
+    picture.write(point, label(point, atom, notation), style_of(atom))
   }
 
   text = picture.frame.text().replace(rising_stroke, "/").replace(falling_stroke, `\`)
@@ -47,6 +47,42 @@ test "diagonal bonds can cross" {
   expect lines[2] == " CH₂  CH₂"
 }
 
+test "in a skeleton, a bond at any slope runs right up to both of its dots" {
+  (end, order) = (Point(each(0..=3), each(-3..=3)), each(Order.all))
+  if end == Point(0, 0) { return }
+
+  top = min(end.y, 0)
+  lines = shown(path([(0, 0), (end.x, end.y)], [order]), Point(0, top), :skeletal)
+  for point in [Point(0, 0), end] {
+    (column, row) = (left_margin + point.x * columns_per_step, (point.y - top) * rows_per_step)
+    expect lines[row].char_list()[column] == '●'
+
+    rows_around = lines[max(row - 1, 0)..min(row + 2, lines.size)]
+    around = rows_around.flat_map(line => copy line.pad_end(24).char_list()[column - 1..column + 2])
+    expect around.count(char => char != ' ') > 1
+  }
+}
+
+test "diagonals in a square look different for each order, whichever corners are bare" {
+  corners = [Point(0, 0), Point(1, 0), Point(1, 1), Point(0, 1)]
+  bare = corners.filter(_ => each(true, false))
+  orders: List<Order?> = [none, :single, :double, :triple]
+  var looks = Set<Text>()
+  for falling in orders {
+    for rising in orders {
+      var square = path([(0, 0), (1, 0), (1, 1), (0, 1), (0, 0)], List.filled(4, Order.single))
+      square.set_bond(corners[0], corners[2], falling)
+      square.set_bond(corners[1], corners[3], rising)
+
+      var picture = Picture(24, 8, Point(0, 0))
+      picture.draw_bonds(square, Style {}, point => bare.has(point))
+      looks.add(picture.frame.text().lines()[top_margin + 1])
+    }
+  }
+
+  expect looks.size == 16
+}
+
 test "an atom at the edge is shown whole or not at all" {
   expect shown(smiles("CCCCFC")) == [" CH₃──CH₂──CH₂──CH₂──"]
   expect shown(smiles("CCCCFC"), Point(1, 0)) == ["─CH₂──CH₂──CH₂──F!───"]
@@ -81,7 +117,7 @@ fn crossed_by_bond(end: Point, others: [Point]) -> List<Point> {
   for point in others { drawing.place(point, :carbon) }
 
   var picture = Picture(140, 58, Point(-13, -13))
-  picture.draw_bonds(drawing, Style {})
+  picture.draw_bonds(drawing, Style {}, _ => false)
   lines = picture.frame.text().lines().map(line => line.pad_end(140).char_list())
   others.filter(point => {
     (column, row) = picture.cell_of(point)
@@ -124,7 +160,7 @@ test "two curves on a chain take opposite sides exactly when they'd run alongsid
   order = each(Order.all)
   for bicycle in samples.bicycles() {
     var picture = Picture(50, 32, Point(-1, -7))
-    picture.draw_bonds(bicycle.drawing(order), Style {})
+    picture.draw_bonds(bicycle.drawing(order), Style {}, _ => false)
     (left, top) = picture.cell_of(Point(0, 0))
     var dots = List<(F64, F64)>()
     for row, line in picture.frame.text().lines() {

@@ -247,6 +247,14 @@ fn has_dots(line: Str) -> Bool {
   line.char_list().any(char => char is '\u{2801}'..='\u{28ff}')
 }
 
+test "a diagonal is dotted where it has to reach a skeleton's dot, and has strokes elsewhere" {
+  expect screen_after("k1→↓⏎").contains("●⣀") and screen_after("k1→↓⏎").contains("⠉●")
+  expect has_dots(screen_after(each("ko1→↓⏎", "k1→↓o")))
+
+  labeled = screen_after(each("1→↓⏎", "ko1→↓o", "km1→↓⏎→1→↓⏎"))
+  expect labeled.contains("\u{2572}") and not has_dots(labeled)
+}
+
 test "two rings that are closed on one chain curve to opposite sides" {
   screen = screen_after(" →→→→→ 1←←←←←⏎→1→→→⏎")
   lines = screen.lines()
