@@ -126,7 +126,13 @@ fn ask_to_replace(edit state: App, export: Export, sketch_path: Path) {
 fn save(edit state: App, export: Export, sketch_path: Path, may_replace: Bool) {
   state.title = state.title.trim()
   state.notice.clear()
-  export.save(state.title, state.editor.drawing(), sketch_path, may_replace) catch e {
+  export.save(
+    state.title,
+    state.editor.drawing(),
+    state.notation,
+    sketch_path,
+    may_replace,
+  ) catch e {
     if e is io.Error { reason: :exists, .. } {
       state.dialog = :ask_to_replace(export)
     } else {

@@ -4,6 +4,7 @@ import io
 import ./documents
 import ./drawings { Drawing }
 import ./exercises { Exercise }
+import ./labels { Notation }
 import ./printouts
 import ./surveys { Survey }
 
@@ -23,14 +24,21 @@ pub BadTitle is Shown {
 
 pub fn Export.file_name(self, title: Str) -> Text { "{title}.{@extension}" }
 
-fn Export.contents(self, title: Str, drawing: Drawing) -> Text {
+fn Export.contents(self, title: Str, drawing: Drawing, notation: Notation) -> Text {
   match self {
     :exercise => documents.encode_exercise(Exercise(title, drawing))
-    :printout => printouts.page(title, Survey(drawing).molecules)
+    :printout => printouts.page(title, Survey(drawing).molecules, notation)
   }
 }
 
-pub fn Export.save(self, title: Str, drawing: Drawing, sketch_path: Path, may_replace: Bool) {
+pub fn Export.save(
+  self,
+  title: Str,
+  drawing: Drawing,
+  notation: Notation,
+  sketch_path: Path,
+  may_replace: Bool,
+) {
   claim if not may_replace { io.save never called }
   claim never uses files except [files.read, io.save, io.save_new]
 
@@ -42,6 +50,6 @@ pub fn Export.save(self, title: Str, drawing: Drawing, sketch_path: Path, may_re
     fail BadTitle.own_file
   }
 
-  contents = @contents(title, drawing)
+  contents = @contents(title, drawing, notation)
   if may_replace { io.save(path, contents) } else { io.save_new(path, contents) }
 }

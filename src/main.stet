@@ -114,7 +114,7 @@ fn print_page(options: Options) -> u8 {
       fail Failure { message: "--print takes a sketch, or a formula for its isomers, but not both" }
     }
 
-    Console.print(printouts.page(hunt.title, hunt.targets))
+    Console.print(printouts.page(hunt.title, hunt.targets, :usual))
     return 0
   }
 
@@ -126,7 +126,7 @@ fn print_page(options: Options) -> u8 {
     }
 
     exercise = open_exercise(named)
-    Console.print(printouts.page(exercise.title, exercise.targets))
+    Console.print(printouts.page(exercise.title, exercise.targets, :usual))
     return 0
   }
 
@@ -135,7 +135,7 @@ fn print_page(options: Options) -> u8 {
     fail Failure { message: "nothing has been drawn in {file.path.display()}" }
   }
 
-  Console.print(printouts.page("Molecules", Survey(drawing).molecules))
+  Console.print(printouts.page("Molecules", Survey(drawing).molecules, :usual))
   0
 }
 

@@ -349,6 +349,31 @@ test "P prints the drawings, and --print does so for a sketch or an exercise" wi
   })
 }
 
+test "P prints the view that's showing, which changes no exercise and isn't saved" with scenarios {
+  scenarios.run(main, autostart: false, () => {
+    saved = documents.encode_sketch(smiles("CCC"))
+    write_file("sketch.json", saved)
+    first = start("")
+    press(first, "EPropane⏎", "Saved Propane.exercise.json.")
+    exercise = read_file("Propane.exercise.json") else panic("it wasn't saved")
+    remove_file("Propane.exercise.json")
+
+    press(first, "kP⏎", "Saved Propane.html.")
+    press(first, "E⏎", "Saved Propane.exercise.json.")
+    expect screen(first).contains("●────●────●")
+    quit(first)
+
+    page = read_file("Propane.html") else panic("it wasn't saved")
+    expect page.count("<circle") == 3 and not page.contains("<text")
+    expect page.contains("<b>#1 C₃H₈</b>")
+    expect read_file("Propane.exercise.json") == exercise and read_file("sketch.json") == saved
+
+    second = start("")
+    press(second, "", "CH₃──CH₂──CH₃")
+    quit(second)
+  })
+}
+
 test "an answer key names the right isomer, though the teacher drew a duplicate" with scenarios {
   scenarios.run(main, autostart: false, () => {
     write_file("quiz.json", documents.encode_exercise(Exercise("Quiz", smiles("O.O.CCCC.CC(C)C"))))
@@ -387,7 +412,7 @@ test "in a hunt, P and E use my own drawings" with scenarios {
     quit(program)
 
     mine = Exercise("Mine", smiles("N"))
-    expect read_file("Mine.html") == printouts.page("Mine", mine.targets)
+    expect read_file("Mine.html") == printouts.page("Mine", mine.targets, :usual)
     expect read_file("Mine.exercise.json") == documents.encode_exercise(mine)
   })
 }

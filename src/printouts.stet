@@ -4,7 +4,7 @@ import ./curves { Strand }
 import ./drawings { Atom, Drawing }
 import ./geometry { Vector }
 import ./grid { Bounds, Point }
-import ./labels { label }
+import ./labels { Notation, label }
 import ./surveys { Molecule }
 
 const style: Html = embed "printout_style.html"
@@ -13,15 +13,16 @@ const style: Html = embed "printout_style.html"
 const step = 58
 const margin = 42
 const letter_width = 10
+const dot_radius = 5  // It just covers the ends of a triple bond.
 
 // This is in steps of the grid.
 const strand_gap = 0.07
 
-pub fn page(title: Str, molecules: [Molecule]) -> Text {
+pub fn page(title: Str, molecules: [Molecule], notation: Notation) -> Text {
   // A caption names another molecule by its number, so it has to be true of this very list.
   proved require surveys.are_described_truly(molecules)
 
-  figures = List.filled_by(molecules.size, index => figure(index, molecules[index]))
+  figures = List.filled_by(molecules.size, index => figure(index, molecules[index], notation))
   html: Html = """
     <!doctype html>
     <meta charset="utf-8">
@@ -33,20 +34,23 @@ pub fn page(title: Str, molecules: [Molecule]) -> Text {
   html.text()
 }
 
-fn figure(index: Size, molecule: Molecule) -> Html {
+fn figure(index: Size, molecule: Molecule, notation: Notation) -> Html {
   heading = "{surveys.name(index)} {molecule.formula.text()}"
   warning = if molecule.is_overloaded() { " (! too many bonds)" } else { "" }
   caption: Html = "<b>{heading}</b> {molecule.likeness.text()}{warning}"
-  "<figure>{svg(molecule.drawing)}<figcaption>{caption}</figcaption></figure>\n"
+  "<figure>{svg(molecule.drawing, notation)}<figcaption>{caption}</figcaption></figure>\n"
 }
 
-fn svg(molecule: Drawing) -> Html {
+fn svg(molecule: Drawing, notation: Notation) -> Html {
   bounds = Bounds.around(molecule.atoms.keys())
   drawing = molecule.rearranged(point => point.minus(Point(bounds.left, bounds.top)))
     else panic("atoms that move together can't collide")
 
   bonds = curves.routes(drawing).flat_map(route => route.strands(strand_gap).map(strand_path))
-  atoms = drawing.atoms.map(atom_label)
+  atoms = drawing.atoms.map((point, atom) => {
+    if notation.has_dot_for(atom) { dot(point) } else { atom_label(point, atom) }
+  })
+
   width = (bounds.right - bounds.left) * step + 2 * margin
   height = (bounds.bottom - bounds.top) * step + 2 * margin
   "<svg width='{width}' height='{height}' viewBox='0 0 {width} {height}'>{bonds}{atoms}</svg>"
@@ -59,6 +63,10 @@ fn strand_path(strand: Strand) -> Html {
 
 fn pixels(position: Vector) -> Text {
   [position.x, position.y].map(steps => (F64(margin) + steps * F64(step)).to_fixed(1)).join(" ")
+}
+
+fn dot(point: Point) -> Html {
+  "<circle cx='{margin + point.x * step}' cy='{margin + point.y * step}' r='{dot_radius}'/>"
 }
 
 // The element's symbol is centered on the point, and a white box hides the ends of its bonds.

@@ -2,8 +2,8 @@ import ./drawings { Order }
 import ./samples { Edit, drawn_by, smiles }
 import ./surveys { Survey }
 
-fn printed(drawing: Drawing, title: Str = "Sheet") -> Text {
-  page(title, Survey(drawing).molecules)
+fn printed(drawing: Drawing, title: Str = "Sheet", notation: Notation = :usual) -> Text {
+  page(title, Survey(drawing).molecules, notation)
 }
 
 test "each molecule has a figure, with its formula and any duplicate" {
@@ -27,6 +27,40 @@ test "every atom, line and mark is printed" (edits: List<Edit>) {
   expect html.count("</text>") == drawing.atoms.size
   expect html.count("<path") == drawing.bonds().sum(bond => bond.order.lines)
   expect html.count("!</text>") == drawing.atoms.count((_, atom) => atom.is_overloaded())
+}
+
+test "a skeleton's carbons are dots where their bonds meet, and nothing hides them" {
+  html = printed(smiles("C=C=CO"), notation: :skeletal)
+  for x in [42, 100, 158] { expect html.contains("<circle cx='{x}' cy='42' r='5'/>") }
+  expect html.contains("<path d='M 158.0 42.0 ") and html.contains(">OH</text>")
+  expect html.count("<circle") == 3 and html.count("<rect") == 1 and html.count("<text") == 1
+}
+
+test "a carbon with no bond or too many is written out in a skeleton" {
+  html = printed(smiles("C.C#C=C"), notation: :skeletal)
+  expect html.contains(">CH₄</text>") and html.contains(">C!</text>") and html.count("<circle") == 2
+}
+
+// Returns what's between each `start` and the `end` that follows it.
+fn parts_of(html: Str, start: Str, end: Str) -> List<Text> {
+  html.split_text(start)[1..].map(rest => "{rest.cut_text(end).0}")
+}
+
+test "a skeleton has the usual page's bonds, captions and marks, and every atom" (
+  edits: List<Edit>,
+) {
+  drawing = drawn_by(edits)
+  (usual, skeletal) = (printed(drawing), printed(drawing, notation: :skeletal))
+  for (start, end) in [("<svg", ">"), ("<path", ">"), ("<figcaption>", "</figcaption>")] {
+    expect parts_of(skeletal, start, end) == parts_of(usual, start, end)
+  }
+
+  labels = parts_of(usual, "<g ", "</g>")
+  kept =
+    labels.filter(text => not ["C", "CH", "CH₂", "CH₃"].any(carbon => text.contains(">{carbon}<")))
+  expect parts_of(skeletal, "<g ", "</g>") == kept
+  expect skeletal.count("<circle") == drawing.atoms.size - kept.size
+    and not usual.contains("<circle")
 }
 
 // Returns the x and y of each point that a curved bond on the page goes through or toward.

@@ -32,7 +32,7 @@ test "a benzene ring that's alternated the other way is a resonance form" {
   script = [keys_for_single, keys_for_double, keys_for_double, keys_for_meta].join(to_empty_spot)
   var state = App(Drawing())
   screen = typed(edit state, script).text()
-  page = printouts.page("Sheet", state.editor.survey.molecules)
+  page = printouts.page("Sheet", state.editor.survey.molecules, :usual)
   for index, note in ["", "resonance of #1", "same as #2", "isomer of #1"] {
     expect screen.contains("#{index + 1} C₈H₁₀ {note} ")
     expect page.contains("<b>#{index + 1} C₈H₁₀</b> {note}<")
