@@ -1,4 +1,4 @@
-// molsketch [FILE] [--exercise EXERCISE | --isomers FORMULA] [--print]
+// molsketch [FILE] [--exercise EXERCISE | --isomers FORMULA] [--print] [--skeletal]
 //
 // A sketch pad for molecules. The drawing is saved in FILE as it changes.
 import cli
@@ -13,6 +13,7 @@ import ./drawings { Drawing }
 import ./exercises { Exercise }
 import ./exports
 import ./hunts
+import ./labels { Notation }
 import ./printouts
 import ./sketch_files { SketchFile }
 import ./surveys { Survey }
@@ -24,10 +25,15 @@ data Options {
   exercise: cli.File?,  // look for the target molecules in this exercise
   isomers: Text?,       // hunt for every isomer of this formula
   print: Bool,          // write an HTML page of the sketch, or of the targets
+  skeletal: Bool,       // show carbons as dots, on the pad or on the page
 }
 
 Options is cli.Cli {
   file as "FILE", exercise as "-e --exercise EXERCISE", isomers as "--isomers FORMULA"
+}
+
+fn Options.notation(self) -> Notation {
+  if @skeletal { :skeletal } else { :usual }
 }
 
 // These are the only ways in which it changes a file.
@@ -114,7 +120,7 @@ fn print_page(options: Options) -> u8 {
       fail Failure { message: "--print takes a sketch, or a formula for its isomers, but not both" }
     }
 
-    Console.print(printouts.page(hunt.title, hunt.targets, :usual))
+    Console.print(printouts.page(hunt.title, hunt.targets, options.notation()))
     return 0
   }
 
@@ -126,7 +132,7 @@ fn print_page(options: Options) -> u8 {
     }
 
     exercise = open_exercise(named)
-    Console.print(printouts.page(exercise.title, exercise.targets, :usual))
+    Console.print(printouts.page(exercise.title, exercise.targets, options.notation()))
     return 0
   }
 
@@ -135,7 +141,7 @@ fn print_page(options: Options) -> u8 {
     fail Failure { message: "nothing has been drawn in {file.path.display()}" }
   }
 
-  Console.print(printouts.page("Molecules", Survey(drawing).molecules, :usual))
+  Console.print(printouts.page("Molecules", Survey(drawing).molecules, options.notation()))
   0
 }
 
@@ -143,6 +149,7 @@ fn sketch(options: Options) -> u8 {
   hunt = hunt_in(options)
   (file, drawing) = open_sketch(options)
   var state = State { app: App(drawing), file }
+  state.app.notation = options.notation()
   if hunt is some(isomers) { state.app.start_hunt(isomers) }
   if options.exercise is some(named) { state.app.start_exercise(open_exercise(named)) }
 

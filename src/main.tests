@@ -447,6 +447,45 @@ test "--isomers --print writes the key, but not in place of a sketch" with scena
   })
 }
 
+test "--skeletal starts the pad in the skeletal view, hints and all" with scenarios {
+  scenarios.run(main, autostart: false, () => {
+    program = start("--isomers C5H12 --skeletal")
+    press(program, "ww", "●────●────●────●────●")
+    press(program, "k →→→→", "Found 1 of 3")
+    expect screen(program).contains("●────●────●────●────●")
+    press(program, "k", "CH₃──CH₂──CH₂──CH₂──CH₃")
+    quit(program)
+  })
+}
+
+fn captions_on(page: Str) -> List<Text> {
+  page.split_text("<figcaption>")[1..].map(rest => "{rest.cut_text("</figcaption>").0}")
+}
+
+test "--skeletal --print writes a key of skeletons, with the usual captions" with scenarios {
+  scenarios.run(main, autostart: false, () => {
+    usual = run_command("--isomers C4H10O --print").stdout
+    key = run_command("--isomers C4H10O --print --skeletal").stdout
+    parts = key.split_text("<figure>")
+    expect parts[0] == usual.cut_text("<figure>").0 and captions_on(key) == captions_on(usual)
+    expect parts.size == 1 + 7 and not usual.contains("<circle")
+    for figure in parts[1..] {
+      expect figure.count("<circle") == 4 and figure.count("</text>") == 1
+      expect ["OH", "HO", "O"].any(label => figure.contains(">{label}</text>"))
+    }
+  })
+}
+
+test "--skeletal --print works for a sketch and for an exercise too" with scenarios {
+  scenarios.run(main, autostart: false, () => {
+    write_file("mine.json", documents.encode_sketch(smiles("CCC")))
+    write_file("quiz.json", documents.encode_exercise(Exercise("Quiz", smiles("CCC"))))
+    page = run_command("{each("mine.json", "--exercise quiz.json")} --print --skeletal").stdout
+    expect page.count("<circle") == 3 and not page.contains("<text")
+    expect captions_on(page) == ["<b>#1 C₃H₈</b> "]
+  })
+}
+
 test "? shows the keys and the element table, and nothing is drawn behind them" with scenarios {
   scenarios.run(main, autostart: false, () => {
     program = start("")

@@ -7,7 +7,7 @@ import re
 import subprocess
 
 
-def captions(molecules):
+def captions(molecules, *options):
     """Each molecule is a number of carbons and a list of bonds. Its atoms are placed at random.
 
     A bond is single, unless it has a third item that gives its order.
@@ -25,8 +25,10 @@ def captions(molecules):
 
     with open("large.json", "w") as file:
         json.dump({"kind": "sketch", "atoms": atoms, "bonds": bonds}, file)
-    page = subprocess.check_output([os.environ["PROGRAM"], "large.json", "--print"], timeout=60)
-    found = re.findall("<figcaption><b>(.*?)</b>(.*?)</figcaption>", page.decode())
+    command = [os.environ["PROGRAM"], "large.json", "--print", *options]
+    page = subprocess.check_output(command, timeout=60).decode()
+    assert page.count("<circle" if "--skeletal" in options else "<text") == len(atoms)
+    found = re.findall("<figcaption><b>(.*?)</b>(.*?)</figcaption>", page)
     return [(heading + likeness).strip() for heading, likeness in found]
 
 
@@ -69,5 +71,6 @@ assert captions(forms) == ["#1 C₂₀₀₂H₂₀₀₄", "#2 C₂₀₀₂H�
 
 tree = 1093, [((at - 1) // 3, at) for at in range(1, 1093)]
 assert captions([tree] * 2) == ["#1 C₁₀₉₃H₂₁₈₈", "#2 C₁₀₉₃H₂₁₈₈ same as #1"]
+assert captions([tree] * 2, "--skeletal") == ["#1 C₁₀₉₃H₂₁₈₈", "#2 C₁₀₉₃H₂₁₈₈ same as #1"]
 
 assert captions([(2, [(0, 1)])] * 3000)[-1] == "#3000 C₂H₆ same as #1"
