@@ -60,6 +60,7 @@
 - An exercise's answers aren't secret: anyone who has its file can print them.
 - Printing writes a page for a browser, and doesn't talk to a printer.
 - A diagonal bond that ends at a skeleton's `●` is a dotted line on the screen, so that it reaches the `●`.
+- If one of `m`'s numbers is so long that it reaches a skeleton's `●`, the `●` shows over its end.
 - `m` numbers atoms only on the pad, so a skeletal page or hint's picture has its dots even while `m` is on.
 - `--print` takes only one of a sketch, an exercise and a formula.
 - A formula is written either as the element table writes its symbols or all in lower case, so `SiH4`

@@ -13,18 +13,16 @@ pub fn paint(state: App, columns: Size, rows: Size) -> Frame {
   editor = state.editor
   var picture = Picture(columns, rows, state.corner)
   draw_grid(edit picture)
-  picture.draw_bonds(editor.shown.value, Style {}, point => {
-    state.notation.has_dot_for(editor.shown.atoms[point]) and number_at(state, point) is none
-  })
-
+  picture.draw_bonds(editor.shown.value, Style {}, point => is_dot(state, point))
   draw_names(edit picture, editor.survey.value)
   picture.write(editor.cursor, "+", Style { reverse: true })
 
-  // The atoms go last, so that nothing can hide a mark.
-  for point, atom in editor.shown.atoms {
-    if picture.window.has(point) {
-      picture.write(point, text_of(state, point, atom), style_of(state, point, atom))
-    }
+  // The atoms go last, so that nothing can hide a mark. Dots go after labels, since a label with a
+  // long number reaches the next point.
+  in_sight = editor.shown.atoms.keys().filter(point => picture.window.has(point))
+  for point in in_sight.sorted_by(point => is_dot(state, point)) {
+    atom = editor.shown.atoms[point]
+    picture.write(point, text_of(state, point, atom), style_of(state, point, atom))
   }
 
   picture.frame
@@ -64,6 +62,10 @@ fn draw_names(edit picture: Picture, survey: Survey) {
 // Returns the number that `m` shows on an atom, if it has one.
 fn number_at(state: App, point: Point) -> Int? {
   if state.shows_numbers { state.editor.survey.roles.get(point)?.number } else { none }
+}
+
+fn is_dot(state: App, point: Point) -> Bool {
+  state.notation.has_dot_for(state.editor.shown.atoms[point]) and number_at(state, point) is none
 }
 
 fn text_of(state: App, point: Point, atom: Atom) -> Text {

@@ -1,6 +1,7 @@
 // A Session runs the view with no terminal.
 import extra/tui { Frame }
 import ./drawings { Drawing }
+import ./grid
 import ./printouts
 import ./samples {
   keys_for_double, keys_for_meta, keys_for_single, keystrokes, smiles, to_empty_spot,
@@ -146,6 +147,20 @@ test "a carbon with too many bonds keeps its mark in a skeleton" {
 test "m numbers the same atoms in a skeleton, and leaves the other dots" {
   expect screen_after("km", start: "CCO.OCC.CC").contains("C1───C2───O3   O3───C2───C1   ●────●")
   expect screen_after("kmm", start: "CCO.OCC").contains("●────●────OH   HO───●────●")
+}
+
+test "a long number on the atom to its left doesn't hide a dot" {
+  duplicate = "{"C".repeat(99)}=Cl"
+  var drawing = smiles("{duplicate}.{duplicate}.CC")
+
+  // The second chlorine is drawn again, so that it comes after the dot beside it.
+  chlorine = grid.Point(199, 0)
+  drawing.erase(chlorine)
+  drawing.place(chlorine, :chlorine)
+  drawing.join(grid.Point(198, 0), chlorine, :double)
+
+  var state = App(drawing)
+  expect typed(edit state, "km\t\t").text().contains("●────●")
 }
 
 test "the cursor and the underlining of matches show on a dot" {
