@@ -82,6 +82,13 @@ pub fn handle(edit state: App, event: Event) -> Bool {
 }
 
 fn press(edit state: App, key: Key, has_shift: Bool, follows_hint: Bool) -> Bool {
+  // Switching the view isn't an edit, whichever tool is in use.
+  claim if key is :char('k') {
+    succeeds
+      and state.notation != (old state).notation
+      and identical(state.editor, (old state).editor)
+  }
+
   edit editor = state.editor
   if step_for(key) is some(step) {
     if has_shift and not editor.has_unfinished_edit() {
@@ -126,6 +133,8 @@ fn press(edit state: App, key: Key, has_shift: Bool, follows_hint: Bool) -> Bool
 
 // Handles the keys that have another meaning during an unfinished edit.
 fn steer_tool(edit editor: Editor, key: Key) -> Bool {
+  claim if key is :char('k') { succeeds and not result and identical(editor, old editor) }
+
   match key {
     :enter | :char(' ') | :char('g') | :char('G') => editor.finish()
     :escape | :backspace | :delete | :char('x') | :char('X') | :char('u') => editor.cancel()

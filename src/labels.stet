@@ -8,6 +8,11 @@ pub type Notation = usual | skeletal
 
 // A carbon with too many bonds isn't a dot, since that would lose its mark.
 pub fn Notation.has_dot_for(self, atom: Atom) -> Bool {
+  claim result
+    == (self == :skeletal
+      and atom.element == :carbon
+      and 1 <= atom.bonds.values().sum(order => order.lines) <= 4)
+
   self == :skeletal
     and atom.element == :carbon
     and not atom.bonds.is_empty()
@@ -19,6 +24,10 @@ pub fn Notation.has_dot_for(self, atom: Atom) -> Bool {
 pub fn label(point: Point, atom: Atom, notation: Notation) -> Text {
   claim result.ends_with("!")
     == (atom.bonds.values().sum(order => order.lines) > atom.element.max_bonds)
+
+  // No atom is left out, and none but a carbon loses its symbol.
+  claim (result == "●") == notation.has_dot_for(atom)
+  claim if result == "●" { atom.element == :carbon } else { result.contains(atom.element.symbol) }
 
   if notation.has_dot_for(atom) { return "●" }
 
