@@ -37,6 +37,23 @@ up with equal elements, neighbors and totals of bonds. So they differ only in wh
 lie, as the two ways of alternating the ring of 1,2-dimethylbenzene do. This holds for rings of any
 size, and not just for benzene. The pad says "resonance of #1", and counts them as one compound.
 
+## The skeletal view
+`k` switches between the usual view and the skeletal one, in which each carbon that has a bond is a
+plain dot, as in a textbook:
+
+    CH₃──CH₂──OH      ●────●────OH
+
+A carbon with no bond is still CH₄, and one with too many is still a red `C!`. Every other element keeps
+its label, and so does a hydrogen that you drew. The status line gives the hydrogens of the atom at the
+cursor, and the atoms that `m` numbers look the same in both views.
+
+The view applies to the pad, to an edit that isn't finished, to a hint's picture and to the page that `P`
+saves. It changes only how drawings look, so `k` isn't an edit or a step to undo. It isn't saved: the pad
+starts in the usual view unless it's given `--skeletal`, which works with any `--print` too:
+
+    tmp/molsketch pentanes.json --skeletal
+    tmp/molsketch --isomers C4H10O --print --skeletal > key.html
+
 ## Exercises and printing
 Draw the target molecules, press `E` and type a title, such as Pentanes. That saves
 Pentanes.exercise.json in the working folder. A student sees only the targets' formulas, and each is
@@ -79,13 +96,17 @@ the answers that it works out, and putting those on the screen or the page is on
   and they never overload it. A molecule's formula counts every atom of its drawing and every implied
   hydrogen.
 - **Marks.** An atom's label ends in `!` exactly when it has more bonds than the element table
-  allows.
-- **Duplicates.** Molecules are compared by their skeletons. A skeleton leaves out only hydrogens that
-  are implied again in the same place, and keeps none that would be. A molecule is "same as" an
-  earlier one exactly when their skeletons' atoms pair up one to one, with the same elements and
-  bonds, wherever they are and in whatever order they were drawn. A search proposes the pairing, and
-  a proved check tests it on every call. The search is proved to find one if there is one. That two
-  drawings of a molecule have matching skeletons when they have drawn hydrogens is only tested.
+  allows, in either view.
+- **Views.** An atom's label is a dot exactly when the view is skeletal and it's a carbon with one to
+  four bonds. Every other label has its element's symbol. `k` switches the view, and leaves the drawing,
+  the cursor, the pen, an unfinished edit and the steps to undo as they were.
+- **Duplicates.** Molecules are compared by their skeletons, whichever view is showing. Here a skeleton
+  is the drawing without some of its hydrogens. It leaves out only those that are implied again in the
+  same place, and keeps none that would be. A molecule is "same as" an earlier one exactly when their
+  skeletons' atoms pair up one to one, with the same elements and bonds, wherever they are and in
+  whatever order they were drawn. A search proposes the pairing, and a proved check tests it on every
+  call. The search is proved to find one if there is one. That two drawings of a molecule have matching
+  skeletons when they have drawn hydrogens is only tested.
 - **Resonance forms.** A molecule that isn't the same as an earlier one is "resonance of" one exactly
   when their skeletons' atoms pair up with the same elements, neighbors and totals of bonds, and it
   names the earliest. The count of "different" takes all of a compound's forms as one. Here too, that
@@ -129,9 +150,11 @@ the answers that it works out, and putting those on the screen or the page is on
   or six. Larger ones are checked by known counts, and by trading the ends of bonds to look for a new
   isomer. Reading a formula, the refusals and the targets' order are tested too.
 - A hint's rings and chain are compared with a model that lists every path. Pictures are read back off
-  the screen and copied, for a few hunts whose bonds are all short. slow/hunts.py prints the key of every
-  formula, up to swapping elements of one valence, and checks its time and its drawings' sizes, labels
-  and crossings. The slowest is C₈, at just over a second.
+  the screen and copied, in the usual view, for a few hunts whose bonds are all short. slow/hunts.py
+  prints the key of every formula, up to swapping elements of one valence, and checks its time and its
+  drawings' sizes, labels and crossings. The slowest is C₈, at just over a second.
+- That every carbon of a skeleton shows, on the screen and on the page, with its bonds reaching it. That
+  the list, the ticks, the captions and the saved files are the same in both views.
 - The element table's numbers, what each key and tool draws, rings, the numbers on matching atoms,
   the paths of bonds, the screen and the printed page.
 - That your work gets saved, with an unfinished edit on `q`, that an export replaces a file only
