@@ -87,8 +87,13 @@ a long list of targets.
 
 ## What's proved
 The proofs are about work that finishes. None says that the program can't hang or panic. They cover
-the answers that it works out, and putting those on the screen or the page is only tested.
+the answers that it works out, and share these gaps, which are only tested:
+- Writing an answer out, as in CH₃ or C₂H₆O, and putting it on the screen or the page.
+- That molecules are listed in the order you drew them. Below, "earlier" and "first" go by the list.
+- That drawing some of a molecule's hydrogens never keeps it from matching another drawing of it.
+- That each key, except `k`, starts the action that it should.
 
+These are the rules:
 - **Molecules.** Every bond joins two different atoms, and both count it, even in a sketch read from
   an edited file. Each atom is in exactly one molecule, with all of its bonds, and each molecule
   hangs together.
@@ -98,19 +103,15 @@ the answers that it works out, and putting those on the screen or the page is on
 - **Marks.** An atom's label ends in `!` exactly when it has more bonds than the element table
   allows, in either view.
 - **Views.** An atom's label is a dot exactly when the view is skeletal and it's a carbon with one to
-  four bonds. Every other label has its element's symbol. `k` switches the view, and leaves the drawing,
+  four bonds. Every other label has its element's symbol. Neither this nor the rule on marks covers the
+  numbered labels that `m` shows, which are only tested. `k` switches the view, and leaves the drawing,
   the cursor, the pen, an unfinished edit and the steps to undo as they were.
-- **Duplicates.** Molecules are compared by their skeletons, whichever view is showing. Here a skeleton
-  is the drawing without some of its hydrogens. It leaves out only those that are implied again in the
-  same place, and keeps none that would be. A molecule is "same as" an earlier one exactly when their
-  skeletons' atoms pair up one to one, with the same elements and bonds, wherever they are and in
-  whatever order they were drawn. A search proposes the pairing, and a proved check tests it on every
-  call. The search is proved to find one if there is one. That two drawings of a molecule have matching
-  skeletons when they have drawn hydrogens is only tested.
+- **Duplicates.** A molecule is "same as" an earlier one exactly when their atoms pair up one to one,
+  with the same elements and bonds, wherever they are and in whatever order they were drawn. A drawn
+  hydrogen is left out of the comparison exactly when it would be implied there anyway.
 - **Resonance forms.** A molecule that isn't the same as an earlier one is "resonance of" one exactly
-  when their skeletons' atoms pair up with the same elements, neighbors and totals of bonds, and it
-  names the earliest. The count of "different" takes all of a compound's forms as one. Here too, that
-  drawn hydrogens don't keep two forms from matching is only tested.
+  when their atoms pair up with the same elements, neighbors and totals of bonds, and it names the
+  earliest. The count of "different" takes all of a compound's forms as one.
 - **Isomers.** "Isomer of" names an earlier molecule with the same formula, and is said only of one
   that's neither the same as an earlier molecule nor a resonance form of one. A molecule with no note
   has a new formula. This holds for a printed answer key too, by its own numbers.
@@ -119,23 +120,23 @@ the answers that it works out, and putting those on the screen or the page is on
   form of it. Its answer is the earliest exact drawing, or if there's none, the earliest form. One
   molecule never answers two targets, even if it's drawn twice or in two forms. That a fair exercise
   isn't refused is only tested.
-- **Hunts.** A hunt is an exercise, so all of that holds for its ticks. No two of its targets are the
-  same or resonance forms, and each is in one piece and isn't overloaded. That each has the formula,
-  with every atom at its lowest valence, is checked whenever a hunt starts. That none is missing is
-  only tested. Answering `a`'s question never changes the drawing, and a refusal keeps the earlier hunt.
-- **Hints.** Unless every target has been drawn, `w` describes one that hasn't, and the drawing that it
-  picks to show is that target's. `a` and `w` leave just the drawing that was showing. That the words
-  are true of the target, and that it's the panel's first `○`, are only tested.
+- **Hunts.** A hunt's targets are ticked just as an exercise's are. No two of them are the same or
+  resonance forms, and each is in one piece and isn't overloaded. That each has the formula, with every
+  atom at its lowest valence, is checked whenever a hunt starts. That none is missing is only tested.
+  Entering a formula never changes the drawing, and one that's refused keeps the earlier hunt.
+- **Hints.** Unless every target has been drawn, `w` picks one that hasn't, and any picture is of that
+  target. `a` and `w` finish the edit that's showing, and make no other change to the drawing. That a
+  hint's words are true, and that its target is the panel's first `○`, are only tested.
 - **Editing.** The molecules that the editor lists are those of the drawing that it shows. Carrying,
   turning or mirroring atoms changes no element or bond, and finishing an edit keeps what was shown.
   Where the atoms land is only tested.
 - **Undo.** Each change to the drawing is one step to undo, and loses none of the steps before it.
   Undo and redo move one step through the same versions, and are refused only at the two ends.
-- **Files.** If the lists of atoms and bonds that are saved are read back, they give the same atoms at
-  the same points, in the same order, with the same bonds. Writing them as JSON, and that they're
-  accepted on reading, are only tested. Only saving the sketch, rescuing it and exporting change
-  files. A rescue never replaces a file, and nor does entering an export's title. `--print` prints
-  nothing unless it has opened each file that you named.
+- **Files.** If a saved drawing is read back, it has the same atoms at the same points, in the same
+  order, with the same bonds. That leaves out writing and reading the JSON text, and that a saved file
+  is never refused, which are only tested. Only saving the sketch, exporting, and rescuing a sketch that
+  can't be saved change files. A rescue never replaces a file, and nor does entering an export's title.
+  `--print` prints nothing unless it has opened each file that you named.
 
 ## What's only tested
 - Matching as a whole, both exactly and up to resonance, is compared with a slow model, which draws
