@@ -44,3 +44,45 @@ NOTES.md or README.md allows each of these, but they could mislead a student.
 - Files: cut short, empty, with a byte order mark, piped in, replaced while open, in a missing folder and
   behind links. Also closing the terminal straight after an edit, odd titles, and exporting over a file.
 - I had no browser, so I checked pages by their coordinates.
+
+## 2027-01-09, at 782734b
+A second review of the same code, which looked where the first didn't. One more small bug. I found no
+wrong formula, match, tick or hint, no lost work and no panic.
+
+### Bugs
+1. **A printed figure can cut a curved bond in two.**
+   - Input: on an empty sketch, `Space` `→` `→` `→` `→` `Space`, `1` `←` `←` `←` `←`, `1` `→` `→` `Enter`,
+     `←` `1` `→` `→` `Enter`. That's a row of five carbons, with 1 also joined to 5 and 3, and 2 to 4. Then
+     press `P` and save the page.
+   - Right answer: the bond from 1 to 5 is one unbroken curve, as it is on the pad, since the page should
+     show the molecule that its caption names (C₅H₆).
+   - What it did: the curve leaves the top of the figure, whose `viewBox` is `0 0 316 84`, and reaches
+     y = -4.4. Its middle 120 pixels, about half of it, are outside, so what's left is two stubs that join
+     nothing. There's no warning. `--print` does the same. A curve left its figure in 244 of 2,622 straight
+     chains with one to three extra bonds, but in only 1 of 30,000 random small drawings with one or two.
+
+### For the owner to decide
+- **An edit made just before Ctrl-Z isn't in the file while the pad is suspended.** Press `c`, wait, press
+  `o`, and then Ctrl-Z within half a second. `molsketch --print` then gives CH₄ in place of H₂O, with no
+  warning. Nothing is lost: it's saved after `fg`, `kill` or closing the terminal.
+- **The list of targets jumps back to its top after each ring.** With `--isomers C7H12`, press `]` four
+  times, and then `r` `Enter`. A student who's far down a long hunt has to scroll again after every stamp.
+- **The pad can't read a formula that it wrote.** `C₅H₁₂`, pasted into the question that `a` asks, gets
+  "the formula can't be read", with nothing to say that the subscripts are why.
+- **The first review's gap on pyrene is wider than NOTES.md says.** Coronene's seven benzene stamps gave
+  C₂₄H₁₄ in place of C₂₄H₁₂ in 16 of 60 random orders, again with no warning.
+
+### What I tried
+- Hints: the words for 300 random exercises, with drawn hydrogens, S and P, against a separate model.
+- Hunts: five keys (576 targets) read back off the page, turned and opened as sketches. Each found them all.
+- Stamping: 400 random clusters of benzene rings, against rule 7 and a separate search for a double bond
+  for every atom. Also a sheet of 225 rings.
+- Pictures: in 14 hunts and 12,000 small drawings, changing or removing any one bond changed the picture, in
+  both views. On 30,000 printed figures, no bond ran under a label except as NOTES.md allows.
+- Speed: forms of C₆₀, fluorocarbons of 1,500 atoms, regular cages and 1,500 pen strokes were all quick.
+  Only a pair of 210-atom graphs that are built to defeat matching was slow, at 9 seconds.
+- The terminal: suspending and then resuming, killing or hanging up, 40 by 12, `TERM=dumb`, `LANG=C`,
+  `NO_COLOR`, redirected output, and Home, End and Tab on the pad and in dialogs.
+- Names: each order and spelling of the options, titles that are the names of widgets or have control
+  characters, a sketch that's a link within its folder, and exporting onto a folder, a pipe or a link.
+- I had no browser either, so the bug above was seen in the page's coordinates.
