@@ -1,4 +1,5 @@
 import ./drawings { Order }
+import ./readings { parts_of }
 import ./samples { Edit, drawn_by, smiles }
 import ./surveys { Survey }
 
@@ -39,11 +40,6 @@ test "a skeleton's carbons are dots where their bonds meet, and nothing hides th
 test "a carbon with no bond or too many is written out in a skeleton" {
   html = printed(smiles("C.C#C=C"), notation: :skeletal)
   expect html.contains(">CH₄</text>") and html.contains(">C!</text>") and html.count("<circle") == 2
-}
-
-// Returns what's between each `start` and the `end` that follows it.
-fn parts_of(html: Str, start: Str, end: Str) -> List<Text> {
-  html.split_text(start)[1..].map(rest => "{rest.cut_text(end).0}")
 }
 
 test "a skeleton has the usual page's bonds, captions and marks, and every atom" (

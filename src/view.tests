@@ -3,6 +3,7 @@ import extra/tui { Frame }
 import ./drawings { Drawing }
 import ./grid
 import ./printouts
+import ./readings { distance, dots_on, figures_on, specks_on }
 import ./samples {
   keys_for_double, keys_for_meta, keys_for_single, keystrokes, smiles, to_empty_spot,
 }
@@ -277,6 +278,32 @@ test "two rings that are closed on one chain curve to opposite sides" {
     lines.find_where(line => line.contains("CH₂──CH───CH₂──CH₂──CH───CH₂")) else panic("it's shown")
   expect screen.contains("#1 C₆H₁₀") and lines[chain - 1].contains(" #1 ")
   expect has_dots(lines[chain - 1]) and has_dots(lines[chain + 1])
+}
+
+// Each of these skeletons has one bond that isn't made of lines, from its first dot to its last.
+const rings_closed_across_a_chain: List<(Text, Text, Size)> = [
+  (" ↓↓←←↓↓ 1→→↑↑↑↑⏎k", "C₇H₁₄", 7),
+  (" ←↑→↑← 1→↓↓⏎k", "C₆H₁₂", 6),
+  (" ←↑→↑← 2→↓↓⏎k", "C₆H₁₀", 6),
+]
+
+test "on the pad, a bond that closes a ring across its chain touches no dot on the way" {
+  (script, formula, carbons) = each(rings_closed_across_a_chain)
+  screen = screen_after(script.replace("⏎", each("⏎", "")))
+  (dots, specks) = (dots_on(screen), specks_on(screen))
+  expect screen.contains("#1 {formula} ") and dots.size == carbons
+  expect dots[1..carbons - 1].all(dot => specks.all(speck => distance(speck, dot) > 0.35))
+
+  // It has a gap of one row where it crosses another bond.
+  expect readings.can_follow(specks, dots[0], dots[carbons - 1], stride: 0.75)
+}
+
+test "nor does it on the page" {
+  (script, _, carbons) = each(rings_closed_across_a_chain)
+  var state = App(Drawing())
+  _ = typed(edit state, script)
+  figure = figures_on(printouts.page("Sheet", state.editor.survey.molecules, :skeletal))[0]
+  expect figure.dots.size == carbons and figure.keeps_clear_of_dots()
 }
 
 test "g bends a molecule and G moves it" {

@@ -1,0 +1,96 @@
+// Ways for tests to read a picture back, from the screen's text or the page's HTML.
+import ./geometry { Vector }
+
+pub fn distance(one: Vector, other: Vector) -> F64 { one.minus(other).dot(one.minus(other)).sqrt() }
+
+// Returns what's between each `start` and the `end` that follows it.
+pub fn parts_of(html: Str, start: Str, end: Str) -> List<Text> {
+  html.split_text(start)[1..].map(rest => "{rest.cut_text(end).0}")
+}
+
+fn numbers_in(text: Str) -> List<F64> {
+  text.replace("'", " ").words().filter_map(word => word.to_float())
+}
+
+fn positions_in(text: Str) -> List<Vector> {
+  numbers = numbers_in(text)
+  List.filled_by(numbers.size / 2, at => Vector { x: numbers[2 * at], y: numbers[2 * at + 1] })
+}
+
+// A printed drawing, in pixels. Each of a bond's lines is given by points along it, from end to end.
+pub data Figure { lines: List<List<Vector>>, dots: List<Vector> }
+
+pub fn figures_on(page: Str) -> List<Figure> {
+  parts_of(page, "<svg", "</svg>").map(svg => Figure {
+    lines: parts_of(svg, "<path d='", "'").map(path => traced(positions_in(path))),
+    dots: parts_of(svg, "<circle", ">").map(circle => positions_in(circle)[0]),
+  })
+}
+
+// A path is its start, and then a control point and an end for each quadratic curve.
+fn traced(path: [Vector]) -> List<Vector> {
+  var points: List<Vector> = [path[0]]
+  for at in 1..path.size by 2 {
+    (from, control, to) = (path[at - 1], path[at], path[at + 1])
+    for part in 1..=64 {
+      t = F64(part) / 64.0
+      (early, late) = (from.plus(control.minus(from), t), control.plus(to.minus(control), t))
+      points.push(early.plus(late.minus(early), t))
+    }
+  }
+
+  points
+}
+
+// Returns true if each line stays over three dots' radii from the middle of every dot but its own.
+pub fn Figure.keeps_clear_of_dots(self) -> Bool {
+  @lines.all(line => @dots.all(dot => {
+    is_joined = distance(line[0], dot) < 5.0 or distance(line[line.size - 1], dot) < 5.0
+    is_joined or line.all(point => distance(point, dot) > 16.0)
+  }))
+}
+
+// Returns the middle of the cell of each ●, in reading order, in steps of the grid.
+pub fn dots_on(screen: Str) -> List<Vector> {
+  var dots = List<Vector>()
+  for row, line in screen.lines() {
+    for column, char in line.char_list() {
+      if char == '●' { dots.push(in_steps(F64(column) + 0.5, F64(row) + 0.5)) }
+    }
+  }
+
+  dots
+}
+
+// These are the column and row of each of a Braille character's bits, from the lowest.
+const specks = [(0, 0), (0, 1), (0, 2), (1, 0), (1, 1), (1, 2), (0, 3), (1, 3)]
+
+// Returns the middle of each of the Braille specks that curves are made of, in steps of the grid.
+pub fn specks_on(screen: Str) -> List<Vector> {
+  var found = List<Vector>()
+  for row, line in screen.lines() {
+    for column, char in line.char_list() {
+      if char is not '\u{2801}'..='\u{28ff}' { continue }
+      for bit, (x, y) in specks {
+        if (Int(char) >> bit) & 1 == 0 { continue }
+        found.push(in_steps(F64(column) + (F64(x) + 0.5) / 2.0, F64(row) + (F64(y) + 0.5) / 4.0))
+      }
+    }
+  }
+
+  found
+}
+
+fn in_steps(column: F64, row: F64) -> Vector { Vector { x: column / 5.0, y: row / 2.0 } }
+
+// Returns true if the specks lead from one place to the other, with no gap wider than `stride`.
+pub fn can_follow(trail: [Vector], from: Vector, to: Vector, stride: F64) -> Bool {
+  var reached: List<Vector> = [from], ahead: List<Vector> = copy trail
+  while reached.pop() is some(place) {
+    if distance(place, to) <= stride { return true }
+    reached.extend(ahead.filter(speck => distance(speck, place) <= stride))
+    ahead.retain(speck => distance(speck, place) > stride)
+  }
+
+  false
+}
