@@ -5,6 +5,7 @@ import ./elements { Element }
 import ./exercises { Exercise }
 import ./grid { Point }
 import ./hints
+import ./readings
 import ./samples { keystrokes, smiles }
 import ./view
 
@@ -177,6 +178,18 @@ test "a skeletal picture's diagonals reach their dots, as they do on the pad" {
   var state = solving(chain(2, Point(1, 1)))
   screen = typed(edit state, "kww")
   expect screen.contains("●⣀") and screen.contains("⠉●")
+}
+
+test "a skeletal picture's bond touches no dot that it passes" {
+  var ring = Drawing()
+  points = [Point(1, 2), Point(0, 2), Point(0, 1), Point(1, 1), Point(1, 0), Point(0, 0)]
+  for at, point in points { ring.join(point, points[(at + 1) % 6], :single) }
+
+  var state = solving(ring)
+  screen = typed(edit state, "kww")
+  (dots, specks) = (readings.dots_on(screen), readings.specks_on(screen))
+  expect dots.size == 6 and readings.can_follow(specks, dots[0], dots[5], stride: 0.75)
+  expect dots[1..5].all(dot => specks.all(speck => readings.distance(speck, dot) > 0.35))
 }
 
 test "a k that's typed into a question doesn't change the view" {

@@ -1,5 +1,7 @@
+import ./geometry { Vector }
 import ./labels { Notation, label }
-import ./samples { smiles }
+import ./readings { distance }
+import ./samples { Tangle, smiles }
 
 // Returns the rows of the picture, with plain slashes for its diagonal strokes.
 fn shown(drawing: Drawing, corner: Point = Point(0, 0), notation: Notation = :usual) -> List<Text> {
@@ -171,5 +173,43 @@ test "two curves on a chain take opposite sides exactly when they'd run alongsid
     }
 
     expect bicycle.sides_used(dots) == if bicycle.spans_overlap() { 2 } else { 1 }
+  }
+}
+
+// The drawing may have only one bond that isn't made of lines. The atoms are left out, since they'd
+// hide a bond that ran through them.
+fn expect_clear_of_other_atoms(drawing: Drawing) {
+  bond = drawing.bonds().first_where(bond => not bond.from.is_beside(bond.to)) else return
+  var picture = Picture(70, 48, Point(-2, -11))
+  picture.draw_bonds(drawing, Style {}, _ => true)
+  middle_of = Map.of(drawing.atoms.keys(), point => {
+    (column, row) = picture.cell_of(point)
+    (point, Vector { x: (F64(column) + 0.5) / 5.0, y: (F64(row) + 0.5) / 2.0 })
+  })
+
+  // Between two atoms, three lines fit only by using the far side of the cells beside them.
+  room = if bond.order == :triple { 0.25 } else { 0.3 }
+  specks = readings.specks_on(picture.frame.text())
+  lines = picture.frame.text().lines().map(line => line.pad_end(70).char_list())
+  for point, middle in middle_of {
+    if point == bond.from or point == bond.to { continue }
+    (column, row) = picture.cell_of(point)
+    expect lines[row][column] == ' ' and specks.all(speck => distance(speck, middle) > room)
+  }
+
+  expect (specks.is_empty() and is_straight(bond))
+    or readings.can_follow(specks, middle_of[bond.from], middle_of[bond.to], stride: 0.8)
+}
+
+test "in a skeleton, a bond touches only the atoms that it joins" (tangle: Tangle) {
+  expect_clear_of_other_atoms(tangle.drawing(extra_bonds: 1))
+}
+
+test "that's so at any slope, however full the sheet is" {
+  end = Point(each(0..=9), each(-9..=9))
+  if end == Point(0, 0) { return }
+
+  for order in Order.all {
+    expect_clear_of_other_atoms(samples.bond_in_a_crowd(end, order))
   }
 }

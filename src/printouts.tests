@@ -1,6 +1,6 @@
 import ./drawings { Order }
-import ./readings { parts_of }
-import ./samples { Edit, drawn_by, smiles }
+import ./readings { figures_on, parts_of }
+import ./samples { Edit, Tangle, drawn_by, smiles }
 import ./surveys { Survey }
 
 fn printed(drawing: Drawing, title: Str = "Sheet", notation: Notation = :usual) -> Text {
@@ -57,6 +57,23 @@ test "a skeleton has the usual page's bonds, captions and marks, and every atom"
   expect parts_of(skeletal, "<g ", "</g>") == kept
   expect skeletal.count("<circle") == drawing.atoms.size - kept.size
     and not usual.contains("<circle")
+}
+
+type FewBonds = Int where 1 <= it <= 8
+
+test "a skeleton's bonds touch only the dots that they join" (tangle: Tangle, bonds: FewBonds) {
+  figure = figures_on(printed(tangle.drawing(bonds), notation: :skeletal))[0]
+  expect figure.keeps_clear_of_dots()
+}
+
+test "that's so at any slope, however full the sheet is" {
+  end = Point(each(0..=7), each(-7..=7))
+  if end == Point(0, 0) { return }
+
+  for order in Order.all {
+    figure = figures_on(printed(samples.bond_in_a_crowd(end, order), notation: :skeletal))[0]
+    expect figure.keeps_clear_of_dots()
+  }
 }
 
 // Returns the x and y of each point that a curved bond on the page goes through or toward.

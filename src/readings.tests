@@ -17,7 +17,8 @@ fn positions_in(text: Str) -> List<Vector> {
   List.filled_by(numbers.size / 2, at => Vector { x: numbers[2 * at], y: numbers[2 * at + 1] })
 }
 
-// A printed drawing, in pixels. Each of a bond's lines is given by points along it, from end to end.
+// A printed drawing, in pixels. Each of a bond's lines is given by points along it, from end to
+// end.
 pub data Figure { lines: List<List<Vector>>, dots: List<Vector> }
 
 pub fn figures_on(page: Str) -> List<Figure> {

@@ -1,4 +1,5 @@
 // Ways for tests to make drawings.
+import random
 import ./drawings { Drawing, Order }
 import ./elements { Element }
 import ./grid { Point }
@@ -75,6 +76,49 @@ pub fn Bicycle.sides_used(self, positions: [(F64, F64)]) -> Size {
   (x, y) = (F64(@step.x), F64(@step.y))
   offsets = positions.map(position => (position.1 * x - position.0 * y) / (x * x + y * y).sqrt())
   [-1.0, 1.0].count(side => offsets.any(offset => side * offset > 0.35))
+}
+
+// A molecule that's scribbled with the pen in a small square, so that its atoms are close together,
+// and then given bonds between any two of them. A few of the atoms aren't carbons.
+pub data Tangle { seed: u32, strokes: u8 }
+
+const pen_steps = [Point(1, 0), Point(0, 1), Point(-1, 0), Point(0, -1)]
+pub const tangle_bounds = grid.Bounds { left: 0, top: 0, right: 7, bottom: 7 }
+
+pub fn Tangle.drawing(self, extra_bonds: Size) -> Drawing {
+  var rng = random.new(@seed), drawing = Drawing(), pen = Point(3, 3)
+  drawing.place(pen, :carbon)
+  for _ in 0..Int(@strokes) + 8 {
+    next = pen.plus(pen_steps[rng.below(4)])
+    if not tangle_bounds.has(next) { continue }
+    if not drawing.atoms.has(next) { drawing.join(pen, next, :single) }
+    if rng.below(12) == 0 { drawing.place(next, :nitrogen) }
+    pen = next
+  }
+
+  points = drawing.atoms.keys()
+  for _ in 0..extra_bonds {
+    (from, to) = (points[rng.below(points.size)], points[rng.below(points.size)])
+    if from != to { drawing.join(from, to, Order.all[rng.below(3)]) }
+  }
+
+  drawing
+}
+
+// A bond from (0, 0) to `end`, in a comb of carbons that has one at every point around it.
+pub fn bond_in_a_crowd(end: Point, order: Order) -> Drawing {
+  bounds = grid.Bounds.around([Point(0, 0), end])
+  var drawing = Drawing()
+  for y in bounds.top - 1..=bounds.bottom + 1 {
+    if y > bounds.top - 1 {
+      drawing.join(Point(bounds.left - 1, y - 1), Point(bounds.left - 1, y), :single)
+    }
+
+    for x in bounds.left..=bounds.right + 1 { drawing.join(Point(x - 1, y), Point(x, y), :single) }
+  }
+
+  drawing.join(Point(0, 0), end, order)
+  drawing
 }
 
 // Generated edits use only six points, so that they often meet.
