@@ -1,9 +1,7 @@
 # Notes
 
 ## Open questions
-- Should a carbon with too many bonds be a plain dot in the skeletal view? The ticket says that every
-  carbon with a bond is one, with nothing beside it, but rule 4 says that such an atom is always marked.
-  Rule 4 wins for now: that carbon stays a red `C!`, on the screen and on the page.
+None.
 
 ## Rules that must always hold
 1. "Same as" and `✓` appear only if elements and bonds match, atom for atom.
@@ -24,6 +22,7 @@
 11. The view changes only how drawings look. Formulas, captions, ticks, and saved sketches and exercises
     are the same in both views.
 12. I can see every carbon in a skeleton, even in the middle of a straight chain.
+13. In a skeleton, a bond touches only the dots that it joins.
 
 ## Other rules
 - Atoms have no charges, so the nitrogen in ammonium or a nitro group is marked as overloaded.
@@ -36,10 +35,14 @@
   of "different", and `m` numbers only exact duplicates.
 - Formulas are in Hill order, so ammonia is H₃N and hydrogen chloride is ClH.
 - Molecules are numbered in the order they were drawn, so erasing one renumbers those after it.
-- A bond may join any two atoms. It curves around the atoms that are in its way. Only a slanting bond
-  with atoms close on both sides may still run under a label. If two curves would touch away from their
-  ends, the shorter takes its other side, or else the longer does, so long as no label or curve is in
-  the way there. More crowded curves may still overlap.
+- A bond may join any two atoms. It curves around the atoms that are in its way. In the usual view,
+  a slanting bond with atoms close on both sides may still run under a label. If two curves would touch
+  away from their ends, the shorter takes its other side, or else the longer does, so long as no label
+  or curve is in the way there. More crowded curves may still overlap.
+- In a skeleton, a bond that would pass close to an atom, whether that's a dot or a label, swings wider
+  or winds between the atoms. So `k` may change a bond's path. It crosses other bonds if it has to, and
+  runs along one only if it finds no other way. Between two atoms that are side by side, it may clip
+  the last character of a label such as NH₂.
 - A ring shares the atoms and bonds that it lands on. Whenever it can, benzene gives one double bond
   to each of its atoms that has no multiple bond, even if that overloads the atom. Every other atom,
   in the ring or outside it, keeps its total of bonds, and triple bonds stay. It shifts only the

@@ -3,8 +3,9 @@ import ./samples { smiles }
 
 // Returns 1 or -1 for the side of each curve, in the order of the bonds' ends.
 fn sides(drawing: Drawing) -> List<Int> {
-  in_order = routes(drawing).sorted_by(route => (route.bond.from, route.bond.to))
-  in_order.filter_map(route => route.bow.map(bow => if bow.shoulder > 0.0 { 1 } else { -1 }))
+  in_order = routes(drawing, :usual).sorted_by(route => (route.bond.from, route.bond.to))
+  curved = in_order.filter(route => route.is_obstructed())
+  curved.map(route => if route.course.bow().shoulder > 0.0 { 1 } else { -1 })
 }
 
 test "the shorter of two curves moves, unless an atom is on its other side" {
@@ -45,4 +46,49 @@ test "two curves of any length are parted" {
   drawing.join(Point(0, 0), Point(far, 0), :single)
   drawing.join(Point(1, 0), Point(far - 1, 0), :single)
   expect sides(drawing) == [1, -1]
+}
+
+fn is_woven(route: Route) -> Bool { route.course is :woven(_) }
+
+test "a weave as long as the sheet winds only where there are atoms" {
+  var drawing = samples.bond_in_a_crowd(Point(3, 3), :single)
+  drawing.join(
+    Point(grid.sheet.left, grid.sheet.top),
+    Point(grid.sheet.right, grid.sheet.bottom),
+    :triple,
+  )
+  long = routes(drawing, :skeletal).first_where(route => route.bond.order == :triple)
+    else panic("it's there")
+  expect is_woven(long) and long.strand(0.0).size < 40
+}
+
+test "a weave never doubles back" {
+  end = Point(each(0..=6), each(-6..=6))
+  if end == Point(0, 0) { return }
+
+  for order in Order.all {
+    for route in routes(samples.bond_in_a_crowd(end, order), :skeletal).filter(is_woven) {
+      expect route.strand(0.0).all(curve => {
+        curve.control.minus(curve.from).dot(curve.to.minus(curve.control)) > -0.001
+      })
+    }
+  }
+}
+
+test "two bonds that can't both take the nearest gap between atoms don't run along each other" {
+  points = [(1, 0), (1, 1), (1, 2), (0, 2), (0, 3), (0, 4), (1, 4), (2, 4), (2, 3), (2, 2)]
+  var drawing = Drawing()
+  for at in 1..points.size {
+    drawing.join(
+      Point(points[at - 1].0, points[at - 1].1),
+      Point(points[at].0, points[at].1),
+      :single,
+    )
+  }
+
+  drawing.join(Point(1, 0), Point(0, 4), :single)
+  drawing.join(Point(1, 1), Point(1, 4), :single)
+  [one, other] =
+    routes(drawing, :skeletal).filter(route => route.is_obstructed()) else panic("two are")
+  expect not Track.of(0, one).runs_along_any([Track.of(1, other)])
 }

@@ -73,7 +73,7 @@ fn picture(edit state: App, target: Frozen<Drawing>) {
     true
   })
 
-  window = pictures.window_around(target.value)
+  window = pictures.window_around(target.value, state.notation)
   (columns, rows) = pictures.cells_needed(window)
   ui.dialog(
     "picture",

@@ -5,6 +5,7 @@ import ./elements { Element }
 import ./exercises { Exercise }
 import ./grid { Point }
 import ./hints
+import ./labels { Notation }
 import ./readings
 import ./samples { keystrokes, smiles }
 import ./view
@@ -82,11 +83,12 @@ fn dots_in(screen: Str) -> List<Char> {
 }
 
 test "a teacher's curves aren't cut off at the picture's edge" {
-  order = each(Order.all)
+  (order, notation) = (each(Order.all), each(Notation.all))
   for bicycle in samples.bicycles() {
     drawing = bicycle.drawing(order)
-    roomy = pad.paint_alone(drawing, grid.Bounds { left: -3, top: -9, right: 9, bottom: 9 }, :usual)
-    tight = pad.paint_alone(drawing, pictures.window_around(drawing), :usual)
+    roomy =
+      pad.paint_alone(drawing, grid.Bounds { left: -3, top: -9, right: 9, bottom: 9 }, notation)
+    tight = pad.paint_alone(drawing, pictures.window_around(drawing, notation), notation)
     expect dots_in(tight.text()).size == dots_in(roomy.text()).size
   }
 }

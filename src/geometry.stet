@@ -14,6 +14,17 @@ pub fn Vector.minus(self, other: Vector) -> Vector { @plus(other, -1.0) }
 
 pub fn Vector.dot(self, other: Vector) -> F64 { @x * other.x + @y * other.y }
 
+pub fn Vector.length(self) -> F64 { @dot(self).sqrt() }
+
+// The result has a length of 1.
+pub fn Vector.direction_to(self, other: Vector) -> Vector {
+  span = other.minus(self)
+  Vector { x: span.x / span.length(), y: span.y / span.length() }
+}
+
+// Returns it turned a quarter of the way around.
+pub fn Vector.across(self) -> Vector { Vector { x: -@y, y: @x } }
+
 fn Vector.cross(self, other: Vector) -> F64 { @x * other.y - @y * other.x }
 
 pub fn midpoint(first: Vector, second: Vector) -> Vector { first.plus(second.minus(first), 0.5) }
@@ -32,6 +43,23 @@ pub fn Polyline.new(take points: List<Vector>) -> Polyline {
 }
 
 pub fn Polyline.comes_within(self, distance: F64, other: Polyline) -> Bool {
+  @has_pieces_within(distance, other, (_, _) => true)
+}
+
+// The two come that near where they're at less than the slope of one down in two across.
+pub fn Polyline.runs_along(self, distance: F64, other: Polyline) -> Bool {
+  @has_pieces_within(distance, other, (ours, theirs) => {
+    (one, another) = (ours.to.minus(ours.from), theirs.to.minus(theirs.from))
+    2.0 * one.cross(another).abs() < one.dot(another).abs()
+  })
+}
+
+fn Polyline.has_pieces_within(
+  self,
+  distance: F64,
+  other: Polyline,
+  counts: fn(Segment, Segment) -> Bool,
+) -> Bool {
   if @low.x - other.high.x > distance or other.low.x - @high.x > distance { return false }
   if @low.y - other.high.y > distance or other.low.y - @high.y > distance { return false }
   for i in 1..@points.size {
@@ -40,6 +68,7 @@ pub fn Polyline.comes_within(self, distance: F64, other: Polyline) -> Bool {
         Segment { from: @points[i - 1], to: @points[i] },
         Segment { from: other.points[j - 1], to: other.points[j] },
       )
+      if not counts(ours, theirs) { continue }
       if ours.straddles(theirs) and theirs.straddles(ours) { return true }
       if ours.ends_within(distance, theirs) or theirs.ends_within(distance, ours) { return true }
     }
@@ -57,16 +86,48 @@ fn Segment.straddles(self, other: Segment) -> Bool {
 }
 
 fn Segment.ends_within(self, distance: F64, other: Segment) -> Bool {
-  span = other.to.minus(other.from)
-  [@from, @to].any(end => {
-    offset = end.minus(other.from)
-    nearest = if span.dot(span) == 0.0 {
-      0.0
-    } else {
-      (offset.dot(span) / span.dot(span)).clamp(0.0, 1.0)
-    }
+  [@from, @to].any(end => end.is_within(distance, other.from, other.to))
+}
 
-    gap = offset.plus(span, -nearest)
-    gap.dot(gap) < distance * distance
-  })
+// It's nearer than `distance` to the straight piece between `from` and `to`.
+pub fn Vector.is_within(self, distance: F64, from: Vector, to: Vector) -> Bool {
+  (span, offset) = (to.minus(from), @minus(from))
+  nearest = if span.dot(span) == 0.0 {
+    0.0
+  } else {
+    (offset.dot(span) / span.dot(span)).clamp(0.0, 1.0)
+  }
+
+  gap = offset.plus(span, -nearest)
+  gap.dot(gap) < distance * distance
+}
+
+// A quadratic Bézier curve.
+pub data Curve { from: Vector, control: Vector, to: Vector }
+
+pub fn Curve.halves(self) -> [Curve; 2] {
+  (early, late) = (midpoint(@from, @control), midpoint(@control, @to))
+  middle = midpoint(early, late)
+  [
+    Curve { from: @from, control: early, to: middle },
+    Curve { from: middle, control: late, to: @to },
+  ]
+}
+
+// Returns the top left and bottom right corners of a box that holds the curve.
+pub fn Curve.corners(self) -> (Vector, Vector) {
+  low = Vector { x: min(@control.x, min(@from.x, @to.x)), y: min(@control.y, min(@from.y, @to.y)) }
+  high = Vector { x: max(@control.x, max(@from.x, @to.x)), y: max(@control.y, max(@from.y, @to.y)) }
+  (low, high)
+}
+
+// A curve that bends less than this is taken to be straight.
+const flat = 0.002
+
+pub fn Curve.comes_within(self, distance: F64, position: Vector) -> Bool {
+  // No part of it is farther than this from the straight piece between its ends.
+  bend = @control.minus(midpoint(@from, @to)).length() / 2.0
+  if bend < flat { return position.is_within(distance, @from, @to) }
+  position.is_within(distance + bend, @from, @to)
+    and @halves().any(half => half.comes_within(distance, position))
 }

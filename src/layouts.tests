@@ -5,13 +5,16 @@ import ./formulas
 import ./geometry { Polyline, Vector }
 import ./grid { Bounds }
 import ./isomers
+import ./labels { Notation }
 import ./pad
 import ./pictures { Picture }
 import ./samples { smiles }
 
 fn shown(molecule: Str) -> List<Text> {
   drawing = laid_out(smiles(molecule))
-  text = pad.paint_alone(drawing, pictures.window_around(drawing), :usual).text().replace("·", " ")
+  text = pad.paint_alone(drawing, pictures.window_around(drawing, :usual), :usual)
+    .text()
+    .replace("·", " ")
   text.trim_end().lines()[1..].map(line => "{line.trim_end()}")
 }
 
@@ -30,7 +33,7 @@ fn runs_under_a_label(bond: Bond, molecule: Drawing) -> Bool {
   bounds = Bounds.around(molecule.atoms.keys())
   var alone = Drawing(), picture = Picture(76, 22, Point(bounds.left, bounds.top))
   alone.join(bond.from, bond.to, bond.order)
-  picture.draw_bonds(alone, Style {}, _ => false)
+  picture.draw_bonds(alone, :usual, Style {}, _ => false)
   lines = picture.frame.text().lines()
   molecule.atoms.any((point, _) => {
     (column, row) = picture.cell_of(point)
@@ -53,9 +56,11 @@ fn carbons_across(molecule: Drawing, point: Point) -> Int {
 }
 
 fn expect_easy_to_copy(molecule: Drawing) {
-  (columns, rows) = pictures.cells_needed(pictures.window_around(molecule))
-  expect columns <= 76 and rows <= 22
-  expect not curves.routes(molecule).any(route => route.is_obstructed())
+  for notation in Notation.all {
+    (columns, rows) = pictures.cells_needed(pictures.window_around(molecule, notation))
+    expect columns <= 76 and rows <= 22
+    expect not curves.routes(molecule, notation).any(route => route.is_obstructed())
+  }
 
   bonds = molecule.bonds()
   expect bonds.all(bond => bond.from.is_beside(bond.to) or not runs_under_a_label(bond, molecule))

@@ -13,7 +13,7 @@ pub fn paint(state: App, columns: Size, rows: Size) -> Frame {
   editor = state.editor
   var picture = Picture(columns, rows, state.corner)
   draw_grid(edit picture)
-  picture.draw_bonds(editor.shown.value, Style {}, point => is_dot(state, point))
+  picture.draw_bonds(editor.shown.value, state.notation, Style {}, point => is_dot(state, point))
   draw_names(edit picture, editor.survey.value)
   picture.write(editor.cursor, "+", Style { reverse: true })
 
@@ -33,7 +33,12 @@ pub fn paint_alone(molecule: Drawing, window: Bounds, notation: Notation) -> Fra
   (columns, rows) = pictures.cells_needed(window)
   var picture = Picture(columns, rows, Point(window.left, window.top))
   draw_grid(edit picture)
-  picture.draw_bonds(molecule, Style {}, point => notation.has_dot_for(molecule.atoms[point]))
+  picture.draw_bonds(
+    molecule,
+    notation,
+    Style {},
+    point => notation.has_dot_for(molecule.atoms[point]),
+  )
   for point, atom in molecule.atoms {
     picture.write(point, label(point, atom, notation), pictures.style_of(atom))
   }

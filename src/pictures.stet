@@ -1,10 +1,12 @@
 // Draws atoms and bonds with characters. A bond is made of box-drawing lines where those can show
 // it, and otherwise of Braille dots.
 import extra/tui { Frame, Style }
-import ./curves { Curve }
+import ./curves
 import ./drawings { Atom, Bond, Drawing, Order }
 import ./elements { Element }
+import ./geometry { Curve }
 import ./grid { Bounds, Point }
+import ./labels { Notation }
 
 // A step of the grid has room for a label and a bond, as in "CH₃──".
 const columns_per_step = 5
@@ -55,9 +57,9 @@ pub fn cells_needed(window: Bounds) -> (Size, Size) {
 }
 
 // Returns the points that show all of a molecule, with any bond that curves out past its atoms.
-pub fn window_around(molecule: Drawing) -> Bounds {
+pub fn window_around(molecule: Drawing, notation: Notation) -> Bounds {
   var points = molecule.atoms.keys()
-  for route in curves.routes(molecule).filter(route => route.is_obstructed()) {
+  for route in curves.routes(molecule, notation).filter(route => route.is_obstructed()) {
     for curve in route.strands(0.0)[0] {
       for half in curve.halves() {
         (low, high) = half.corners()
@@ -97,10 +99,16 @@ pub fn style_of(atom: Atom) -> Style {
 
 // `is_bare` says whether the atom at a point is shown with no symbol, as a skeleton's carbons are.
 // A diagonal's strokes leave room for a label, so they'd stop short of such an atom.
-pub fn Picture.draw_bonds(edit self, drawing: Drawing, style: Style, is_bare: fn(Point) -> Bool) {
+pub fn Picture.draw_bonds(
+  edit self,
+  drawing: Drawing,
+  notation: Notation,
+  style: Style,
+  is_bare: fn(Point) -> Bool,
+) {
   // The dots go first, since they're easier to follow through a gap than a line is.
   var dots = Map<Cell, u8>(), lined = List<Bond>()
-  for route in curves.routes(drawing) {
+  for route in curves.routes(drawing, notation) {
     bond = route.bond
     if not Bounds.around([bond.from, bond.to]).overlaps(@window) { continue }
     has_strokes = bond.from.is_beside(bond.to) and not is_bare(bond.from) and not is_bare(bond.to)

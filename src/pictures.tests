@@ -6,7 +6,12 @@ import ./samples { Tangle, smiles }
 // Returns the rows of the picture, with plain slashes for its diagonal strokes.
 fn shown(drawing: Drawing, corner: Point = Point(0, 0), notation: Notation = :usual) -> List<Text> {
   var picture = Picture(24, 8, corner)
-  picture.draw_bonds(drawing, Style {}, point => notation.has_dot_for(drawing.atoms[point]))
+  picture.draw_bonds(
+    drawing,
+    notation,
+    Style {},
+    point => notation.has_dot_for(drawing.atoms[point]),
+  )
   for point, atom in drawing.atoms {
     picture.write(point, label(point, atom, notation), style_of(atom))
   }
@@ -77,7 +82,7 @@ test "diagonals in a square look different for each order, whichever corners are
       square.set_bond(corners[1], corners[3], rising)
 
       var picture = Picture(24, 8, Point(0, 0))
-      picture.draw_bonds(square, Style {}, point => bare.has(point))
+      picture.draw_bonds(square, :skeletal, Style {}, point => bare.has(point))
       looks.add(picture.frame.text().lines()[top_margin + 1])
     }
   }
@@ -119,7 +124,7 @@ fn crossed_by_bond(end: Point, others: [Point]) -> List<Point> {
   for point in others { drawing.place(point, :carbon) }
 
   var picture = Picture(140, 58, Point(-13, -13))
-  picture.draw_bonds(drawing, Style {}, _ => false)
+  picture.draw_bonds(drawing, :usual, Style {}, _ => false)
   lines = picture.frame.text().lines().map(line => line.pad_end(140).char_list())
   others.filter(point => {
     (column, row) = picture.cell_of(point)
@@ -159,10 +164,10 @@ test "a bond at any slope is clear of a chain that stays on one side of it" {
 }
 
 test "two curves on a chain take opposite sides exactly when they'd run alongside each other" {
-  order = each(Order.all)
+  (order, notation) = (each(Order.all), each(Notation.all))
   for bicycle in samples.bicycles() {
     var picture = Picture(50, 32, Point(-1, -7))
-    picture.draw_bonds(bicycle.drawing(order), Style {}, _ => false)
+    picture.draw_bonds(bicycle.drawing(order), notation, Style {}, _ => false)
     (left, top) = picture.cell_of(Point(0, 0))
     var dots = List<(F64, F64)>()
     for row, line in picture.frame.text().lines() {
@@ -181,7 +186,7 @@ test "two curves on a chain take opposite sides exactly when they'd run alongsid
 fn expect_clear_of_other_atoms(drawing: Drawing) {
   bond = drawing.bonds().first_where(bond => not bond.from.is_beside(bond.to)) else return
   var picture = Picture(70, 48, Point(-2, -11))
-  picture.draw_bonds(drawing, Style {}, _ => true)
+  picture.draw_bonds(drawing, :skeletal, Style {}, _ => true)
   middle_of = Map.of(drawing.atoms.keys(), point => {
     (column, row) = picture.cell_of(point)
     (point, Vector { x: (F64(column) + 0.5) / 5.0, y: (F64(row) + 0.5) / 2.0 })

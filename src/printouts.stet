@@ -46,7 +46,8 @@ fn svg(molecule: Drawing, notation: Notation) -> Html {
   drawing = molecule.rearranged(point => point.minus(Point(bounds.left, bounds.top)))
     else panic("atoms that move together can't collide")
 
-  bonds = curves.routes(drawing).flat_map(route => route.strands(strand_gap).map(strand_path))
+  bonds =
+    curves.routes(drawing, notation).flat_map(route => route.strands(strand_gap).map(strand_path))
   atoms = drawing.atoms.map((point, atom) => {
     if notation.has_dot_for(atom) { dot(point) } else { atom_label(point, atom) }
   })

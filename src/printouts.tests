@@ -1,5 +1,5 @@
 import ./drawings { Order }
-import ./readings { figures_on, parts_of }
+import ./readings { distance, figures_on, parts_of }
 import ./samples { Edit, Tangle, drawn_by, smiles }
 import ./surveys { Survey }
 
@@ -42,13 +42,34 @@ test "a carbon with no bond or too many is written out in a skeleton" {
   expect html.contains(">CH₄</text>") and html.contains(">C!</text>") and html.count("<circle") == 2
 }
 
+fn lines_on(html: Str) -> List<List<Vector>> { figures_on(html).flat_map(figure => figure.lines) }
+
+fn nearest_point(position: Vector) -> Vector {
+  [x, y] = [position.x, position.y].map(pixels => {
+    ((pixels - F64(margin)) / F64(step)).round() * F64(step) + F64(margin)
+  }) else panic("there are two")
+
+  Vector { x, y }
+}
+
 test "a skeleton has the usual page's bonds, captions and marks, and every atom" (
   edits: List<Edit>,
 ) {
   drawing = drawn_by(edits)
   (usual, skeletal) = (printed(drawing), printed(drawing, notation: :skeletal))
-  for (start, end) in [("<svg", ">"), ("<path", ">"), ("<figcaption>", "</figcaption>")] {
+  for (start, end) in [("<svg", ">"), ("<figcaption>", "</figcaption>")] {
     expect parts_of(skeletal, start, end) == parts_of(usual, start, end)
+  }
+
+  // Only a bond that passes other atoms may take another way between its ends.
+  (lines, usual_lines) = (lines_on(skeletal), lines_on(usual))
+  expect lines.size == usual_lines.size
+  for at, line in lines {
+    was = usual_lines[at]
+    (start, end) = (was[0], was[was.size - 1])
+    expect distance(line[0], nearest_point(start)) < F64(dot_radius)
+    expect distance(line[line.size - 1], nearest_point(end)) < F64(dot_radius)
+    expect line == was or distance(start, end) > 1.5 * F64(step)
   }
 
   labels = parts_of(usual, "<g ", "</g>")
@@ -57,6 +78,11 @@ test "a skeleton has the usual page's bonds, captions and marks, and every atom"
   expect parts_of(skeletal, "<g ", "</g>") == kept
   expect skeletal.count("<circle") == drawing.atoms.size - kept.size
     and not usual.contains("<circle")
+}
+
+test "a curve that has room is the same in a skeleton" {
+  drawing = smiles(each("C1CC1", "C=1CC=1", "C1CCCCCCC1", "C1C2CCC2C1"))
+  expect lines_on(printed(drawing, notation: :skeletal)) == lines_on(printed(drawing))
 }
 
 type FewBonds = Int where 1 <= it <= 8

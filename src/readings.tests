@@ -1,7 +1,7 @@
 // Ways for tests to read a picture back, from the screen's text or the page's HTML.
 import ./geometry { Vector }
 
-pub fn distance(one: Vector, other: Vector) -> F64 { one.minus(other).dot(one.minus(other)).sqrt() }
+pub fn distance(one: Vector, other: Vector) -> F64 { one.minus(other).length() }
 
 // Returns what's between each `start` and the `end` that follows it.
 pub fn parts_of(html: Str, start: Str, end: Str) -> List<Text> {

@@ -143,6 +143,11 @@ test "k leaves the pen down" { expect screen_after(" →k→").contains("●─�
 
 test "a carbon with too many bonds keeps its mark in a skeleton" {
   expect screen_after("k", start: "C#C=C").contains("●≡≡≡≡C!═══●")
+
+  var state = App(Drawing())
+  screen = typed(edit state, "k3→⏎2→⏎")
+  marks = screen.runs().flat_map(row => row.filter(run => run.text == "C!"))
+  expect screen.text().contains("●≡≡≡≡C!═══●") and marks.map(run => run.style.background) == [:red]
 }
 
 test "m numbers the same atoms in a skeleton, and leaves the other dots" {
