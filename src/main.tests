@@ -6,6 +6,7 @@ import server/scenarios {
 }
 import ./drawings { Drawing }
 import ./grid { Point }
+import ./readings
 import ./samples {
   keys_for_double, keys_for_meta, keys_for_single, keystrokes, smiles, to_empty_spot,
 }
@@ -483,6 +484,20 @@ test "--skeletal --print works for a sketch and for an exercise too" with scenar
     page = run_command("{each("mine.json", "--exercise quiz.json")} --print --skeletal").stdout
     expect page.count("<circle") == 3 and not page.contains("<text")
     expect captions_on(page) == ["<b>#1 C₃H₈</b> "]
+  })
+}
+
+test "three curves on one chain are printed whole, by P and by --print" with scenarios {
+  scenarios.run(main, autostart: false, () => {
+    program = start("")
+    press(program, " →→→→ 1←←←←1→→⏎←1→→⏎{each("", "k")}PSheet⏎", "Saved Sheet.html.")
+    quit(program)
+
+    saved = read_file("Sheet.html") else panic("it wasn't saved")
+    for page in [saved, run_command("--print").stdout, run_command("--print --skeletal").stdout] {
+      figure = readings.figures_on(page)[0]
+      expect page.contains("#1 C₅H₆") and figure.lines.size == 7 and figure.is_whole()
+    }
   })
 }
 

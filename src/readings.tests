@@ -19,10 +19,25 @@ fn positions_in(text: Str) -> List<Vector> {
 
 // A printed drawing, in pixels. Each of a bond's lines is given by points along it, from end to
 // end.
-pub data Figure { lines: List<List<Vector>>, dots: List<Vector> }
+pub data Figure { edges: Area, lines: List<List<Vector>>, dots: List<Vector>, labels: List<Area> }
+
+pub data Area { corner: Vector, size: Vector }
+
+fn area_in(text: Str) -> Area {
+  positions = positions_in(text)
+  Area { corner: positions[0], size: positions[1] }
+}
+
+// The position is inside it, and at least `room` from its edges.
+fn Area.has(self, position: Vector, room: F64) -> Bool {
+  offset = position.minus(@corner)
+  room <= offset.x <= @size.x - room and room <= offset.y <= @size.y - room
+}
 
 pub fn figures_on(page: Str) -> List<Figure> {
   parts_of(page, "<svg", "</svg>").map(svg => Figure {
+    edges: area_in(parts_of(svg, "viewBox='", "'")[0]),
+    labels: parts_of(svg, "<rect", ">").map(area_in),
     lines: parts_of(svg, "<path d='", "'").map(path => traced(positions_in(path))),
     dots: parts_of(svg, "<circle", ">").map(circle => positions_in(circle)[0]),
   })
@@ -49,6 +64,13 @@ pub fn Figure.keeps_clear_of_dots(self) -> Bool {
     is_joined = distance(line[0], dot) < 5.0 or distance(line[line.size - 1], dot) < 5.0
     is_joined or line.all(point => distance(point, dot) > 16.0)
   }))
+}
+
+// A line is 1.4 pixels thick, and a dot has a radius of 5.
+pub fn Figure.is_whole(self) -> Bool {
+  @lines.all(line => line.all(point => @edges.has(point, 0.7)))
+    and @dots.all(dot => @edges.has(dot, 5.0))
+    and @labels.all(label => @edges.has(label.corner, 1.0) and @edges.has(label.corner.plus(label.size, 1.0), 1.0))
 }
 
 // Returns the middle of the cell of each ●, in reading order, in steps of the grid.
