@@ -134,3 +134,29 @@ test "so are any two that would run alongside each other, and they stay inside t
     expect bicycle.sides_used(positions) == if bicycle.spans_overlap() { 2 } else { 1 }
   }
 }
+
+test "a figure holds every bond and label whole" (tangle: Tangle, bonds: FewBonds) {
+  expect figures_on(printed(tangle.drawing(bonds), notation: each(Notation.all)))[0].is_whole()
+}
+
+type Carbon = Int where 0 <= it < 7
+
+test "that's so however many curves crowd a straight chain" (bonds: List<(Carbon, Carbon, Order)>) {
+  for heading in [Point(1, 0), Point(0, 1), Point(1, 1), Point(1, -1)] {
+    points = List.filled_by(7, at => Point(at * heading.x, at * heading.y))
+    var drawing = Drawing()
+    for at in 1..7 { drawing.join(points[at - 1], points[at], :single) }
+    for (from, to, order) in bonds {
+      if from != to { drawing.join(points[from], points[to], order) }
+    }
+
+    for notation in Notation.all {
+      expect figures_on(printed(drawing, notation: notation))[0].is_whole()
+    }
+  }
+}
+
+test "that's so for each element's label, with any bonds" (edits: List<Edit>) {
+  html = printed(drawn_by(edits), notation: each(Notation.all))
+  expect figures_on(html).all(figure => figure.is_whole())
+}
