@@ -23,6 +23,7 @@ None.
     are the same in both views.
 12. I can see every carbon in a skeleton, even in the middle of a straight chain.
 13. In a skeleton, a bond touches only the dots that it joins.
+14. A printed figure holds every bond and label whole, in either view.
 
 ## Other rules
 - Atoms have no charges, so the nitrogen in ammonium or a nitro group is marked as overloaded.

@@ -44,8 +44,7 @@ const bows = [
 ]
 
 // These are tried in turn to get away from another curve, with the sign of the other side. A wide
-// bow with no belly gets around the labels of a column, and still fits in a printed figure's
-// margin.
+// bow with no belly gets around the labels of a column.
 const detours = [
   Bow { shoulder: 0.35, belly: 0.2 },
   Bow { shoulder: 0.35, belly: 0.0 },

@@ -14,6 +14,7 @@ const step = 58
 const margin = 42
 const letter_width = 10
 const dot_radius = 5  // It just covers the ends of a triple bond.
+const line_room = 2   // A line's middle is at least this far inside its figure.
 
 // This is in steps of the grid.
 const strand_gap = 0.07
@@ -46,15 +47,45 @@ fn svg(molecule: Drawing, notation: Notation) -> Html {
   drawing = molecule.rearranged(point => point.minus(Point(bounds.left, bounds.top)))
     else panic("atoms that move together can't collide")
 
-  bonds =
-    curves.routes(drawing, notation).flat_map(route => route.strands(strand_gap).map(strand_path))
+  strands = curves.routes(drawing, notation).flat_map(route => route.strands(strand_gap))
+  bonds = strands.map(strand_path)
   atoms = drawing.atoms.map((point, atom) => {
     if notation.has_dot_for(atom) { dot(point) } else { atom_label(point, atom) }
   })
 
-  width = (bounds.right - bounds.left) * step + 2 * margin
-  height = (bounds.bottom - bounds.top) * step + 2 * margin
-  "<svg width='{width}' height='{height}' viewBox='0 0 {width} {height}'>{bonds}{atoms}</svg>"
+  edges = edges_around(drawing, strands)
+  (width, height) = (edges.right - edges.left, edges.bottom - edges.top)
+  view_box = "{edges.left} {edges.top} {width} {height}"
+  "<svg width='{width}' height='{height}' viewBox='{view_box}'>{bonds}{atoms}</svg>"
+}
+
+// Returns a figure's edges, in pixels. The margin around its atoms has room for any label, but a
+// curve may need more.
+fn edges_around(drawing: Drawing, strands: [Strand]) -> Bounds {
+  atoms = Bounds.around(drawing.atoms.keys())
+  var corners: List<Point> = [
+    Point(0, 0),
+    Point(atoms.right * step + 2 * margin, atoms.bottom * step + 2 * margin),
+  ]
+  for strand in strands {
+    for curve in strand {
+      for half in curve.halves() {
+        (low, high) = half.corners()
+        corners.push(pixel_at(low).minus(Point(line_room, line_room)))
+        corners.push(pixel_at(high).plus(Point(line_room, line_room)))
+      }
+    }
+  }
+
+  Bounds.around(corners)
+}
+
+fn in_pixels(steps: F64) -> F64 { F64(margin) + steps * F64(step) }
+
+fn pixel_at(position: Vector) -> Point {
+  x = in_pixels(position.x).round().to_int() else panic("a curve is near the sheet")
+  y = in_pixels(position.y).round().to_int() else panic("a curve is near the sheet")
+  Point(x, y)
 }
 
 fn strand_path(strand: Strand) -> Html {
@@ -63,7 +94,7 @@ fn strand_path(strand: Strand) -> Html {
 }
 
 fn pixels(position: Vector) -> Text {
-  [position.x, position.y].map(steps => (F64(margin) + steps * F64(step)).to_fixed(1)).join(" ")
+  [position.x, position.y].map(steps => in_pixels(steps).to_fixed(1)).join(" ")
 }
 
 fn dot(point: Point) -> Html {

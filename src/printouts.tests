@@ -57,13 +57,13 @@ test "a skeleton has the usual page's bonds, captions and marks, and every atom"
 ) {
   drawing = drawn_by(edits)
   (usual, skeletal) = (printed(drawing), printed(drawing, notation: :skeletal))
-  for (start, end) in [("<svg", ">"), ("<figcaption>", "</figcaption>")] {
-    expect parts_of(skeletal, start, end) == parts_of(usual, start, end)
-  }
+  expect parts_of(skeletal, "<figcaption>", "</figcaption>")
+    == parts_of(usual, "<figcaption>", "</figcaption>")
 
   // Only a bond that passes other atoms may take another way between its ends.
   (lines, usual_lines) = (lines_on(skeletal), lines_on(usual))
   expect lines.size == usual_lines.size
+  expect lines != usual_lines or parts_of(skeletal, "<svg", ">") == parts_of(usual, "<svg", ">")
   for at, line in lines {
     was = usual_lines[at]
     (start, end) = (was[0], was[was.size - 1])
@@ -137,6 +137,11 @@ test "so are any two that would run alongside each other, and they stay inside t
 
 test "a figure holds every bond and label whole" (tangle: Tangle, bonds: FewBonds) {
   expect figures_on(printed(tangle.drawing(bonds), notation: each(Notation.all)))[0].is_whole()
+}
+
+test "a figure grows only on the side where a curve needs the room" {
+  expect printed(smiles("C1CCCC1")).contains("viewBox='0 0 316 84'")
+  expect printed(smiles("C12C3C2C3C1")).contains("width='316' height='90' viewBox='0 -6 316 90'")
 }
 
 type Carbon = Int where 0 <= it < 7

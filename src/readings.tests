@@ -70,7 +70,9 @@ pub fn Figure.keeps_clear_of_dots(self) -> Bool {
 pub fn Figure.is_whole(self) -> Bool {
   @lines.all(line => line.all(point => @edges.has(point, 0.7)))
     and @dots.all(dot => @edges.has(dot, 5.0))
-    and @labels.all(label => @edges.has(label.corner, 1.0) and @edges.has(label.corner.plus(label.size, 1.0), 1.0))
+    and @labels.all(
+      label => @edges.has(label.corner, 1.0) and @edges.has(label.corner.plus(label.size, 1.0), 1.0)
+    )
 }
 
 // Returns the middle of the cell of each ●, in reading order, in steps of the grid.
