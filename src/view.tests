@@ -311,6 +311,26 @@ test "nor does it on the page" {
   expect figure.dots.size == carbons and figure.keeps_clear_of_dots()
 }
 
+// Returns the pad's rows, from the one above its second row of points.
+fn pad_rows(screen: Str) -> List<Text> {
+  screen.lines()[3..19]
+    .map(line => "{line.char_list()[1..49].map(char => "{char}").join("").trim_end()}")
+}
+
+test "a molecule's number doesn't hide a line of its neighbor's triple bond" {
+  var state = App(Drawing())
+  before = pad_rows(typed(edit state, "3→↓n" + "→o".repeat(8) + "←".repeat(9)).text())
+  after = pad_rows(typed(edit state, "o").text())
+  expect after[2].contains("\u{2572}".repeat(3)) and after[..3] == before[..3]
+  expect after[3].starts_with(" ·    H₂O  N") and after[4] == "      #10"
+}
+
+test "nor does a longer number hide a single bond" {
+  rows = pad_rows(screen_after(each("", "k") + "1→↓n" + "→o".repeat(98) + "←".repeat(99) + "o"))
+  expect rows[2].contains("\u{2572}") or has_dots(rows[2])
+  expect not rows[2].contains("#100") and rows[4] == "      #100"
+}
+
 test "g bends a molecule and G moves it" {
   expect screen_after("g←⏎", start: "CO").contains("CH₃───────OH")
   expect screen_after("GT⏎", start: "CO").contains("HO───CH₃")
