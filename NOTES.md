@@ -24,6 +24,7 @@ None.
 12. I can see every carbon in a skeleton, even in the middle of a straight chain.
 13. In a skeleton, a bond touches only the dots that it joins.
 14. A printed figure holds every bond and label whole, in either view.
+15. A molecule's number never covers a bond, a label or another number, and is never cut short.
 
 ## Other rules
 - Atoms have no charges, so the nitrogen in ammonium or a nitro group is marked as overloaded.
@@ -36,6 +37,10 @@ None.
   of "different", and `m` numbers only exact duplicates.
 - Formulas are in Hill order, so ammonia is H₃N and hydrogen chloride is ClH.
 - Molecules are numbered in the order they were drawn, so erasing one renumbers those after it.
+- On the pad, a molecule's number goes above the first atom in its top row, and shows only if that atom
+  does. If that spot isn't free, it goes above another of its atoms, or else below one, or else to one
+  side, but never toward a neighboring atom that's below or to the side. With no such spot, only the
+  list has it.
 - A bond may join any two atoms. It curves around the atoms that are in its way. In the usual view,
   a slanting bond with atoms close on both sides may still run under a label. If two curves would touch
   away from their ends, the shorter takes its other side, or else the longer does, so long as no label

@@ -4,27 +4,28 @@ import ./app { App }
 import ./drawings { Atom, Drawing }
 import ./grid { Bounds, Point }
 import ./labels { Notation, label }
-import ./pictures { Picture }
-import ./surveys { Survey }
+import ./pictures { Cell, Picture }
+import ./surveys
 
 const faint = Style { dim: true }
+const grid_mark = '·'
 
 pub fn paint(state: App, columns: Size, rows: Size) -> Frame {
   editor = state.editor
   var picture = Picture(columns, rows, state.corner)
   draw_grid(edit picture)
   picture.draw_bonds(editor.shown.value, state.notation, Style {}, point => is_dot(state, point))
-  draw_names(edit picture, editor.survey.value)
   picture.write(editor.cursor, "+", Style { reverse: true })
 
-  // The atoms go last, so that nothing can hide a mark. Dots go after labels, since a label with a
-  // long number reaches the next point.
+  // The atoms go over all that, so that nothing can hide a mark. Dots go after labels, since a
+  // label with a long number reaches the next point.
   in_sight = editor.shown.atoms.keys().filter(point => picture.window.has(point))
   for point in in_sight.sorted_by(point => is_dot(state, point)) {
     atom = editor.shown.atoms[point]
     picture.write(point, text_of(state, point, atom), style_of(state, point, atom))
   }
 
+  draw_names(edit picture, state)
   picture.frame
 }
 
@@ -49,19 +50,77 @@ pub fn paint_alone(molecule: Drawing, window: Bounds, notation: Notation) -> Fra
 fn draw_grid(edit picture: Picture) {
   window = picture.window
   for y in window.top..=window.bottom {
-    for x in window.left..=window.right { picture.write(Point(x, y), "·", faint) }
+    for x in window.left..=window.right { picture.write(Point(x, y), "{grid_mark}", faint) }
   }
 }
 
-// A molecule's name goes above the first atom in its top row.
-fn draw_names(edit picture: Picture, survey: Survey) {
-  for index, molecule in survey.molecules {
+// A molecule's name goes above the first atom in its top row, if that's in sight. If it would cover
+// anything there, it goes in a free spot beside one of its atoms, or else it's left off.
+fn draw_names(edit picture: Picture, state: App) {
+  var room = Room.left_in(picture.frame), displaced = List<(Text, List<Point>)>()
+  for index, molecule in state.editor.survey.molecules {
     points = molecule.drawing.atoms.keys()
     top = points.min_by(point => (point.y, point.x)) else panic("a molecule has an atom")
     if not picture.window.has(top) { continue }
-    (column, row) = picture.cell_of(top)
-    picture.frame.put(column, row - 1, surveys.name(index), Style { color: :cyan })
+
+    (name, (column, row)) = (surveys.name(index), picture.cell_of(top))
+    if not room.write_in_first(edit picture.frame, name, [(column, row - 1)]) {
+      displaced.push((name, points.filter(point => picture.window.has(point))))
+    }
   }
+
+  // These go last, so that they don't take another name's usual spot.
+  for (name, points) in displaced {
+    spots = spots_beside(picture, state, points.sorted_by(point => (point.y, point.x)), name.size)
+    _ = room.write_in_first(edit picture.frame, name, spots)
+  }
+}
+
+// Returns where a name could start, the best first. It isn't put between its atom and one that's
+// below or to the side, since it would seem to be that one's.
+fn spots_beside(picture: Picture, state: App, points: [Point], width: Size) -> List<Cell> {
+  atoms = state.editor.shown.atoms
+  var above = List<Cell>(), below = List<Cell>(), level = List<Cell>()
+  for point in points {
+    (column, row) = picture.cell_of(point)
+    above.push((column, row - 1))
+    if not atoms.has(point.plus(Point(0, 1))) { below.push((column, row + 1)) }
+    if not atoms.has(point.minus(Point(1, 0))) { level.push((column - 1 - width, row)) }
+    if not atoms.has(point.plus(Point(1, 0))) {
+      level.push((column + text_of(state, point, atoms[point]).char_count() + 1, row))
+    }
+  }
+
+  above + below + level
+}
+
+// The cells of a frame that have nothing in them but the grid.
+type Room { free: Set<Cell> }
+
+fn Room.left_in(frame: Frame) -> Room {
+  var free = Set<Cell>()
+  lines = frame.text().lines()
+  for row in 0..frame.rows {
+    for column, char in (lines.get(row) else "").pad_end(frame.columns).char_list() {
+      if char == ' ' or char == grid_mark { free.add((column, row)) }
+    }
+  }
+
+  Room { free }
+}
+
+// Returns false if none of the spots has room for the whole name.
+fn Room.write_in_first(edit self, edit frame: Frame, name: Str, spots: [Cell]) -> Bool {
+  for (column, row) in spots {
+    cells = List.filled_by(name.size, at => (column + at, row))
+    if not cells.all(cell => @free.has(cell)) { continue }
+
+    for cell in cells { @free.swap_remove(cell) }
+    frame.put(column, row, name, Style { color: :cyan })
+    return true
+  }
+
+  false
 }
 
 // Returns the number that `m` shows on an atom, if it has one.

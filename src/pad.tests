@@ -1,7 +1,7 @@
 import random
 import ./drawings { Order }
 import ./elements { Element }
-import ./pictures { Cell }
+import ./surveys { Survey }
 
 const window = Bounds { left: 0, top: 0, right: 6, bottom: 5 }
 
@@ -103,4 +103,16 @@ test "a number that's wider than a step isn't cut short by the next one, or by t
   for x in [0, 1, 6] { drawing.place(Point(x, 1), :oxygen) }
   var cells = cells_of(painted(drawing, :usual).0)
   expect take_numbers(edit cells).keys().sorted() == [10_000, 10_001, 10_002]
+}
+
+test "a number with no room above or below goes to one side, or else is left off" {
+  var drawing = numbered_from(10)
+  drawing.place(Point(2, 2), :oxygen)
+  drawing.join(Point(2, 1), Point(3, 2), :triple)
+  drawing.place(Point(2, 3), :oxygen)
+  expect painted(drawing, :usual).0.text().contains("#10 H₂O")
+
+  drawing.place(Point(1, 2), :oxygen)
+  var cells = cells_of(painted(drawing, :usual).0)
+  expect take_numbers(edit cells).keys().sorted() == [11, 12, 13]
 }
