@@ -122,6 +122,14 @@ test "a refusal leaves the question open, and the earlier hunt as it was" {
   expect typed(edit state, "⎋") == before and before.contains("Found 1 of 3")
 }
 
+test "a formula with subscripts can be typed or pasted" {
+  var state = App(Drawing())
+  formula = each("C₅H₁₂", "\x1b[200~C₅H₁₂\x1b[201~")
+  expect typed(edit state, "a{formula}⏎").contains("Found 0 of 3")
+  expect typed(edit state, "aC₂H₇⏎").contains("fits no molecule")
+  expect typed(edit state, "⎋aC²H⁶⏎").contains("can't be read")
+}
+
 test "a formula can be corrected, and a new hunt takes the place of the last" {
   var state = App(Drawing())
   screen = typed(edit state, "aC5H12⏎aC4H11⏎\x7f0⏎")

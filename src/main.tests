@@ -448,6 +448,13 @@ test "--isomers --print writes the key, but not in place of a sketch" with scena
   })
 }
 
+test "--isomers takes subscripts, even among plain digits" with scenarios {
+  scenarios.run(main, autostart: false, () => {
+    key = run_command("--isomers c₄h1₀o --print").stdout
+    expect key.count("<figure>") == 7 and key == run_command("--isomers C4H10O --print").stdout
+  })
+}
+
 test "--skeletal starts the pad in the skeletal view, hints and all" with scenarios {
   scenarios.run(main, autostart: false, () => {
     program = start("--isomers C5H12 --skeletal")
