@@ -86,3 +86,30 @@ test "what's typed is what's counted" (terms: List<(Element, u8)>, is_lower_case
     expect terms.is_empty() or formula?.count(element) == expected
   }
 }
+
+test "every formula that's written can be read back" (counts: List<(Element, u16)>) {
+  var formula = Formula {}
+  for (element, count) in counts { formula.add(element, count) }
+  if formula.counts.is_empty() { return }
+
+  expect parse(formula.text()) == formula and parse(formula.text().lower_ascii()) == formula
+}
+
+type Digit = Int where 0 <= it <= 9
+type Typed = symbol(Element) | digit(Digit, is_subscript: Bool) | other(Char)
+
+test "any text is read just as it is with plain digits" (pieces: List<Typed>) {
+  var mixed = "", plain = ""
+  for piece in pieces {
+    (ours, theirs) = match piece {
+      :symbol(element) => ("{element.symbol}", "{element.symbol}")
+      :digit(digit, true) => ("{"₀₁₂₃₄₅₆₇₈₉".char_list()[digit]}", "{digit}")
+      :digit(digit, false) => ("{digit}", "{digit}")
+      :other(char) => ("{char}", "{char}")
+    }
+
+    mixed.add(ours)
+    plain.add(theirs)
+    expect parse(mixed) == parse(plain)
+  }
+}
