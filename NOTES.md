@@ -25,6 +25,7 @@ None.
 13. In a skeleton, a bond touches only the dots that it joins.
 14. A printed figure holds every bond and label whole, in either view.
 15. A molecule's number never covers a bond, a label or another number, and is never cut short.
+16. Any formula that the pad lists is treated just as it is when I type it with plain digits.
 
 ## Other rules
 - Atoms have no charges, so the nitrogen in ammonium or a nitro group is marked as overloaded.

@@ -76,7 +76,8 @@ and can't be started in an exercise.
     tmp/molsketch --isomers C5H12 --print > key.html
 
 - A formula may have at most 10 atoms besides hydrogen, and at most 250 isomers. It has only symbols
-  from the element table and their counts, with no brackets.
+  from the element table and their counts, with no brackets. A count may have subscript digits, so you
+  can paste a formula such as C₅H₁₂, but it can't have superscripts.
 - The targets are all the compounds with that formula, stable or not, in which each atom has its lowest
   valence. So sulfur has 2 bonds, and phosphorus has 3.
 - Cis and trans forms count once, and so do mirror images and resonance forms.

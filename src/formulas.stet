@@ -86,11 +86,12 @@ pub fn term(element: Element, count: Size) -> Text {
 // refused for the same reason as this.
 const largest_count = 1_000_000
 
-// Reads a formula such as "C2H6O", "CH3CH2OH" or "c2h6o".
+// Reads a formula such as "C2H6O", "CH3CH2OH", "c2h6o" or "C₂H₆O".
 pub fn parse(text: Str) -> Formula? {
   if text.is_empty() { return none }
   is_lower_case = text == text.lower_ascii()
-  var formula = Formula {}, rest = text.bytes
+  plain = with_plain_digits(text)
+  var formula = Formula {}, rest = plain.bytes
   while not rest.is_empty() {
     // The longest symbol wins, so that "Cl" isn't taken for carbon.
     element = try Element.all
@@ -109,6 +110,15 @@ pub fn parse(text: Str) -> Formula? {
   }
 
   formula
+}
+
+fn with_plain_digits(text: Str) -> Text {
+  var plain = ""
+  for char in text.chars {
+    if subscripts.find(char) is some(digit) { plain.add_int(digit) } else { plain.push_char(char) }
+  }
+
+  plain
 }
 
 const digits = ascii_set("0123456789")

@@ -68,7 +68,7 @@ test "a formula is read in any order, with repeats, or all in lower case" {
 }
 
 test "anything else can't be read" {
-  expect reread(each("C5H0", "C(CH3)4", "SiH4", "5C", "", "C H4", "HCL", "Ch4", "C-1", "C₅", "l"))
+  expect reread(each("C5H0", "C(CH3)4", "SiH4", "5C", "", "C H4", "HCL", "Ch4", "C-1", "C⁵", "l"))
     is none
 }
 
@@ -92,7 +92,10 @@ test "every formula that's written can be read back" (counts: List<(Element, u16
   for (element, count) in counts { formula.add(element, count) }
   if formula.counts.is_empty() { return }
 
-  expect parse(formula.text()) == formula and parse(formula.text().lower_ascii()) == formula
+  read = parse(each(formula.text(), formula.text().lower_ascii()))
+  for element in Element.all {
+    expect read?.count(element) == min(formula.count(element), largest_count)
+  }
 }
 
 type Digit = Int where 0 <= it <= 9
