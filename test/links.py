@@ -1,0 +1,43 @@
+#!/usr/bin/env python3
+"""Opens files through real links, which the runtime refuses if they lead out of the working folder."""
+import json
+import os
+import pathlib
+import subprocess
+
+METHANE = {"atoms": [{"element": "carbon", "x": 0, "y": 0}], "bonds": []}
+top = pathlib.Path.cwd().resolve()
+home, share = top / "home", top / "share"
+
+
+def run(*arguments):
+    """Returns the exit code, the page, and the pad's own message."""
+    command = [os.environ["PROGRAM"], *map(str, arguments)]
+    result = subprocess.run(command, cwd=home, capture_output=True, encoding="utf-8", timeout=60)
+    return result.returncode, result.stdout, result.stderr.partition("molsketch: ")[2].strip()
+
+
+def files():
+    return {path: path.read_bytes() for folder in (home, share) for path in folder.iterdir() if path.is_file()}
+
+
+def expect_refusal(*arguments, naming):
+    code, page, message = run(*arguments)
+    assert (code, page) == (1, ""), (arguments, code)
+    for words in [str(naming), "a link leads out of the working folder", "real path"]:
+        assert words in message, (arguments, message)
+
+
+for folder in (home, share):
+    folder.mkdir()
+    (folder / "mine.json").write_text(json.dumps({"kind": "sketch", **METHANE}))
+    (folder / "ex.json").write_text(json.dumps({"kind": "exercise", "title": "Quiz", "targets": METHANE}))
+(home / "class").symlink_to("../share")
+before = files()
+
+expect_refusal("--exercise", "class/ex.json", "--print", naming="class/ex.json")
+expect_refusal("class/mine.json", naming="class/mine.json")
+assert "<h1>Quiz</h1>" in run("--exercise", "../share/ex.json", "--print")[1]
+missing = "can't open the exercise: \"nope.json\": no such file or folder"
+assert run("--exercise", "nope.json", "--print") == (1, "", missing)
+assert files() == before
