@@ -250,6 +250,16 @@ test "a file that isn't a sketch is left alone" with scenarios {
   })
 }
 
+test "a file that I may not read is refused with no word of a link" with scenarios {
+  scenarios.run(main, autostart: false, () => {
+    path = each("locked.json", "sub/locked.json")
+    write_file(path, documents.encode_sketch(smiles("C")))
+    main_host().edit_disk(disk => disk.denied = [path])
+    result = run_command("{each("", "--exercise ")}{path} --print")
+    expect result.exit_code == 1 and result.stderr.ends_with("\"{path}\": access is denied\n")
+  })
+}
+
 test "it says so if there's no terminal" with scenarios {
   scenarios.run(main, autostart: false, () => {
     result = run_command("")
