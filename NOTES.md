@@ -91,4 +91,7 @@ None.
   writes nothing.
 - A sketch that can't be saved on quitting goes to rescued-N.json in the working folder, or else to
   standard output.
+- A file behind a link that leads out of the working folder is refused for that reason, even if it's
+  missing. If its path reaches the working folder through another link, outside it, the pad can't see
+  that, and says only "access is denied".
 - The sheet ends a billion steps from where the first drawing starts.

@@ -37,6 +37,10 @@ up with equal elements, neighbors and totals of bonds. So they differ only in wh
 lie, as the two ways of alternating the ring of 1,2-dimethylbenzene do. This holds for rings of any
 size, and not just for benzene. The pad says "resonance of #1", and counts them as one compound.
 
+The pad won't follow a link in the working folder that leads out of it. To open a sketch or an exercise
+that's behind one, give the file's real path, such as `../share/ex.json` in place of `class/ex.json`. The
+refusal says so, below a line that starts with "Limits:", which you can ignore.
+
 ## The skeletal view
 `k` switches between the usual view and the skeletal one, in which each carbon that has a bond is a
 plain dot, as in a textbook:

@@ -14,6 +14,7 @@ import ./exercises { Exercise }
 import ./exports
 import ./hunts
 import ./labels { Notation }
+import ./links
 import ./printouts
 import ./sketch_files { SketchFile }
 import ./surveys { Survey }
@@ -89,7 +90,7 @@ fn run_on_screen(edit state: State) -> ui.Ending {
 }
 
 fn open_exercise(file: cli.File) -> Exercise {
-  documents.decode_exercise(io.read(file.path())) catch e {
+  documents.decode_exercise(links.read(file.path())) catch e {
     fail Failure { message: "can't open the exercise: {e}" }
   }
 }

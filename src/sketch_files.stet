@@ -2,6 +2,7 @@
 import io
 import ./documents
 import ./drawings { Drawing }
+import ./links
 
 // `known` has all that the file may hold without anyone else having changed it: what was last read
 // or saved, and what was sent by each save since then, because one that fails may still have
@@ -21,7 +22,7 @@ pub ChangedElsewhere is Shown {
 
 // A missing file is an empty sketch, and isn't created until something is drawn.
 pub fn open(path: Path) -> (SketchFile, Drawing) {
-  contents = io.read(path) catch io.Error { reason: :missing, .. } {
+  contents = links.read(path) catch io.Error { reason: :missing, .. } {
     return (SketchFile { path, saved: Frozen.of(Drawing()), known: [] }, Drawing())
   }
 
