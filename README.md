@@ -49,7 +49,8 @@ plain dot, as in a textbook:
 
 A carbon with no bond is still CH₄, and one with too many is still a red `C!`. Every other element keeps
 its label, and so does a hydrogen that you drew. The status line gives the hydrogens of the atom at the
-cursor, and the atoms that `m` numbers look the same in both views.
+cursor, and the atoms that `m` numbers look the same in both views. A bond keeps clear of every dot that
+it doesn't join, so it may wind between them and cross other bonds.
 
 The view applies to the pad, to an edit that isn't finished, to a hint's picture and to the page that `P`
 saves. It changes only how drawings look, so `k` isn't an edit or a step to undo. It isn't saved: the pad
@@ -161,6 +162,11 @@ These are the rules:
   drawings' sizes, labels and crossings. The slowest is C₈, at just over a second.
 - That every carbon of a skeleton shows, on the screen and on the page, with its bonds reaching it. That
   the list, the ticks, the captions and the saved files are the same in both views.
+- That a skeleton's bond touches only the dots that it joins, and that a printed figure holds every bond
+  and label whole. Crowded molecules are drawn at random, and read back from the screen and the page.
+- That a molecule's number covers nothing and is never cut short, on pads of molecules strewn at random.
+- That a formula is read the same with subscripts as with plain digits.
+- Which files are refused because of a link, and what the pad then says, with real links.
 - The element table's numbers, what each key and tool draws, rings, the numbers on matching atoms,
   the paths of bonds, the screen and the printed page.
 - That your work gets saved, with an unfinished edit on `q`, that an export replaces a file only
