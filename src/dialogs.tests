@@ -93,6 +93,24 @@ test "a teacher's curves aren't cut off at the picture's edge" {
   }
 }
 
+fn expect_whole_picture(drawing: Drawing, notation: Notation) {
+  roomy =
+    pad.paint_alone(drawing, grid.Bounds { left: -3, top: -3, right: 10, bottom: 10 }, notation)
+  tight = pad.paint_alone(drawing, pictures.window_around(drawing, notation), notation)
+  expect dots_in(tight.text()).size == dots_in(roomy.text()).size
+}
+
+test "nor are those of any tangle" (tangle: samples.Tangle) {
+  expect_whole_picture(tangle.drawing(extra_bonds: 4), each(Notation.all))
+}
+
+test "nor is the outer line of a triple bond that only just passes the last row" {
+  expect_whole_picture(
+    samples.Tangle { seed: 1048580, strokes: 69 }.drawing(extra_bonds: 4),
+    :skeletal,
+  )
+}
+
 test "a student hunts for the pentanes, and gets a hint for the last" {
   var state = App(Drawing())
   started = typed(edit state, "ac5h12⏎")
