@@ -93,11 +93,19 @@ test "a teacher's curves aren't cut off at the picture's edge" {
   }
 }
 
+// It paints the drawing with room to spare, and looks for anything outside the hint's frame.
 fn expect_whole_picture(drawing: Drawing, notation: Notation) {
-  roomy =
-    pad.paint_alone(drawing, grid.Bounds { left: -3, top: -3, right: 10, bottom: 10 }, notation)
-  tight = pad.paint_alone(drawing, pictures.window_around(drawing, notation), notation)
-  expect dots_in(tight.text()).size == dots_in(roomy.text()).size
+  (roomy, tight) = (
+    grid.Bounds { left: -3, top: -3, right: 10, bottom: 10 },
+    pictures.window_around(drawing, notation),
+  )
+  (left, top) = (5 * (tight.left - roomy.left), 2 * (tight.top - roomy.top))
+  (columns, rows) = pictures.cells_needed(tight)
+  for row, line in pad.paint_alone(drawing, roomy, notation).text().lines() {
+    for column, char in line.char_list() {
+      expect char is ' ' | '·' or (left <= column < left + columns and top <= row < top + rows)
+    }
+  }
 }
 
 test "nor are those of any tangle" (tangle: samples.Tangle) {

@@ -60,11 +60,13 @@ pub fn cells_needed(window: Bounds) -> (Size, Size) {
 pub fn window_around(molecule: Drawing, notation: Notation) -> Bounds {
   var points = molecule.atoms.keys()
   for route in curves.routes(molecule, notation).filter(route => route.is_obstructed()) {
+    // A picture has a quarter of a step below its last row, which a triple bond's outer line needs.
+    slack = if route.bond.order == :triple { 0.24 - strand_gap } else { dot_size }
     for curve in route.strands(0.0)[0] {
       for half in curve.halves() {
         (low, high) = half.corners()
-        points.push(Point(whole((low.x + dot_size).floor()), whole((low.y + dot_size).floor())))
-        points.push(Point(whole((high.x - dot_size).ceil()), whole((high.y - dot_size).ceil())))
+        points.push(Point(whole((low.x + slack).floor()), whole((low.y + slack).floor())))
+        points.push(Point(whole((high.x - slack).ceil()), whole((high.y - slack).ceil())))
       }
     }
   }
