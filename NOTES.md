@@ -4,9 +4,10 @@
 None.
 
 ## Rules that must always hold
-1. "Same as" and `✓` appear only if elements and bonds match, atom for atom.
-2. The same molecule is always recognized, however I place, bend, turn or mirror it. Resonance forms,
-   however they're placed, are never called isomers or counted twice.
+1. "Same as" and `✓` appear only if elements and bonds match, atom for atom. The same molecule is always
+   recognized, however I place, bend, turn or mirror it.
+2. Resonance forms are one compound, however they're placed. They're never called isomers or counted
+   twice, whether as "different" molecules or as targets.
 3. The formula counts every atom, including the hydrogens that I didn't draw.
 4. An atom with more bonds than the element table allows is always marked, in either view, and no
    other atom is.
@@ -21,58 +22,53 @@ None.
 10. Hunts and hints never put anything of their own in my sketch, or tick a target for me.
 11. The view changes only how drawings look. Formulas, captions, ticks, and saved sketches and exercises
     are the same in both views.
-12. I can see every carbon in a skeleton, even in the middle of a straight chain.
-13. In a skeleton, a bond touches only the dots that it joins.
+12. I can see every carbon in a skeleton, even in the middle of a straight chain. If one of `m`'s numbers
+    is so long that it reaches a dot, the dot shows over its end.
+13. In a skeleton, a bond touches only the dots that it joins. On the screen, a diagonal that ends at a dot
+    is drawn in Braille specks, so that it reaches the dot. A bond that would pass close to another atom,
+    whether that's a dot or a label, swings wider or winds between the atoms, so `k` may change its path.
+    It crosses other bonds if it has to, and runs along one only if it finds no other way. Between two
+    atoms that are side by side, it may clip the last character of a label such as NH₂.
 14. A printed figure holds every bond and label whole, in either view.
-15. A molecule's number never covers a bond, a label or another number, and is never cut short.
+15. A molecule's number never covers a bond, a label or another number, and is never cut short. Numbers
+    follow the order of drawing, so erasing a molecule renumbers those after it. On the pad, a number
+    goes above the first atom in the molecule's top row, and shows only if that atom does. If that spot
+    isn't free, it goes above another of its atoms, or else below one, or else to one side, but never
+    toward a neighboring atom that's below or to the side. With no such spot, only the list has it.
 16. Any formula that the pad lists is treated just as it is when I type it with plain digits.
 
 ## Other rules
+### Atoms and formulas
 - Atoms have no charges, so the nitrogen in ammonium or a nitro group is marked as overloaded.
 - Sulfur's valences are 2, 4 and 6, and phosphorus's are 3 and 5. Hydrogens fill up to the next one.
 - An overloaded atom may be drawn, saved and printed. It gets no hydrogens.
-- A drawn hydrogen counts the same as an implied one.
-- Cis and trans forms count as the same, and so do mirror images.
-- A molecule is "same as" an earlier one if it can be, or else "resonance of" the earliest that it's
-  a resonance form of. Only otherwise can it be an isomer. A resonance form doesn't add to the count
-  of "different", and `m` numbers only exact duplicates.
 - Formulas are in Hill order, so ammonia is H₃N and hydrogen chloride is ClH.
-- Molecules are numbered in the order they were drawn, so erasing one renumbers those after it.
-- On the pad, a molecule's number goes above the first atom in its top row, and shows only if that atom
-  does. If that spot isn't free, it goes above another of its atoms, or else below one, or else to one
-  side, but never toward a neighboring atom that's below or to the side. With no such spot, only the
-  list has it.
+- `m` numbers only exact duplicates, and only on the pad, so a skeletal page or hint's picture has its
+  dots even while `m` is on.
+
+### Drawing
 - A bond may join any two atoms. It curves around the atoms that are in its way. In the usual view,
   a slanting bond with atoms close on both sides may still run under a label. If two curves would touch
   away from their ends, the shorter takes its other side, or else the longer does, so long as no label
   or curve is in the way there. More crowded curves may still overlap.
-- In a skeleton, a bond that would pass close to an atom, whether that's a dot or a label, swings wider
-  or winds between the atoms. So `k` may change a bond's path. It crosses other bonds if it has to, and
-  runs along one only if it finds no other way. Between two atoms that are side by side, it may clip
-  the last character of a label such as NH₂.
 - A ring shares the atoms and bonds that it lands on. Whenever it can, benzene gives one double bond
   to each of its atoms that has no multiple bond, even if that overloads the atom. Every other atom,
   in the ring or outside it, keeps its total of bonds, and triple bonds stay. It shifts only the
   double bonds that it has to, and prefers those nearby. If it can't be done, nothing shifts, and it
   takes the one alternation that adds the most double bonds between atoms that have no multiple bond.
 - Pyrene's four rings give C₁₆H₁₂ in the 8 orders that leave a CH₂ outside the last ring, by rule 7.
-  Stamping either middle ring last always gives C₁₆H₁₀.
+  Stamping either middle ring last always gives C₁₆H₁₀. The same can happen in a larger cluster, such as
+  coronene, whose seven rings give C₂₄H₁₄ in place of C₂₄H₁₂ in some orders.
 - A bond, ring or move that isn't finished shows in the formulas, but isn't saved and doesn't answer
   a target. Exporting, `a` and `w` finish it, and lift the pen. `q` finishes it too, but drops one
   that's past the sheet's edge and still quits. Esc, Ctrl-C and signals drop it. While it shows, a
   target's tick leaves out the molecule's number, which the edit may change.
 - Undo reaches back to when the program was started.
-- An exercise needs at least one molecule, and no overloaded atom. The teacher's duplicates and
-  resonance forms of a molecule are one target, the first that she drew, even in an exercise that was
-  saved earlier. Solving an exercise never changes its file.
-- A target shows `✓` and its earliest exact drawing, or if it has none, `≈` and its earliest resonance
-  form.
-- An exercise's answers aren't secret: anyone who has its file can print them.
-- Printing writes a page for a browser, and doesn't talk to a printer.
-- A diagonal bond that ends at a skeleton's `●` is a dotted line on the screen, so that it reaches the `●`.
-- If one of `m`'s numbers is so long that it reaches a skeleton's `●`, the `●` shows over its end.
-- `m` numbers atoms only on the pad, so a skeletal page or hint's picture has its dots even while `m` is on.
-- `--print` takes only one of a sketch, an exercise and a formula.
+- The sheet ends a billion steps from where the first drawing starts.
+
+### Exercises, hunts and hints
+- An exercise needs at least one molecule. Solving it never changes its file. Its answers aren't secret,
+  since anyone who has the file can print them.
 - A formula is written either as the element table writes its symbols or all in lower case, so `SiH4`
   and `HCL` can't be read. Spaces around it are ignored. If several refusals apply, the first of these
   is given: it can't be read, has too many atoms, fits no molecule, or has too many isomers.
@@ -82,10 +78,13 @@ None.
   Ties come in the same order on every run.
 - A hint is about the panel's first `○`, even if that's scrolled out of sight. The panel has a row for
   each formula, so in an exercise that may not be the first missing target that the teacher drew.
-- Any key closes a hint's picture and does nothing else, except that Ctrl-C still quits and Ctrl-Z
-  still suspends. A picture that doesn't fit the screen is never cut: its box says so instead.
+- Any key closes a hint's picture and does nothing else, except that Ctrl-C quits and Ctrl-Z suspends.
+  A picture that doesn't fit the screen is never cut: its box says so instead.
 - A hunt's pictures fit at 80 by 24. Their bonds are straight, and pass under no label. Bonds cross
   only if there are two rings or more. With no ring, a longest carbon chain runs straight across.
+
+### Files
+- `--print` takes only one of a sketch, an exercise and a formula.
 - If another program changes the sketch's file, the pad stops saving, and says so at the next edit or
   on quitting. A file that was removed is made again then. If the sketch was only viewed, quitting
   writes nothing.
@@ -94,4 +93,3 @@ None.
 - A file behind a link that leads out of the working folder is refused for that reason, even if it's
   missing. If its path reaches the working folder through another link, outside it, the pad can't see
   that, and says only "access is denied".
-- The sheet ends a billion steps from where the first drawing starts.

@@ -30,7 +30,8 @@ of the keys and the element table, and `q` to quit. To begin, try each of these 
 | `o` `1` `→` `r` `b` `Enter` | Phenol, with benzene from the ring palette |
 
 `m` numbers the atoms that match in duplicates. `g` grabs an atom, so that you can bend a molecule
-and see that it stays the same. An atom with too many bonds turns red and gets a `!`.
+and see that it stays the same. An atom with too many bonds turns red and gets a `!`. A drawn hydrogen
+counts the same as an implied one. Cis and trans forms count as the same, and so do mirror images.
 
 Two molecules are *resonance forms* if they aren't the same, but their atoms, hydrogens included, pair
 up with equal elements, neighbors and totals of bonds. So they differ only in where the multiple bonds
