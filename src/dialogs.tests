@@ -1,4 +1,3 @@
-// A Session runs the view and its dialogs with no terminal.
 import ./drawings { Order }
 import ./editors
 import ./elements { Element }
@@ -7,20 +6,8 @@ import ./grid { Point }
 import ./hints
 import ./labels { Notation }
 import ./readings
-import ./samples { keystrokes, smiles }
-import ./view
-
-fn typed(edit state: App, script: Str, size: (Int, Int) = (80, 24)) -> Text {
-  var session = ui.Session.new(size)
-  session.send_keys(keystrokes(script), uses_alt: false)
-  frame = session.render((edit provider) => with ui.View = edit provider {
-    view.show(edit state)
-    show(edit state, "sketch.json")
-  })
-
-  expect not session.has_quit()
-  frame.text()
-}
+import ./samples { smiles }
+import ./sessions { typed }
 
 fn solving(targets: Drawing, drawn: Str = "") -> App {
   var state = App(smiles(drawn))

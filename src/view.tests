@@ -1,22 +1,14 @@
-// A Session runs the view with no terminal.
 import extra/tui { Frame }
 import ./drawings { Drawing }
 import ./grid
 import ./printouts
 import ./readings { distance, dots_on, figures_on, specks_on }
-import ./samples {
-  keys_for_double, keys_for_meta, keys_for_single, keystrokes, smiles, to_empty_spot,
-}
-
-fn typed(edit state: App, script: Str, size: (Int, Int) = (80, 24)) -> Frame {
-  var session = ui.Session.new(size)
-  session.send_keys(keystrokes(script), uses_alt: false)
-  session.render((edit provider) => with ui.View = edit provider { show(edit state) })
-}
+import ./samples { keys_for_double, keys_for_meta, keys_for_single, smiles, to_empty_spot }
+import ./sessions { frame_after, typed }
 
 fn screen_after(script: Str, start: Str = "") -> Text {
   var state = App(smiles(start))
-  typed(edit state, script).text()
+  typed(edit state, script)
 }
 
 test "an empty pad says how to begin" {
@@ -33,7 +25,7 @@ test "a bent pentane is the same as a straight one, and a branched one is an iso
 test "a benzene ring that's alternated the other way is a resonance form" {
   script = [keys_for_single, keys_for_double, keys_for_double, keys_for_meta].join(to_empty_spot)
   var state = App(Drawing())
-  screen = typed(edit state, script).text()
+  screen = typed(edit state, script)
   page = printouts.page("Sheet", state.editor.survey.molecules, :usual)
   for index, note in ["", "resonance of #1", "same as #2", "isomer of #1"] {
     expect screen.contains("#{index + 1} C₈H₁₀ {note} ")
@@ -70,10 +62,10 @@ test "benzene stamped between two others makes anthracene, and one undo takes it
   var state = App(Drawing())
   _ = typed(edit state, "rb⏎→→→→rb⏎")
   two_rings: Drawing = state.editor.drawing()
-  expect typed(edit state, "←←rb").text().contains("#1 C₁₄H₁₀")
+  expect typed(edit state, "←←rb").contains("#1 C₁₄H₁₀")
 
   previewed: Drawing = state.editor.shown.value
-  expect typed(edit state, "⏎").text().contains("#1 C₁₄H₁₀") and state.editor.drawing() == previewed
+  expect typed(edit state, "⏎").contains("#1 C₁₄H₁₀") and state.editor.drawing() == previewed
   _ = typed(edit state, "u")
   expect state.editor.drawing() == two_rings
 }
@@ -109,19 +101,19 @@ test "m numbers the atoms that match, and keeps their marks" {
 
 test "the atom at the cursor and its match are underlined" {
   var state = App(smiles("OCC.CCO"))
-  runs = typed(edit state, "").runs().flat_map(row => row.filter(run => run.style.underline))
+  runs = frame_after(edit state, "").runs().flat_map(row => row.filter(run => run.style.underline))
   expect runs.map(run => run.text) == ["HO", "OH"]
 }
 
 test "k shows a skeleton, with the same formula and status line, and then the usual view" {
   var state = App(Drawing())
-  usual = typed(edit state, " →→o ←").text()
+  usual = typed(edit state, " →→o ←")
   expect usual.contains("CH₃──CH₂──OH")
 
-  skeletal = typed(edit state, "k").text()
+  skeletal = typed(edit state, "k")
   expect skeletal.contains("●────●────OH") and skeletal.contains("#1 C₂H₆O")
   expect skeletal.contains("This carbon has 2 bonds and 2 implied hydrogens.")
-  expect typed(edit state, "k").text() == usual
+  expect typed(edit state, "k") == usual
 }
 
 test "a carbon is a dot only while it has a bond, even to a drawn hydrogen" {
@@ -132,10 +124,10 @@ test "a carbon is a dot only while it has a bond, even to a drawn hydrogen" {
 
 test "k lets an unfinished edit go on, and isn't a step to undo" {
   var state = App(Drawing())
-  expect typed(edit state, "2→k→⏎").text().contains("●═════════●")
-  expect typed(edit state, "u").text().contains("0 drawn")
+  expect typed(edit state, "2→k→⏎").contains("●═════════●")
+  expect typed(edit state, "u").contains("0 drawn")
 
-  ring = typed(edit state, "rb").text()
+  ring = typed(edit state, "rb")
   expect ring.count("●") == 6 and ring.contains("#1 C₆H₆") and state.editor.drawing() == Drawing()
 }
 
@@ -145,7 +137,7 @@ test "a carbon with too many bonds keeps its mark in a skeleton" {
   expect screen_after("k", start: "C#C=C").contains("●≡≡≡≡C!═══●")
 
   var state = App(Drawing())
-  screen = typed(edit state, "k3→⏎2→⏎")
+  screen = frame_after(edit state, "k3→⏎2→⏎")
   marks = screen.runs().flat_map(row => row.filter(run => run.text == "C!"))
   expect screen.text().contains("●≡≡≡≡C!═══●") and marks.map(run => run.style.background) == [:red]
 }
@@ -166,12 +158,12 @@ test "a long number on the atom to its left doesn't hide a dot" {
   drawing.join(grid.Point(198, 0), chlorine, :double)
 
   var state = App(drawing)
-  expect typed(edit state, "km\t\t").text().contains("●────●")
+  expect typed(edit state, "km\t\t").contains("●────●")
 }
 
 test "the cursor and the underlining of matches show on a dot" {
   var state = App(smiles("CCO.OCC"))
-  dots = typed(edit state, "k").runs().flat_map(row => row.filter(run => run.text == "●"))
+  dots = frame_after(edit state, "k").runs().flat_map(row => row.filter(run => run.text == "●"))
   expect dots.map(run => run.style.reverse) == [true, false, false, false]
   expect dots.map(run => run.style.underline) == [true, false, false, true]
 }
@@ -192,7 +184,7 @@ test "a refusal is shown until the next key" {
 fn exercise_after(script: Str, targets: Str) -> Text {
   var state = App(Drawing())
   state.start_exercise(Exercise("Homework", smiles(targets)))
-  typed(edit state, script).text()
+  typed(edit state, script)
 }
 
 test "targets are ticked off as they're drawn, and no longer once they're changed" {
@@ -319,8 +311,8 @@ fn pad_rows(screen: Str) -> List<Text> {
 
 test "a molecule's number doesn't hide a line of its neighbor's triple bond" {
   var state = App(Drawing())
-  before = pad_rows(typed(edit state, "3→↓n" + "→o".repeat(8) + "←".repeat(9)).text())
-  after = pad_rows(typed(edit state, "o").text())
+  before = pad_rows(typed(edit state, "3→↓n" + "→o".repeat(8) + "←".repeat(9)))
+  after = pad_rows(typed(edit state, "o"))
   expect after[2].contains("\u{2572}".repeat(3)) and after[..3] == before[..3]
   expect after[3].starts_with(" ·    H₂O  N") and after[4] == "      #10"
 }
@@ -346,7 +338,7 @@ type Choices = List<u8> where it.size <= 60
 
 test "whatever is typed, each overloaded atom in sight is marked, and no other" (choices: Choices) {
   var state = App(smiles("CC(=O)C=N"))
-  screen = typed(edit state, each("", "k") + script_of(choices)).text()
+  screen = typed(edit state, each("", "k") + script_of(choices))
   lines = screen.lines().map(line => line.char_list())
   picture = pictures.Picture(80 - sidebar_width - 2, 19, state.corner)
   bonds = state.editor.shown.bonds()
@@ -363,7 +355,7 @@ test "whatever is typed, each carbon in sight is a dot or a C, and no other poin
   choices: Choices,
 ) {
   var state = App(smiles("CCC=C=C"))
-  screen = typed(edit state, "k" + script_of(choices)).text()
+  screen = typed(edit state, "k" + script_of(choices))
   lines = screen.lines().map(line => line.char_list())
   picture = pictures.Picture(80 - sidebar_width - 2, 19, state.corner)
   var dots = 0
@@ -391,8 +383,8 @@ test "whatever is typed, k changes no drawing, undo step, formula or tick" (
   var switched = App(smiles("CCO"))
   switched.start_exercise(Exercise("Homework", smiles("CCO.CC.C")))
   var unswitched = copy switched
-  one = typed(edit switched, script_of(before) + "k" + script_of(after) + "→")
-  other = typed(edit unswitched, script_of(before) + script_of(after) + "→")
+  one = frame_after(edit switched, script_of(before) + "k" + script_of(after) + "→")
+  other = frame_after(edit unswitched, script_of(before) + script_of(after) + "→")
   expect switched.notation != unswitched.notation
   expect switched.editor == unswitched.editor and switched.answers == unswitched.answers
   expect sidebar_of(one) == sidebar_of(other)
@@ -403,10 +395,8 @@ test "whatever is typed, q quits with the drawing that was showing" (choices: Ch
   _ = typed(edit state, script_of(choices) + each("", "2↓", "0→", "rb", "g↓", "GT"))
   showing: Drawing = state.editor.shown.value
 
-  var session = ui.Session.new((80, 24))
-  session.send_keys("q", uses_alt: false)
-  _ = session.render((edit provider) => with ui.View = edit provider { show(edit state) })
-  expect session.has_quit() and state.editor.drawing() == showing
+  (_, has_quit) = sessions.outcome_of(edit state, "q")
+  expect has_quit and state.editor.drawing() == showing
 }
 
 test "whatever is typed can be undone and redone" (choices: Choices) {
