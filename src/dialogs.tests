@@ -161,6 +161,15 @@ test "with nothing typed, Enter takes the molecule at the cursor, or else ends t
   expect state.editor.drawing() == drawn and typed(edit state, "u").contains("nothing to undo")
 }
 
+test "the question's last line says what Enter will do" {
+  var state = App(Drawing())
+  expect typed(edit state, "ca").contains("Enter use this molecule's formula  Esc cancel")
+  expect typed(edit state, "C").contains("Enter start  Esc cancel")
+  expect typed(edit state, "\x7f⏎").contains("You've found them all!")
+  expect typed(edit state, "→a").contains("Enter end the hunt  Esc cancel")
+  expect typed(edit state, "⏎a").contains("Enter start  Esc cancel")
+}
+
 test "the molecule at the cursor may be refused too" {
   var state = App(smiles("CC(C)(C)(C)C"))
   expect typed(edit state, "a⏎").contains("fits no molecule")

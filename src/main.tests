@@ -303,6 +303,17 @@ test "a saved exercise that has two resonance forms has one target for both" wit
   })
 }
 
+test "an export finishes the ring that's showing, and trims its title" with scenarios {
+  scenarios.run(main, autostart: false, () => {
+    program = start("")
+    press(program, "rbE  Ring ⏎", "Saved Ring.exercise.json. Students open it with --exercise.")
+    quit(program)
+
+    key = run_command("--print --exercise Ring.exercise.json").stdout
+    expect key.contains("<h1>Ring</h1>") and captions_on(key) == ["<b>#1 C₆H₆</b> "]
+  })
+}
+
 test "an export replaces a file only after a yes" with scenarios {
   scenarios.run(main, autostart: false, () => {
     write_file("quiz.exercise.json", "last year's")
@@ -357,6 +368,14 @@ test "P prints the drawings, and --print does so for a sketch or an exercise" wi
     expect run_command("--print --exercise Sheet.exercise.json").stdout == "{page}\n"
     expect run_command("--print").stdout.contains("#1 CH₂O")
     expect run_command("--print missing.json").exit_code == 1
+  })
+}
+
+test "--print refuses a sketch that doesn't exist, and doesn't make it" with scenarios {
+  scenarios.run(main, autostart: false, () => {
+    result = run_command("empty.json --print")
+    expect result.exit_code == 1 and result.stdout == "" and read_file("empty.json") is none
+    expect result.stderr == "molsketch: nothing has been drawn in empty.json\n"
   })
 }
 
@@ -441,6 +460,29 @@ test "a hunt that's refused on the command line says why, and writes nothing" wi
     result = run_command("{each("new.json", "--print")} --isomers {arguments}")
     expect result.exit_code == 1 and result.stdout == "" and result.stderr.contains(reason)
     expect read_file("new.json") is none and read_file("sketch.json") is none
+  })
+}
+
+test "--print gives one reason for refusing, whatever else is wrong" with scenarios {
+  scenarios.run(main, autostart: false, () => {
+    (arguments, message) = each(
+      ("--isomers SiH4 a.json", "can't start the hunt: the formula can't be read"),
+      (
+        "--isomers C3F8",
+        "can't start the hunt: the formula has more than 10 atoms besides hydrogen",
+      ),
+      ("--isomers C9H18", "can't start the hunt: the formula has more than 250 isomers"),
+      ("--isomers SiH4 -e b.json a.json", "a hunt can't be started together with an exercise"),
+      (
+        "--isomers CH4 a.json",
+        "--print takes a sketch, or a formula for its isomers, but not both",
+      ),
+      ("-e b.json a.json", "--print takes a sketch, or an exercise for its answers, but not both"),
+    )
+    result = run_command("--print {arguments}")
+    expect result.exit_code == 1
+      and result.stdout == ""
+      and result.stderr == "molsketch: {message}\n"
   })
 }
 

@@ -164,7 +164,7 @@ fn orders_of(points: [Point]) -> List<List<Point>> {
 }
 
 // Three rings that meet at one atom have 13 carbons, so one of them is a CH₂. If the fourth ring
-// doesn't include that one, it may not take its hydrogen. See the open question in NOTES.md.
+// doesn't include that one, it may not take its hydrogen. See rule 7 in NOTES.md.
 test "pyrene's four rings give C₁₆H₁₀, unless the first three leave a CH₂ outside the last" {
   var formulas = Map<Text, Int>()
   for order in orders_of([Point(0, 0), Point(2, 0), Point(1, 2), Point(3, 2)]) {
@@ -181,4 +181,20 @@ test "pyrene's four rings give C₁₆H₁₀, unless the first three leave a CH
   }
 
   expect formulas == Map.of_pairs([("C₁₆H₁₀", 16), ("C₁₆H₁₂", 8)])
+}
+
+test "coronene's seven rings give C₂₄H₁₂ in some orders, and C₂₄H₁₄ in the others" {
+  var centers = [(0, 0), (2, 0), (-2, 0), (1, 2), (-1, 2), (1, -2), (-1, -2)]
+  var rng = random.new(1), formulas = Set<Text>()
+  for _ in 0..60 {
+    rng.shuffle(edit centers)
+    var drawing = Drawing()
+    for (x, y) in centers {
+      Ring.benzene.stamp(edit drawing, Point(x, y), Orientation {})
+    }
+
+    formulas.add(formula_of(drawing).text())
+  }
+
+  expect formulas.keys().sorted() == ["C₂₄H₁₂", "C₂₄H₁₄"]
 }

@@ -49,6 +49,28 @@ test "digits draw bonds, and letters place atoms" {
 
 test "Shift and an arrow draw one bond" { expect screen_after("\x1b[1;2C→").contains("#1 C₂H₆") }
 
+const delete = "\x1b[3~"
+const backspace = "\x7f"
+
+test "Delete and Backspace erase an atom, X erases a molecule, and u brings them back" {
+  var state = App(Drawing())
+  expect typed(edit state, " →→o {delete}").contains("#1 C₂H₆ ")
+  expect typed(edit state, "←{backspace}").contains("#1 CH₄ ")
+  expect typed(edit state, "uu").contains("#1 C₂H₆O ")
+  expect typed(edit state, "X").contains("0 drawn")
+  expect typed(edit state, "U").contains("There's nothing to redo.")
+}
+
+test "a key that erases or undoes drops only the bond that's unfinished" {
+  screen = screen_after(" → 2→" + each("x", "X", "u", backspace, delete))
+  expect screen.contains("CH₃──CH₃") and screen.contains("#1 C₂H₆ ") and screen.contains("1 drawn")
+}
+
+test "Space, g or G finishes a bond, and does no more" {
+  screen = screen_after("2→{each(" ", "g", "G")}→")
+  expect screen.contains("CH₂══CH₂  +") and screen.contains("#1 C₂H₄ ")
+}
+
 test "r opens the palette, and a ring can be chosen, turned and stamped" {
   expect screen_after("r").contains("5 cyclopentane") and screen_after("r").contains("#1 C₆H₁₂")
   expect screen_after("r3⎋").contains("0 drawn")
@@ -92,6 +114,15 @@ test "an overloaded atom is marked, and still reported when it's out of sight" {
   far_away = screen_after("→".repeat(30), start: "CFC")
   expect not far_away.contains("F!") and far_away.contains("Too many bonds on 1 atom")
   expect not screen_after("→fu", start: "CCC").contains("many bonds")
+}
+
+test "a molecule with too many bonds is flagged in the list and in its caption" {
+  var state = App(Drawing())
+  lines = typed(edit state, "3→⏎2→⏎").lines()
+  expect lines[1].contains("#1 C₃H₃ ") and lines[2].contains("! too many bonds")
+
+  page = printouts.page("Sheet", state.editor.survey.molecules, :usual)
+  expect page.contains("(! too many bonds)</figcaption>")
 }
 
 test "m numbers the atoms that match, and keeps their marks" {
@@ -307,6 +338,25 @@ test "nor does it on the page" {
 fn pad_rows(screen: Str) -> List<Text> {
   screen.lines()[3..19]
     .map(line => "{line.char_list()[1..49].map(char => "{char}").join("").trim_end()}")
+}
+
+test "a bond that winds past a dot takes a known path, on the pad and on the page" {
+  var state = App(Drawing())
+  expect pad_rows(typed(edit state, " ↓↓←←↓↓ 1→→↑↑↑↑⏎k"))[1..10] == [
+    " ·    ·    ·   ⣀●    ·    ·    ·    ·    ·",
+    "              ⡞⠁│",
+    " ·    ·    ·  ⡇ ●    ·    ·    ·    ·    ·",
+    "              ⡇ │",
+    " ·    ●────●────●    ·    ·    ·    ·    ·",
+    "      │     ⢀⡼",
+    " ·    ●   ⢀⠔⠉   ·    ·    ·    ·    ·    ·",
+    "      │⢀⡠⠊⠁",
+    " ·    ●⠃   ·    ·    ·    ·    ·    ·    ·",
+  ]
+
+  path = "M 42.0 274.0 Q 78.3 237.7 114.6 201.4 Q 129.0 187.0 129.0 166.7 Q 129.0 129.0 129.0 91.3"
+    + " Q 129.0 71.0 143.4 56.6 Q 150.7 49.3 158.0 42.0"
+  expect printouts.page("Sheet", state.editor.survey.molecules, :skeletal).contains("'{path}'")
 }
 
 test "a molecule's number doesn't hide a line of its neighbor's triple bond" {
