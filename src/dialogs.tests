@@ -5,9 +5,9 @@ import ./exercises { Exercise }
 import ./grid { Point }
 import ./hints
 import ./labels { Notation }
-import ./readings
+import ./readings { braille_cells_on, cells_of }
 import ./samples { smiles }
-import ./sessions { typed }
+import ./sessions { frame_after, typed }
 
 fn solving(targets: Drawing, drawn: Str = "") -> App {
   var state = App(smiles(drawn))
@@ -65,10 +65,6 @@ test "a drawing as large as the sheet is too large for the screen" {
   expect typed(edit state, "", size: (each(1, 5, 40), each(1, 3, 9))) succeeds
 }
 
-fn dots_in(screen: Str) -> List<Char> {
-  screen.char_list().filter(char => char is '\u{2801}'..='\u{28ff}')
-}
-
 test "a teacher's curves aren't cut off at the picture's edge" {
   (order, notation) = (each(Order.all), each(Notation.all))
   for bicycle in samples.bicycles() {
@@ -76,7 +72,7 @@ test "a teacher's curves aren't cut off at the picture's edge" {
     roomy =
       pad.paint_alone(drawing, grid.Bounds { left: -3, top: -9, right: 9, bottom: 9 }, notation)
     tight = pad.paint_alone(drawing, pictures.window_around(drawing, notation), notation)
-    expect dots_in(tight.text()).size == dots_in(roomy.text()).size
+    expect braille_cells_on(tight.text()).size == braille_cells_on(roomy.text()).size
   }
 }
 
@@ -88,8 +84,8 @@ fn expect_whole_picture(drawing: Drawing, notation: Notation) {
   )
   (left, top) = (5 * (tight.left - roomy.left), 2 * (tight.top - roomy.top))
   (columns, rows) = pictures.cells_needed(tight)
-  for row, line in pad.paint_alone(drawing, roomy, notation).text().lines() {
-    for column, char in line.char_list() {
+  for row, line in cells_of(pad.paint_alone(drawing, roomy, notation)) {
+    for column, char in line {
       expect char is ' ' | '·' or (left <= column < left + columns and top <= row < top + rows)
     }
   }
@@ -240,20 +236,20 @@ test "the help shows every key at 80 by 24" {
 }
 
 // Returns the cells of the picture in the box, from its first row and column of points.
-fn picture_on(screen: Str) -> List<List<Char>> {
-  lines = screen.lines()
-  top = lines.find_where(line => line.contains("╭ Draw this"))
-    else panic("there's no box: {screen}")
+fn picture_on(screen: tui.Frame) -> List<List<Char>> {
+  (text, cells) = (screen.text(), cells_of(screen))
+  lines = text.lines()
+  top = lines.find_where(line => line.contains("╭ Draw this")) else panic("there's no box: {text}")
   left = lines[top].cut_text("╭ Draw this").0.char_count()
-  width = lines[top].char_list()[left..].find('╮') else panic("the box is cut off")
-  rows = lines[top + 2..].map(line => line.pad_end(80).char_list())
+  width = cells[top][left..].find('╮') else panic("the box is cut off")
+  rows = cells[top + 2..]
   height = rows.find_where(row => row[left] == '╰') else panic("the box is cut off")
   inside = rows[..height].map(row => copy row[left + 1..left + width])
   margin = inside[0].find_where(char => char != ' ') else panic("the box is empty")
   inside.map(row => copy row[margin..])
 }
 
-fn cells(picture: [List<Char>], column: Int, row: Int, count: Int) -> Text {
+fn text_at(picture: [List<Char>], column: Int, row: Int, count: Int) -> Text {
   List.filled_by(count, at => "{(picture.get(row) else []).get(column + at) else ' '}").join("")
 }
 
@@ -263,8 +259,8 @@ fn copy_picture(picture: [List<Char>], edit sheet: Drawing, top: Int) {
   for y in 0..=picture.size / 2 {
     for x in 0..15 {
       (column, row) = (5 * x, 2 * y)
-      (across, down) = (cells(picture, column + 4, row, 1), cells(picture, column, row + 1, 2))
-      slant = cells(picture, column + 2, row + 1, 3)
+      (across, down) = (text_at(picture, column + 4, row, 1), text_at(picture, column, row + 1, 2))
+      slant = text_at(picture, column + 2, row + 1, 3)
       for (from, to, lines) in [
         ((0, 0), (1, 0), 1 + (["─", "═", "≡"].find(across) else -1)),
         ((0, 0), (0, 1), 1 + (["│ ", "║ ", "║│"].find(down) else -1)),
@@ -275,7 +271,7 @@ fn copy_picture(picture: [List<Char>], edit sheet: Drawing, top: Int) {
         sheet.join(Point(x + from.0, top + y + from.1), Point(x + to.0, top + y + to.1), order)
       }
 
-      label = cells(picture, column, row, 4)
+      label = text_at(picture, column, row, 4)
       named = Element.all.filter(element => element != :hydrogen and label.contains(element.symbol))
       if named.max_by(element => element.symbol.size) is some(element) {
         sheet.place(Point(x, top + y), element)
@@ -290,7 +286,7 @@ test "copying each picture off the screen finds the target that was described, a
   var state = App(Drawing()), sheet = Drawing()
   _ = typed(edit state, "a{formula}⏎")
   for found in 1..=count {
-    copy_picture(picture_on(typed(edit state, "ww")), edit sheet, top: 12 * found)
+    copy_picture(picture_on(frame_after(edit state, "ww")), edit sheet, top: 12 * found)
     hint: Text = state.notice
     state.editor = editors.Editor(sheet)
     _ = typed(edit state, "⎋→")

@@ -8,6 +8,7 @@ import ./isomers
 import ./labels { Notation }
 import ./pad
 import ./pictures { Picture }
+import ./readings { cells_of }
 import ./samples { smiles }
 
 fn shown(molecule: Str) -> List<Text> {
@@ -34,11 +35,11 @@ fn runs_under_a_label(bond: Bond, molecule: Drawing) -> Bool {
   var alone = Drawing(), picture = Picture(76, 22, Point(bounds.left, bounds.top))
   alone.join(bond.from, bond.to, bond.order)
   picture.draw_bonds(alone, :usual, Style {}, _ => false)
-  lines = picture.frame.text().lines()
+  cells = cells_of(picture.frame)
   molecule.atoms.any((point, _) => {
     (column, row) = picture.cell_of(point)
-    cells = (lines.get(row) else "").pad_end(76).char_list()[column..column + "CH₂".char_count()]
-    point != bond.from and point != bond.to and cells.any(char => char != ' ')
+    under = cells[row][column..column + "CH₂".char_count()]
+    point != bond.from and point != bond.to and under.any(char => char != ' ')
   })
 }
 

@@ -6,7 +6,7 @@ import server/scenarios {
 }
 import ./drawings { Drawing }
 import ./grid { Point }
-import ./readings
+import ./readings { captions_on, figures_on }
 import ./samples {
   keys_for_double, keys_for_meta, keys_for_single, keystrokes, smiles, to_empty_spot,
 }
@@ -518,10 +518,6 @@ test "--skeletal starts the pad in the skeletal view, hints and all" with scenar
   })
 }
 
-fn captions_on(page: Str) -> List<Text> {
-  page.split_text("<figcaption>")[1..].map(rest => "{rest.cut_text("</figcaption>").0}")
-}
-
 test "--skeletal --print writes a key of skeletons, with the usual captions" with scenarios {
   scenarios.run(main, autostart: false, () => {
     usual = run_command("--isomers C4H10O --print").stdout
@@ -554,8 +550,8 @@ test "three curves on one chain are printed whole, by P and by --print" with sce
 
     saved = read_file("Sheet.html") else panic("it wasn't saved")
     for page in [saved, run_command("--print").stdout, run_command("--print --skeletal").stdout] {
-      figure = readings.figures_on(page)[0]
-      expect page.contains("#1 C₅H₆") and figure.lines.size == 7 and figure.is_whole()
+      figure = figures_on(page)[0]
+      expect page.contains("#1 C₅H₆") and figure.paths.size == 7 and figure.is_whole()
     }
   })
 }

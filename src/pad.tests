@@ -1,6 +1,7 @@
 import random
 import ./drawings { Order }
 import ./elements { Element }
+import ./readings { cells_of }
 import ./surveys { Survey }
 
 const window = Bounds { left: 0, top: 0, right: 6, bottom: 5 }
@@ -18,11 +19,6 @@ fn painted(drawing: Drawing, notation: Notation, cursor: Point = Point(0, -9)) -
   (state.corner, state.notation) = (Point(window.left, window.top), notation)
   (columns, rows) = pictures.cells_needed(window)
   (paint(state, columns, rows), state.editor.survey.value)
-}
-
-fn cells_of(frame: Frame) -> List<List<Char>> {
-  lines = frame.text().lines()
-  List.filled_by(frame.rows, row => (lines.get(row) else "").pad_end(frame.columns).char_list())
 }
 
 // Returns the cell that each number starts in, and leaves its cells blank.

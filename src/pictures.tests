@@ -1,10 +1,9 @@
 import ./geometry { Vector }
 import ./labels { Notation, label }
-import ./readings { distance }
+import ./readings { cells_of, distance }
 import ./samples { Tangle, smiles }
 
-// Returns the rows of the picture, with plain slashes for its diagonal strokes.
-fn shown(drawing: Drawing, corner: Point = Point(0, 0), notation: Notation = :usual) -> List<Text> {
+fn painted(drawing: Drawing, corner: Point, notation: Notation) -> Frame {
   var picture = Picture(24, 8, corner)
   picture.draw_bonds(
     drawing,
@@ -16,7 +15,13 @@ fn shown(drawing: Drawing, corner: Point = Point(0, 0), notation: Notation = :us
     picture.write(point, label(point, atom, notation), style_of(atom))
   }
 
-  text = picture.frame.text().replace(rising_stroke, "/").replace(falling_stroke, `\`)
+  picture.frame
+}
+
+// Returns the rows of the picture, with plain slashes for its diagonal strokes.
+fn shown(drawing: Drawing, corner: Point = Point(0, 0)) -> List<Text> {
+  text =
+    painted(drawing, corner, :usual).text().replace(rising_stroke, "/").replace(falling_stroke, `\`)
   text.trim_end().lines()[top_margin..].map(line => "{line.trim_end()}")
 }
 
@@ -59,13 +64,14 @@ test "in a skeleton, a bond at any slope runs right up to both of its dots" {
   if end == Point(0, 0) { return }
 
   top = min(end.y, 0)
-  lines = shown(path([(0, 0), (end.x, end.y)], [order]), Point(0, top), :skeletal)
+  cells = cells_of(painted(path([(0, 0), (end.x, end.y)], [order]), Point(0, top), :skeletal))
   for point in [Point(0, 0), end] {
-    (column, row) = (left_margin + point.x * columns_per_step, (point.y - top) * rows_per_step)
-    expect lines[row].char_list()[column] == '●'
+    column = left_margin + point.x * columns_per_step
+    row = top_margin + (point.y - top) * rows_per_step
+    expect cells[row][column] == '●'
 
-    rows_around = lines[max(row - 1, 0)..min(row + 2, lines.size)]
-    around = rows_around.flat_map(line => copy line.pad_end(24).char_list()[column - 1..column + 2])
+    rows_around = cells[max(row - 1, top_margin)..min(row + 2, cells.size)]
+    around = rows_around.flat_map(line => copy line[column - 1..column + 2])
     expect around.count(char => char != ' ') > 1
   }
 }
@@ -125,12 +131,12 @@ fn crossed_by_bond(end: Point, others: [Point]) -> List<Point> {
 
   var picture = Picture(140, 58, Point(-13, -13))
   picture.draw_bonds(drawing, :usual, Style {}, _ => false)
-  lines = picture.frame.text().lines().map(line => line.pad_end(140).char_list())
+  cells = cells_of(picture.frame)
   others.filter(point => {
     (column, row) = picture.cell_of(point)
     point != Point(0, 0)
       and point != end
-      and lines[row][column..column + "CH₂".char_count()].any(char => char != ' ')
+      and cells[row][column..column + "CH₂".char_count()].any(char => char != ' ')
   })
 }
 
@@ -169,15 +175,11 @@ test "two curves on a chain take opposite sides exactly when they'd run alongsid
     var picture = Picture(50, 32, Point(-1, -7))
     picture.draw_bonds(bicycle.drawing(order), notation, Style {}, _ => false)
     (left, top) = picture.cell_of(Point(0, 0))
-    var dots = List<(F64, F64)>()
-    for row, line in picture.frame.text().lines() {
-      for column, char in line.char_list() {
-        if char is not '\u{2801}'..='\u{28ff}' { continue }
-        dots.push((F64(column - left) / F64(columns_per_step), F64(row - top) / F64(rows_per_step)))
-      }
-    }
+    positions = readings.braille_cells_on(picture.frame.text()).map(((column, row, _)) => {
+      (F64(column - left) / F64(columns_per_step), F64(row - top) / F64(rows_per_step))
+    })
 
-    expect bicycle.sides_used(dots) == if bicycle.spans_overlap() { 2 } else { 1 }
+    expect bicycle.sides_used(positions) == if bicycle.spans_overlap() { 2 } else { 1 }
   }
 }
 
@@ -195,11 +197,11 @@ fn expect_clear_of_other_atoms(drawing: Drawing) {
   // Between two atoms, three lines fit only by using the far side of the cells beside them.
   room = if bond.order == :triple { 0.25 } else { 0.3 }
   specks = readings.specks_on(picture.frame.text())
-  lines = picture.frame.text().lines().map(line => line.pad_end(70).char_list())
+  cells = cells_of(picture.frame)
   for point, middle in middle_of {
     if point == bond.from or point == bond.to { continue }
     (column, row) = picture.cell_of(point)
-    expect lines[row][column] == ' ' and specks.all(speck => distance(speck, middle) > room)
+    expect cells[row][column] == ' ' and specks.all(speck => distance(speck, middle) > room)
   }
 
   expect (specks.is_empty() and is_straight(bond))

@@ -1,5 +1,5 @@
 import ./drawings { Order }
-import ./readings { distance, figures_on, parts_of }
+import ./readings { captions_on, distance, figures_on, parts_of }
 import ./samples { Edit, Tangle, drawn_by, smiles }
 import ./surveys { Survey }
 
@@ -42,7 +42,7 @@ test "a carbon with no bond or too many is written out in a skeleton" {
   expect html.contains(">CH₄</text>") and html.contains(">C!</text>") and html.count("<circle") == 2
 }
 
-fn lines_on(html: Str) -> List<List<Vector>> { figures_on(html).flat_map(figure => figure.lines) }
+fn lines_on(html: Str) -> List<List<Vector>> { figures_on(html).flat_map(figure => figure.lines()) }
 
 fn nearest_point(position: Vector) -> Vector {
   [x, y] = [position.x, position.y].map(pixels => {
@@ -57,8 +57,7 @@ test "a skeleton has the usual page's bonds, captions and marks, and every atom"
 ) {
   drawing = drawn_by(edits)
   (usual, skeletal) = (printed(drawing), printed(drawing, notation: :skeletal))
-  expect parts_of(skeletal, "<figcaption>", "</figcaption>")
-    == parts_of(usual, "<figcaption>", "</figcaption>")
+  expect captions_on(skeletal) == captions_on(usual)
 
   // Only a bond that passes other atoms may take another way between its ends.
   (lines, usual_lines) = (lines_on(skeletal), lines_on(usual))
@@ -102,18 +101,10 @@ test "that's so at any slope, however full the sheet is" {
   }
 }
 
-// Returns the x and y of each point that a curved bond on the page goes through or toward.
-fn curves_on(html: Str) -> List<List<(F64, F64)>> {
-  paths = html.split_text("<path d='")[1..].map(rest => "{rest.cut('\'').0}")
-  paths.filter(path => path.count("Q") > 1).map(path => {
-    numbers = path.words().filter_map(word => word.to_float())
-    List.filled_by(numbers.size / 2, at => (numbers[2 * at], numbers[2 * at + 1]))
-  })
-}
-
 test "two rings that are closed on one chain are printed on opposite sides of it" {
-  [outer, inner] = curves_on(printed(smiles("C1C2CCC2C1"))) else panic("there are two curves")
-  expect outer.all(((_, y)) => y >= F64(margin)) and inner.all(((_, y)) => y <= F64(margin))
+  figure = figures_on(printed(smiles("C1C2CCC2C1")))[0]
+  [outer, inner] = figure.curved_paths() else panic("there are two curves")
+  expect outer.all(point => point.y >= F64(margin)) and inner.all(point => point.y <= F64(margin))
 }
 
 test "so are any two that would run alongside each other, and they stay inside the figure" {
@@ -122,10 +113,10 @@ test "so are any two that would run alongside each other, and they stay inside t
     drawing = bicycle.drawing(order)
     bounds = Bounds.around(drawing.atoms.keys())
     var positions = List<(F64, F64)>()
-    for points in curves_on(printed(drawing)) {
+    for points in figures_on(printed(drawing))[0].curved_paths() {
       // This is halfway along the middle one of its three pieces.
-      x = (points[2].0 + 2.0 * points[3].0 + points[4].0) / 4.0 - F64(margin)
-      y = (points[2].1 + 2.0 * points[3].1 + points[4].1) / 4.0 - F64(margin)
+      x = (points[2].x + 2.0 * points[3].x + points[4].x) / 4.0 - F64(margin)
+      y = (points[2].y + 2.0 * points[3].y + points[4].y) / 4.0 - F64(margin)
       expect -F64(margin) < x < F64((bounds.right - bounds.left) * step + margin)
       expect -F64(margin) < y < F64((bounds.bottom - bounds.top) * step + margin)
       positions.push((x / F64(step), y / F64(step) + F64(bounds.top)))

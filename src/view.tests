@@ -2,7 +2,7 @@ import extra/tui { Frame }
 import ./drawings { Drawing }
 import ./grid
 import ./printouts
-import ./readings { distance, dots_on, figures_on, specks_on }
+import ./readings { cells_of, distance, dots_on, figures_on, has_specks, specks_on }
 import ./samples { keys_for_double, keys_for_meta, keys_for_single, smiles, to_empty_spot }
 import ./sessions { frame_after, typed }
 
@@ -287,16 +287,12 @@ test "w finishes the edit that's showing, and says if there's nothing to hint at
   expect screen.contains("There are no targets") and screen.contains("#1 C₆H₆")
 }
 
-fn has_dots(line: Str) -> Bool {
-  line.char_list().any(char => char is '\u{2801}'..='\u{28ff}')
-}
-
 test "a diagonal is dotted where it has to reach a skeleton's dot, and has strokes elsewhere" {
   expect screen_after("k1→↓⏎").contains("●⣀") and screen_after("k1→↓⏎").contains("⠉●")
-  expect has_dots(screen_after(each("ko1→↓⏎", "k1→↓o")))
+  expect has_specks(screen_after(each("ko1→↓⏎", "k1→↓o")))
 
   labeled = screen_after(each("1→↓⏎", "ko1→↓o", "km1→↓⏎→1→↓⏎"))
-  expect labeled.contains("\u{2572}") and not has_dots(labeled)
+  expect labeled.contains("\u{2572}") and not has_specks(labeled)
 }
 
 test "two rings that are closed on one chain curve to opposite sides" {
@@ -305,7 +301,7 @@ test "two rings that are closed on one chain curve to opposite sides" {
   chain =
     lines.find_where(line => line.contains("CH₂──CH───CH₂──CH₂──CH───CH₂")) else panic("it's shown")
   expect screen.contains("#1 C₆H₁₀") and lines[chain - 1].contains(" #1 ")
-  expect has_dots(lines[chain - 1]) and has_dots(lines[chain + 1])
+  expect has_specks(lines[chain - 1]) and has_specks(lines[chain + 1])
 }
 
 // Each of these skeletons has one bond that isn't made of lines, from its first dot to its last.
@@ -335,14 +331,13 @@ test "nor does it on the page" {
 }
 
 // Returns the pad's rows, from the one above its second row of points.
-fn pad_rows(screen: Str) -> List<Text> {
-  screen.lines()[3..19]
-    .map(line => "{line.char_list()[1..49].map(char => "{char}").join("").trim_end()}")
+fn pad_rows(screen: Frame) -> List<Text> {
+  cells_of(screen)[3..19].map(row => "{row[1..49].map(char => "{char}").join("").trim_end()}")
 }
 
 test "a bond that winds past a dot takes a known path, on the pad and on the page" {
   var state = App(Drawing())
-  expect pad_rows(typed(edit state, " ↓↓←←↓↓ 1→→↑↑↑↑⏎k"))[1..10] == [
+  expect pad_rows(frame_after(edit state, " ↓↓←←↓↓ 1→→↑↑↑↑⏎k"))[1..10] == [
     " ·    ·    ·   ⣀●    ·    ·    ·    ·    ·",
     "              ⡞⠁│",
     " ·    ·    ·  ⡇ ●    ·    ·    ·    ·    ·",
@@ -361,15 +356,18 @@ test "a bond that winds past a dot takes a known path, on the pad and on the pag
 
 test "a molecule's number doesn't hide a line of its neighbor's triple bond" {
   var state = App(Drawing())
-  before = pad_rows(typed(edit state, "3→↓n" + "→o".repeat(8) + "←".repeat(9)))
-  after = pad_rows(typed(edit state, "o"))
+  before = pad_rows(frame_after(edit state, "3→↓n" + "→o".repeat(8) + "←".repeat(9)))
+  after = pad_rows(frame_after(edit state, "o"))
   expect after[2].contains("\u{2572}".repeat(3)) and after[..3] == before[..3]
   expect after[3].starts_with(" ·    H₂O  N") and after[4] == "      #10"
 }
 
 test "nor does a longer number hide a single bond" {
-  rows = pad_rows(screen_after(each("", "k") + "1→↓n" + "→o".repeat(98) + "←".repeat(99) + "o"))
-  expect rows[2].contains("\u{2572}") or has_dots(rows[2])
+  var state = App(Drawing())
+  rows = pad_rows(
+    frame_after(edit state, each("", "k") + "1→↓n" + "→o".repeat(98) + "←".repeat(99) + "o")
+  )
+  expect rows[2].contains("\u{2572}") or has_specks(rows[2])
   expect not rows[2].contains("#100") and rows[4] == "      #100"
 }
 
@@ -388,15 +386,14 @@ type Choices = List<u8> where it.size <= 60
 
 test "whatever is typed, each overloaded atom in sight is marked, and no other" (choices: Choices) {
   var state = App(smiles("CC(=O)C=N"))
-  screen = typed(edit state, each("", "k") + script_of(choices))
-  lines = screen.lines().map(line => line.char_list())
+  cells = cells_of(frame_after(edit state, each("", "k") + script_of(choices)))
   picture = pictures.Picture(80 - sidebar_width - 2, 19, state.corner)
   bonds = state.editor.shown.bonds()
   for point, atom in state.editor.shown.atoms {
     if not picture.window.has(point) { continue }
     count = bonds.sum(bond => if [bond.from, bond.to].has(point) { bond.order.lines } else { 0 })
     (column, row) = picture.cell_of(point)
-    after_symbol = lines[1 + row][1 + column + atom.element.symbol.size]
+    after_symbol = cells[1 + row][1 + column + atom.element.symbol.size]
     expect (after_symbol == '!') == (count > atom.element.max_bonds)
   }
 }
@@ -405,8 +402,8 @@ test "whatever is typed, each carbon in sight is a dot or a C, and no other poin
   choices: Choices,
 ) {
   var state = App(smiles("CCC=C=C"))
-  screen = typed(edit state, "k" + script_of(choices))
-  lines = screen.lines().map(line => line.char_list())
+  screen = frame_after(edit state, "k" + script_of(choices))
+  cells = cells_of(screen)
   picture = pictures.Picture(80 - sidebar_width - 2, 19, state.corner)
   var dots = 0
   for point, atom in state.editor.shown.atoms {
@@ -414,16 +411,16 @@ test "whatever is typed, each carbon in sight is a dot or a C, and no other poin
     is_numbered = state.shows_numbers and state.editor.survey.roles.has(point)
     is_dot = state.notation == :skeletal and 1 <= atom.bond_count() <= 4 and not is_numbered
     (column, row) = picture.cell_of(point)
-    expect lines[1 + row][1 + column] == if is_dot { '●' } else { 'C' }
+    expect cells[1 + row][1 + column] == if is_dot { '●' } else { 'C' }
     if is_dot { dots += 1 }
   }
 
-  expect screen.count("●") == dots
+  expect screen.text().count("●") == dots
 }
 
 // Returns the list of molecules and the targets, which are to the right of the pad.
 fn sidebar_of(screen: Frame) -> List<List<Char>> {
-  screen.text().lines()[..20].map(line => copy line.char_list().last_items(sidebar_width))
+  cells_of(screen)[..20].map(row => copy row.last_items(sidebar_width))
 }
 
 test "whatever is typed, k changes no drawing, undo step, formula or tick" (
