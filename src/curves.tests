@@ -1,5 +1,5 @@
 import ./grid { Point }
-import ./samples { smiles }
+import ./samples { add_chain, chain, points_at, points_in_line, smiles }
 
 // Returns 1 or -1 for the side of each curve, in the order of the bonds' ends.
 fn sides(drawing: Drawing) -> List<Int> {
@@ -9,11 +9,7 @@ fn sides(drawing: Drawing) -> List<Int> {
 }
 
 test "the shorter of two curves moves, unless an atom is on its other side" {
-  var drawing = Drawing()
-  for at in 0..7 {
-    drawing.join(Point(2 * at, at), Point(2 * at + 2, at + 1), :single)
-  }
-
+  var drawing = chain(points_in_line(8, Point(2, 1)))
   drawing.join(Point(0, 0), Point(6, 3), :single)
   drawing.join(Point(4, 2), Point(14, 7), :single)
   expect sides(drawing) == [-1, 1]
@@ -26,7 +22,7 @@ test "a curve doesn't move into a third" {
   var drawing = smiles("C1C2CCC2C1")
   expect sides(drawing) == [1, -1]
 
-  for x in 0..5 { drawing.join(Point(x, -1), Point(x + 1, -1), :single) }
+  add_chain(edit drawing, points_in_line(6, Point(1, 0), start: Point(0, -1)))
   drawing.join(Point(0, -1), Point(5, -1), :single)
   expect sides(drawing) == [1, 1, 1]
 }
@@ -76,16 +72,8 @@ test "a weave never doubles back" {
 }
 
 test "two bonds that can't both take the nearest gap between atoms don't run along each other" {
-  points = [(1, 0), (1, 1), (1, 2), (0, 2), (0, 3), (0, 4), (1, 4), (2, 4), (2, 3), (2, 2)]
-  var drawing = Drawing()
-  for at in 1..points.size {
-    drawing.join(
-      Point(points[at - 1].0, points[at - 1].1),
-      Point(points[at].0, points[at].1),
-      :single,
-    )
-  }
-
+  places = [(1, 0), (1, 1), (1, 2), (0, 2), (0, 3), (0, 4), (1, 4), (2, 4), (2, 3), (2, 2)]
+  var drawing = chain(points_at(places))
   drawing.join(Point(1, 0), Point(0, 4), :single)
   drawing.join(Point(1, 1), Point(1, 4), :single)
   [one, other] =

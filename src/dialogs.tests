@@ -6,7 +6,7 @@ import ./grid { Point }
 import ./hints
 import ./labels { Notation }
 import ./readings { braille_cells_on, cells_of }
-import ./samples { smiles }
+import ./samples { chain, points_at, points_in_line, smiles }
 import ./sessions { frame_after, typed }
 
 fn solving(targets: Drawing, drawn: Str = "") -> App {
@@ -35,22 +35,10 @@ test "any key closes the picture, and does nothing else" {
   expect not typed(edit state, "w").contains("CH₃──CH═══O")
 }
 
-fn chain(atoms: Int, step: Point) -> Drawing {
-  var drawing = Drawing()
-  for at in 1..atoms {
-    drawing.join(
-      Point((at - 1) * step.x, (at - 1) * step.y),
-      Point(at * step.x, at * step.y),
-      :single,
-    )
-  }
-
-  drawing
-}
-
 test "a drawing is shown whole, or else said to be too large for the screen" {
   (most, step) = each((15, Point(1, 0)), (11, Point(0, 1)))
-  var fitting = solving(chain(most, step)), larger = solving(chain(most + 1, step))
+  var fitting = solving(chain(points_in_line(most, step)))
+  var larger = solving(chain(points_in_line(most + 1, step)))
   screen = typed(edit fitting, "ww")
   expect screen.count("CH₂") == most - 2 and screen.count("CH₃") == 2
 
@@ -60,7 +48,7 @@ test "a drawing is shown whole, or else said to be too large for the screen" {
 }
 
 test "a drawing as large as the sheet is too large for the screen" {
-  var state = solving(chain(2, Point(grid.sheet.right, grid.sheet.bottom)))
+  var state = solving(chain([Point(0, 0), Point(grid.sheet.right, grid.sheet.bottom)]))
   expect typed(edit state, "ww").contains("too large for the screen")
   expect typed(edit state, "", size: (each(1, 5, 40), each(1, 3, 9))) succeeds
 }
@@ -203,16 +191,13 @@ test "a hint's picture is a skeleton in the skeletal view, and k only closes it"
 }
 
 test "a skeletal picture's diagonals reach their dots, as they do on the pad" {
-  var state = solving(chain(2, Point(1, 1)))
+  var state = solving(chain([Point(0, 0), Point(1, 1)]))
   screen = typed(edit state, "kww")
   expect screen.contains("●⣀") and screen.contains("⠉●")
 }
 
 test "a skeletal picture's bond touches no dot that it passes" {
-  var ring = Drawing()
-  points = [Point(1, 2), Point(0, 2), Point(0, 1), Point(1, 1), Point(1, 0), Point(0, 0)]
-  for at, point in points { ring.join(point, points[(at + 1) % 6], :single) }
-
+  ring = chain(points_at([(1, 2), (0, 2), (0, 1), (1, 1), (1, 0), (0, 0), (1, 2)]))
   var state = solving(ring)
   screen = typed(edit state, "kww")
   (dots, specks) = (readings.dots_on(screen), readings.specks_on(screen))

@@ -1,7 +1,7 @@
 import ./geometry { Vector }
 import ./labels { Notation, label }
 import ./readings { cells_of, distance }
-import ./samples { Tangle, smiles }
+import ./samples { Tangle, chain, points_at, points_in_line, smiles }
 
 fn painted(drawing: Drawing, corner: Point, notation: Notation) -> Frame {
   var picture = Picture(24, 8, corner)
@@ -25,35 +25,22 @@ fn shown(drawing: Drawing, corner: Point = Point(0, 0)) -> List<Text> {
   text.trim_end().lines()[top_margin..].map(line => "{line.trim_end()}")
 }
 
-fn path(points: [(Int, Int)], orders: [Order]) -> Drawing {
-  var drawing = Drawing()
-  for at, order in orders {
-    drawing.join(
-      Point(points[at].0, points[at].1),
-      Point(points[at + 1].0, points[at + 1].1),
-      order,
-    )
-  }
-
-  drawing
-}
-
 test "bonds across" { expect shown(smiles("C#CC=O")) == [" CH≡≡≡C────CH═══O"] }
 
 test "bonds down" {
-  expect shown(path([(0, 3), (0, 2), (0, 1), (0, 0)], [:double, :single, :triple]))
+  expect shown(chain(points_at([(0, 3), (0, 2), (0, 1), (0, 0)]), [:double, :single, :triple]))
     == [" CH", " ║│", " C", " │", " CH", " ║", " CH₂"]
 }
 
 test "diagonal bonds have a stroke for each line" {
-  lines = shown(path([(0, 0), (1, 1), (2, 0), (3, 1)], [:double, :single, :triple]))
+  lines = shown(chain(points_at([(0, 0), (1, 1), (2, 0), (3, 1)]), [:double, :single, :triple]))
   expect lines[0] == ` CH₂       C`
   expect lines[1] == `    \\   /   \\\`
   expect lines[2] == `      CH        CH`
 }
 
 test "diagonal bonds can cross" {
-  lines = shown(path([(0, 0), (1, 1), (1, 0), (0, 1)], [:single, :single, :double]))
+  lines = shown(chain(points_at([(0, 0), (1, 1), (1, 0), (0, 1)]), [:single, :single, :double]))
   expect lines[0] == " CH₃  CH"
   expect lines[1] == "    ╳/│"
   expect lines[2] == " CH₂  CH₂"
@@ -64,7 +51,7 @@ test "in a skeleton, a bond at any slope runs right up to both of its dots" {
   if end == Point(0, 0) { return }
 
   top = min(end.y, 0)
-  cells = cells_of(painted(path([(0, 0), (end.x, end.y)], [order]), Point(0, top), :skeletal))
+  cells = cells_of(painted(chain([Point(0, 0), end], [order]), Point(0, top), :skeletal))
   for point in [Point(0, 0), end] {
     column = left_margin + point.x * columns_per_step
     row = top_margin + (point.y - top) * rows_per_step
@@ -83,7 +70,7 @@ test "diagonals in a square look different for each order, whichever corners are
   var looks = Set<Text>()
   for falling in orders {
     for rising in orders {
-      var square = path([(0, 0), (1, 0), (1, 1), (0, 1), (0, 0)], List.filled(4, Order.single))
+      var square = chain(corners + [corners[0]])
       square.set_bond(corners[0], corners[2], falling)
       square.set_bond(corners[1], corners[3], rising)
 
@@ -102,7 +89,7 @@ test "an atom at the edge is shown whole or not at all" {
 }
 
 test "a long bond is a plain line if nothing is in its way" {
-  expect shown(path([(0, 0), (3, 0)], [:double])) == [" CH₂════════════CH₂"]
+  expect shown(chain(points_at([(0, 0), (3, 0)]), [:double])) == [" CH₂════════════CH₂"]
 }
 
 test "a bond curves around an atom that it doesn't join" {
@@ -112,14 +99,14 @@ test "a bond curves around an atom that it doesn't join" {
 }
 
 test "a bond at any other slope is made of dots" {
-  lines = shown(path([(0, 0), (2, 1)], [:single]))
+  lines = shown(chain(points_at([(0, 0), (2, 1)]), [:single]))
   expect lines[0] == " CH₃"
   expect lines[1] == "    ⠉⠓⠢⢤⣀"
   expect lines[2] == "         ⠉⠓CH₃"
 }
 
 test "only the visible part of a very long bond is drawn" {
-  expect shown(path([(0, 0), (1_000_000_000, 900_000_000)], [:triple])).size == 7
+  expect shown(chain(points_at([(0, 0), (1_000_000_000, 900_000_000)]), [:triple])).size == 7
 }
 
 // Returns the points of the atoms whose labels would cover a part of the bond from (0, 0) to `end`.
@@ -141,12 +128,12 @@ fn crossed_by_bond(end: Point, others: [Point]) -> List<Point> {
 }
 
 test "a bond that closes a chain into a ring runs through none of its atoms" {
-  (end, chain) = each(
-    (Point(11, 0), List.filled_by(11, x => Point(x, 0))),
+  (end, atoms) = each(
+    (Point(11, 0), points_in_line(11, Point(1, 0))),
     (Point(3, 3), List.filled_by(6, step => Point(step / 2, (step + 1) / 2))),
-    (Point(1, 3), List.filled_by(4, y => Point(0, y))),
+    (Point(1, 3), points_in_line(4, Point(0, 1))),
   )
-  expect crossed_by_bond(end, chain) == []
+  expect crossed_by_bond(end, atoms) == []
 }
 
 test "a bond along a row or a column is clear of every atom, however full the sheet is" {
@@ -162,11 +149,11 @@ test "a bond at any slope is clear of a chain that stays on one side of it" {
   // These are the points on the line, and all those on one side that are near it.
   side = each(-1, 1)
   near = List.filled_by(12 * 21, at => Point(at % 12 - 1, at / 12 - 10))
-  chain = near.filter(point => {
+  atoms = near.filter(point => {
     Bounds.around([Point(0, 0), end]).has(point) and side * (point.x * end.y - point.y * end.x) >= 0
   })
 
-  expect crossed_by_bond(end, chain) == []
+  expect crossed_by_bond(end, atoms) == []
 }
 
 test "two curves on a chain take opposite sides exactly when they'd run alongside each other" {

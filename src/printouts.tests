@@ -139,9 +139,8 @@ type Carbon = Int where 0 <= it < 7
 
 test "that's so however many curves crowd a straight chain" (bonds: List<(Carbon, Carbon, Order)>) {
   for heading in [Point(1, 0), Point(0, 1), Point(1, 1), Point(1, -1)] {
-    points = List.filled_by(7, at => Point(at * heading.x, at * heading.y))
-    var drawing = Drawing()
-    for at in 1..7 { drawing.join(points[at - 1], points[at], :single) }
+    points = samples.points_in_line(7, heading)
+    var drawing = samples.chain(points)
     for (from, to, order) in bonds {
       if from != to { drawing.join(points[from], points[to], order) }
     }

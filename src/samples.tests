@@ -39,6 +39,29 @@ pub fn smiles(text: Str, y: Int = 0) -> Drawing {
   drawing
 }
 
+// Joins each point to the next. The bonds are single, unless `orders` has one for each.
+pub fn add_chain(edit drawing: Drawing, points: [Point], orders: List<Order> = []) {
+  for at in 1..points.size {
+    drawing.join(
+      points[at - 1],
+      points[at],
+      if orders.is_empty() { :single } else { orders[at - 1] },
+    )
+  }
+}
+
+pub fn chain(points: [Point], orders: List<Order> = []) -> Drawing {
+  var drawing = Drawing()
+  add_chain(edit drawing, points, orders)
+  drawing
+}
+
+pub fn points_at(places: [(Int, Int)]) -> List<Point> { places.map(((x, y)) => Point(x, y)) }
+
+pub fn points_in_line(count: Size, step: Point, start: Point = Point(0, 0)) -> List<Point> {
+  List.filled_by(count, at => start.plus(Point(at * step.x, at * step.y)))
+}
+
 // A straight chain of seven carbons, which starts at (0, 0), with two more bonds between its atoms.
 pub data Bicycle { step: Point, spans: [(Int, Int); 2] }
 
@@ -59,9 +82,8 @@ pub fn bicycles() -> List<Bicycle> {
 }
 
 pub fn Bicycle.drawing(self, order: Order) -> Drawing {
-  points = List.filled_by(7, at => Point(at * @step.x, at * @step.y))
-  var drawing = Drawing()
-  for at in 1..7 { drawing.join(points[at - 1], points[at], :single) }
+  points = points_in_line(7, @step)
+  var drawing = chain(points)
   for (from, to) in @spans { drawing.join(points[from], points[to], order) }
   drawing
 }
@@ -108,13 +130,14 @@ pub fn Tangle.drawing(self, extra_bonds: Size) -> Drawing {
 // A bond from (0, 0) to `end`, in a comb of carbons that has one at every point around it.
 pub fn bond_in_a_crowd(end: Point, order: Order) -> Drawing {
   bounds = grid.Bounds.around([Point(0, 0), end])
+  width = bounds.right - bounds.left + 3
   var drawing = Drawing()
   for y in bounds.top - 1..=bounds.bottom + 1 {
     if y > bounds.top - 1 {
       drawing.join(Point(bounds.left - 1, y - 1), Point(bounds.left - 1, y), :single)
     }
 
-    for x in bounds.left..=bounds.right + 1 { drawing.join(Point(x - 1, y), Point(x, y), :single) }
+    add_chain(edit drawing, points_in_line(width, Point(1, 0), Point(bounds.left - 1, y)))
   }
 
   drawing.join(Point(0, 0), end, order)
