@@ -1,11 +1,11 @@
+import extra/tui { Frame }
 import ./drawings { Order }
 import ./editors
 import ./elements { Element }
 import ./exercises { Exercise }
 import ./grid { Point }
 import ./hints
-import ./labels { Notation }
-import ./readings { braille_cells_on, cells_of }
+import ./readings { cells_of }
 import ./samples { chain, points_at, points_in_line, smiles }
 import ./sessions { frame_after, typed }
 
@@ -51,43 +51,6 @@ test "a drawing as large as the sheet is too large for the screen" {
   var state = solving(chain([Point(0, 0), Point(grid.sheet.right, grid.sheet.bottom)]))
   expect typed(edit state, "ww").contains("too large for the screen")
   expect typed(edit state, "", size: (each(1, 5, 40), each(1, 3, 9))) succeeds
-}
-
-test "a teacher's curves aren't cut off at the picture's edge" {
-  (order, notation) = (each(Order.all), each(Notation.all))
-  for bicycle in samples.bicycles() {
-    drawing = bicycle.drawing(order)
-    roomy =
-      pad.paint_alone(drawing, grid.Bounds { left: -3, top: -9, right: 9, bottom: 9 }, notation)
-    tight = pad.paint_alone(drawing, pictures.window_around(drawing, notation), notation)
-    expect braille_cells_on(tight.text()).size == braille_cells_on(roomy.text()).size
-  }
-}
-
-// It paints the drawing with room to spare, and looks for anything outside the hint's frame.
-fn expect_whole_picture(drawing: Drawing, notation: Notation) {
-  (roomy, tight) = (
-    grid.Bounds { left: -3, top: -3, right: 10, bottom: 10 },
-    pictures.window_around(drawing, notation),
-  )
-  (left, top) = (5 * (tight.left - roomy.left), 2 * (tight.top - roomy.top))
-  (columns, rows) = pictures.cells_needed(tight)
-  for row, line in cells_of(pad.paint_alone(drawing, roomy, notation)) {
-    for column, char in line {
-      expect char is ' ' | '·' or (left <= column < left + columns and top <= row < top + rows)
-    }
-  }
-}
-
-test "nor are those of any tangle" (tangle: samples.Tangle) {
-  expect_whole_picture(tangle.drawing(extra_bonds: 4), each(Notation.all))
-}
-
-test "nor is the outer line of a triple bond that only just passes the last row" {
-  expect_whole_picture(
-    samples.Tangle { seed: 1048580, strokes: 69 }.drawing(extra_bonds: 4),
-    :skeletal,
-  )
 }
 
 test "a student hunts for the pentanes, and gets a hint for the last" {
@@ -221,7 +184,7 @@ test "the help shows every key at 80 by 24" {
 }
 
 // Returns the cells of the picture in the box, from its first row and column of points.
-fn picture_on(screen: tui.Frame) -> List<List<Char>> {
+fn picture_on(screen: Frame) -> List<List<Char>> {
   (text, cells) = (screen.text(), cells_of(screen))
   lines = text.lines()
   top = lines.find_where(line => line.contains("╭ Draw this")) else panic("there's no box: {text}")

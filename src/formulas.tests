@@ -67,7 +67,7 @@ test "a formula is read in any order, with repeats, or all in lower case" {
   expect reread(each("CO", "co")) == "CO" and reread("C10H22") == "C₁₀H₂₂"
 }
 
-test "anything else can't be read" {
+test "a formula with anything but symbols and counts can't be read" {
   expect reread(each("C5H0", "C(CH3)4", "SiH4", "5C", "", "C H4", "HCL", "Ch4", "C-1", "C⁵", "l"))
     is none
 }

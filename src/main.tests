@@ -260,7 +260,7 @@ test "a file that I may not read is refused with no word of a link" with scenari
   })
 }
 
-test "it says so if there's no terminal" with scenarios {
+test "the pad says so if there's no terminal" with scenarios {
   scenarios.run(main, autostart: false, () => {
     result = run_command("")
     expect result.exit_code == 1 and result.stderr.contains("can't use the terminal")

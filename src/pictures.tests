@@ -1,6 +1,7 @@
 import ./geometry { Vector }
 import ./labels { Notation, label }
-import ./readings { cells_of, distance }
+import ./pad
+import ./readings { braille_cells_on, cells_of, distance }
 import ./samples { Tangle, chain, points_at, points_in_line, smiles }
 
 fn painted(drawing: Drawing, corner: Point, notation: Notation) -> Frame {
@@ -162,7 +163,7 @@ test "two curves on a chain take opposite sides exactly when they'd run alongsid
     var picture = Picture(50, 32, Point(-1, -7))
     picture.draw_bonds(bicycle.drawing(order), notation, Style {}, _ => false)
     (left, top) = picture.cell_of(Point(0, 0))
-    positions = readings.braille_cells_on(picture.frame.text()).map(((column, row, _)) => {
+    positions = braille_cells_on(picture.frame.text()).map(((column, row, _)) => {
       (F64(column - left) / F64(columns_per_step), F64(row - top) / F64(rows_per_step))
     })
 
@@ -199,11 +200,42 @@ test "in a skeleton, a bond touches only the atoms that it joins" (tangle: Tangl
   expect_clear_of_other_atoms(tangle.drawing(extra_bonds: 1))
 }
 
-test "that's so at any slope, however full the sheet is" {
+test "in a skeleton, a bond at any slope touches no other atom, however full the sheet is" {
   end = Point(each(0..=9), each(-9..=9))
   if end == Point(0, 0) { return }
 
   for order in Order.all {
     expect_clear_of_other_atoms(samples.bond_in_a_crowd(end, order))
   }
+}
+
+test "the window around a chain holds all of its curves" {
+  (order, notation) = (each(Order.all), each(Notation.all))
+  for bicycle in samples.bicycles() {
+    drawing = bicycle.drawing(order)
+    roomy = pad.paint_alone(drawing, Bounds { left: -3, top: -9, right: 9, bottom: 9 }, notation)
+    tight = pad.paint_alone(drawing, window_around(drawing, notation), notation)
+    expect braille_cells_on(tight.text()).size == braille_cells_on(roomy.text()).size
+  }
+}
+
+// It paints the drawing with room to spare, and looks for anything outside the hint's frame.
+fn expect_whole_picture(drawing: Drawing, notation: Notation) {
+  (roomy, tight) =
+    (Bounds { left: -3, top: -3, right: 10, bottom: 10 }, window_around(drawing, notation))
+  (left, top) = (5 * (tight.left - roomy.left), 2 * (tight.top - roomy.top))
+  (columns, rows) = cells_needed(tight)
+  for row, line in cells_of(pad.paint_alone(drawing, roomy, notation)) {
+    for column, char in line {
+      expect char is ' ' | '·' or (left <= column < left + columns and top <= row < top + rows)
+    }
+  }
+}
+
+test "the window around any tangle holds all of its bonds" (tangle: Tangle) {
+  expect_whole_picture(tangle.drawing(extra_bonds: 4), each(Notation.all))
+}
+
+test "a window holds the outer line of a triple bond that only just passes the last row" {
+  expect_whole_picture(Tangle { seed: 1048580, strokes: 69 }.drawing(extra_bonds: 4), :skeletal)
 }

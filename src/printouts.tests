@@ -91,7 +91,7 @@ test "a skeleton's bonds touch only the dots that they join" (tangle: Tangle, bo
   expect figure.keeps_clear_of_dots()
 }
 
-test "that's so at any slope, however full the sheet is" {
+test "a skeleton's bond at any slope touches no other dot, however full the sheet is" {
   end = Point(each(0..=7), each(-7..=7))
   if end == Point(0, 0) { return }
 
@@ -107,7 +107,7 @@ test "two rings that are closed on one chain are printed on opposite sides of it
   expect outer.all(point => point.y >= F64(margin)) and inner.all(point => point.y <= F64(margin))
 }
 
-test "so are any two that would run alongside each other, and they stay inside the figure" {
+test "two curves that would run together are printed on opposite sides, inside the figure" {
   order = each(Order.all)
   for bicycle in samples.bicycles() {
     drawing = bicycle.drawing(order)
@@ -137,7 +137,9 @@ test "a figure grows only on the side where a curve needs the room" {
 
 type Carbon = Int where 0 <= it < 7
 
-test "that's so however many curves crowd a straight chain" (bonds: List<(Carbon, Carbon, Order)>) {
+test "a figure is whole, however many curves crowd a straight chain" (
+  bonds: List<(Carbon, Carbon, Order)>,
+) {
   for heading in [Point(1, 0), Point(0, 1), Point(1, 1), Point(1, -1)] {
     points = samples.points_in_line(7, heading)
     var drawing = samples.chain(points)
@@ -151,7 +153,7 @@ test "that's so however many curves crowd a straight chain" (bonds: List<(Carbon
   }
 }
 
-test "that's so for each element's label, with any bonds" (edits: List<Edit>) {
+test "a figure holds each element's label whole, with any bonds" (edits: List<Edit>) {
   html = printed(drawn_by(edits), notation: each(Notation.all))
   expect figures_on(html).all(figure => figure.is_whole())
 }

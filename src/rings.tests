@@ -148,7 +148,9 @@ test "double bonds shift around a loop of any length, if that's the only way" {
 
 type Cell = Int where 0 <= it < 9
 
-test "so it does in a honeycomb, in whatever order its rings are stamped" (cells: List<Cell>) {
+test "benzene agrees with the model in a honeycomb, in whatever order it's stamped" (
+  cells: List<Cell>,
+) {
   var drawing = Drawing()
   for cell in cells {
     (column, row) = (cell % 3, cell / 3)

@@ -322,7 +322,7 @@ test "on the pad, a bond that closes a ring across its chain touches no dot on t
   expect readings.can_follow(specks, dots[0], dots[carbons - 1], stride: 0.75)
 }
 
-test "nor does it on the page" {
+test "on the page, a bond that closes a ring across its chain touches no dot on the way" {
   (script, _, carbons) = each(rings_closed_across_a_chain)
   var state = App(Drawing())
   _ = typed(edit state, script)
@@ -362,7 +362,7 @@ test "a molecule's number doesn't hide a line of its neighbor's triple bond" {
   expect after[3].starts_with(" ·    H₂O  N") and after[4] == "      #10"
 }
 
-test "nor does a longer number hide a single bond" {
+test "a molecule's number of three digits doesn't hide its neighbor's single bond" {
   var state = App(Drawing())
   rows = pad_rows(
     frame_after(edit state, each("", "k") + "1→↓n" + "→o".repeat(98) + "←".repeat(99) + "o")
