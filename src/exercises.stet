@@ -80,11 +80,11 @@ proof fn repeat_has_a_kind(kinds: [Molecule], drawn: [Molecule], at: Int) {
   claim drawn[at].is_form_of(drawn[at])
   claim drawn[at].is_new_compound() or any kind in kinds { drawn[at].is_form_of(kind) }
 
-  skeleton = drawn[at].shape.skeleton
-  pairings.alike_if_rearranged(skeleton, skeleton)
-  pairings.exact_is_stricter(skeleton, skeleton)
+  trimmed = drawn[at].shape.trimmed
+  pairings.alike_if_rearranged(trimmed, trimmed)
+  pairings.exact_is_stricter(trimmed, trimmed)
   if drawn[at].likeness is :same_as(original, pairing) {
-    pairings.alike_if_paired(pairing, skeleton, drawn[original].shape.skeleton, :exact)
+    pairings.alike_if_paired(pairing, trimmed, drawn[original].shape.trimmed, :exact)
   }
 
   if drawn[at].likeness is :same_as(earlier, _) | :resonance_of(earlier) {
@@ -93,9 +93,9 @@ proof fn repeat_has_a_kind(kinds: [Molecule], drawn: [Molecule], at: Int) {
       if drawn[earlier].is_form_of(kind) { drawn[at].is_form_of(kind) }
     } by {
       pairings.alike_through(
-        skeleton,
-        drawn[earlier].shape.skeleton,
-        kind.shape.skeleton,
+        trimmed,
+        drawn[earlier].shape.trimmed,
+        kind.shape.trimmed,
         :up_to_resonance,
       )
     }
@@ -161,16 +161,16 @@ proof fn answers_differ(one: Molecule, target: Molecule, other: Molecule, other_
     not target.is_form_of(other_target)
   claim not identical(one, other) and not one.is_form_of(other)
 
-  pairings.alike_both_ways(other_target.shape.skeleton, other.shape.skeleton, :up_to_resonance)
+  pairings.alike_both_ways(other_target.shape.trimmed, other.shape.trimmed, :up_to_resonance)
   if one.is_form_of(other) {
     pairings.alike_through(
-      target.shape.skeleton, one.shape.skeleton, other.shape.skeleton, :up_to_resonance,
+      target.shape.trimmed, one.shape.trimmed, other.shape.trimmed, :up_to_resonance,
     )
   }
 
   if target.is_form_of(other) {
     pairings.alike_through(
-      target.shape.skeleton, other.shape.skeleton, other_target.shape.skeleton, :up_to_resonance,
+      target.shape.trimmed, other.shape.trimmed, other_target.shape.trimmed, :up_to_resonance,
     )
   }
 }
@@ -181,7 +181,7 @@ fn answer_to(target: Molecule, drawn: [Molecule]) -> Answer? {
   claim if result is some(answer) { target.is_form_of(drawn[answer.index]) }
 
   if first_match(target.shape, target.formula, drawn, :exact) is some((index, _)) {
-    proof pairings.exact_is_stricter(target.shape.skeleton, drawn[index].shape.skeleton)
+    proof pairings.exact_is_stricter(target.shape.trimmed, drawn[index].shape.trimmed)
     return Answer { index, strictness: :exact }
   }
 

@@ -10,38 +10,38 @@ import ./formulas
 import ./grid { Point }
 import ./pairings { Pairing, Strictness, are_alike, lines_up }
 import ./proofs/lists
-import ./skeletons { skeleton_of }
+import ./trimming { trim_hydrogens }
 
 type Color = u64
 
 // A molecule that has been prepared for matching. The lists are indexed by an atom's position in
-// the skeleton.
+// the trimmed drawing.
 pub type Shape {
-  pub readonly skeleton: Drawing,
+  pub readonly trimmed: Drawing,
   neighbors: List<List<Neighbor>>,
   resonance_colors: List<Color>,  // These ignore where the multiple bonds lie.
   exact_colors: List<Color>,
 }
-  claim every _, atom in @skeleton.atoms { not skeletons.would_be_implied(@skeleton, atom) }
-  claim lists_bonds(@neighbors, @skeleton)
-  claim @resonance_colors == after_all_rounds(@neighbors, own_colors(@skeleton), :up_to_resonance)
+  claim every _, atom in @trimmed.atoms { not trimming.would_be_implied(@trimmed, atom) }
+  claim lists_bonds(@neighbors, @trimmed)
+  claim @resonance_colors == after_all_rounds(@neighbors, own_colors(@trimmed), :up_to_resonance)
   claim @exact_colors == after_all_rounds(@neighbors, @resonance_colors, :exact)
 
 data Neighbor { index: Size, order: Order }
 
 pub fn Shape.new(molecule: Drawing) -> Shape {
-  claim skeletons.is_skeleton_of(result.skeleton, molecule)
-  claim formulas.have_same_counts(result.skeleton, molecule)
+  claim trimming.is_trimmed_from(result.trimmed, molecule)
+  claim formulas.have_same_counts(result.trimmed, molecule)
 
-  skeleton = skeleton_of(molecule)
-  neighbors = neighbors_in(skeleton)
-  own = skeleton.atoms.map((_, atom) => mixed(Color(Int(atom.element)), Color(atom.bond_count())))
-  prove identical(own, own_colors(skeleton))
+  trimmed = trim_hydrogens(molecule)
+  neighbors = neighbors_in(trimmed)
+  own = trimmed.atoms.map((_, atom) => mixed(Color(Int(atom.element)), Color(atom.bond_count())))
+  prove identical(own, own_colors(trimmed))
   resonance_colors = refined(neighbors, own, :up_to_resonance)
 
   // Starting from those seldom takes more than one more round.
   exact_colors = refined(neighbors, resonance_colors, :exact)
-  Shape { skeleton, neighbors, resonance_colors, exact_colors }
+  Shape { trimmed, neighbors, resonance_colors, exact_colors }
 }
 
 fn Shape.colors(self, strictness: Strictness) -> [Color] {
@@ -51,27 +51,27 @@ fn Shape.colors(self, strictness: Strictness) -> [Color] {
 // All of a compound's forms have the same fingerprint, and different compounds seldom do.
 pub fn Shape.fingerprint(self) -> List<u64> { @resonance_colors.sorted() }
 
-fn neighbors_in(skeleton: Drawing) -> List<List<Neighbor>> {
-  claim lists_bonds(result, skeleton)
+fn neighbors_in(trimmed: Drawing) -> List<List<Neighbor>> {
+  claim lists_bonds(result, trimmed)
 
-  neighbors = skeleton.atoms.map((_, atom) => atom.bonds.map((point, order) => {
-    Neighbor { index: skeleton.index_of(point), order }
+  neighbors = trimmed.atoms.map((_, atom) => atom.bonds.map((point, order) => {
+    Neighbor { index: trimmed.index_of(point), order }
   }))
 
-  prove every i in 0..neighbors.size { follows_bonds(neighbors[i], skeleton, i) }
+  prove every i in 0..neighbors.size { follows_bonds(neighbors[i], trimmed, i) }
 
   neighbors
 }
 
-// Pairs up the atoms of the two skeletons, or returns none if the molecules differ.
+// Pairs up the atoms of the two trimmed drawings, or returns none if the molecules differ.
 pub fn Shape.pairing_with(self, other: Shape, strictness: Strictness) -> Pairing? {
-  claim (result is not none) == are_alike(@skeleton, other.skeleton, strictness)
+  claim (result is not none) == are_alike(@trimmed, other.trimmed, strictness)
   claim if result is some(pairing) {
-    pairings.pairs_up(pairing, @skeleton, other.skeleton, strictness)
+    pairings.pairs_up(pairing, @trimmed, other.trimmed, strictness)
   }
 
   prove every partners: List<Int> {
-    if lines_up(partners, @skeleton, other.skeleton, strictness) {
+    if lines_up(partners, @trimmed, other.trimmed, strictness) {
       keeps_colors(partners, self, other, @colors(strictness), other.colors(strictness), strictness)
     }
   } by {
@@ -82,7 +82,7 @@ pub fn Shape.pairing_with(self, other: Shape, strictness: Strictness) -> Pairing
   found =
     search(self, other, @colors(strictness), other.colors(strictness), strictness, edit dead_ends)
   proof if found is some(pairing) {
-    pairings.alike_if_paired(pairing, @skeleton, other.skeleton, strictness)
+    pairings.alike_if_paired(pairing, @trimmed, other.trimmed, strictness)
   }
 
   found
@@ -98,7 +98,7 @@ fn search(
   edit dead_ends: Map<Int, Int>,
 ) -> Pairing? {
   claim if result is some(pairing) {
-    pairings.pairs_up(pairing, first.skeleton, second.skeleton, strictness)
+    pairings.pairs_up(pairing, first.trimmed, second.trimmed, strictness)
   }
 
   // It gives up only if there's no way to pair the atoms that agrees with these colors.
@@ -123,8 +123,8 @@ fn search(
     pairing = paired_by_color(first, second, first_colors, second_colors)
     prove every partners: List<Int> {
       if keeps_colors(partners, first, second, first_colors, second_colors, strictness) {
-        pairings.pairs_up(pairing, first.skeleton, second.skeleton, strictness)
-          and every point, _ in pairing { first.skeleton.atoms.has(point) }
+        pairings.pairs_up(pairing, first.trimmed, second.trimmed, strictness)
+          and every point, _ in pairing { first.trimmed.atoms.has(point) }
       }
     } by {
       colors_settle_pairing(
@@ -132,7 +132,7 @@ fn search(
       )
     }
 
-    return if pairings.is_valid(pairing, first.skeleton, second.skeleton, strictness) {
+    return if pairings.is_valid(pairing, first.trimmed, second.trimmed, strictness) {
       pairing
     } else {
       none
@@ -202,25 +202,25 @@ fn paired_by_color(
   first_colors: [Color],
   second_colors: [Color],
 ) -> Pairing {
-  claim is_by_color(result, first.skeleton, second.skeleton, first_colors, second_colors)
+  claim is_by_color(result, first.trimmed, second.trimmed, first_colors, second_colors)
 
   var partners = Map<Color, Point>(), pairing = Map<Point, Point>()
   for index, color in second_colors {
     invariant every known, partner in partners {
-      has_color(second.skeleton, second_colors, partner, known)
+      has_color(second.trimmed, second_colors, partner, known)
     }
 
-    partners[color] = second.skeleton.atoms.key_at(index)
+    partners[color] = second.trimmed.atoms.key_at(index)
   }
 
   for index, color in first_colors {
-    invariant index <= first.skeleton.atoms.size
+    invariant index <= first.trimmed.atoms.size
     invariant every i in 0..index {
-      pairing.get(first.skeleton.atoms.key_at(i)) is some(partner)
-        and has_color(second.skeleton, second_colors, partner, first_colors[i])
+      pairing.get(first.trimmed.atoms.key_at(i)) is some(partner)
+        and has_color(second.trimmed, second_colors, partner, first_colors[i])
     }
 
-    pairing[first.skeleton.atoms.key_at(index)] = partners[color]
+    pairing[first.trimmed.atoms.key_at(index)] = partners[color]
   }
 
   pairing

@@ -191,9 +191,9 @@ test "a drawn hydrogen that wouldn't be implied makes a different molecule" {
   expect not are_same(smiles("C"), smiles("C=H"))
 }
 
-test "leaving hydrogens out of the skeleton never changes the formula" (edits: List<Edit>) {
+test "trimming a drawing's hydrogens never changes the formula" (edits: List<Edit>) {
   drawing = drawn_by(edits)
-  expect formula_of(skeleton_of(drawing)) == formula_of(drawing)
+  expect formula_of(trim_hydrogens(drawing)) == formula_of(drawing)
 }
 
 test "a molecule matches itself however it's drawn" (edits: List<Edit>, seed: u64) {

@@ -5,7 +5,7 @@ import ./formulas { Formula, formula_of }
 import ./grid { Point }
 import ./matching { Shape }
 import ./pairings { Pairing, Strictness, are_alike }
-import ./skeletons
+import ./trimming
 
 // How a molecule compares with those that were drawn before it, which it names by their positions
 // in the survey.
@@ -22,8 +22,8 @@ pub type Molecule {
   pub readonly likeness: Likeness,
 }
   // Its formula and its shape are those of its drawing.
-  claim @formula.is_of(@drawing) and @formula.is_of(@shape.skeleton)
-  claim skeletons.is_skeleton_of(@shape.skeleton, @drawing)
+  claim @formula.is_of(@drawing) and @formula.is_of(@shape.trimmed)
+  claim trimming.is_trimmed_from(@shape.trimmed, @drawing)
 
 // Atoms that correspond in duplicate molecules have equal roles.
 pub data Role { original: Size, number: Int }
@@ -37,12 +37,12 @@ pub spec fn Survey.is_of(self, drawing: Drawing) -> Bool {
 }
 
 pub spec fn Molecule.is_same_as(self, other: Molecule) -> Bool {
-  are_alike(@shape.skeleton, other.shape.skeleton, :exact)
+  are_alike(@shape.trimmed, other.shape.trimmed, :exact)
 }
 
 // They're one compound: the same, or resonance forms.
 pub spec fn Molecule.is_form_of(self, other: Molecule) -> Bool {
-  are_alike(@shape.skeleton, other.shape.skeleton, :up_to_resonance)
+  are_alike(@shape.trimmed, other.shape.trimmed, :up_to_resonance)
 }
 
 // It's the position of the first of the molecules that matches the shape, or none if none does.
@@ -54,11 +54,11 @@ pub spec fn is_first_match(
 ) -> Bool {
   (every index, other in molecules {
     (position is some(first) and first <= index)
-      or not are_alike(shape.skeleton, other.shape.skeleton, strictness)
+      or not are_alike(shape.trimmed, other.shape.trimmed, strictness)
   })
     and if position is some(first) {
       molecules.get(first) is some(other)
-        and are_alike(shape.skeleton, other.shape.skeleton, strictness)
+        and are_alike(shape.trimmed, other.shape.trimmed, strictness)
     } else {
       true
     }
@@ -72,7 +72,7 @@ pub spec fn are_described_truly(molecules: [Molecule]) -> Bool {
 
 pub spec fn Likeness.is_true_of(self, formula: Formula, shape: Shape, earlier: [Molecule]) -> Bool {
   is_unmatched = every other in earlier {
-    not are_alike(shape.skeleton, other.shape.skeleton, :exact)
+    not are_alike(shape.trimmed, other.shape.trimmed, :exact)
   }
 
   is_new = is_unmatched and is_first_match(none, shape, earlier, :up_to_resonance)
@@ -83,7 +83,7 @@ pub spec fn Likeness.is_true_of(self, formula: Formula, shape: Shape, earlier: [
     :same_as(index, pairing) => earlier.get(index) is some(original)
       and not original.is_duplicate()
       and original.formula == formula
-      and pairings.pairs_up(pairing, shape.skeleton, original.shape.skeleton, :exact)
+      and pairings.pairs_up(pairing, shape.trimmed, original.shape.trimmed, :exact)
   }
 }
 
@@ -116,7 +116,7 @@ pub fn Molecule.listed_after(self, earlier: [Molecule]) -> Molecule {
 }
 
 fn likeness_to(earlier: [Molecule], formula: Formula, shape: Shape) -> Likeness {
-  proved require are_described_truly(earlier) and formula.is_of(shape.skeleton)
+  proved require are_described_truly(earlier) and formula.is_of(shape.trimmed)
   claim result.is_true_of(formula, shape, earlier)
 
   if first_match(shape, formula, earlier, :exact) is some((original, pairing)) {
@@ -138,41 +138,41 @@ pub fn first_match(
   molecules: [Molecule],
   strictness: Strictness,
 ) -> (Size, Pairing)? {
-  proved require are_described_truly(molecules) and formula.is_of(shape.skeleton)
+  proved require are_described_truly(molecules) and formula.is_of(shape.trimmed)
   claim if result is some((index, pairing)) {
     is_first_match(index, shape, molecules, strictness)
       and not molecules[index].is_duplicate()
       and molecules[index].formula == formula
-      and pairings.pairs_up(pairing, shape.skeleton, molecules[index].shape.skeleton, strictness)
+      and pairings.pairs_up(pairing, shape.trimmed, molecules[index].shape.trimmed, strictness)
   } else {
     is_first_match(none, shape, molecules, strictness)
   }
 
   for index, other in molecules {
     invariant every i in 0..index {
-      not are_alike(shape.skeleton, molecules[i].shape.skeleton, strictness)
+      not are_alike(shape.trimmed, molecules[i].shape.trimmed, strictness)
     }
 
     // A duplicate needn't be tried, since its original has been.
     proof if other.likeness is :same_as(original, pairing)
-        and are_alike(shape.skeleton, other.shape.skeleton, strictness) {
+        and are_alike(shape.trimmed, other.shape.trimmed, strictness) {
       pairings.alike_if_paired(
         pairing,
-        other.shape.skeleton,
-        molecules[original].shape.skeleton,
+        other.shape.trimmed,
+        molecules[original].shape.trimmed,
         :exact,
       )
-      pairings.exact_is_stricter(other.shape.skeleton, molecules[original].shape.skeleton)
+      pairings.exact_is_stricter(other.shape.trimmed, molecules[original].shape.trimmed)
       pairings.alike_through(
-        shape.skeleton,
-        other.shape.skeleton,
-        molecules[original].shape.skeleton,
+        shape.trimmed,
+        other.shape.trimmed,
+        molecules[original].shape.trimmed,
         strictness,
       )
     }
 
     proof formulas.alike_have_same_formula(
-      shape.skeleton, formula, other.shape.skeleton, other.formula,
+      shape.trimmed, formula, other.shape.trimmed, other.formula,
     )
     if other.is_duplicate() or other.formula != formula { continue }
     if shape.pairing_with(other.shape, strictness) is some(pairing) { return (index, pairing) }
@@ -186,7 +186,7 @@ fn roles_in(molecules: [Molecule]) -> Map<Point, Role> {
   for molecule in molecules {
     :same_as(original, pairing) = molecule.likeness else continue
     for point, partner in pairing {
-      role = Role { original, number: 1 + molecules[original].shape.skeleton.index_of(partner) }
+      role = Role { original, number: 1 + molecules[original].shape.trimmed.index_of(partner) }
       roles[point] = role
       roles[partner] = role
     }
@@ -227,11 +227,11 @@ pub fn Survey.different_count(self) -> Size {
     if molecule.likeness is :same_as(original, pairing) {
       pairings.alike_if_paired(
         pairing,
-        molecule.shape.skeleton,
-        @molecules[original].shape.skeleton,
+        molecule.shape.trimmed,
+        @molecules[original].shape.trimmed,
         :exact,
       )
-      pairings.exact_is_stricter(molecule.shape.skeleton, @molecules[original].shape.skeleton)
+      pairings.exact_is_stricter(molecule.shape.trimmed, @molecules[original].shape.trimmed)
     }
   }
 

@@ -1,33 +1,33 @@
-// Why the search misses no match. If two skeletons line up, then partners begin with the same color
+// Why the search misses no match. If two shapes line up, then partners begin with the same color
 // and keep it through each round of mixing, and through the right guess. That holds even if two
 // hashes collide.
 part of matching
 
-spec fn lists_bonds_at(neighbors: [Neighbor], skeleton: Drawing, i: Int) -> Bool {
+spec fn lists_bonds_at(neighbors: [Neighbor], trimmed: Drawing, i: Int) -> Bool {
   neighbors.all_distinct(neighbor => neighbor.index)
-    and (every neighbor in neighbors { skeleton.order_at(i, neighbor.index) == neighbor.order })
-    and every j in 0..skeleton.atoms.size {
-      skeleton.order_at(i, j) is none or any neighbor in neighbors { neighbor.index == j }
+    and (every neighbor in neighbors { trimmed.order_at(i, neighbor.index) == neighbor.order })
+    and every j in 0..trimmed.atoms.size {
+      trimmed.order_at(i, j) is none or any neighbor in neighbors { neighbor.index == j }
     }
 }
 
-spec fn lists_bonds(neighbors: [List<Neighbor>], skeleton: Drawing) -> Bool {
+spec fn lists_bonds(neighbors: [List<Neighbor>], trimmed: Drawing) -> Bool {
   opaque
-  neighbors.size == skeleton.atoms.size
-    and every i in 0..neighbors.size { lists_bonds_at(neighbors[i], skeleton, i) }
+  neighbors.size == trimmed.atoms.size
+    and every i in 0..neighbors.size { lists_bonds_at(neighbors[i], trimmed, i) }
 }
 
-spec fn follows_bonds(neighbors: [Neighbor], skeleton: Drawing, i: Int) -> Bool {
-  if not 0 <= i < skeleton.atoms.size { return false }
-  bonds = skeleton.atoms.value_at(i).bonds
+spec fn follows_bonds(neighbors: [Neighbor], trimmed: Drawing, i: Int) -> Bool {
+  if not 0 <= i < trimmed.atoms.size { return false }
+  bonds = trimmed.atoms.value_at(i).bonds
   neighbors.size == bonds.size and every k in 0..bonds.size {
-    skeleton.atoms.position(bonds.key_at(k)) == neighbors[k].index
+    trimmed.atoms.position(bonds.key_at(k)) == neighbors[k].index
       and neighbors[k].order == bonds.value_at(k)
   }
 }
 
-spec fn own_colors(skeleton: Drawing) -> [Color] {
-  skeleton.atoms.values()
+spec fn own_colors(trimmed: Drawing) -> [Color] {
+  trimmed.atoms.values()
     .map(atom => mixed(Color(Int(atom.element)), Color(atom.lines().floor_mod(1 << 64))))
 }
 
@@ -96,7 +96,7 @@ spec fn distinct(colors: [Color]) -> [Color] {
   if earlier.has(last) { earlier } else { earlier + [last] }
 }
 
-// The skeletons line up in this way, and partners have the same color.
+// The trimmed drawings line up in this way, and partners have the same color.
 spec fn keeps_colors(
   partners: [Int],
   first: Shape,
@@ -120,11 +120,11 @@ spec fn shapes_line_up(
   strictness: Strictness,
 ) -> Bool {
   opaque
-  lines_up(partners, first.skeleton, second.skeleton, strictness)
+  lines_up(partners, first.trimmed, second.trimmed, strictness)
 }
 
-spec fn has_color(skeleton: Drawing, colors: [Color], point: Point, color: Color) -> Bool {
-  skeleton.atoms.position(point) is some(index) and colors.get(index) == color
+spec fn has_color(trimmed: Drawing, colors: [Color], point: Point, color: Color) -> Bool {
+  trimmed.atoms.position(point) is some(index) and colors.get(index) == color
 }
 
 spec fn is_by_color(
@@ -164,7 +164,7 @@ proof fn colors_are_shuffled(
   claim distinct(first_colors).size == distinct(second_colors).size
 
   positions = range_list(0, partners.size)
-  pairings.partners_cover(partners, first.skeleton, second.skeleton, strictness)
+  pairings.partners_cover(partners, first.trimmed, second.trimmed, strictness)
   prove every i in 0..partners.size { positions[partners[i]] == partners[i] }
   lists.same_members_are_shuffled(partners, positions)
   prove identical(partners.map(j => second_colors.get(j) else 0), first_colors)
@@ -188,16 +188,16 @@ proof fn partners_have_same_surroundings(
     == total_influence(second.neighbors[partners[i]], second_colors, strictness)
 
   (ours, theirs) = (first.neighbors[i], second.neighbors[partners[i]])
-  prove lists_bonds_at(ours, first.skeleton, i)
-  prove lists_bonds_at(theirs, second.skeleton, partners[i])
-  pairings.partners_cover(partners, first.skeleton, second.skeleton, strictness)
+  prove lists_bonds_at(ours, first.trimmed, i)
+  prove lists_bonds_at(theirs, second.trimmed, partners[i])
+  pairings.partners_cover(partners, first.trimmed, second.trimmed, strictness)
 
   matched = ours.map(neighbor => partners.get(neighbor.index) else 0)
   found = theirs.map(neighbor => Int(neighbor.index))
   prove every k in 0..ours.size {
     ours[k].index < partners.size
       and matched[k] == partners[ours[k].index]
-      and strictness.bonds_match(ours[k].order, second.skeleton.order_at(partners[i], matched[k]))
+      and strictness.bonds_match(ours[k].order, second.trimmed.order_at(partners[i], matched[k]))
   }
 
   prove every j in found { partners.has(j) and matched.has(j) }
@@ -205,10 +205,10 @@ proof fn partners_have_same_surroundings(
   permutation_sum(
     matched,
     found,
-    j => influence(second_colors, j, second.skeleton.order_at(partners[i], j), strictness),
+    j => influence(second_colors, j, second.trimmed.order_at(partners[i], j), strictness),
   )
   prove total_influence(ours, first_colors, strictness) == matched.sum(
-    j => influence(second_colors, j, second.skeleton.order_at(partners[i], j), strictness)
+    j => influence(second_colors, j, second.trimmed.order_at(partners[i], j), strictness)
   )
 }
 
@@ -252,7 +252,7 @@ proof fn first_colors_are_kept(
   second: Shape,
   strictness: Strictness,
 ) {
-  require lines_up(partners, first.skeleton, second.skeleton, strictness)
+  require lines_up(partners, first.trimmed, second.trimmed, strictness)
   claim keeps_colors(
     partners,
     first,
@@ -263,15 +263,15 @@ proof fn first_colors_are_kept(
   )
 
   if strictness is :exact {
-    pairings.totals_line_up(partners, first.skeleton, second.skeleton)
+    pairings.totals_line_up(partners, first.trimmed, second.trimmed)
   }
 
   rounds_keep_colors(
     partners,
     first,
     second,
-    own_colors(first.skeleton),
-    own_colors(second.skeleton),
+    own_colors(first.trimmed),
+    own_colors(second.trimmed),
     :up_to_resonance,
   )
   if strictness is :exact {
@@ -323,10 +323,10 @@ proof fn colors_settle_pairing(
 ) {
   require keeps_colors(partners, first, second, first_colors, second_colors, strictness)
   require first_colors.all_distinct(color => color)
-  require is_by_color(pairing, first.skeleton, second.skeleton, first_colors, second_colors)
-  claim pairings.pairs_up(pairing, first.skeleton, second.skeleton, strictness)
+  require is_by_color(pairing, first.trimmed, second.trimmed, first_colors, second_colors)
+  claim pairings.pairs_up(pairing, first.trimmed, second.trimmed, strictness)
 
   colors_are_shuffled(partners, first, second, first_colors, second_colors, strictness)
   permutation_distinct(first_colors, second_colors, color => color)
-  pairings.paired_if_lined_up(partners, first.skeleton, second.skeleton, pairing, strictness)
+  pairings.paired_if_lined_up(partners, first.trimmed, second.trimmed, pairing, strictness)
 }
