@@ -6,7 +6,7 @@ import ./exports { Export }
 import ./grid { Bounds, Point }
 import ./hints
 import ./hunts
-import ./labels { Notation }
+import ./labels { View }
 import ./surveys { Molecule }
 
 pub type Dialog =
@@ -30,7 +30,7 @@ pub data App {
   notice: Text = "",            // This is shown until the next key.
   has_hinted: Bool = false,     // Whether the last key described a target.
   shows_numbers: Bool = false,  // Whether the atoms of duplicates are numbered to match.
-  notation: Notation = :usual,
+  view: View = :usual,
 }
 
 pub fn App.new(take drawing: Drawing) -> App {

@@ -4,7 +4,7 @@
 import ./drawings { Bond, Drawing, Order }
 import ./geometry { Curve, Polyline, Vector, midpoint }
 import ./grid { Point }
-import ./labels { Notation, label }
+import ./labels { View, label }
 import ./weaves { Lean, Weave }
 
 // All distances are in steps of the grid. A label such as CH₂ starts at its atom's point, so its
@@ -105,7 +105,7 @@ pub type Route { pub readonly bond: Bond, course: Course }
 pub fn Route.is_obstructed(self) -> Bool { @course is not :direct }
 
 // Returns a route for each of the drawing's bonds.
-pub fn routes(drawing: Drawing, notation: Notation) -> List<Route> {
+pub fn routes(drawing: Drawing, view: View) -> List<Route> {
   atoms = drawing.atoms.keys().sorted()
   var all = drawing.bonds().map(bond => Route { bond, course: around_labels(bond, atoms) })
   var tracks = List<Track>()
@@ -121,7 +121,7 @@ pub fn routes(drawing: Drawing, notation: Notation) -> List<Route> {
     tracks[at] = moved
   }
 
-  if notation == :skeletal { clear_atoms(edit all, drawing, atoms) }
+  if view == :skeletal { clear_atoms(edit all, drawing, atoms) }
   all
 }
 

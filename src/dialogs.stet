@@ -73,7 +73,7 @@ fn picture(edit state: App, target: Frozen<Drawing>) {
     true
   })
 
-  window = pictures.window_around(target.value, state.notation)
+  window = pictures.window_around(target.value, state.view)
   (columns, rows) = pictures.cells_needed(window)
   ui.dialog(
     "picture",
@@ -89,7 +89,7 @@ fn picture(edit state: App, target: Frozen<Drawing>) {
         frame.put_frame(
           (room_across - columns) / 2,
           0,
-          pad.paint_alone(target.value, window, state.notation),
+          pad.paint_alone(target.value, window, state.view),
         )
       })
     }),
@@ -126,13 +126,7 @@ fn ask_to_replace(edit state: App, export: Export, sketch_path: Path) {
 fn save(edit state: App, export: Export, sketch_path: Path, may_replace: Bool) {
   state.title = state.title.trim()
   state.notice.clear()
-  export.save(
-    state.title,
-    state.editor.drawing(),
-    state.notation,
-    sketch_path,
-    may_replace,
-  ) catch e {
+  export.save(state.title, state.editor.drawing(), state.view, sketch_path, may_replace) catch e {
     if e is io.Error { reason: :exists, .. } {
       state.dialog = :ask_to_replace(export)
     } else {

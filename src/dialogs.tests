@@ -147,7 +147,7 @@ test "a long hunt scrolls to its last target, and the next hunt starts at its to
 test "a hint's picture is a skeleton in the skeletal view, and k only closes it" {
   var state = App(Drawing())
   expect typed(edit state, "kaC5H12⏎ww").contains("●────●────●────●────●")
-  expect not typed(edit state, "k").contains("●") and state.notation == :skeletal
+  expect not typed(edit state, "k").contains("●") and state.view == :skeletal
 
   screen = typed(edit state, " →→→→")
   expect screen.contains("Found 1 of 3") and screen.contains("●────●────●────●────●")

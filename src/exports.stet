@@ -4,7 +4,7 @@ import io
 import ./documents
 import ./drawings { Drawing }
 import ./exercises { Exercise }
-import ./labels { Notation }
+import ./labels { View }
 import ./printouts
 import ./surveys { Survey }
 
@@ -24,10 +24,10 @@ pub BadTitle is Shown {
 
 pub fn Export.file_name(self, title: Str) -> Text { "{title}.{@extension}" }
 
-fn Export.contents(self, title: Str, drawing: Drawing, notation: Notation) -> Text {
+fn Export.contents(self, title: Str, drawing: Drawing, view: View) -> Text {
   match self {
     :exercise => documents.encode_exercise(Exercise(title, drawing))
-    :printout => printouts.page(title, Survey(drawing).molecules, notation)
+    :printout => printouts.page(title, Survey(drawing).molecules, view)
   }
 }
 
@@ -35,7 +35,7 @@ pub fn Export.save(
   self,
   title: Str,
   drawing: Drawing,
-  notation: Notation,
+  view: View,
   sketch_path: Path,
   may_replace: Bool,
 ) {
@@ -50,6 +50,6 @@ pub fn Export.save(
     fail BadTitle.own_file
   }
 
-  contents = @contents(title, drawing, notation)
+  contents = @contents(title, drawing, view)
   if may_replace { io.save(path, contents) } else { io.save_new(path, contents) }
 }

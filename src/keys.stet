@@ -84,9 +84,7 @@ pub fn handle(edit state: App, event: Event) -> Bool {
 fn press(edit state: App, key: Key, has_shift: Bool, follows_hint: Bool) -> Bool {
   // Switching the view isn't an edit, whichever tool is in use.
   claim if key is :char('k') {
-    succeeds
-      and state.notation != (old state).notation
-      and identical(state.editor, (old state).editor)
+    succeeds and state.view != (old state).view and identical(state.editor, (old state).editor)
   }
 
   edit editor = state.editor
@@ -118,7 +116,7 @@ fn press(edit state: App, key: Key, has_shift: Bool, follows_hint: Bool) -> Bool
     :enter | :escape => editor.cancel()
     :tab => editor.go_to_next_molecule()
     :char('m') => toggle_numbers(edit state)
-    :char('k') => state.notation = if state.notation == :usual { :skeletal } else { :usual }
+    :char('k') => state.view = if state.view == :usual { :skeletal } else { :usual }
     :char('a') => state.ask_for_formula()
     :char('w') => state.give_hint(with_picture: follows_hint)
     :char('E') => state.open_export(:exercise)

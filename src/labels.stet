@@ -4,10 +4,10 @@ import ./formulas { term }
 import ./grid { Point }
 
 // The two views of a drawing.
-pub type Notation = usual | skeletal
+pub type View = usual | skeletal
 
 // A carbon with too many bonds isn't a dot, since that would lose its mark.
-pub fn Notation.has_dot_for(self, atom: Atom) -> Bool {
+pub fn View.has_dot_for(self, atom: Atom) -> Bool {
   claim result
     == (self == :skeletal
       and atom.element == :carbon
@@ -21,15 +21,15 @@ pub fn Notation.has_dot_for(self, atom: Atom) -> Bool {
 
 // Returns the symbol with its implied hydrogens, as in "CH₃", or with a "!" if it has too many
 // bonds. In a skeleton, a carbon may be just a dot.
-pub fn label(point: Point, atom: Atom, notation: Notation) -> Text {
+pub fn label(point: Point, atom: Atom, view: View) -> Text {
   claim result.ends_with("!")
     == (atom.bonds.values().sum(order => order.lines) > atom.element.max_bonds)
 
   // No atom is left out, and none but a carbon loses its symbol.
-  claim (result == "●") == notation.has_dot_for(atom)
+  claim (result == "●") == view.has_dot_for(atom)
   claim if result == "●" { atom.element == :carbon } else { result.contains(atom.element.symbol) }
 
-  if notation.has_dot_for(atom) { return "●" }
+  if view.has_dot_for(atom) { return "●" }
 
   symbol = atom.element.symbol
   if atom.is_overloaded() { return "{symbol}!" }

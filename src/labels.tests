@@ -1,7 +1,7 @@
 import ./samples { smiles }
 
-fn labels_of(molecule: Str, notation: Notation = :usual) -> Text {
-  smiles(molecule).atoms.map((point, atom) => label(point, atom, notation)).join(" ")
+fn labels_of(molecule: Str, view: View = :usual) -> Text {
+  smiles(molecule).atoms.map((point, atom) => label(point, atom, view)).join(" ")
 }
 
 expect labels_of("CC(=O)NCCl") == "CH₃ C O NH CH₂ Cl"

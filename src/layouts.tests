@@ -5,7 +5,7 @@ import ./formulas
 import ./geometry { Polyline, Vector }
 import ./grid { Bounds }
 import ./isomers
-import ./labels { Notation }
+import ./labels { View }
 import ./pad
 import ./pictures { Picture }
 import ./readings { cells_of }
@@ -57,10 +57,10 @@ fn carbons_across(molecule: Drawing, point: Point) -> Int {
 }
 
 fn expect_easy_to_copy(molecule: Drawing) {
-  for notation in Notation.all {
-    (columns, rows) = pictures.cells_needed(pictures.window_around(molecule, notation))
+  for view in View.all {
+    (columns, rows) = pictures.cells_needed(pictures.window_around(molecule, view))
     expect columns <= 76 and rows <= 22
-    expect not curves.routes(molecule, notation).any(route => route.is_obstructed())
+    expect not curves.routes(molecule, view).any(route => route.is_obstructed())
   }
 
   bonds = molecule.bonds()

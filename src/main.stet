@@ -13,12 +13,12 @@ import ./drawings { Drawing }
 import ./exercises { Exercise }
 import ./exports
 import ./hunts
-import ./labels { Notation }
+import ./labels { View }
 import ./links
 import ./printouts
 import ./sketch_files { SketchFile }
 import ./surveys { Survey }
-import ./view
+import ./main_screen
 
 // Draws molecules, fills in their hydrogens and finds duplicates.
 data Options {
@@ -33,7 +33,7 @@ Options is cli.Cli {
   file as "FILE", exercise as "-e --exercise EXERCISE", isomers as "--isomers FORMULA"
 }
 
-fn Options.notation(self) -> Notation {
+fn Options.view(self) -> View {
   if @skeletal { :skeletal } else { :usual }
 }
 
@@ -78,7 +78,7 @@ fn run_on_screen(edit state: State) -> ui.Ending {
   screen_options = ui.Options { uses_mouse: false, uses_alt: false }
   (ending, received) = terminal.full_screen(time_to_stop, screen => with ScreenIo = screen.io() {
     ui.run(edit state, screen_options, (edit draft, edit provider) => with ui.View = edit provider {
-      view.show(edit draft.app)
+      main_screen.show(edit draft.app)
       dialogs.show(edit draft.app, draft.file.path)
       autosave(edit draft)
     })
@@ -121,7 +121,7 @@ fn print_page(options: Options) -> u8 {
       fail Failure { message: "--print takes a sketch, or a formula for its isomers, but not both" }
     }
 
-    Console.print(printouts.page(hunt.title, hunt.targets, options.notation()))
+    Console.print(printouts.page(hunt.title, hunt.targets, options.view()))
     return 0
   }
 
@@ -133,7 +133,7 @@ fn print_page(options: Options) -> u8 {
     }
 
     exercise = open_exercise(named)
-    Console.print(printouts.page(exercise.title, exercise.targets, options.notation()))
+    Console.print(printouts.page(exercise.title, exercise.targets, options.view()))
     return 0
   }
 
@@ -142,7 +142,7 @@ fn print_page(options: Options) -> u8 {
     fail Failure { message: "nothing has been drawn in {file.path.display()}" }
   }
 
-  Console.print(printouts.page("Molecules", Survey(drawing).molecules, options.notation()))
+  Console.print(printouts.page("Molecules", Survey(drawing).molecules, options.view()))
   0
 }
 
@@ -150,7 +150,7 @@ fn sketch(options: Options) -> u8 {
   hunt = hunt_in(options)
   (file, drawing) = open_sketch(options)
   var state = State { app: App(drawing), file }
-  state.app.notation = options.notation()
+  state.app.view = options.view()
   if hunt is some(isomers) { state.app.start_hunt(isomers) }
   if options.exercise is some(named) { state.app.start_exercise(open_exercise(named)) }
 

@@ -3,7 +3,7 @@ import extra/tui { Frame, Style }
 import ./app { App }
 import ./drawings { Atom, Drawing }
 import ./grid { Bounds, Point }
-import ./labels { Notation, label }
+import ./labels { View, label }
 import ./pictures { Cell, Picture }
 import ./surveys
 
@@ -14,7 +14,7 @@ pub fn paint(state: App, columns: Size, rows: Size) -> Frame {
   editor = state.editor
   var picture = Picture(columns, rows, state.corner)
   draw_grid(edit picture)
-  picture.draw_bonds(editor.shown.value, state.notation, Style {}, point => is_dot(state, point))
+  picture.draw_bonds(editor.shown.value, state.view, Style {}, point => is_dot(state, point))
   picture.write(editor.cursor, "+", Style { reverse: true })
 
   // The atoms go over all that, so that nothing can hide a mark. Dots go after labels, since a
@@ -30,18 +30,13 @@ pub fn paint(state: App, columns: Size, rows: Size) -> Frame {
 }
 
 // Paints a molecule as it will look once it's copied onto the pad.
-pub fn paint_alone(molecule: Drawing, window: Bounds, notation: Notation) -> Frame {
+pub fn paint_alone(molecule: Drawing, window: Bounds, view: View) -> Frame {
   (columns, rows) = pictures.cells_needed(window)
   var picture = Picture(columns, rows, Point(window.left, window.top))
   draw_grid(edit picture)
-  picture.draw_bonds(
-    molecule,
-    notation,
-    Style {},
-    point => notation.has_dot_for(molecule.atoms[point]),
-  )
+  picture.draw_bonds(molecule, view, Style {}, point => view.has_dot_for(molecule.atoms[point]))
   for point, atom in molecule.atoms {
-    picture.write(point, label(point, atom, notation), pictures.style_of(atom))
+    picture.write(point, label(point, atom, view), pictures.style_of(atom))
   }
 
   picture.frame
@@ -129,7 +124,7 @@ fn number_at(state: App, point: Point) -> Int? {
 }
 
 fn is_dot(state: App, point: Point) -> Bool {
-  state.notation.has_dot_for(state.editor.shown.atoms[point]) and number_at(state, point) is none
+  state.view.has_dot_for(state.editor.shown.atoms[point]) and number_at(state, point) is none
 }
 
 fn text_of(state: App, point: Point, atom: Atom) -> Text {
@@ -141,7 +136,7 @@ fn text_of(state: App, point: Point, atom: Atom) -> Text {
     }
   }
 
-  label(point, atom, state.notation)
+  label(point, atom, state.view)
 }
 
 // The atoms that match the one at the cursor are underlined.

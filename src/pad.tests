@@ -13,10 +13,10 @@ fn numbered_from(first: Int) -> Drawing {
   drawing
 }
 
-fn painted(drawing: Drawing, notation: Notation, cursor: Point = Point(0, -9)) -> (Frame, Survey) {
+fn painted(drawing: Drawing, view: View, cursor: Point = Point(0, -9)) -> (Frame, Survey) {
   var state = App(drawing)
   state.editor.move_by(cursor.minus(state.editor.cursor))
-  (state.corner, state.notation) = (Point(window.left, window.top), notation)
+  (state.corner, state.view) = (Point(window.left, window.top), view)
   (columns, rows) = pictures.cells_needed(window)
   (paint(state, columns, rows), state.editor.survey.value)
 }
@@ -62,13 +62,13 @@ test "numbers hide nothing, and each is whole, beside its molecule, and moved on
   seed: u32,
   count: Count,
 ) {
-  (drawing, notation) = (strewn(seed, count, first: each(1, 98)), each(Notation.all))
-  (frame, survey) = painted(drawing, notation)
+  (drawing, view) = (strewn(seed, count, first: each(1, 98)), each(View.all))
+  (frame, survey) = painted(drawing, view)
   var cells = cells_of(frame)
   numbers = take_numbers(edit cells)
 
   // A hint's picture has the same bonds and labels, with no numbers.
-  bare = cells_of(paint_alone(drawing, window, notation))
+  bare = cells_of(paint_alone(drawing, window, view))
   for row, line in bare {
     for column, char in line {
       expect cells[row][column] == char or (is_empty(char) and cells[row][column] == ' ')

@@ -6,7 +6,7 @@ import ./drawings { Atom, Bond, Drawing, Order }
 import ./elements { Element }
 import ./geometry { Curve }
 import ./grid { Bounds, Point }
-import ./labels { Notation }
+import ./labels { View }
 
 // A step of the grid has room for a label and a bond, as in "CH₃──".
 const columns_per_step = 5
@@ -57,9 +57,9 @@ pub fn cells_needed(window: Bounds) -> (Size, Size) {
 }
 
 // Returns the points that show all of a molecule, with any bond that curves out past its atoms.
-pub fn window_around(molecule: Drawing, notation: Notation) -> Bounds {
+pub fn window_around(molecule: Drawing, view: View) -> Bounds {
   var points = molecule.atoms.keys()
-  for route in curves.routes(molecule, notation).filter(route => route.is_obstructed()) {
+  for route in curves.routes(molecule, view).filter(route => route.is_obstructed()) {
     // A picture has a quarter of a step below its last row, which a triple bond's outer line needs.
     slack = if route.bond.order == :triple { 0.24 - strand_gap } else { dot_size }
     for curve in route.strands(0.0)[0] {
@@ -104,13 +104,13 @@ pub fn style_of(atom: Atom) -> Style {
 pub fn Picture.draw_bonds(
   edit self,
   drawing: Drawing,
-  notation: Notation,
+  view: View,
   style: Style,
   is_bare: fn(Point) -> Bool,
 ) {
   // The dots go first, since they're easier to follow through a gap than a line is.
   var dots = Map<Cell, u8>(), lined = List<Bond>()
-  for route in curves.routes(drawing, notation) {
+  for route in curves.routes(drawing, view) {
     bond = route.bond
     if not Bounds.around([bond.from, bond.to]).overlaps(@window) { continue }
     has_strokes = bond.from.is_beside(bond.to) and not is_bare(bond.from) and not is_bare(bond.to)

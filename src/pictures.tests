@@ -1,19 +1,14 @@
 import ./geometry { Vector }
-import ./labels { Notation, label }
+import ./labels { View, label }
 import ./pad
 import ./readings { braille_cells_on, cells_of, distance }
 import ./samples { Tangle, chain, points_at, points_in_line, smiles }
 
-fn painted(drawing: Drawing, corner: Point, notation: Notation) -> Frame {
+fn painted(drawing: Drawing, corner: Point, view: View) -> Frame {
   var picture = Picture(24, 8, corner)
-  picture.draw_bonds(
-    drawing,
-    notation,
-    Style {},
-    point => notation.has_dot_for(drawing.atoms[point]),
-  )
+  picture.draw_bonds(drawing, view, Style {}, point => view.has_dot_for(drawing.atoms[point]))
   for point, atom in drawing.atoms {
-    picture.write(point, label(point, atom, notation), style_of(atom))
+    picture.write(point, label(point, atom, view), style_of(atom))
   }
 
   picture.frame
@@ -158,10 +153,10 @@ test "a bond at any slope is clear of a chain that stays on one side of it" {
 }
 
 test "two curves on a chain take opposite sides exactly when they'd run alongside each other" {
-  (order, notation) = (each(Order.all), each(Notation.all))
+  (order, view) = (each(Order.all), each(View.all))
   for bicycle in samples.bicycles() {
     var picture = Picture(50, 32, Point(-1, -7))
-    picture.draw_bonds(bicycle.drawing(order), notation, Style {}, _ => false)
+    picture.draw_bonds(bicycle.drawing(order), view, Style {}, _ => false)
     (left, top) = picture.cell_of(Point(0, 0))
     positions = braille_cells_on(picture.frame.text()).map(((column, row, _)) => {
       (F64(column - left) / F64(columns_per_step), F64(row - top) / F64(rows_per_step))
@@ -210,22 +205,22 @@ test "in a skeleton, a bond at any slope touches no other atom, however full the
 }
 
 test "the window around a chain holds all of its curves" {
-  (order, notation) = (each(Order.all), each(Notation.all))
+  (order, view) = (each(Order.all), each(View.all))
   for bicycle in samples.bicycles() {
     drawing = bicycle.drawing(order)
-    roomy = pad.paint_alone(drawing, Bounds { left: -3, top: -9, right: 9, bottom: 9 }, notation)
-    tight = pad.paint_alone(drawing, window_around(drawing, notation), notation)
+    roomy = pad.paint_alone(drawing, Bounds { left: -3, top: -9, right: 9, bottom: 9 }, view)
+    tight = pad.paint_alone(drawing, window_around(drawing, view), view)
     expect braille_cells_on(tight.text()).size == braille_cells_on(roomy.text()).size
   }
 }
 
 // It paints the drawing with room to spare, and looks for anything outside the hint's frame.
-fn expect_whole_picture(drawing: Drawing, notation: Notation) {
+fn expect_whole_picture(drawing: Drawing, view: View) {
   (roomy, tight) =
-    (Bounds { left: -3, top: -3, right: 10, bottom: 10 }, window_around(drawing, notation))
+    (Bounds { left: -3, top: -3, right: 10, bottom: 10 }, window_around(drawing, view))
   (left, top) = (5 * (tight.left - roomy.left), 2 * (tight.top - roomy.top))
   (columns, rows) = cells_needed(tight)
-  for row, line in cells_of(pad.paint_alone(drawing, roomy, notation)) {
+  for row, line in cells_of(pad.paint_alone(drawing, roomy, view)) {
     for column, char in line {
       expect char is ' ' | '·' or (left <= column < left + columns and top <= row < top + rows)
     }
@@ -233,7 +228,7 @@ fn expect_whole_picture(drawing: Drawing, notation: Notation) {
 }
 
 test "the window around any tangle holds all of its bonds" (tangle: Tangle) {
-  expect_whole_picture(tangle.drawing(extra_bonds: 4), each(Notation.all))
+  expect_whole_picture(tangle.drawing(extra_bonds: 4), each(View.all))
 }
 
 test "a window holds the outer line of a triple bond that only just passes the last row" {

@@ -4,7 +4,7 @@ import ./curves { Strand }
 import ./drawings { Atom, Drawing }
 import ./geometry { Vector }
 import ./grid { Bounds, Point }
-import ./labels { Notation, label }
+import ./labels { View, label }
 import ./surveys { Molecule }
 
 const style: Html = embed "printout_style.html"
@@ -19,11 +19,11 @@ const line_room = 2   // A line's middle is at least this far inside its figure.
 // This is in steps of the grid.
 const strand_gap = 0.07
 
-pub fn page(title: Str, molecules: [Molecule], notation: Notation) -> Text {
+pub fn page(title: Str, molecules: [Molecule], view: View) -> Text {
   // A caption names another molecule by its number, so it has to be true of this very list.
   proved require surveys.are_described_truly(molecules)
 
-  figures = List.filled_by(molecules.size, index => figure(index, molecules[index], notation))
+  figures = List.filled_by(molecules.size, index => figure(index, molecules[index], view))
   html: Html = """
     <!doctype html>
     <meta charset="utf-8">
@@ -35,22 +35,22 @@ pub fn page(title: Str, molecules: [Molecule], notation: Notation) -> Text {
   html.text()
 }
 
-fn figure(index: Size, molecule: Molecule, notation: Notation) -> Html {
+fn figure(index: Size, molecule: Molecule, view: View) -> Html {
   heading = "{surveys.name(index)} {molecule.formula.text()}"
   warning = if molecule.is_overloaded() { " (! too many bonds)" } else { "" }
   caption: Html = "<b>{heading}</b> {molecule.likeness.text()}{warning}"
-  "<figure>{svg(molecule.drawing, notation)}<figcaption>{caption}</figcaption></figure>\n"
+  "<figure>{svg(molecule.drawing, view)}<figcaption>{caption}</figcaption></figure>\n"
 }
 
-fn svg(molecule: Drawing, notation: Notation) -> Html {
+fn svg(molecule: Drawing, view: View) -> Html {
   bounds = Bounds.around(molecule.atoms.keys())
   drawing = molecule.rearranged(point => point.minus(Point(bounds.left, bounds.top)))
     else panic("atoms that move together can't collide")
 
-  strands = curves.routes(drawing, notation).flat_map(route => route.strands(strand_gap))
+  strands = curves.routes(drawing, view).flat_map(route => route.strands(strand_gap))
   bonds = strands.map(strand_path)
   atoms = drawing.atoms.map((point, atom) => {
-    if notation.has_dot_for(atom) { dot(point) } else { atom_label(point, atom) }
+    if view.has_dot_for(atom) { dot(point) } else { atom_label(point, atom) }
   })
 
   edges = edges_around(drawing, strands)

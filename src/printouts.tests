@@ -3,8 +3,8 @@ import ./readings { captions_on, distance, figures_on, parts_of }
 import ./samples { Edit, Tangle, drawn_by, smiles }
 import ./surveys { Survey }
 
-fn printed(drawing: Drawing, title: Str = "Sheet", notation: Notation = :usual) -> Text {
-  page(title, Survey(drawing).molecules, notation)
+fn printed(drawing: Drawing, title: Str = "Sheet", view: View = :usual) -> Text {
+  page(title, Survey(drawing).molecules, view)
 }
 
 test "each molecule has a figure, with its formula and any duplicate" {
@@ -31,14 +31,14 @@ test "every atom, line and mark is printed" (edits: List<Edit>) {
 }
 
 test "a skeleton's carbons are dots where their bonds meet, and nothing hides them" {
-  html = printed(smiles("C=C=CO"), notation: :skeletal)
+  html = printed(smiles("C=C=CO"), view: :skeletal)
   for x in [42, 100, 158] { expect html.contains("<circle cx='{x}' cy='42' r='5'/>") }
   expect html.contains("<path d='M 158.0 42.0 ") and html.contains(">OH</text>")
   expect html.count("<circle") == 3 and html.count("<rect") == 1 and html.count("<text") == 1
 }
 
 test "a carbon with no bond or too many is written out in a skeleton" {
-  html = printed(smiles("C.C#C=C"), notation: :skeletal)
+  html = printed(smiles("C.C#C=C"), view: :skeletal)
   expect html.contains(">CH₄</text>") and html.contains(">C!</text>") and html.count("<circle") == 2
 }
 
@@ -56,7 +56,7 @@ test "a skeleton has the usual page's bonds, captions and marks, and every atom"
   edits: List<Edit>,
 ) {
   drawing = drawn_by(edits)
-  (usual, skeletal) = (printed(drawing), printed(drawing, notation: :skeletal))
+  (usual, skeletal) = (printed(drawing), printed(drawing, view: :skeletal))
   expect captions_on(skeletal) == captions_on(usual)
 
   // Only a bond that passes other atoms may take another way between its ends.
@@ -81,13 +81,13 @@ test "a skeleton has the usual page's bonds, captions and marks, and every atom"
 
 test "a curve that has room is the same in a skeleton" {
   drawing = smiles(each("C1CC1", "C=1CC=1", "C1CCCCCCC1", "C1C2CCC2C1"))
-  expect lines_on(printed(drawing, notation: :skeletal)) == lines_on(printed(drawing))
+  expect lines_on(printed(drawing, view: :skeletal)) == lines_on(printed(drawing))
 }
 
 type FewBonds = Int where 1 <= it <= 8
 
 test "a skeleton's bonds touch only the dots that they join" (tangle: Tangle, bonds: FewBonds) {
-  figure = figures_on(printed(tangle.drawing(bonds), notation: :skeletal))[0]
+  figure = figures_on(printed(tangle.drawing(bonds), view: :skeletal))[0]
   expect figure.keeps_clear_of_dots()
 }
 
@@ -96,7 +96,7 @@ test "a skeleton's bond at any slope touches no other dot, however full the shee
   if end == Point(0, 0) { return }
 
   for order in Order.all {
-    figure = figures_on(printed(samples.bond_in_a_crowd(end, order), notation: :skeletal))[0]
+    figure = figures_on(printed(samples.bond_in_a_crowd(end, order), view: :skeletal))[0]
     expect figure.keeps_clear_of_dots()
   }
 }
@@ -127,7 +127,7 @@ test "two curves that would run together are printed on opposite sides, inside t
 }
 
 test "a figure holds every bond and label whole" (tangle: Tangle, bonds: FewBonds) {
-  expect figures_on(printed(tangle.drawing(bonds), notation: each(Notation.all)))[0].is_whole()
+  expect figures_on(printed(tangle.drawing(bonds), view: each(View.all)))[0].is_whole()
 }
 
 test "a figure grows only on the side where a curve needs the room" {
@@ -147,13 +147,13 @@ test "a figure is whole, however many curves crowd a straight chain" (
       if from != to { drawing.join(points[from], points[to], order) }
     }
 
-    for notation in Notation.all {
-      expect figures_on(printed(drawing, notation: notation))[0].is_whole()
+    for view in View.all {
+      expect figures_on(printed(drawing, view: view))[0].is_whole()
     }
   }
 }
 
 test "a figure holds each element's label whole, with any bonds" (edits: List<Edit>) {
-  html = printed(drawn_by(edits), notation: each(Notation.all))
+  html = printed(drawn_by(edits), view: each(View.all))
   expect figures_on(html).all(figure => figure.is_whole())
 }

@@ -4,14 +4,14 @@ import extra/tui { Frame }
 import ./app { App }
 import ./dialogs
 import ./samples { keystrokes }
-import ./view
+import ./main_screen
 
 // Returns the screen after the keys, and whether they quit the program.
 pub fn outcome_of(edit state: App, script: Str, size: (Int, Int) = (80, 24)) -> (Frame, Bool) {
   var session = ui.Session.new(size)
   session.send_keys(keystrokes(script), uses_alt: false)
   frame = session.render((edit provider) => with ui.View = edit provider {
-    view.show(edit state)
+    main_screen.show(edit state)
     dialogs.show(edit state, "sketch.json")
   })
 

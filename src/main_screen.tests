@@ -409,7 +409,7 @@ test "whatever is typed, each carbon in sight is a dot or a C, and no other poin
   for point, atom in state.editor.shown.atoms {
     if atom.element != :carbon or not picture.window.has(point) { continue }
     is_numbered = state.shows_numbers and state.editor.survey.roles.has(point)
-    is_dot = state.notation == :skeletal and 1 <= atom.bond_count() <= 4 and not is_numbered
+    is_dot = state.view == :skeletal and 1 <= atom.bond_count() <= 4 and not is_numbered
     (column, row) = picture.cell_of(point)
     expect cells[1 + row][1 + column] == if is_dot { '●' } else { 'C' }
     if is_dot { dots += 1 }
@@ -432,7 +432,7 @@ test "whatever is typed, k changes no drawing, undo step, formula or tick" (
   var unswitched = copy switched
   one = frame_after(edit switched, script_of(before) + "k" + script_of(after) + "→")
   other = frame_after(edit unswitched, script_of(before) + script_of(after) + "→")
-  expect switched.notation != unswitched.notation
+  expect switched.view != unswitched.view
   expect switched.editor == unswitched.editor and switched.answers == unswitched.answers
   expect sidebar_of(one) == sidebar_of(other)
 }
