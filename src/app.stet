@@ -20,16 +20,16 @@ pub data App {
   editor: Editor,
   dialog: Dialog? = none,
   exercise: Frozen<Exercise>? = none,
-  is_hunting: Bool = false,     // Whether the exercise is a hunt, and not a teacher's.
-  answers: List<Answer?> = [],  // For each target, the molecule that answers it.
-  corner: Point,                // The point at the top left of the pad.
-  selected: Size = 0,           // The molecule that's selected in the list.
-  save_problem: Text? = none,   // This is shown until a save works.
-  title: Text = "",             // What was last typed as an export's title.
-  formula: Text = "",           // What has been typed as a hunt's formula.
-  notice: Text = "",            // This is shown until the next key.
-  has_hinted: Bool = false,     // Whether the last key described a target.
-  shows_numbers: Bool = false,  // Whether the atoms of duplicates are numbered to match.
+  is_hunting: Bool = false,           // Whether the exercise is a hunt, and not a teacher's.
+  answers: List<Answer?> = [],        // For each target, the molecule that answers it.
+  corner: Point,                      // The point at the top left of the pad.
+  selected: Size = 0,                 // The molecule that's selected in the list.
+  save_problem: Text? = none,         // This is shown until a save works.
+  title: Text = "",                   // What was last typed as an export's title.
+  formula: Text = "",                 // What has been typed as a hunt's formula.
+  notice: Text = "",                  // This is shown until the next key.
+  has_hinted: Bool = false,           // Whether the last key described a target.
+  shows_match_numbers: Bool = false,  // Whether `m` is on.
   view: View = :usual,
 }
 

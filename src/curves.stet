@@ -70,7 +70,7 @@ fn Line.labels_near(self, bond: Bond, atoms: [Point]) -> List<(F64, F64)> {
   var labels = List<(F64, F64)>()
   for point in in_columns_near(atoms, bond) {
     center = Vector.at(point).minus(@start).plus(label_center, 1.0)
-    (along, across) = (center.dot(@along), center.dot(@across))
+    (along, across) = (center.dot_product(@along), center.dot_product(@across))
     if across.abs() < F64(out_of_reach)
         and 0.0 < along < @length
         and point != bond.from
@@ -126,7 +126,7 @@ pub fn routes(drawing: Drawing, view: View) -> List<Route> {
 }
 
 // The shorter curve moves if it can, or else the one on the right. That's the less likely to begin
-// under a molecule's name, and it doesn't depend on the order in which they were drawn.
+// under a molecule's number, and it doesn't depend on the order in which they were drawn.
 fn turn_to_move(bond: Bond) -> (F64, Int, Int, Int, Int) {
   (Line.of(bond).length, -bond.from.x, -bond.from.y, -bond.to.x, -bond.to.y)
 }
@@ -290,11 +290,11 @@ fn Route.strand(self, shift: F64) -> Strand {
     [0.0, line.length]
   }
 
-  List.filled_by(joints.size - 1, at => line.piece(bow, shift, joints[at], joints[at + 1]))
+  List.filled_by(joints.size - 1, at => line.curve(bow, shift, joints[at], joints[at + 1]))
 }
 
 // Between two joints a bow is a parabola, so three of its points fix the curve.
-fn Line.piece(self, bow: Bow, shift: F64, start: F64, end: F64) -> Curve {
+fn Line.curve(self, bow: Bow, shift: F64, start: F64, end: F64) -> Curve {
   (from, to) = (@bowed(bow, shift, start), @bowed(bow, shift, end))
   middle = @bowed(bow, shift, (start + end) / 2.0)
   Curve { from, control: middle.plus(middle.minus(midpoint(from, to)), 1.0), to }

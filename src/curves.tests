@@ -65,7 +65,7 @@ test "a weave never doubles back" {
   for order in Order.all {
     for route in routes(samples.bond_in_a_crowd(end, order), :skeletal).filter(is_woven) {
       expect route.strand(0.0).all(curve => {
-        curve.control.minus(curve.from).dot(curve.to.minus(curve.control)) > -0.001
+        curve.control.minus(curve.from).dot_product(curve.to.minus(curve.control)) > -0.001
       })
     }
   }

@@ -12,9 +12,9 @@ pub fn Vector.plus(self, other: Vector, times: F64) -> Vector {
 
 pub fn Vector.minus(self, other: Vector) -> Vector { @plus(other, -1.0) }
 
-pub fn Vector.dot(self, other: Vector) -> F64 { @x * other.x + @y * other.y }
+pub fn Vector.dot_product(self, other: Vector) -> F64 { @x * other.x + @y * other.y }
 
-pub fn Vector.length(self) -> F64 { @dot(self).sqrt() }
+pub fn Vector.length(self) -> F64 { @dot_product(self).sqrt() }
 
 // The result has a length of 1.
 pub fn Vector.direction_to(self, other: Vector) -> Vector {
@@ -25,7 +25,7 @@ pub fn Vector.direction_to(self, other: Vector) -> Vector {
 // Returns it turned a quarter of the way around.
 pub fn Vector.across(self) -> Vector { Vector { x: -@y, y: @x } }
 
-fn Vector.cross(self, other: Vector) -> F64 { @x * other.y - @y * other.x }
+fn Vector.cross_product(self, other: Vector) -> F64 { @x * other.y - @y * other.x }
 
 pub fn midpoint(first: Vector, second: Vector) -> Vector { first.plus(second.minus(first), 0.5) }
 
@@ -50,7 +50,7 @@ pub fn Polyline.comes_within(self, distance: F64, other: Polyline) -> Bool {
 pub fn Polyline.runs_along(self, distance: F64, other: Polyline) -> Bool {
   @has_pieces_within(distance, other, (ours, theirs) => {
     (one, another) = (ours.to.minus(ours.from), theirs.to.minus(theirs.from))
-    2.0 * one.cross(another).abs() < one.dot(another).abs()
+    2.0 * one.cross_product(another).abs() < one.dot_product(another).abs()
   })
 }
 
@@ -58,15 +58,15 @@ fn Polyline.has_pieces_within(
   self,
   distance: F64,
   other: Polyline,
-  counts: fn(Segment, Segment) -> Bool,
+  counts: fn(Piece, Piece) -> Bool,
 ) -> Bool {
   if @low.x - other.high.x > distance or other.low.x - @high.x > distance { return false }
   if @low.y - other.high.y > distance or other.low.y - @high.y > distance { return false }
   for i in 1..@points.size {
     for j in 1..other.points.size {
       (ours, theirs) = (
-        Segment { from: @points[i - 1], to: @points[i] },
-        Segment { from: other.points[j - 1], to: other.points[j] },
+        Piece { from: @points[i - 1], to: @points[i] },
+        Piece { from: other.points[j - 1], to: other.points[j] },
       )
       if not counts(ours, theirs) { continue }
       if ours.straddles(theirs) and theirs.straddles(ours) { return true }
@@ -77,29 +77,30 @@ fn Polyline.has_pieces_within(
   false
 }
 
-data Segment { from: Vector, to: Vector }
+// One straight part of a polyline.
+data Piece { from: Vector, to: Vector }
 
 // Its ends are on opposite sides of the line through `other`.
-fn Segment.straddles(self, other: Segment) -> Bool {
+fn Piece.straddles(self, other: Piece) -> Bool {
   span = other.to.minus(other.from)
-  span.cross(@from.minus(other.from)) * span.cross(@to.minus(other.from)) < 0.0
+  span.cross_product(@from.minus(other.from)) * span.cross_product(@to.minus(other.from)) < 0.0
 }
 
-fn Segment.ends_within(self, distance: F64, other: Segment) -> Bool {
+fn Piece.ends_within(self, distance: F64, other: Piece) -> Bool {
   [@from, @to].any(end => end.is_within(distance, other.from, other.to))
 }
 
 // It's nearer than `distance` to the straight piece between `from` and `to`.
 pub fn Vector.is_within(self, distance: F64, from: Vector, to: Vector) -> Bool {
   (span, offset) = (to.minus(from), @minus(from))
-  nearest = if span.dot(span) == 0.0 {
+  nearest = if span.dot_product(span) == 0.0 {
     0.0
   } else {
-    (offset.dot(span) / span.dot(span)).clamp(0.0, 1.0)
+    (offset.dot_product(span) / span.dot_product(span)).clamp(0.0, 1.0)
   }
 
   gap = offset.plus(span, -nearest)
-  gap.dot(gap) < distance * distance
+  gap.dot_product(gap) < distance * distance
 }
 
 // A quadratic Bézier curve.

@@ -1,4 +1,4 @@
-// What each key does, and the hints that say so.
+// What each key does, and the reminders that say so.
 import extra/term_ui as ui
 import extra/tui { Event, Key }
 import ./app { App }
@@ -29,8 +29,8 @@ table step_for(key: Key) -> Point? {
   else   => none
 }
 
-// Each hint is a key, a space and what the key does.
-pub table hints(tool: Tool) -> Str {
+// Each reminder is a key, a space and what the key does.
+pub table reminders(tool: Tool) -> Str {
   :pointer          => "arrows move|c,n,o… atom|Space pen|1,2,3 bond|r ring|g,G move atom, molecule|x erase|u undo|m match|a hunt|w hint|E exercise|P print|? help|q quit"
   :pen              => "arrows draw a chain|c,n,o… change this atom|Space lift the pen"
   :bond(_, some(_)) => "arrows stretch the bond|Enter finish|c,n,o… end at that atom|1,2,3 finish and start another|Esc cancel"
@@ -115,7 +115,7 @@ fn press(edit state: App, key: Key, has_shift: Bool, follows_hint: Bool) -> Bool
     :char('U') => editor.redo()
     :enter | :escape => editor.cancel()
     :tab => editor.go_to_next_molecule()
-    :char('m') => toggle_numbers(edit state)
+    :char('m') => toggle_match_numbers(edit state)
     :char('k') => state.view = if state.view == :usual { :skeletal } else { :usual }
     :char('a') => state.ask_for_formula()
     :char('w') => state.give_hint(with_picture: follows_hint)
@@ -153,9 +153,9 @@ fn quit(edit editor: Editor) {
   ui.quit()
 }
 
-fn toggle_numbers(edit state: App) {
-  state.shows_numbers = not state.shows_numbers
-  if state.shows_numbers {
+fn toggle_match_numbers(edit state: App) {
+  state.shows_match_numbers = not state.shows_match_numbers
+  if state.shows_match_numbers {
     state.notice = "In duplicates, atoms that match have the same number. Press m to hide them."
   }
 }

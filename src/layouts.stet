@@ -15,7 +15,7 @@ const max_span = 9
 // These say how untidy each thing is.
 const upright_cost = 1
 const diagonal_cost = 6  // for each of the bond's lines
-const dots_cost = 20     // for each line of a bond that has to be drawn with dots
+const specks_cost = 20   // for each line of a bond that has to be drawn with specks
 const crossing_cost = 50
 const grazing_cost = 70
 const stretch_cost = 3  // for each step by which two atoms are farther apart than their bonds go
@@ -45,7 +45,7 @@ pub fn laid_out(molecule: Drawing) -> Drawing {
 
   plan = plan_for(molecule)
   var layout = plan.built_up()
-  if layout.mess.faults > 0 or plan.links.any(link => link.between(layout.points).needs_dots()) {
+  if layout.mess.faults > 0 or plan.links.any(link => link.between(layout.points).needs_specks()) {
     layout = plan.shaken(layout)
   }
 
@@ -210,7 +210,7 @@ fn Plan.mess_at(self, atom: Size, points: [Point], limit: Int) -> Mess? {
 fn cost_of(bond: Segment, order: Order) -> Int {
   if bond.from.y == bond.to.y { return 0 }
   if bond.from.x == bond.to.x { return upright_cost }
-  order.lines * if bond.needs_dots() { dots_cost } else { diagonal_cost }
+  order.lines * if bond.needs_specks() { specks_cost } else { diagonal_cost }
 }
 
 fn Link.has(self, atom: Size) -> Bool { @earlier == atom or @later == atom }

@@ -1,4 +1,4 @@
-// The screen: the pad, the list of molecules beside it, a status line and hints.
+// The screen: the pad, the list of molecules beside it, a status line and reminders of the keys.
 import extra/term_ui as ui
 import extra/tui { Run, Style }
 import ./app { App }
@@ -31,7 +31,11 @@ pub fn show(edit state: App) {
       } else if state.exercise is some(exercise) {
         // Named by its title, a new hunt's list doesn't start where the last one was scrolled to.
         ui.component(exercise.title, () => {
-          target_list(exercise.value, state.answers, shows_names: not state.editor.shows_preview())
+          target_list(
+            exercise.value,
+            state.answers,
+            shows_numbers: not state.editor.shows_preview(),
+          )
         })
       }
 
@@ -41,7 +45,7 @@ pub fn show(edit state: App) {
 
   if state.save_problem is some(problem) { ui.text("Not saved: {problem}", style: warning) }
   status_line(state)
-  hint_lines(state.editor)
+  reminder_lines(state.editor)
 }
 
 // The list selects the molecule that the cursor was last on, and paging through it moves the
@@ -71,7 +75,7 @@ fn molecule_row(index: Size, molecule: Molecule) {
   }
 
   ui.styled_text([
-    Run { text: surveys.name(index), style: accent },
+    Run { text: surveys.number(index), style: accent },
     Run { text: " {molecule.formula.text()} ", style: Style { bold: true } },
     Run { text: molecule.likeness.text(), style: likeness_style },
   ])
@@ -87,14 +91,14 @@ table tick(strictness: Strictness) -> Str {
 }
 
 // The student sees only formulas. Isomers share a row, with a tick or a circle for each. A tick
-// doesn't name its molecule during a preview, since an unfinished bond may have renumbered them.
-fn target_list(exercise: Exercise, answers: [Answer?], shows_names: Bool) {
+// leaves out its molecule's number during a preview, since an unfinished bond may have changed it.
+fn target_list(exercise: Exercise, answers: [Answer?], shows_numbers: Bool) {
   var rows = Map<Text, List<Run>>()
   for index, target in exercise.targets {
     formula = target.formula.text()
     mark = match answers[index] {
-      some(answer) if shows_names => Run {
-        text: " {tick(answer.strictness)}{surveys.name(answer.index)}",
+      some(answer) if shows_numbers => Run {
+        text: " {tick(answer.strictness)}{surveys.number(answer.index)}",
         style: success,
       }
       some(answer) => Run { text: " {tick(answer.strictness)}", style: success }
@@ -160,15 +164,15 @@ fn describe_cursor(editor: Editor) -> Text {
   "{bonds} and {hydrogens}.{matches}"
 }
 
-// The hints always get two rows, so that the pad keeps its size when the tool changes.
-fn hint_lines(editor: Editor) {
+// The reminders always get two rows, so that the pad keeps its size when the tool changes.
+fn reminder_lines(editor: Editor) {
   ui.canvas(height: :fixed(2), (edit frame) => {
     var column = 0, row = 0
-    for hint in keys.hints(editor.tool).split('|') {
-      width = tui.display_width(hint)
+    for reminder in keys.reminders(editor.tool).split('|') {
+      width = tui.display_width(reminder)
       if column + width > frame.columns { (column, row) = (0, row + 1) }
-      frame.put(column, row, hint, Style { dim: true })
-      frame.put(column, row, hint.cut(' ').0, accent)
+      frame.put(column, row, reminder, Style { dim: true })
+      frame.put(column, row, reminder.cut(' ').0, accent)
       column += width + 2
     }
   })

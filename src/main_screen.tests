@@ -287,7 +287,7 @@ test "w finishes the edit that's showing, and says if there's nothing to hint at
   expect screen.contains("There are no targets") and screen.contains("#1 C₆H₆")
 }
 
-test "a diagonal is dotted where it has to reach a skeleton's dot, and has strokes elsewhere" {
+test "a diagonal has specks where it has to reach a skeleton's dot, and strokes elsewhere" {
   expect screen_after("k1→↓⏎").contains("●⣀") and screen_after("k1→↓⏎").contains("⠉●")
   expect has_specks(screen_after(each("ko1→↓⏎", "k1→↓o")))
 
@@ -408,7 +408,7 @@ test "whatever is typed, each carbon in sight is a dot or a C, and no other poin
   var dots = 0
   for point, atom in state.editor.shown.atoms {
     if atom.element != :carbon or not picture.window.has(point) { continue }
-    is_numbered = state.shows_numbers and state.editor.survey.roles.has(point)
+    is_numbered = state.shows_match_numbers and state.editor.survey.roles.has(point)
     is_dot = state.view == :skeletal and 1 <= atom.bond_count() <= 4 and not is_numbered
     (column, row) = picture.cell_of(point)
     expect cells[1 + row][1 + column] == if is_dot { '●' } else { 'C' }

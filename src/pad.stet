@@ -18,14 +18,14 @@ pub fn paint(state: App, columns: Size, rows: Size) -> Frame {
   picture.write(editor.cursor, "+", Style { reverse: true })
 
   // The atoms go over all that, so that nothing can hide a mark. Dots go after labels, since a
-  // label with a long number reaches the next point.
+  // label with a long match number reaches the next point.
   in_sight = editor.shown.atoms.keys().filter(point => picture.window.has(point))
   for point in in_sight.sorted_by(point => is_dot(state, point)) {
     atom = editor.shown.atoms[point]
     picture.write(point, text_of(state, point, atom), style_of(state, point, atom))
   }
 
-  draw_names(edit picture, state)
+  draw_numbers(edit picture, state)
   picture.frame
 }
 
@@ -49,29 +49,29 @@ fn draw_grid(edit picture: Picture) {
   }
 }
 
-// A molecule's name goes above the first atom in its top row, if that's in sight. If it would cover
-// anything there, it goes in a free spot beside one of its atoms, or else it's left off.
-fn draw_names(edit picture: Picture, state: App) {
+// A molecule's number goes above the first atom in its top row, if that's in sight. If it would
+// cover anything there, it goes in a free spot beside one of its atoms, or else it's left off.
+fn draw_numbers(edit picture: Picture, state: App) {
   var room = Room.left_in(picture.frame), displaced = List<(Text, List<Point>)>()
   for index, molecule in state.editor.survey.molecules {
     points = molecule.drawing.atoms.keys()
     top = points.min_by(point => (point.y, point.x)) else panic("a molecule has an atom")
     if not picture.window.has(top) { continue }
 
-    (name, (column, row)) = (surveys.name(index), picture.cell_of(top))
-    if not room.write_in_first(edit picture.frame, name, [(column, row - 1)]) {
-      displaced.push((name, points.filter(point => picture.window.has(point))))
+    (number, (column, row)) = (surveys.number(index), picture.cell_of(top))
+    if not room.write_in_first(edit picture.frame, number, [(column, row - 1)]) {
+      displaced.push((number, points.filter(point => picture.window.has(point))))
     }
   }
 
-  // These go last, so that they don't take another name's usual spot.
-  for (name, points) in displaced {
-    spots = spots_beside(picture, state, points.sorted_by(point => (point.y, point.x)), name.size)
-    _ = room.write_in_first(edit picture.frame, name, spots)
+  // These go last, so that they don't take another number's usual spot.
+  for (number, points) in displaced {
+    spots = spots_beside(picture, state, points.sorted_by(point => (point.y, point.x)), number.size)
+    _ = room.write_in_first(edit picture.frame, number, spots)
   }
 }
 
-// Returns where a name could start, the best first. It isn't put between its atom and one that's
+// Returns where a number could start, the best first. It isn't put between its atom and one that's
 // below or to the side, since it would seem to be that one's.
 fn spots_beside(picture: Picture, state: App, points: [Point], width: Size) -> List<Cell> {
   atoms = state.editor.shown.atoms
@@ -104,14 +104,14 @@ fn Room.left_in(frame: Frame) -> Room {
   Room { free }
 }
 
-// Returns false if none of the spots has room for the whole name.
-fn Room.write_in_first(edit self, edit frame: Frame, name: Str, spots: [Cell]) -> Bool {
+// Returns false if none of the spots has room for the whole number.
+fn Room.write_in_first(edit self, edit frame: Frame, number: Str, spots: [Cell]) -> Bool {
   for (column, row) in spots {
-    cells = List.filled_by(name.size, at => (column + at, row))
+    cells = List.filled_by(number.size, at => (column + at, row))
     if not cells.all(cell => @free.has(cell)) { continue }
 
     for cell in cells { @free.swap_remove(cell) }
-    frame.put(column, row, name, Style { color: :cyan })
+    frame.put(column, row, number, Style { color: :cyan })
     return true
   }
 
@@ -119,16 +119,16 @@ fn Room.write_in_first(edit self, edit frame: Frame, name: Str, spots: [Cell]) -
 }
 
 // Returns the number that `m` shows on an atom, if it has one.
-fn number_at(state: App, point: Point) -> Int? {
-  if state.shows_numbers { state.editor.survey.roles.get(point)?.number } else { none }
+fn match_number_at(state: App, point: Point) -> Int? {
+  if state.shows_match_numbers { state.editor.survey.roles.get(point)?.match_number } else { none }
 }
 
 fn is_dot(state: App, point: Point) -> Bool {
-  state.view.has_dot_for(state.editor.shown.atoms[point]) and number_at(state, point) is none
+  state.view.has_dot_for(state.editor.shown.atoms[point]) and match_number_at(state, point) is none
 }
 
 fn text_of(state: App, point: Point, atom: Atom) -> Text {
-  if number_at(state, point) is some(number) {
+  if match_number_at(state, point) is some(number) {
     return if atom.is_overloaded() {
       "{label(point, atom, :usual)}{number}"
     } else {

@@ -1,5 +1,5 @@
 // Draws atoms and bonds with characters. A bond is made of box-drawing lines where those can show
-// it, and otherwise of Braille dots.
+// it, and otherwise of Braille specks.
 import extra/tui { Frame, Style }
 import ./curves
 import ./drawings { Atom, Bond, Drawing, Order }
@@ -61,7 +61,7 @@ pub fn window_around(molecule: Drawing, view: View) -> Bounds {
   var points = molecule.atoms.keys()
   for route in curves.routes(molecule, view).filter(route => route.is_obstructed()) {
     // A picture has a quarter of a step below its last row, which a triple bond's outer line needs.
-    slack = if route.bond.order == :triple { 0.24 - strand_gap } else { dot_size }
+    slack = if route.bond.order == :triple { 0.24 - strand_gap } else { speck_size }
     for curve in route.strands(0.0)[0] {
       for half in curve.halves() {
         (low, high) = half.corners()
@@ -108,8 +108,8 @@ pub fn Picture.draw_bonds(
   style: Style,
   is_bare: fn(Point) -> Bool,
 ) {
-  // The dots go first, since they're easier to follow through a gap than a line is.
-  var dots = Map<Cell, u8>(), lined = List<Bond>()
+  // The specks go first, since they're easier to follow through a gap than a line is.
+  var specks = Map<Cell, u8>(), lined = List<Bond>()
   for route in curves.routes(drawing, view) {
     bond = route.bond
     if not Bounds.around([bond.from, bond.to]).overlaps(@window) { continue }
@@ -118,12 +118,12 @@ pub fn Picture.draw_bonds(
       lined.push(bond)
     } else {
       for strand in route.strands(strand_gap) {
-        for curve in strand { @plot(curve, edit dots) }
+        for curve in strand { @plot(curve, edit specks) }
       }
     }
   }
 
-  for (column, row), pattern in dots { @frame.put(column, row, braille(pattern), style) }
+  for (column, row), pattern in specks { @frame.put(column, row, braille(pattern), style) }
 
   var slanted_cells = Set<Cell>()
   for bond in lined {
@@ -169,34 +169,33 @@ fn Picture.draw_diagonal(edit self, bond: Bond, style: Style, edit slanted_cells
   }
 }
 
-// A Braille character has two dots across and four down, and these are their bits.
-const dot_bits: [[u8; 4]; 2] = [[0x01, 0x02, 0x04, 0x40], [0x08, 0x10, 0x20, 0x80]]
+// A Braille character has two specks across and four down, and these are their bits.
+const speck_bits: [[u8; 4]; 2] = [[0x01, 0x02, 0x04, 0x40], [0x08, 0x10, 0x20, 0x80]]
 
 // These are in steps of the grid.
 const strand_gap = 0.23
-const dot_size = 0.1
+const speck_size = 0.1
 
 fn braille(pattern: u8) -> Text {
   char = Char.of(0x2800 + u32(pattern)) else panic("every pattern has a character")
   "{char}"
 }
 
-// Halves the curve until its pieces are dots, so that what's out of sight costs next to nothing.
-fn Picture.plot(self, curve: Curve, edit dots: Map<Cell, u8>) {
+// Halves the curve until its pieces are specks, so that what's out of sight costs next to nothing.
+fn Picture.plot(self, curve: Curve, edit specks: Map<Cell, u8>) {
   (low, high) = curve.corners()
   if high.x < F64(@window.left - 1) or low.x > F64(@window.right + 1) { return }
   if high.y < F64(@window.top - 1) or low.y > F64(@window.bottom + 1) { return }
 
-  if max(high.x - low.x, high.y - low.y) > dot_size {
-    for half in curve.halves() { @plot(half, edit dots) }
+  if max(high.x - low.x, high.y - low.y) > speck_size {
+    for half in curve.halves() { @plot(half, edit specks) }
     return
   }
 
   column = F64(left_margin) + 0.5 + (curve.control.x - F64(@window.left)) * F64(columns_per_step)
   row = F64(top_margin) + 0.5 + (curve.control.y - F64(@window.top)) * F64(rows_per_step)
-  across = (column * 2.0).floor().to_int() else panic("the dot is near the window")
-  down = (row * 4.0).floor().to_int() else panic("the dot is near the window")
-  dots.get_or_insert((across.floor_div(2), down.floor_div(4)), 0) |= dot_bits[across.floor_mod(
-    2
-  )][down.floor_mod(4)]
+  across = (column * 2.0).floor().to_int() else panic("the speck is near the window")
+  down = (row * 4.0).floor().to_int() else panic("the speck is near the window")
+  cell = (across.floor_div(2), down.floor_div(4))
+  specks.get_or_insert(cell, 0) |= speck_bits[across.floor_mod(2)][down.floor_mod(4)]
 }

@@ -94,7 +94,7 @@ test "a bond curves around an atom that it doesn't join" {
   expect lines[1] == "  ⠈⠙⠒⠤⠤⠤⠒⠋⠁"
 }
 
-test "a bond at any other slope is made of dots" {
+test "a bond at any other slope is made of specks" {
   lines = shown(chain(points_at([(0, 0), (2, 1)]), [:single]))
   expect lines[0] == " CH₃"
   expect lines[1] == "    ⠉⠓⠢⢤⣀"

@@ -36,7 +36,7 @@ pub fn page(title: Str, molecules: [Molecule], view: View) -> Text {
 }
 
 fn figure(index: Size, molecule: Molecule, view: View) -> Html {
-  heading = "{surveys.name(index)} {molecule.formula.text()}"
+  heading = "{surveys.number(index)} {molecule.formula.text()}"
   warning = if molecule.is_overloaded() { " (! too many bonds)" } else { "" }
   caption: Html = "<b>{heading}</b> {molecule.likeness.text()}{warning}"
   "<figure>{svg(molecule.drawing, view)}<figcaption>{caption}</figcaption></figure>\n"

@@ -25,8 +25,8 @@ pub type Molecule {
   claim @formula.is_of(@drawing) and @formula.is_of(@shape.trimmed)
   claim trimming.is_trimmed_from(@shape.trimmed, @drawing)
 
-// Atoms that correspond in duplicate molecules have equal roles.
-pub data Role { original: Size, number: Int }
+// Atoms that correspond in duplicate molecules have equal roles. `m` shows the `match_number`.
+pub data Role { original: Size, match_number: Int }
 
 pub type Survey { pub readonly molecules: List<Molecule>, pub readonly roles: Map<Point, Role> }
   claim are_described_truly(@molecules)
@@ -186,7 +186,11 @@ fn roles_in(molecules: [Molecule]) -> Map<Point, Role> {
   for molecule in molecules {
     :same_as(original, pairing) = molecule.likeness else continue
     for point, partner in pairing {
-      role = Role { original, number: 1 + molecules[original].shape.trimmed.index_of(partner) }
+      role = Role {
+        original,
+        match_number: 1 + molecules[original].shape.trimmed.index_of(partner),
+      }
+
       roles[point] = role
       roles[partner] = role
     }
@@ -206,9 +210,9 @@ pub fn Molecule.is_overloaded(self) -> Bool {
 pub fn Likeness.text(self) -> Text {
   match self {
     :first_of_its_kind => ""
-    :isomer_of(other) => "isomer of {name(other)}"
-    :resonance_of(form) => "resonance of {name(form)}"
-    :same_as(original, _) => "same as {name(original)}"
+    :isomer_of(other) => "isomer of {number(other)}"
+    :resonance_of(form) => "resonance of {number(form)}"
+    :same_as(original, _) => "same as {number(original)}"
   }
 }
 
@@ -242,4 +246,5 @@ pub fn Survey.index_at(self, point: Point) -> Size? {
   @molecules.find_where(molecule => molecule.drawing.atoms.has(point))
 }
 
-pub fn name(index: Size) -> Text { "#{index + 1}" }
+// Returns the number that a molecule is listed by, such as "#1".
+pub fn number(index: Size) -> Text { "#{index + 1}" }

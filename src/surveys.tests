@@ -40,14 +40,16 @@ test "the atoms of resonance forms aren't numbered" {
   expect Survey(smiles("{ortho_single}.{ortho_double}")).roles.is_empty()
 }
 
-test "atoms that correspond share a number, and only in duplicates" {
+test "atoms that correspond share a match number, and only in duplicates" {
   drawing = smiles("CCO.OCC.COC")
   survey = Survey(drawing)
-  expect drawing.atoms.map((point, _) => survey.roles.get(point)?.number else 0)
+  expect drawing.atoms.map((point, _) => survey.roles.get(point)?.match_number else 0)
     == [1, 2, 3, 3, 2, 1, 0, 0, 0]
 }
 
-test "atoms that share a number have the same element and the same bonds" (edits: List<Edit>) {
+test "atoms that share a match number have the same element and the same bonds" (
+  edits: List<Edit>,
+) {
   original = drawn_by(edits)
   var drawing = copy original
   below = Point(0, 5)

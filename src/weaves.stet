@@ -103,7 +103,7 @@ pub fn Weave.strand(self, shift: F64) -> List<Curve> {
       // The control point is where the two stretches would meet.
       (came, before) = stretches[at - 1]
       outward = came.across().plus(along.across(), 1.0)
-      control = @corners[at].plus(outward, shift / (1.0 + came.dot(along)))
+      control = @corners[at].plus(outward, shift / (1.0 + came.dot_product(along)))
       strand.push(Curve { from: before.to, control, to: straight.from })
     }
 
