@@ -1,4 +1,3 @@
-import extra/tui { Style }
 import ./curves
 import ./drawings { Bond }
 import ./formulas
@@ -10,6 +9,7 @@ import ./pad
 import ./pictures { Picture }
 import ./readings { cells_of }
 import ./samples { smiles }
+import ./scenes { Scene }
 
 fn shown(molecule: Str) -> List<Text> {
   drawing = laid_out(smiles(molecule))
@@ -34,7 +34,7 @@ fn runs_under_a_label(bond: Bond, molecule: Drawing) -> Bool {
   bounds = Bounds.around(molecule.atoms.keys())
   var alone = Drawing(), picture = Picture(76, 22, Point(bounds.left, bounds.top))
   alone.join(bond.from, bond.to, bond.order)
-  picture.draw_bonds(alone, :usual, Style {}, _ => false)
+  picture.draw_bonds(Scene { drawing: alone, view: :usual })
   cells = cells_of(picture.frame)
   molecule.atoms.any((point, _) => {
     (column, row) = picture.cell_of(point)

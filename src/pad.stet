@@ -1,45 +1,43 @@
 // Paints the part of the screen that the user draws on.
 import extra/tui { Frame, Style }
 import ./app { App }
-import ./drawings { Atom, Drawing }
+import ./drawings { Drawing }
+import ./editors { Editor }
 import ./grid { Bounds, Point }
-import ./labels { View, label }
+import ./labels { View }
 import ./pictures { Cell, Picture }
-import ./surveys
+import ./scenes { Scene }
+import ./surveys { Molecule }
 
 const faint = Style { dim: true }
 const grid_mark = '·'
 
 pub fn paint(state: App, columns: Size, rows: Size) -> Frame {
   editor = state.editor
+  numbered = if state.shows_match_numbers { editor.survey.roles } else { scenes.no_roles }
+  scene = Scene { drawing: editor.shown.value, view: state.view, numbered }
+
   var picture = Picture(columns, rows, state.corner)
-  draw_grid(edit picture)
-  picture.draw_bonds(editor.shown.value, state.view, Style {}, point => is_dot(state, point))
-  picture.write(editor.cursor, "+", Style { reverse: true })
-
-  // The atoms go over all that, so that nothing can hide a mark. Dots go after labels, since a
-  // label with a long match number reaches the next point.
-  in_sight = editor.shown.atoms.keys().filter(point => picture.window.has(point))
-  for point in in_sight.sorted_by(point => is_dot(state, point)) {
-    atom = editor.shown.atoms[point]
-    picture.write(point, text_of(state, point, atom), style_of(state, point, atom))
-  }
-
-  draw_numbers(edit picture, state)
+  draw_scene(edit picture, scene, editor.cursor, point => style_at(editor, point))
+  draw_numbers(edit picture, scene, editor.survey.molecules)
   picture.frame
 }
 
 // Paints a molecule as it will look once it's copied onto the pad.
 pub fn paint_alone(molecule: Drawing, window: Bounds, view: View) -> Frame {
   (columns, rows) = pictures.cells_needed(window)
+  scene = Scene { drawing: molecule, view }
   var picture = Picture(columns, rows, Point(window.left, window.top))
-  draw_grid(edit picture)
-  picture.draw_bonds(molecule, view, Style {}, point => view.has_dot_for(molecule.atoms[point]))
-  for point, atom in molecule.atoms {
-    picture.write(point, label(point, atom, view), pictures.style_of(atom))
-  }
-
+  draw_scene(edit picture, scene, cursor: none, point => pictures.style_of(molecule.atoms[point]))
   picture.frame
+}
+
+// The atoms go last, so that nothing can hide a mark.
+fn draw_scene(edit picture: Picture, scene: Scene, cursor: Point?, atom_style: fn(Point) -> Style) {
+  draw_grid(edit picture)
+  picture.draw_bonds(scene)
+  if cursor is some(point) { picture.write(point, "+", Style { reverse: true }) }
+  picture.draw_atoms(scene, atom_style)
 }
 
 fn draw_grid(edit picture: Picture) {
@@ -51,9 +49,9 @@ fn draw_grid(edit picture: Picture) {
 
 // A molecule's number goes above the first atom in its top row, if that's in sight. If it would
 // cover anything there, it goes in a free spot beside one of its atoms, or else it's left off.
-fn draw_numbers(edit picture: Picture, state: App) {
+fn draw_numbers(edit picture: Picture, scene: Scene, molecules: [Molecule]) {
   var room = Room.left_in(picture.frame), displaced = List<(Text, List<Point>)>()
-  for index, molecule in state.editor.survey.molecules {
+  for index, molecule in molecules {
     points = molecule.drawing.atoms.keys()
     top = points.min_by(point => (point.y, point.x)) else panic("a molecule has an atom")
     if not picture.window.has(top) { continue }
@@ -66,15 +64,15 @@ fn draw_numbers(edit picture: Picture, state: App) {
 
   // These go last, so that they don't take another number's usual spot.
   for (number, points) in displaced {
-    spots = spots_beside(picture, state, points.sorted_by(point => (point.y, point.x)), number.size)
+    spots = spots_beside(picture, scene, points.sorted_by(point => (point.y, point.x)), number.size)
     _ = room.write_in_first(edit picture.frame, number, spots)
   }
 }
 
 // Returns where a number could start, the best first. It isn't put between its atom and one that's
 // below or to the side, since it would seem to be that one's.
-fn spots_beside(picture: Picture, state: App, points: [Point], width: Size) -> List<Cell> {
-  atoms = state.editor.shown.atoms
+fn spots_beside(picture: Picture, scene: Scene, points: [Point], width: Size) -> List<Cell> {
+  atoms = scene.drawing.atoms
   var above = List<Cell>(), below = List<Cell>(), level = List<Cell>()
   for point in points {
     (column, row) = picture.cell_of(point)
@@ -82,7 +80,7 @@ fn spots_beside(picture: Picture, state: App, points: [Point], width: Size) -> L
     if not atoms.has(point.plus(Point(0, 1))) { below.push((column, row + 1)) }
     if not atoms.has(point.minus(Point(1, 0))) { level.push((column - 1 - width, row)) }
     if not atoms.has(point.plus(Point(1, 0))) {
-      level.push((column + text_of(state, point, atoms[point]).char_count() + 1, row))
+      level.push((column + scene.text_at(point).char_count() + 1, row))
     }
   }
 
@@ -118,30 +116,9 @@ fn Room.write_in_first(edit self, edit frame: Frame, number: Str, spots: [Cell])
   false
 }
 
-// Returns the number that `m` shows on an atom, if it has one.
-fn match_number_at(state: App, point: Point) -> Int? {
-  if state.shows_match_numbers { state.editor.survey.roles.get(point)?.match_number } else { none }
-}
-
-fn is_dot(state: App, point: Point) -> Bool {
-  state.view.has_dot_for(state.editor.shown.atoms[point]) and match_number_at(state, point) is none
-}
-
-fn text_of(state: App, point: Point, atom: Atom) -> Text {
-  if match_number_at(state, point) is some(number) {
-    return if atom.is_overloaded() {
-      "{label(point, atom, :usual)}{number}"
-    } else {
-      "{atom.element.symbol}{number}"
-    }
-  }
-
-  label(point, atom, state.view)
-}
-
 // The atoms that match the one at the cursor are underlined.
-fn style_of(state: App, point: Point, atom: Atom) -> Style {
-  editor = state.editor
+fn style_at(editor: Editor, point: Point) -> Style {
+  atom = editor.shown.atoms[point]
   roles = editor.survey.roles
   underline = roles.has(point) and roles.get(point) == roles.get(editor.cursor)
   style = Style { ..pictures.style_of(atom), underline, reverse: point == editor.cursor }

@@ -7,6 +7,7 @@ import ./elements { Element }
 import ./geometry { Curve }
 import ./grid { Bounds, Point }
 import ./labels { View }
+import ./scenes { Scene }
 
 // A step of the grid has room for a label and a bond, as in "CH₃──".
 const columns_per_step = 5
@@ -99,21 +100,26 @@ pub fn style_of(atom: Atom) -> Style {
   if atom.is_overloaded() { warning } else { Style { color: color_of(atom.element), bold: true } }
 }
 
-// `is_bare` says whether the atom at a point is shown with no symbol, as a skeleton's carbons are.
-// A diagonal's strokes leave room for a label, so they'd stop short of such an atom.
-pub fn Picture.draw_bonds(
-  edit self,
-  drawing: Drawing,
-  view: View,
-  style: Style,
-  is_bare: fn(Point) -> Bool,
-) {
+// Dots go after labels, since a label with a long match number reaches the next point.
+pub fn Picture.draw_atoms(edit self, scene: Scene, style_at: fn(Point) -> Style) {
+  in_sight = scene.drawing.atoms.keys().filter(point => @window.has(point))
+  for point in in_sight.sorted_by(point => scene.is_dot(point)) {
+    @write(point, scene.text_at(point), style_at(point))
+  }
+}
+
+const bond_style = Style {}
+
+pub fn Picture.draw_bonds(edit self, scene: Scene) {
   // The specks go first, since they're easier to follow through a gap than a line is.
   var specks = Map<Cell, u8>(), lined = List<Bond>()
-  for route in curves.routes(drawing, view) {
+  for route in curves.routes(scene.drawing, scene.view) {
     bond = route.bond
     if not Bounds.around([bond.from, bond.to]).overlaps(@window) { continue }
-    has_strokes = bond.from.is_beside(bond.to) and not is_bare(bond.from) and not is_bare(bond.to)
+
+    // A diagonal's strokes leave room for a label, so they'd stop short of a dot.
+    has_strokes =
+      bond.from.is_beside(bond.to) and not scene.is_dot(bond.from) and not scene.is_dot(bond.to)
     if has_strokes or (is_straight(bond) and not route.is_obstructed()) {
       lined.push(bond)
     } else {
@@ -123,28 +129,24 @@ pub fn Picture.draw_bonds(
     }
   }
 
-  for (column, row), pattern in specks { @frame.put(column, row, braille(pattern), style) }
+  for (column, row), pattern in specks { @frame.put(column, row, braille(pattern), bond_style) }
 
   var slanted_cells = Set<Cell>()
   for bond in lined {
-    if is_straight(bond) {
-      @draw_straight(bond, style)
-    } else {
-      @draw_diagonal(bond, style, edit slanted_cells)
-    }
+    if is_straight(bond) { @draw_straight(bond) } else { @draw_diagonal(bond, edit slanted_cells) }
   }
 }
 
 fn is_straight(bond: Bond) -> Bool { bond.from.x == bond.to.x or bond.from.y == bond.to.y }
 
-fn Picture.draw_straight(edit self, bond: Bond, style: Style) {
+fn Picture.draw_straight(edit self, bond: Bond) {
   ((left, top), (right, bottom)) = (@cell_of(bond.from), @cell_of(bond.to))
   for column in max(left + 1, 0)..min(right, @frame.columns) {
-    @frame.put(column, top, horizontal_line(bond.order), style)
+    @frame.put(column, top, horizontal_line(bond.order), bond_style)
   }
 
   for row in max(top + 1, 0)..min(bottom, @frame.rows) {
-    @frame.put(left, row, vertical_line(bond.order), style)
+    @frame.put(left, row, vertical_line(bond.order), bond_style)
   }
 }
 
@@ -154,7 +156,7 @@ const falling_stroke = "\u{2572}"
 // These are the columns of a diagonal bond's first, second and third strokes.
 const stroke_offsets = [3, 4, 2]
 
-fn Picture.draw_diagonal(edit self, bond: Bond, style: Style, edit slanted_cells: Set<Cell>) {
+fn Picture.draw_diagonal(edit self, bond: Bond, edit slanted_cells: Set<Cell>) {
   (left, from_row) = @cell_of(bond.from)
   (row, stroke) = if bond.to.y < bond.from.y {
     (from_row - 1, rising_stroke)
@@ -164,7 +166,7 @@ fn Picture.draw_diagonal(edit self, bond: Bond, style: Style, edit slanted_cells
 
   for offset in stroke_offsets[..bond.order.lines] {
     column = left + offset
-    @frame.put(column, row, if slanted_cells.has((column, row)) { "╳" } else { stroke }, style)
+    @frame.put(column, row, if slanted_cells.has((column, row)) { "╳" } else { stroke }, bond_style)
     slanted_cells.add((column, row))
   }
 }

@@ -1,16 +1,14 @@
 import ./geometry { Vector }
-import ./labels { View, label }
 import ./pad
 import ./readings { braille_cells_on, cells_of, distance }
 import ./samples { Tangle, chain, points_at, points_in_line, smiles }
+import ./surveys { Role }
 
 fn painted(drawing: Drawing, corner: Point, view: View) -> Frame {
   var picture = Picture(24, 8, corner)
-  picture.draw_bonds(drawing, view, Style {}, point => view.has_dot_for(drawing.atoms[point]))
-  for point, atom in drawing.atoms {
-    picture.write(point, label(point, atom, view), style_of(atom))
-  }
-
+  scene = Scene { drawing, view }
+  picture.draw_bonds(scene)
+  picture.draw_atoms(scene, point => style_of(drawing.atoms[point]))
   picture.frame
 }
 
@@ -59,19 +57,30 @@ test "in a skeleton, a bond at any slope runs right up to both of its dots" {
   }
 }
 
-test "diagonals in a square look different for each order, whichever corners are bare" {
+// An atom with a match number isn't a dot, even in a skeleton.
+fn roles_for(points: [Point]) -> Map<Point, Role> {
+  Map.of(points, point => (point, Role { original: 0, match_number: 1 }))
+}
+
+test "diagonals in a square look different for each order, whichever corners are dots" {
   corners = [Point(0, 0), Point(1, 0), Point(1, 1), Point(0, 1)]
-  bare = corners.filter(_ => each(true, false))
+  numbered = roles_for(corners.filter(_ => each(true, false)))
+
+  // Without the top and the bottom, a corner with a triple bond isn't overloaded, so it can be a
+  // dot.
+  across: Order? = each(some(Order.single), none)
   orders: List<Order?> = [none, :single, :double, :triple]
   var looks = Set<Text>()
   for falling in orders {
     for rising in orders {
       var square = chain(corners + [corners[0]])
+      square.set_bond(corners[0], corners[1], across)
+      square.set_bond(corners[2], corners[3], across)
       square.set_bond(corners[0], corners[2], falling)
       square.set_bond(corners[1], corners[3], rising)
 
       var picture = Picture(24, 8, Point(0, 0))
-      picture.draw_bonds(square, :skeletal, Style {}, point => bare.has(point))
+      picture.draw_bonds(Scene { drawing: square, view: :skeletal, numbered })
       looks.add(picture.frame.text().lines()[top_margin + 1])
     }
   }
@@ -113,7 +122,7 @@ fn crossed_by_bond(end: Point, others: [Point]) -> List<Point> {
   for point in others { drawing.place(point, :carbon) }
 
   var picture = Picture(140, 58, Point(-13, -13))
-  picture.draw_bonds(drawing, :usual, Style {}, _ => false)
+  picture.draw_bonds(Scene { drawing, view: :usual })
   cells = cells_of(picture.frame)
   others.filter(point => {
     (column, row) = picture.cell_of(point)
@@ -155,8 +164,11 @@ test "a bond at any slope is clear of a chain that stays on one side of it" {
 test "two curves on a chain take opposite sides exactly when they'd run alongside each other" {
   (order, view) = (each(Order.all), each(View.all))
   for bicycle in samples.bicycles() {
+    // With no dots, a diagonal chain has strokes, so that only the curves have specks.
+    drawing = bicycle.drawing(order)
+    numbered = roles_for(drawing.atoms.keys())
     var picture = Picture(50, 32, Point(-1, -7))
-    picture.draw_bonds(bicycle.drawing(order), view, Style {}, _ => false)
+    picture.draw_bonds(Scene { drawing, view, numbered })
     (left, top) = picture.cell_of(Point(0, 0))
     positions = braille_cells_on(picture.frame.text()).map(((column, row, _)) => {
       (F64(column - left) / F64(columns_per_step), F64(row - top) / F64(rows_per_step))
@@ -171,7 +183,7 @@ test "two curves on a chain take opposite sides exactly when they'd run alongsid
 fn expect_clear_of_other_atoms(drawing: Drawing) {
   bond = drawing.bonds().first_where(bond => not bond.from.is_beside(bond.to)) else return
   var picture = Picture(70, 48, Point(-2, -11))
-  picture.draw_bonds(drawing, :skeletal, Style {}, _ => true)
+  picture.draw_bonds(Scene { drawing, view: :skeletal })
   middle_of = Map.of(drawing.atoms.keys(), point => {
     (column, row) = picture.cell_of(point)
     (point, Vector { x: (F64(column) + 0.5) / 5.0, y: (F64(row) + 0.5) / 2.0 })

@@ -50,7 +50,7 @@ fn svg(molecule: Drawing, view: View) -> Html {
   strands = curves.routes(drawing, view).flat_map(route => route.strands(strand_gap))
   bonds = strands.map(strand_path)
   atoms = drawing.atoms.map((point, atom) => {
-    if view.has_dot_for(atom) { dot(point) } else { atom_label(point, atom) }
+    if view.has_dot_for(atom) { dot(point) } else { atom_label(point, atom, view) }
   })
 
   edges = edges_around(drawing, strands)
@@ -102,8 +102,8 @@ fn dot(point: Point) -> Html {
 }
 
 // The element's symbol is centered on the point, and a white box hides the ends of its bonds.
-fn atom_label(point: Point, atom: Atom) -> Html {
-  text = label(point, atom, :usual)
+fn atom_label(point: Point, atom: Atom, view: View) -> Html {
+  text = label(point, atom, view)
   left = margin + point.x * step - atom.element.symbol.size * letter_width / 2
   middle = margin + point.y * step
   width = text.char_count() * letter_width
