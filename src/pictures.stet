@@ -96,6 +96,16 @@ pub fn Picture.write(edit self, point: Point, text: Str, style: Style) {
   @frame.put(column, row, text, style)
 }
 
+pub const grid_mark = '·'
+
+pub fn Picture.draw_grid(edit self) {
+  for y in @window.top..=@window.bottom {
+    for x in @window.left..=@window.right {
+      @write(Point(x, y), "{grid_mark}", Style { dim: true })
+    }
+  }
+}
+
 pub fn style_of(atom: Atom) -> Style {
   if atom.is_overloaded() { warning } else { Style { color: color_of(atom.element), bold: true } }
 }

@@ -1,6 +1,10 @@
 import random
-import ./drawings { Order }
+import ./app { App }
+import ./drawings { Drawing, Order }
 import ./elements { Element }
+import ./grid { Bounds }
+import ./labels { View }
+import ./pad { paint, paint_alone }
 import ./readings { cells_of }
 import ./surveys { Survey }
 
