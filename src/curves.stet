@@ -1,10 +1,12 @@
 // The path that a bond takes. It's straight, unless that would run through another atom and so
 // look like two bonds. A curve that would touch another goes around the other way, if that's free.
 // In a skeleton, a bond that's still too near an atom swings wider, or else weaves between them.
+import ./bows { Bow, Line, straight }
 import ./drawings { Bond, Drawing, Order }
-import ./geometry { Curve, Polyline, Vector, midpoint }
+import ./geometry { Polyline, Vector }
 import ./grid { Point }
 import ./labels { View, label }
+import ./routes { Course, Route }
 import ./weaves { Lean, Weave }
 
 // All distances are in steps of the grid. A label such as CH₂ starts at its atom's point, so its
@@ -13,27 +15,9 @@ const label_center = Vector { x: 0.2, y: 0.0 }
 const label_half_size = Vector { x: 0.35, y: 0.25 }  // with a little room to spare
 const out_of_reach = 2  // No bow comes near a label that's this far from the straight line.
 
-// The straight line between a bond's ends. `along` and `across` have a length of 1.
-data Line { start: Vector, length: F64, along: Vector, across: Vector }
-
-fn Line.of(bond: Bond) -> Line {
-  (start, end) = (Vector.at(bond.from), Vector.at(bond.to))
-  along = start.direction_to(end)
-  Line { start, length: end.minus(start).length(), along, across: along.across() }
-}
-
-// One line of a bond. Each curve begins where the last one ends.
-pub type Strand = List<Curve>
-
-// How far a bond swings to one side. It reaches its `shoulder` a step from each end, so that it's
-// clear of the very next atom, and its `belly` is added in the middle. The sign gives the side.
-data Bow { shoulder: F64, belly: F64 }
-
-const straight = Bow { shoulder: 0.0, belly: 0.0 }
-
 // The first of these that's clear of every label is used, or else the one that cuts in least. The
 // flat ones fit between two full rows or columns, and the widest get around a label's far end.
-const bows = [
+const first_bows = [
   straight,
   Bow { shoulder: 0.35, belly: 0.2 },
   Bow { shoulder: -0.35, belly: -0.2 },
@@ -52,12 +36,6 @@ const detours = [
   Bow { shoulder: 0.6, belly: 0.2 },
 ]
 
-fn Bow.offset(self, along: F64, length: F64) -> F64 {
-  to_shoulder = max(1.0 - min(along, length - along), 0.0)
-  from_middle = 2.0 * along / length - 1.0
-  @shoulder * (1.0 - to_shoulder.powi(2)) + @belly * (1.0 - from_middle.powi(2))
-}
-
 // `atoms` are in order from left to right, so that most can be skipped.
 fn in_columns_near(atoms: [Point], bond: Bond) -> [Point] {
   first = atoms.partition_point(point => point.x < bond.from.x - out_of_reach)
@@ -66,13 +44,13 @@ fn in_columns_near(atoms: [Point], bond: Bond) -> [Point] {
 }
 
 // Returns the center of each label that's beside the line, as a distance along it and across it.
-fn Line.labels_near(self, bond: Bond, atoms: [Point]) -> List<(F64, F64)> {
+fn labels_near(line: Line, bond: Bond, atoms: [Point]) -> List<(F64, F64)> {
   var labels = List<(F64, F64)>()
   for point in in_columns_near(atoms, bond) {
-    center = Vector.at(point).minus(@start).plus(label_center, 1.0)
-    (along, across) = (center.dot_product(@along), center.dot_product(@across))
+    center = Vector.at(point).minus(line.start).plus(label_center, 1.0)
+    (along, across) = (center.dot_product(line.along), center.dot_product(line.across))
     if across.abs() < F64(out_of_reach)
-        and 0.0 < along < @length
+        and 0.0 < along < line.length
         and point != bond.from
         and point != bond.to {
       labels.push((along, across))
@@ -83,29 +61,18 @@ fn Line.labels_near(self, bond: Bond, atoms: [Point]) -> List<(F64, F64)> {
 }
 
 // Returns how far a bond with this bow cuts into one of the labels.
-fn Line.overlap(self, bow: Bow, labels: [(F64, F64)]) -> F64 {
-  reach = @across.x.abs() * label_half_size.x + @across.y.abs() * label_half_size.y
+fn overlap(line: Line, bow: Bow, labels: [(F64, F64)]) -> F64 {
+  reach = line.across.x.abs() * label_half_size.x + line.across.y.abs() * label_half_size.y
   var deepest = 0.0
   for (along, across) in labels {
-    deepest = max(deepest, reach - (across - bow.offset(along, @length)).abs())
+    deepest = max(deepest, reach - (across - bow.offset(along, line.length)).abs())
   }
 
   deepest
 }
 
-// A bond is direct unless an atom is in its way.
-type Course = direct | bowed(Bow) | woven(Weave)
-
-fn Course.bow(self) -> Bow {
-  if self is :bowed(bow) { bow } else { straight }
-}
-
-pub type Route { pub readonly bond: Bond, course: Course }
-
-pub fn Route.is_obstructed(self) -> Bool { @course is not :direct }
-
 // Returns a route for each of the drawing's bonds.
-pub fn routes(drawing: Drawing, view: View) -> List<Route> {
+pub fn routes_in(drawing: Drawing, view: View) -> List<Route> {
   atoms = drawing.atoms.keys().sorted()
   var all = drawing.bonds().map(bond => Route { bond, course: around_labels(bond, atoms) })
   var tracks = List<Track>()
@@ -134,23 +101,16 @@ fn turn_to_move(bond: Bond) -> (F64, Int, Int, Int, Int) {
 fn around_labels(bond: Bond, atoms: [Point]) -> Course {
   if bond.from.is_beside(bond.to) { return :direct }
   line = Line.of(bond)
-  labels = line.labels_near(bond, atoms)
-  if line.overlap(straight, labels) == 0.0 { return :direct }
-  :bowed(bows.min_by(bow => line.overlap(bow, labels)) else panic("there are bows"))
+  labels = labels_near(line, bond, atoms)
+  if overlap(line, straight, labels) == 0.0 { return :direct }
+  :bowed(first_bows.min_by(bow => overlap(line, bow, labels)) else panic("there are bows"))
 }
 
 // The part of a curve that's away from its ends. `index` is the position of its route.
 type Track { index: Size, route: Route, path: Polyline }
 
 fn Track.of(index: Size, take route: Route) -> Track {
-  if route.course is :woven(weave) {
-    return Track { index, path: Polyline(weave.middle()), route }
-  }
-
-  (line, bow) = (Line.of(route.bond), route.course.bow())
-  middle = List.filled_by(9, eighths => 1.0 + (line.length - 2.0) * F64(eighths) / 8.0)
-  stops = [0.5, 0.75] + middle + [line.length - 0.75, line.length - 0.5]
-  Track { index, route, path: Polyline(stops.map(along => line.bowed(bow, 0.0, along))) }
+  Track { index, path: Polyline(route.middle_points()), route }
 }
 
 // Any curve that's nearer than this to a bond's middle line would merge with it on the screen.
@@ -174,11 +134,11 @@ fn Track.touches_any(self, tracks: [Track]) -> Bool {
 fn Track.on_other_side(self, tracks: [Track], atoms: [Point]) -> Track? {
   bond = @route.bond
   line = Line.of(bond)
-  labels = line.labels_near(bond, atoms)
-  side = if @route.course.bow().shoulder > 0.0 { -1.0 } else { 1.0 }
+  labels = labels_near(line, bond, atoms)
+  side = if @route.side() == 1.0 { -1.0 } else { 1.0 }
   for detour in detours {
-    bow = Bow { shoulder: side * detour.shoulder, belly: side * detour.belly }
-    if line.overlap(bow, labels) > 0.0 { continue }
+    bow = detour.toward(side)
+    if overlap(line, bow, labels) > 0.0 { continue }
     moved = Track.of(@index, Route { bond, course: :bowed(bow) })
     if not moved.touches_any(tracks) { return moved }
   }
@@ -205,7 +165,7 @@ fn clear_atoms(edit all: List<Route>, drawing: Drawing, atoms: [Point]) {
   var cramped = List<Track>()
   for at in 0..tracks.size {
     obstacles = obstacles_near(tracks[at].route.bond, drawing, atoms)
-    if tracks[at].route.is_clear_of(obstacles) { continue }
+    if is_clear_of(tracks[at].route, obstacles) { continue }
 
     choices = tracks[at].ways_around(obstacles)
     tracks[at] = choices.first_where(choice => not choice.runs_along_any(tracks)) else {
@@ -247,9 +207,10 @@ fn obstacles_near(bond: Bond, drawing: Drawing, atoms: [Point]) -> List<Vector> 
   obstacles
 }
 
-fn Route.is_clear_of(self, obstacles: [Vector]) -> Bool {
-  room = room_for(@bond.order)
-  not @strand(0.0).any(curve => obstacles.any(obstacle => curve.comes_within(room, obstacle)))
+fn is_clear_of(route: Route, obstacles: [Vector]) -> Bool {
+  room = room_for(route.bond.order)
+  not route.middle_line()
+    .any(curve => obstacles.any(obstacle => curve.comes_within(room, obstacle)))
 }
 
 // The shoulders of the bows that are tried before a bond has to weave.
@@ -259,47 +220,17 @@ const wider_shoulders = [0.5, 0.6, 0.7]
 fn Track.ways_around(self, obstacles: [Vector]) -> List<Track> {
   bond = @route.bond
   var courses: List<Course> = [:direct]
-  own_side = if @route.course.bow().shoulder < 0.0 { -1.0 } else { 1.0 }
+  own_side = @route.side() else 1.0
   for side in [own_side, -own_side] {
     for shoulder in wider_shoulders {
       courses.push(:bowed(Bow { shoulder: side * shoulder, belly: 0.0 }))
     }
   }
 
-  courses.retain(course => Route { bond, course }.is_clear_of(obstacles))
+  courses.retain(course => is_clear_of(Route { bond, course }, obstacles))
   for lean in Lean.all {
     courses.push(:woven(Weave(bond, lean, obstacles, room_for(bond.order))))
   }
 
   courses.map(course => Track.of(@index, Route { bond, course }))
-}
-
-// Returns a strand for each of a bond's lines, `gap` apart.
-pub fn Route.strands(self, gap: F64) -> List<Strand> {
-  lines = @bond.order.lines
-  List.filled_by(lines, index => @strand(gap * (F64(index) - F64(lines - 1) / 2.0)))
-}
-
-fn Route.strand(self, shift: F64) -> Strand {
-  if @course is :woven(weave) { return weave.strand(shift) }
-
-  (line, bow) = (Line.of(@bond), @course.bow())
-  joints: List<F64> = if @is_obstructed() {
-    [0.0, 1.0, line.length - 1.0, line.length]
-  } else {
-    [0.0, line.length]
-  }
-
-  List.filled_by(joints.size - 1, at => line.curve(bow, shift, joints[at], joints[at + 1]))
-}
-
-// Between two joints a bow is a parabola, so three of its points fix the curve.
-fn Line.curve(self, bow: Bow, shift: F64, start: F64, end: F64) -> Curve {
-  (from, to) = (@bowed(bow, shift, start), @bowed(bow, shift, end))
-  middle = @bowed(bow, shift, (start + end) / 2.0)
-  Curve { from, control: middle.plus(middle.minus(midpoint(from, to)), 1.0), to }
-}
-
-fn Line.bowed(self, bow: Bow, shift: F64, along: F64) -> Vector {
-  @start.plus(@along, along).plus(@across, shift + bow.offset(along, @length))
 }

@@ -3,9 +3,9 @@ import ./samples { add_chain, chain, points_at, points_in_line, smiles }
 
 // Returns 1 or -1 for the side of each curve, in the order of the bonds' ends.
 fn sides(drawing: Drawing) -> List<Int> {
-  in_order = routes(drawing, :usual).sorted_by(route => (route.bond.from, route.bond.to))
+  in_order = routes_in(drawing, :usual).sorted_by(route => (route.bond.from, route.bond.to))
   curved = in_order.filter(route => route.is_obstructed())
-  curved.map(route => if route.course.bow().shoulder > 0.0 { 1 } else { -1 })
+  curved.map(route => if route.side() == 1.0 { 1 } else { -1 })
 }
 
 test "the shorter of two curves moves, unless an atom is on its other side" {
@@ -53,9 +53,9 @@ test "a weave as long as the sheet winds only where there are atoms" {
     Point(grid.sheet.right, grid.sheet.bottom),
     :triple,
   )
-  long = routes(drawing, :skeletal).first_where(route => route.bond.order == :triple)
+  long = routes_in(drawing, :skeletal).first_where(route => route.bond.order == :triple)
     else panic("it's there")
-  expect is_woven(long) and long.strand(0.0).size < 40
+  expect is_woven(long) and long.middle_line().size < 40
 }
 
 test "a weave never doubles back" {
@@ -63,8 +63,8 @@ test "a weave never doubles back" {
   if end == Point(0, 0) { return }
 
   for order in Order.all {
-    for route in routes(samples.bond_in_a_crowd(end, order), :skeletal).filter(is_woven) {
-      expect route.strand(0.0).all(curve => {
+    for route in routes_in(samples.bond_in_a_crowd(end, order), :skeletal).filter(is_woven) {
+      expect route.middle_line().all(curve => {
         curve.control.minus(curve.from).dot_product(curve.to.minus(curve.control)) > -0.001
       })
     }
@@ -77,6 +77,6 @@ test "two bonds that can't both take the nearest gap between atoms don't run alo
   drawing.join(Point(1, 0), Point(0, 4), :single)
   drawing.join(Point(1, 1), Point(1, 4), :single)
   [one, other] =
-    routes(drawing, :skeletal).filter(route => route.is_obstructed()) else panic("two are")
+    routes_in(drawing, :skeletal).filter(route => route.is_obstructed()) else panic("two are")
   expect not Track.of(0, one).runs_along_any([Track.of(1, other)])
 }

@@ -60,7 +60,7 @@ fn expect_easy_to_copy(molecule: Drawing) {
   for view in View.all {
     (columns, rows) = pictures.cells_needed(pictures.window_around(molecule, view))
     expect columns <= 76 and rows <= 22
-    expect not curves.routes(molecule, view).any(route => route.is_obstructed())
+    expect not curves.routes_in(molecule, view).any(route => route.is_obstructed())
   }
 
   bonds = molecule.bonds()

@@ -60,7 +60,7 @@ pub fn cells_needed(window: Bounds) -> (Size, Size) {
 // Returns the points that show all of a molecule, with any bond that curves out past its atoms.
 pub fn window_around(molecule: Drawing, view: View) -> Bounds {
   var points = molecule.atoms.keys()
-  for route in curves.routes(molecule, view).filter(route => route.is_obstructed()) {
+  for route in curves.routes_in(molecule, view).filter(route => route.is_obstructed()) {
     // A picture has a quarter of a step below its last row, which a triple bond's outer line needs.
     slack = if route.bond.order == :triple { 0.24 - strand_gap } else { speck_size }
     for curve in route.strands(0.0)[0] {
@@ -123,7 +123,7 @@ const bond_style = Style {}
 pub fn Picture.draw_bonds(edit self, scene: Scene) {
   // The specks go first, since they're easier to follow through a gap than a line is.
   var specks = Map<Cell, u8>(), lined = List<Bond>()
-  for route in curves.routes(scene.drawing, scene.view) {
+  for route in curves.routes_in(scene.drawing, scene.view) {
     bond = route.bond
     if not Bounds.around([bond.from, bond.to]).overlaps(@window) { continue }
 

@@ -1,10 +1,11 @@
 // Lays molecules out on a page for a browser to print, with a figure for each.
 import markup
-import ./curves { Strand }
+import ./curves
 import ./drawings { Atom, Drawing }
 import ./geometry { Vector }
 import ./grid { Bounds, Point }
 import ./labels { View, label }
+import ./routes { Strand }
 import ./surveys { Molecule }
 
 const style: Html = embed "printout_style.html"
@@ -47,7 +48,7 @@ fn svg(molecule: Drawing, view: View) -> Html {
   drawing = molecule.rearranged(point => point.minus(Point(bounds.left, bounds.top)))
     else panic("atoms that move together can't collide")
 
-  strands = curves.routes(drawing, view).flat_map(route => route.strands(strand_gap))
+  strands = curves.routes_in(drawing, view).flat_map(route => route.strands(strand_gap))
   bonds = strands.map(strand_path)
   atoms = drawing.atoms.map((point, atom) => {
     if view.has_dot_for(atom) { dot(point) } else { atom_label(point, atom, view) }
