@@ -1,5 +1,7 @@
+import ./drawings { Order }
 import ./grid { Point }
 import ./samples { add_chain, chain, points_at, points_in_line, smiles }
+import ./tracks { Track }
 
 // Returns 1 or -1 for the side of each curve, in the order of the bonds' ends.
 fn sides(drawing: Drawing) -> List<Int> {

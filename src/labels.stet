@@ -1,7 +1,11 @@
 // How an atom is written, both on the screen and in print.
 import ./drawings { Atom }
 import ./formulas { term }
+import ./geometry { Vector }
 import ./grid { Point }
+
+// A label such as CH₂ starts at its atom's point, so its center is this many steps to the right.
+pub const label_center = Vector { x: 0.2, y: 0.0 }
 
 // The two views of a drawing.
 pub type View = usual | skeletal

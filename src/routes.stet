@@ -2,6 +2,7 @@
 import ./bows { Bow, Line }
 import ./drawings { Bond }
 import ./geometry { Curve, Vector }
+import ./grid { Point }
 import ./weaves { Weave }
 
 // A bond is direct unless an atom is in its way.
@@ -45,4 +46,13 @@ pub fn Route.middle_points(self) -> List<Vector> {
     :bowed(bow) => Line.of(@bond).middle(bow)
     :woven(weave) => weave.middle()
   }
+}
+
+// Returns the atoms whose columns are nearer than `reach` to one that the bond spans, which
+// includes every atom that's so near to the bond. They're in order from left to right, so most are
+// skipped.
+pub fn in_columns_near(atoms: [Point], bond: Bond, reach: F64) -> [Point] {
+  first = atoms.partition_point(point => F64(bond.from.x - point.x) >= reach)
+  end = atoms.partition_point(point => F64(point.x - bond.to.x) < reach)
+  atoms[first..end]
 }
