@@ -29,14 +29,22 @@ fn Vector.cross_product(self, other: Vector) -> F64 { @x * other.y - @y * other.
 
 pub fn midpoint(first: Vector, second: Vector) -> Vector { first.plus(second.minus(first), 0.5) }
 
+// These are corners of the smallest box that holds both.
+fn top_left(one: Vector, other: Vector) -> Vector {
+  Vector { x: min(one.x, other.x), y: min(one.y, other.y) }
+}
+
+fn bottom_right(one: Vector, other: Vector) -> Vector {
+  Vector { x: max(one.x, other.x), y: max(one.y, other.y) }
+}
+
 // Straight pieces that join `points`, which all lie in the box from `low` to `high`.
 pub type Polyline { points: List<Vector>, low: Vector, high: Vector }
 
 pub fn Polyline.new(take points: List<Vector>) -> Polyline {
   var low = points[0], high = points[0]
   for point in points {
-    low = Vector { x: min(low.x, point.x), y: min(low.y, point.y) }
-    high = Vector { x: max(high.x, point.x), y: max(high.y, point.y) }
+    (low, high) = (top_left(low, point), bottom_right(high, point))
   }
 
   Polyline { points, low, high }
@@ -117,8 +125,20 @@ pub fn Curve.halves(self) -> [Curve; 2] {
 
 // Returns the top left and bottom right corners of a box that holds the curve.
 pub fn Curve.corners(self) -> (Vector, Vector) {
-  low = Vector { x: min(@control.x, min(@from.x, @to.x)), y: min(@control.y, min(@from.y, @to.y)) }
-  high = Vector { x: max(@control.x, max(@from.x, @to.x)), y: max(@control.y, max(@from.y, @to.y)) }
+  (top_left(@control, top_left(@from, @to)), bottom_right(@control, bottom_right(@from, @to)))
+}
+
+// Returns the same corners for a box that holds all of the curves. It goes by their halves, whose
+// control points are much nearer to them.
+pub fn extent_of(curves: [Curve]) -> (Vector, Vector) {
+  var low = curves[0].from, high = curves[0].from
+  for curve in curves {
+    for half in curve.halves() {
+      corners = half.corners()
+      (low, high) = (top_left(low, corners.0), bottom_right(high, corners.1))
+    }
+  }
+
   (low, high)
 }
 

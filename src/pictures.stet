@@ -4,7 +4,7 @@ import extra/tui { Frame, Style }
 import ./curves
 import ./drawings { Atom, Bond, Drawing, Order }
 import ./elements { Element }
-import ./geometry { Curve }
+import ./geometry { Curve, extent_of }
 import ./grid { Bounds, Point }
 import ./labels { View }
 import ./scenes { Scene }
@@ -61,18 +61,24 @@ pub fn cells_needed(window: Bounds) -> (Size, Size) {
 pub fn window_around(molecule: Drawing, view: View) -> Bounds {
   var points = molecule.atoms.keys()
   for route in curves.routes_in(molecule, view).filter(route => route.is_obstructed()) {
-    // A picture has a quarter of a step below its last row, which a triple bond's outer line needs.
-    slack = if route.bond.order == :triple { 0.24 - strand_gap } else { speck_size }
-    for curve in route.strands(0.0)[0] {
-      for half in curve.halves() {
-        (low, high) = half.corners()
-        points.push(Point(whole((low.x + slack).floor()), whole((low.y + slack).floor())))
-        points.push(Point(whole((high.x - slack).ceil()), whole((high.y - slack).ceil())))
-      }
-    }
+    (low, high) = extent_of(route.middle_line())
+    slack = slack_for(route.bond.order)
+    points.push(Point(whole((low.x + slack).floor()), whole((low.y + slack).floor())))
+    points.push(Point(whole((high.x - slack).ceil()), whole((high.y - slack).ceil())))
   }
 
   Bounds.around(points)
+}
+
+// A point is in the middle of its cell, so a picture ends half a row below its last points. That's
+// its narrowest margin. This is a hair less, since a speck right on the edge is in the next row.
+const room_past_last_row = 0.5 / F64(rows_per_step) - 0.01
+
+// Returns how many steps a bond's middle line may go past a window's points before the window has
+// to grow. That's one speck, unless the bond's outer line would then be out of the picture.
+fn slack_for(order: Order) -> F64 {
+  to_outer_line = strand_gap * F64(order.lines - 1) / 2.0
+  min(speck_size, room_past_last_row - to_outer_line)
 }
 
 fn whole(steps: F64) -> Int { steps.to_int() else panic("a curve is near the sheet") }

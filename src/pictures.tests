@@ -216,6 +216,10 @@ test "in a skeleton, a bond at any slope touches no other atom, however full the
   }
 }
 
+test "only a triple bond has less slack than a speck" {
+  expect Order.all.map(slack_for) == [0.1, 0.1, 0.24 - 0.23]
+}
+
 test "the window around a chain holds all of its curves" {
   (order, view) = (each(Order.all), each(View.all))
   for bicycle in samples.bicycles() {

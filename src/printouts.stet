@@ -2,7 +2,7 @@
 import markup
 import ./curves
 import ./drawings { Atom, Drawing }
-import ./geometry { Vector }
+import ./geometry { Vector, extent_of }
 import ./grid { Bounds, Point }
 import ./labels { View, label }
 import ./routes { Strand }
@@ -69,13 +69,9 @@ fn edges_around(drawing: Drawing, strands: [Strand]) -> Bounds {
     Point(atoms.right * step + 2 * margin, atoms.bottom * step + 2 * margin),
   ]
   for strand in strands {
-    for curve in strand {
-      for half in curve.halves() {
-        (low, high) = half.corners()
-        corners.push(pixel_at(low).minus(Point(line_room, line_room)))
-        corners.push(pixel_at(high).plus(Point(line_room, line_room)))
-      }
-    }
+    (low, high) = extent_of(strand)
+    corners.push(pixel_at(low).minus(Point(line_room, line_room)))
+    corners.push(pixel_at(high).plus(Point(line_room, line_room)))
   }
 
   Bounds.around(corners)
