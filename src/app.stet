@@ -1,7 +1,8 @@
 // The state of the interface.
+import ./checklists { Checklist }
 import ./drawings { Drawing }
 import ./editors { Editor }
-import ./exercises { Answer, Exercise }
+import ./exercises { Exercise }
 import ./exports { Export }
 import ./grid { Bounds, Point }
 import ./hints
@@ -19,9 +20,7 @@ pub type Dialog =
 pub data App {
   editor: Editor,
   dialog: Dialog? = none,
-  exercise: Frozen<Exercise>? = none,
-  is_hunting: Bool = false,           // Whether the exercise is a hunt, and not a teacher's.
-  answers: List<Answer?> = [],        // For each target, the molecule that answers it.
+  checklist: Checklist? = none,
   corner: Point,                      // The point at the top left of the pad.
   selected: Size = 0,                 // The molecule that's selected in the list.
   save_problem: Text? = none,         // This is shown until a save works.
@@ -40,8 +39,8 @@ pub fn App.new(take drawing: Drawing) -> App {
 
 // An edit that isn't finished, such as a ring that's still being chosen, doesn't count as drawn.
 pub spec fn App.has_right_answers(self) -> Bool {
-  if @exercise is some(exercise) {
-    exercise.is_marked_by(@answers, @editor.finished_survey.value)
+  if @checklist is some(checklist) {
+    checklist.is_right_for(@editor.finished_survey.value)
   } else {
     true
   }
@@ -50,22 +49,20 @@ pub spec fn App.has_right_answers(self) -> Bool {
 pub fn App.start_exercise(edit self, take exercise: Exercise) {
   claim @has_right_answers() and identical(@editor, old @editor)
 
-  @exercise = Frozen.of(exercise)
-  @mark_answers()
+  @checklist = Checklist(:teacher, exercise, @editor.finished_survey.value)
 }
 
 pub fn App.start_hunt(edit self, take hunt: Exercise) {
   claim @has_right_answers() and identical(@editor, old @editor)
 
-  @is_hunting = true
-  @start_exercise(hunt)
+  @checklist = Checklist(:hunt, hunt, @editor.finished_survey.value)
 }
 
 pub fn App.ask_for_formula(edit self) {
   claim if succeeds { @editor.drawing() == (old @editor).shown.value }
 
   @editor.finish()
-  if @exercise is not none and not @is_hunting {
+  if @checklist?.source == :teacher {
     @notice = "A hunt can't be started in an exercise."
   } else {
     @formula.clear()
@@ -85,7 +82,7 @@ pub fn App.answer_formula(edit self) {
   } else if @editor.survey.index_at(@editor.cursor) is some(index) {
     @start_hunt(hunts.hunt_for(@editor.survey.molecules[index].formula))
   } else {
-    (@exercise, @is_hunting, @answers) = (none, false, [])
+    @checklist = none
   }
 
   @dialog = none
@@ -94,9 +91,7 @@ pub fn App.answer_formula(edit self) {
 pub fn App.mark_answers(edit self) {
   claim @has_right_answers()
 
-  if @exercise is some(exercise) {
-    @answers = exercise.answers_in(@editor.finished_survey.value)
-  }
+  if edit @checklist is some(checklist) { checklist.mark(@editor.finished_survey.value) }
 }
 
 // What's on the screen is what the user expects to export, so an unfinished edit is kept.
@@ -118,8 +113,9 @@ pub fn App.give_hint(edit self, with_picture: Bool) {
   }
 
   // Unless every target has been drawn, it describes one that hasn't, and shows no other.
-  claim if succeeds and @exercise is some(exercise) {
-    (every target in exercise.targets { @has_drawn(target) }) or any target in exercise.targets {
+  claim if succeeds and @checklist is some(checklist) {
+    targets = checklist.exercise.targets
+    (every target in targets { @has_drawn(target) }) or any target in targets {
       not @has_drawn(target)
         and @notice == hints.description(target)
         and if with_picture {
@@ -132,17 +128,17 @@ pub fn App.give_hint(edit self, with_picture: Bool) {
 
   @editor.finish()
   @mark_answers()
-  exercise = @exercise else {
+  checklist = @checklist else {
     @notice = "There are no targets. Press a to hunt for isomers."
     return
   }
 
-  index = hints.first_missing(exercise.value, @answers) else {
+  index = hints.first_missing(checklist.exercise.value, checklist.answers) else {
     @notice = "Nothing is missing."
     return
   }
 
-  target = exercise.targets[index]
+  target = checklist.exercise.targets[index]
   @notice = hints.description(target)
   if with_picture { @dialog = :picture(Frozen.of(target.drawing)) } else { @has_hinted = true }
 }

@@ -58,7 +58,7 @@ fn ask_formula(edit state: App) {
 fn meaning_of_enter(state: App) -> Str {
   if not state.formula.is_blank() { return "start" }
   if state.editor.shown.atoms.has(state.editor.cursor) { return "use this molecule's formula" }
-  if state.is_hunting { "end the hunt" } else { "start" }
+  if state.checklist?.source == :hunt { "end the hunt" } else { "start" }
 }
 
 // A dialog's border and padding take this many columns and rows.

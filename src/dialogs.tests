@@ -7,7 +7,7 @@ import ./grid { Point }
 import ./hints
 import ./readings { cells_of }
 import ./samples { chain, points_at, points_in_line, smiles }
-import ./sessions { frame_after, typed }
+import ./sessions { answers_in, frame_after, typed }
 
 fn solving(targets: Drawing, drawn: Str = "") -> App {
   var state = App(smiles(drawn))
@@ -21,7 +21,7 @@ test "a second w shows the teacher's drawing, but only straight after the first"
 
   screen = typed(edit state, "w")
   expect screen.contains("CH₃──CH═══O") and not screen.contains("NH₃")
-  expect state.answers == [none, none] and state.editor.drawing() == Drawing()
+  expect answers_in(state) == [none, none] and state.editor.drawing() == Drawing()
 }
 
 test "any key closes the picture, and does nothing else" {
@@ -137,7 +137,7 @@ test "a long hunt scrolls to its last target, and the next hunt starts at its to
   var state = App(Drawing())
   expect typed(edit state, "aC7H12⏎").contains("C₇H₁₂ ○")
 
-  last = (state.exercise else panic("it has started")).targets[221].drawing
+  last = (state.checklist else panic("it has started")).exercise.targets[221].drawing
   var found = App(last)
   expect not typed(edit found, "a⏎").contains("✓")
   expect typed(edit found, "]".repeat(20)).contains("✓#1")
@@ -239,8 +239,8 @@ test "copying each picture off the screen finds the target that was described, a
     state.editor = editors.Editor(sheet)
     _ = typed(edit state, "⎋→")
     expect hint == hints.description(state.editor.survey.molecules[found - 1])
-    expect state.answers.count(answer => answer is not none) == found
-    expect state.answers[found - 1]?.index == found - 1
+    expect answers_in(state).count(answer => answer is not none) == found
+    expect answers_in(state)[found - 1]?.index == found - 1
   }
 
   screen = typed(edit state, "")

@@ -2,8 +2,8 @@
 import extra/term_ui as ui
 import extra/tui { Run, Style }
 import ./app { App }
+import ./checklists { Checklist }
 import ./editors { Editor }
-import ./exercises { Answer, Exercise }
 import ./keys
 import ./pad
 import ./pairings { Strictness }
@@ -28,14 +28,10 @@ pub fn show(edit state: App) {
       molecule_list(edit state)
       if state.editor.tool is :ring(chosen) {
         ring_palette(chosen)
-      } else if state.exercise is some(exercise) {
+      } else if state.checklist is some(checklist) {
         // Named by its title, a new hunt's list doesn't start where the last one was scrolled to.
-        ui.component(exercise.title, () => {
-          target_list(
-            exercise.value,
-            state.answers,
-            shows_numbers: not state.editor.shows_preview(),
-          )
+        ui.component(checklist.exercise.title, () => {
+          target_list(checklist, shows_numbers: not state.editor.shows_preview())
         })
       }
 
@@ -92,7 +88,9 @@ table tick(strictness: Strictness) -> Str {
 
 // The student sees only formulas. Isomers share a row, with a tick or a circle for each. A tick
 // leaves out its molecule's number during a preview, since an unfinished bond may have changed it.
-fn target_list(exercise: Exercise, answers: [Answer?], shows_numbers: Bool) {
+fn target_list(checklist: Checklist, shows_numbers: Bool) {
+  exercise = checklist.exercise.value
+  answers = checklist.answers
   var rows = Map<Text, List<Run>>()
   for index, target in exercise.targets {
     formula = target.formula.text()

@@ -1,10 +1,11 @@
 import extra/tui { Frame }
 import ./drawings { Drawing }
+import ./exercises { Answer, Exercise }
 import ./grid
 import ./printouts
 import ./readings { cells_of, distance, dots_on, figures_on, has_specks, specks_on }
 import ./samples { keys_for_double, keys_for_meta, keys_for_single, smiles, to_empty_spot }
-import ./sessions { frame_after, typed }
+import ./sessions { answers_in, frame_after, typed }
 
 fn screen_after(script: Str, start: Str = "") -> Text {
   var state = App(smiles(start))
@@ -249,7 +250,7 @@ test "a bond that's finished by opening the ring palette counts at once" {
   var state = App(smiles("C"))
   state.start_exercise(Exercise("Homework", smiles("C.C=C")))
   _ = typed(edit state, "2→r")
-  expect state.answers == [none, Answer { index: 0, strictness: :exact }]
+  expect answers_in(state) == [none, Answer { index: 0, strictness: :exact }]
 }
 
 test "a tick never names the wrong molecule while an unfinished bond renumbers them" {
@@ -433,7 +434,7 @@ test "whatever is typed, k changes no drawing, undo step, formula or tick" (
   one = frame_after(edit switched, script_of(before) + "k" + script_of(after) + "→")
   other = frame_after(edit unswitched, script_of(before) + script_of(after) + "→")
   expect switched.view != unswitched.view
-  expect switched.editor == unswitched.editor and switched.answers == unswitched.answers
+  expect switched.editor == unswitched.editor and answers_in(switched) == answers_in(unswitched)
   expect sidebar_of(one) == sidebar_of(other)
 }
 

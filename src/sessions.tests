@@ -3,6 +3,7 @@ import extra/term_ui as ui
 import extra/tui { Frame }
 import ./app { App }
 import ./dialogs
+import ./exercises { Answer }
 import ./samples { keystrokes }
 import ./main_screen
 
@@ -27,4 +28,8 @@ pub fn frame_after(edit state: App, script: Str, size: (Int, Int) = (80, 24)) ->
 // Returns the screen's text.
 pub fn typed(edit state: App, script: Str, size: (Int, Int) = (80, 24)) -> Text {
   frame_after(edit state, script, size).text()
+}
+
+pub fn answers_in(state: App) -> List<Answer?> {
+  (state.checklist else panic("there's an exercise or a hunt")).answers
 }
