@@ -4,14 +4,18 @@ import ./drawings { Drawing }
 import ./exercises { Exercise }
 import ./formulas { Formula }
 import ./grid { Bounds, Point }
-import ./isomers { Refusal }
+import ./isomers
 import ./layouts
 import ./outlines { outline_of }
 import ./surveys { Molecule }
 
-pub fn read_formula(text: Str) -> Formula {
-  formulas.parse(text.trim()) else fail Refusal.unreadable
+pub type Unreadable {}
+
+pub Unreadable is Shown {
+  fn text(self) -> LogLine { "the formula can't be read" }
 }
+
+pub fn read_formula(text: Str) -> Formula { formulas.parse(text.trim()) else fail Unreadable {} }
 
 // As in any exercise, no two targets are the same or resonance forms, and none is overloaded.
 pub fn hunt_for(formula: Formula) -> Exercise {

@@ -11,7 +11,7 @@ fn order_of(formula: Str, molecules: Str) -> List<Size?> {
 test "a hunt is titled by its formula, however that was written" {
   ethanol = hunt(each("CH3CH2OH", " c2h6o "))
   expect ethanol.title == "Isomers of C₂H₆O" and ethanol.targets.size == 2
-  expect hunt(each("C5H0", "C(CH3)4", "SiH4", "5C", "")) fails :unreadable
+  expect hunt(each("C5H0", "C(CH3)4", "SiH4", "5C", "")) fails Unreadable {}
 }
 
 test "a longer chain comes first" {

@@ -13,10 +13,9 @@ pub const max_atoms = 10  // Hydrogens don't count.
 pub const max_isomers = 250
 
 pub table Refusal  | message: LogLine {
-  unreadable       | "the formula can't be read"
-  too_many_atoms   | "the formula has more than 10 atoms besides hydrogen"
+  too_many_atoms   | "the formula has more than {max_atoms} atoms besides hydrogen"
   no_molecule      | "the formula fits no molecule"
-  too_many_isomers | "the formula has more than 250 isomers"
+  too_many_isomers | "the formula has more than {max_isomers} isomers"
 }
 
 pub Refusal is Shown {
