@@ -111,38 +111,44 @@ fn open_sketch(options: Options) -> (SketchFile, Drawing) {
   sketch_files.open(path) catch e { fail Failure { message: "can't open the sketch: {e}" } }
 }
 
-fn print_page(options: Options) -> u8 {
-  // Nothing is printed in place of a file that was named.
-  claim before Console.print(_) { options.file is none or open_sketch returned _ }
-  claim before Console.print(_) { options.exercise is none or open_exercise returned _ }
-
+// Returns the hunt or the exercise whose targets are to be printed, or none if it's the sketch.
+fn key_to_print(options: Options) -> Exercise? {
   if hunt_in(options) is some(hunt) {
     if options.file is not none {
       fail Failure { message: "--print takes a sketch, or a formula for its isomers, but not both" }
     }
 
-    Console.print(printouts.page(hunt.title, hunt.targets, options.view()))
-    return 0
+    return hunt
   }
 
-  if options.exercise is some(named) {
-    if options.file is not none {
-      fail Failure {
-        message: "--print takes a sketch, or an exercise for its answers, but not both",
-      }
-    }
-
-    exercise = open_exercise(named)
-    Console.print(printouts.page(exercise.title, exercise.targets, options.view()))
-    return 0
+  named = try options.exercise
+  if options.file is not none {
+    fail Failure { message: "--print takes a sketch, or an exercise for its answers, but not both" }
   }
 
+  open_exercise(named)
+}
+
+fn sketch_to_print(options: Options) -> Survey {
   (file, drawing) = open_sketch(options)
   if drawing.atoms.is_empty() {
     fail Failure { message: "nothing has been drawn in {file.path.display()}" }
   }
 
-  Console.print(printouts.page("Molecules", Survey(drawing).molecules, options.view()))
+  Survey(drawing)
+}
+
+fn print_page(options: Options) -> u8 {
+  // Nothing is printed in place of a file that was named.
+  claim before Console.print(_) { options.file is none or open_sketch returned _ }
+  claim before Console.print(_) { options.exercise is none or open_exercise returned _ }
+
+  page = match key_to_print(options) {
+    some(key) => printouts.page(key.title, key.targets, options.view())
+    none => printouts.page("Molecules", sketch_to_print(options).molecules, options.view())
+  }
+
+  Console.print(page)
   0
 }
 
