@@ -67,8 +67,8 @@ None.
 - The sheet ends a billion steps from where the first drawing starts.
 
 ### Exercises, hunts and hints
-- An exercise needs at least one molecule. Solving it never changes its file. Its answers aren't secret,
-  since anyone who has the file can print them.
+- An exercise needs at least one molecule, and no overloaded atom. Solving it never changes its file. Its
+  answers aren't secret, since anyone who has the file can print them.
 - A formula is written either as the element table writes its symbols or all in lower case, so `SiH4`
   and `HCL` can't be read. Spaces around it are ignored. If several refusals apply, the first of these
   is given: it can't be read, has too many atoms, fits no molecule, or has too many isomers.

@@ -50,6 +50,32 @@ test "a sketch is saved on quitting, and comes back" with scenarios {
   })
 }
 
+test "README.md's first sketch runs as it's shown" with scenarios {
+  scenarios.run(main, autostart: false, () => {
+    program = start("pentanes.json")
+    press(program, " →→→→ ↓←←←← →↓→→ ↓←←← →↓↑→→ ", "#3 C₅H₁₂ isomer of #1")
+    expect screen(program).lines()[..13] == [
+      "╭ Molecule Sketch Pad ───────────────────────────╮╭ 3 drawn, 2 different ──────╮",
+      "│                                                ││#1 C₅H₁₂                    │",
+      "│ ·    ·    ·    ·    ·    ·    ·    ·    ·      ││#2 C₅H₁₂ same as #1         │",
+      "│      #1                                        ││#3 C₅H₁₂ isomer of #1       │",
+      "│ ·    CH₃──CH₂──CH₂──CH₂──CH₃  ·    ·    ·      ││                            │",
+      "│      #2                                        ││                            │",
+      "│ ·    CH₃──CH₂  ·    ·    ·    ·    ·    ·      ││                            │",
+      "│           │                                    ││                            │",
+      "│ ·    ·    CH₂──CH₂──CH₃  ·    ·    ·    ·      ││                            │",
+      "│      #3                                        ││                            │",
+      "│ ·    CH₃──CH───CH₂──CH₃  ·    ·    ·    ·      ││                            │",
+      "│           │                                    ││                            │",
+      "│ ·    ·    CH₃  ·    ·    ·    ·    ·    ·      ││                            │",
+    ]
+
+    press(program, "↓↓↓1→2↑→o", "#4 C₂H₄O")
+    press(program, "↓↓↓↓o1→rb⏎", "#5 C₆H₆O")
+    quit(program)
+  })
+}
+
 test "molecules keep their numbers when one is erased and quickly drawn again" with scenarios {
   scenarios.run(main, autostart: false, () => {
     write_file("sketch.json", documents.encode_sketch(smiles("C.N")))
